@@ -1,0 +1,65 @@
+// Handles one connection: it passes each line to the lobby, and sends what's in the outbox.
+import net
+import shared_state
+import tasks
+import server/listener
+import ./command { Typo }
+import ./lobby { PlayerId, Shared }
+import ./narrator
+
+const max_line_size = 256
+
+pub const options: listener.Options = listener.Options {
+  idle_timeout: 30m,  // People think, and wait for their friends.
+  shutdown_timeout: 4s,
+  limits: tasks.Limits { cpu: :per_slice(10s), memory: 2 << 20 },
+  files_per_connection: 0,
+  memory_per_connection: 20_480 + 2 * lobby.max_outbox_size,  // One is sent while the next fills.
+}
+
+// However the connection ends, even in a panic, its Presence is dropped and the player departs.
+unique type Presence { id: PlayerId } cleanup depart(id)
+
+fn depart(id: PlayerId) { shared_state.change(Shared, (state, _) => state.depart(id)) }
+
+pub fn handle_connection(edit connection: listener.Connection) {
+  player = Presence { id: shared_state.change(Shared, (state, tx) => state.arrive(edit tx)) }
+  loop {
+    outbox = shared_state.change(Shared, (state, _) => state.take_outbox(player.id))
+    connection.send(outbox.text)
+    if outbox.is_last { return }
+
+    connection.mark_idle()
+    take_line(edit connection, player.id) catch Typo(mistake) {
+      shared_state.change(Shared, (state, tx) => {
+        state.tell(edit tx, player.id, narrator.typo(mistake))
+      })
+    }
+  }
+}
+
+// Waits for a line and carries it out. It returns early if there's something to send.
+fn take_line(edit connection: listener.Connection, id: PlayerId) {
+  arrived = connection.read_line_or(
+    max_line_size,
+    lobby.output_for(id),
+    () => shared_state.read(Shared, state => state.has_output(id)),
+  ) catch :too_long {
+    connection.skip_line()
+    fail Typo.too_long
+  }
+
+  line = arrived else return
+  if line.trim().is_empty() { return }
+  order = command.parse(line)
+  shared_state.change(Shared, (state, tx) => state.run(edit tx, id, order))
+}
+
+pub fn send_goodbye(socket: net.Conn, reason: listener.EndReason) {
+  match reason {
+    :full => _ = Net.write(socket, "The server is full. Try again later.\n")
+    :draining => _ = Net.write(socket, "The server is shutting down. Goodbye.\n")
+    :idle => _ = Net.write(socket, "You have been silent for too long. Goodbye.\n")
+    :too_long | :stopped(_) | :closed | :aborted => {}
+  }
+}
