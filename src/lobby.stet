@@ -1,24 +1,31 @@
-// The state that all connections share: who is here, and what each has yet to be sent. A change
+// The state that all connections share: the players, their outboxes and their crews. A change
 // runs on a draft, so if it fails or panics, the state stays as it was.
 import shared_state { SharedState, Table, Tx, Visitor }
 import tasks
 import ./command { Command }
+import ./crew { Crew, Member, Name, PlayerId, Refusal }
 import ./narrator
 
 pub const max_outbox_size = 64 << 10  // A player who falls further behind is disconnected.
 const output_added = tasks.Notify.new()
 
-pub type PlayerId = distinct Int
-
 // What a player has yet to be sent. If `is_last` is set, the connection ends after that.
 pub data Outbox { text: Text = "", is_last: Bool = false }
 
-type Player { outbox: Outbox = Outbox {} }
+type Player { outbox: Outbox = Outbox {}, crew: Name? = none }
 
 pub shared port Shared = SharedState<Lobby>
-pub type Lobby { players: Table<PlayerId, Player> = Table(), arrivals: Int = 0 }
 
-fn Lobby.visit_tables(edit self, edit visitor: Visitor) { @players.visit(edit visitor) }
+pub type Lobby {
+  players: Table<PlayerId, Player> = Table(),
+  crews: Table<Name, Crew> = Table(),  // A crew goes when its last member does.
+  arrivals: Int = 0,
+}
+
+fn Lobby.visit_tables(edit self, edit visitor: Visitor) {
+  @players.visit(edit visitor)
+  @crews.visit(edit visitor)
+}
 
 pub fn new() -> SharedState<Lobby> { shared_state.new(Lobby {}, Lobby.visit_tables) }
 
@@ -33,16 +40,53 @@ pub fn Lobby.arrive(edit self, edit tx: Tx) -> PlayerId {
   id
 }
 
-pub fn Lobby.depart(edit self, id: PlayerId) { @players.remove(id) }
+// This runs as a cleanup, so it has to be safe to repeat.
+pub fn Lobby.depart(edit self, edit tx: Tx, id: PlayerId) {
+  player = @players.get(id) else return
+  if player.crew is some(crew_name) { @leave(edit tx, id, crew_name) }
+  @players.remove(id)
+}
 
-pub fn Lobby.run(edit self, edit tx: Tx, id: PlayerId, order: Command) {
+pub fn Lobby.run(edit self, edit tx: Tx, id: PlayerId, order: Command) fails Refusal {
   match order {
+    :join(crew_name, name) => @join(edit tx, crew_name, Member { id, name })
+    :leave => {
+      @leave(edit tx, id, @crew_of(id))
+      @tell(edit tx, id, narrator.you_left)
+    }
+    :look => @tell(edit tx, id, narrator.roster(@crews.at(@crew_of(id)).names()))
     :help => @tell(edit tx, id, narrator.help)
     :quit => {
       @tell(edit tx, id, narrator.goodbye)
       @players.at_to_edit(id).outbox.is_last = true
     }
   }
+}
+
+fn Lobby.crew_of(self, id: PlayerId) -> Name { @players.at(id).crew else fail Refusal.no_crew }
+
+fn Lobby.join(edit self, edit tx: Tx, crew_name: Name, member: Member) {
+  if @players.at(member.id).crew is not none { fail Refusal.has_crew }
+  @crews.get_or_insert(crew_name, Crew()).join(member)
+  @players.at_to_edit(member.id).crew = crew_name
+  @tell_crew(edit tx, crew_name, narrator.joined(member.name))
+  @tell_roster(edit tx, crew_name)
+}
+
+fn Lobby.leave(edit self, edit tx: Tx, id: PlayerId, crew_name: Name) {
+  member = @crews.at_to_edit(crew_name).leave(id)
+  @players.at_to_edit(id).crew = none
+  if @crews.at(crew_name).members.is_empty() { return @crews.remove(crew_name) }
+  @tell_crew(edit tx, crew_name, narrator.left(member.name))
+  @tell_roster(edit tx, crew_name)
+}
+
+fn Lobby.tell_roster(edit self, edit tx: Tx, crew_name: Name) {
+  @tell_crew(edit tx, crew_name, narrator.roster(@crews.at(crew_name).names()))
+}
+
+fn Lobby.tell_crew(edit self, edit tx: Tx, crew_name: Name, lines: Str) {
+  for id in @crews.at(crew_name).members.map(member => member.id) { @tell(edit tx, id, lines) }
 }
 
 pub fn Lobby.tell(edit self, edit tx: Tx, id: PlayerId, lines: Str) {

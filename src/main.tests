@@ -1,5 +1,6 @@
 // These tests run the real main on a simulated network and clock.
-import server/scenarios { checkpoint, send_sigterm, wait, write_bytes }
+import tasks
+import server/scenarios { checkpoint, close, send_sigterm, wait, write_bytes }
 
 fn with_server(scenario: fn()) {
   scenarios.run(main, settings: ["--listen", "127.0.0.1:8090"], scenario)
@@ -57,5 +58,51 @@ test "a shutdown tells idle players, and doesn't wait for them" with scenarios {
     send_sigterm()
     expect since.exit_codes() == [0]
     expect receive("ann") == "The server is shutting down. Goodbye.\n"
+  })
+}
+
+// Connects each player in turn, has them join the crew, and reads all that they were sent.
+fn gather(crew_name: Str, names: [Text]) {
+  for name in names { _ = send(name, "join {crew_name} {name}\n") }
+  for name in names { _ = receive(name) }
+}
+
+test "a crew hears who comes and goes, and another crew doesn't" with scenarios {
+  with_server(() => {
+    gather("ritz", ["ann", "bob"])
+    gather("savoy", ["zed"])
+    expect send("cy", "join ritz cy\n").contains("cy joins the crew.\nCrew: ann, bob, cy.")
+    expect receive("ann").starts_with("cy joins the crew.\n")
+
+    expect send("bob", "leave\n").ends_with("You left the crew.\n")
+    expect receive("ann").starts_with("bob leaves the crew.\nCrew: ann, cy.")
+    close("cy")
+    expect receive("ann").starts_with("cy leaves the crew.\nCrew: ann.")
+    expect send("ann", "look\n").starts_with("Crew: ann.")
+    expect receive("bob") == ""
+    expect receive("zed") == ""
+  })
+}
+
+test "a player has one crew, and a name of their own in it" with scenarios {
+  with_server(() => {
+    gather("ritz", ["ann"])
+    expect send("ann", "join savoy ann\n").starts_with("Sorry, you're in a crew already.")
+    expect send("bob", "join ritz ANN\n").ends_with("somebody in that crew has that name.\n")
+    expect send("bob", each("leave\n", "look\n")).starts_with("Sorry, you aren't in a crew.")
+    expect receive("ann") == ""
+
+    close("ann")
+    wait(1s)
+    expect send("bob", "join ritz ann\n").starts_with("ann joins the crew.\nCrew: ann.")
+  })
+}
+
+test "of three who want the last place at once, one gets it" with scenarios {
+  with_server(() => {
+    gather("ritz", ["a", "b", "c", "d", "e"])
+    replies = simulate(only: [], () => tasks.map_index(3, i => send("p{i}", "join ritz p{i}\n")))
+    expect replies.count(reply => reply.contains("joins the crew")) == 1
+    expect replies.count(reply => reply.contains("that crew is full")) == 2
   })
 }

@@ -4,7 +4,8 @@ import shared_state
 import tasks
 import server/listener
 import ./command { Typo }
-import ./lobby { PlayerId, Shared }
+import ./crew { PlayerId }
+import ./lobby { Shared }
 import ./narrator
 
 const max_line_size = 256
@@ -20,7 +21,13 @@ pub const options: listener.Options = listener.Options {
 // However the connection ends, even in a panic, its Presence is dropped and the player departs.
 unique type Presence { id: PlayerId } cleanup depart(id)
 
-fn depart(id: PlayerId) { shared_state.change(Shared, (state, _) => state.depart(id)) }
+fn depart(id: PlayerId) {
+  shared_state.change(Shared, (state, tx) => state.depart(edit tx, id))
+}
+
+fn tell(id: PlayerId, lines: Str) {
+  shared_state.change(Shared, (state, tx) => state.tell(edit tx, id, lines))
+}
 
 pub fn handle_connection(edit connection: listener.Connection) {
   player = Presence { id: shared_state.change(Shared, (state, tx) => state.arrive(edit tx)) }
@@ -31,9 +38,7 @@ pub fn handle_connection(edit connection: listener.Connection) {
 
     connection.mark_idle()
     take_line(edit connection, player.id) catch Typo(mistake) {
-      shared_state.change(Shared, (state, tx) => {
-        state.tell(edit tx, player.id, narrator.typo(mistake))
-      })
+      tell(player.id, narrator.typo(mistake))
     }
   }
 }
@@ -52,7 +57,9 @@ fn take_line(edit connection: listener.Connection, id: PlayerId) {
   line = arrived else return
   if line.trim().is_empty() { return }
   order = command.parse(line)
-  shared_state.change(Shared, (state, tx) => state.run(edit tx, id, order))
+  shared_state.change(Shared, (state, tx) => state.run(edit tx, id, order)) catch why {
+    tell(id, narrator.refusal(why))
+  }
 }
 
 pub fn send_goodbye(socket: net.Conn, reason: listener.EndReason) {
