@@ -4,6 +4,11 @@
 const stiffness = 4   // The tonnes that a wall moves to its higher end, for each millimeter.
 const max_shift = 45  // The most that one wall moves. Two of them can't take more than a share.
 
+pub const max_stroke = 9
+pub const level_tolerance = 3  // The floor is level when no two supports differ by more.
+pub const fatal_cracks = 3     // A wall gives way at this many.
+
+pub type Stroke = Int where 0 <= it <= max_stroke
 pub type Share = Int where 90 <= it <= 110
 
 pub data Support {
@@ -11,15 +16,66 @@ pub data Support {
   share: Share,  // what it carries when the floor is flat
 }
 
+pub data Wall {
+  limit: Int,  // the greatest difference between its supports that it can stand
+  cracks: Size = 0,
+}
+
+pub type Sound = silence | creak | crack
+pub type Outcome = level | collapsed
+
 // The fields are private, so that the rest of the program has to read them through the gauges.
-pub type Hotel { supports: List<Support>, pub readonly weight: Int }
-  claim @supports.size >= 2
+pub type Hotel { supports: List<Support>, walls: List<Wall>, pub readonly weight: Int }
+  claim @supports.size >= 2 and @walls.size == @supports.size
   claim @weight == @supports.sum(support => support.share)
 
-pub fn Hotel.new(take supports: List<Support>) -> Hotel {
-  require supports.size >= 2
+pub fn Hotel.new(take supports: List<Support>, take walls: List<Wall>) -> Hotel {
+  require supports.size >= 2 and walls.size == supports.size
 
-  Hotel { weight: supports.sum(support => support.share), supports }
+  Hotel { weight: supports.sum(support => support.share), supports, walls }
+}
+
+// Applies a stroke to each support, all together, and returns the sound that each wall then makes.
+pub fn Hotel.jack(edit self, strokes: [Stroke]) -> List<Sound> {
+  require strokes.size == @supports.size
+  claim @weight == old @weight and @supports.size == old @supports.size
+  claim every at in 0..@supports.size {
+    @supports[at].height == (old @supports)[at].height + strokes[at]
+  }
+
+  // A wall cracks, once, exactly when its supports end up differing by more than its limit.
+  claim result.size == @walls.size
+  claim every at in 0..@walls.size {
+    (result[at] is :crack) == @is_overstrained(at)
+      and @walls[at].cracks == (old @walls)[at].cracks + (if result[at] is :crack { 1 } else { 0 })
+      and @walls[at].limit == (old @walls)[at].limit
+  }
+
+  for at, edit support in @supports { support.height += strokes[at] }
+
+  sounds = List.filled_by(@walls.size, at => @sound(at))
+  for at, edit wall in @walls {
+    if sounds[at] is :crack { wall.cracks += 1 }
+  }
+
+  sounds
+}
+
+// A wall creaks past two thirds of its limit, as a warning.
+fn Hotel.sound(self, wall: Int) -> Sound {
+  gap = (@supports[wall].height - @supports[@next(wall)].height).abs()
+  limit = @walls[wall].limit
+  if gap > limit { :crack } else if 3 * gap > 2 * limit { :creak } else { :silence }
+}
+
+// Returns none while the job goes on.
+pub fn Hotel.outcome(self) -> Outcome? {
+  claim (result == :collapsed) == @has_fallen()
+  claim (result == :level) == (@is_level() and not @has_fallen())
+
+  if @walls.any(wall => wall.cracks >= fatal_cracks) { return :collapsed }
+  is_level = @supports.all(a => @supports.all(b => a.height - b.height <= level_tolerance))
+  if is_level { :level } else { none }
 }
 
 fn Hotel.next(self, at: Int) -> Int {
@@ -42,6 +98,23 @@ fn Hotel.load(self, at: Int) -> Int {
 
   own = @supports[at]
   own.share + weight_taken(own, @supports[@next(at)]) + weight_taken(own, @supports[@previous(at)])
+}
+
+spec fn Hotel.is_overstrained(self, wall: Int) -> Bool {
+  if not 0 <= wall < @walls.size { return false }
+  near = @supports[wall].height
+  far = @supports[if wall + 1 == @supports.size { 0 } else { wall + 1 }].height
+  near - far > @walls[wall].limit or far - near > @walls[wall].limit
+}
+
+spec fn Hotel.has_fallen(self) -> Bool {
+  any wall in @walls { wall.cracks >= 3 }
+}
+
+spec fn Hotel.is_level(self) -> Bool {
+  every a in @supports {
+    every b in @supports { a.height <= b.height + 3 }
+  }
 }
 
 // The weight that crosses a wall, toward the support that it starts at.

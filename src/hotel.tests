@@ -1,7 +1,7 @@
 type Height = Int where 0 <= it <= 40
 
 fn hotel_at(heights: [Int]) -> Hotel {
-  Hotel(heights.map(height => Support { height, share: 100 }))
+  Hotel(heights.map(height => Support { height, share: 100 }), heights.map(_ => Wall { limit: 9 }))
 }
 
 fn Hotel.loads(self) -> List<Int> { List.filled_by(@supports.size, at => @load(at)) }
@@ -17,6 +17,33 @@ test "a support far below its neighbors can't give more than it has" {
 }
 
 test "the loads add up to the weight" (ground: [(Height, Share); 8]) {
-  hotel = Hotel(ground.map(((height, share)) => Support { height, share }))
+  supports = ground.map(((height, share)) => Support { height, share })
+  hotel = Hotel(supports, List.filled(8, Wall { limit: 9 }))
   expect hotel.loads().sum() == ground.sum(((_, share)) => share)
+}
+
+test "a wall is silent, creaks or cracks by how far its supports differ" {
+  (gap, sound) = each((6, Sound.silence), (7, Sound.creak), (9, Sound.creak), (10, Sound.crack))
+  var hotel = hotel_at([gap, 0, 0, 0])
+  expect hotel.jack([0, 0, 0, 0]) == [sound, :silence, :silence, sound]
+}
+
+test "walls are judged only after all the strokes" {
+  var hotel = hotel_at([9, 0, 0, 9])  // Taken first, either high stroke would crack a wall.
+  expect not hotel.jack([9, 9, 9, 9]).has(:crack)
+}
+
+test "a wall gives way at its third crack" {
+  var hotel = hotel_at([10, 0, 0, 5])
+  for _ in 0..3 {
+    expect hotel.outcome() is none
+    expect hotel.jack([0, 0, 0, 0]) == [:crack, :silence, :silence, :silence]
+  }
+
+  expect hotel.outcome() == :collapsed
+}
+
+test "the whole floor has to be level, and not just each wall" {
+  expect hotel_at([0, 2, 4, 2]).outcome() is none
+  expect hotel_at([0, 2, 3, 2]).outcome() == :level
 }
