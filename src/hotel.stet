@@ -4,6 +4,10 @@
 const stiffness = 4   // The tonnes that a wall moves to its higher end, for each millimeter.
 const max_shift = 45  // The most that one wall moves. Two of them can't take more than a share.
 
+// Ground sinks a millimeter for each such overload, or part of one.
+const tonnes_per_settlement = 10
+const packing = 2  // Ground bears this many more tonnes for each millimeter that it has sunk.
+
 pub const max_stroke = 9
 pub const level_tolerance = 3  // The floor is level when no two supports differ by more.
 pub const fatal_cracks = 3     // A wall gives way at this many.
@@ -13,7 +17,9 @@ pub type Share = Int where 90 <= it <= 110
 
 pub data Support {
   height: Int,
-  share: Share,  // what it carries when the floor is flat
+  share: Share,       // what it carries when the floor is flat
+  bearing: Int,       // the most that the ground under it can carry without settling
+  settled: Size = 0,  // how far it sank in the last round
 }
 
 pub data Wall {
@@ -36,11 +42,15 @@ pub fn Hotel.new(take supports: List<Support>, take walls: List<Wall>) -> Hotel 
 }
 
 // Applies a stroke to each support, all together, and returns the sound that each wall then makes.
+// Meanwhile the ground settles under the loads that the round began with.
 pub fn Hotel.jack(edit self, strokes: [Stroke]) -> List<Sound> {
   require strokes.size == @supports.size
   claim @weight == old @weight and @supports.size == old @supports.size
+
+  // A support moves only by its stroke and by settling, and only overloaded ground settles.
   claim every at in 0..@supports.size {
-    @supports[at].height == (old @supports)[at].height + strokes[at]
+    @supports[at].height == (old @supports)[at].height + strokes[at] - @supports[at].settled
+      and (@supports[at].settled > 0) == ((old self).exact_load(at) > (old @supports)[at].bearing)
   }
 
   // A wall cracks, once, exactly when its supports end up differing by more than its limit.
@@ -51,7 +61,8 @@ pub fn Hotel.jack(edit self, strokes: [Stroke]) -> List<Sound> {
       and @walls[at].limit == (old @walls)[at].limit
   }
 
-  for at, edit support in @supports { support.height += strokes[at] }
+  loads = List.filled_by(@supports.size, at => @load(at))
+  for at, edit support in @supports { support.move(strokes[at], loads[at]) }
 
   sounds = List.filled_by(@walls.size, at => @sound(at))
   for at, edit wall in @walls {
@@ -59,6 +70,13 @@ pub fn Hotel.jack(edit self, strokes: [Stroke]) -> List<Sound> {
   }
 
   sounds
+}
+
+// Packing makes soft ground firm in the end, so that no corner is beyond saving.
+fn Support.move(edit self, stroke: Stroke, load: Int) {
+  @settled = if load > @bearing { (load - @bearing).ceil_div(tonnes_per_settlement) } else { 0 }
+  @height += stroke - @settled
+  @bearing += packing * @settled
 }
 
 // A wall creaks past two thirds of its limit, as a warning.

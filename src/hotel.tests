@@ -1,7 +1,10 @@
 type Height = Int where 0 <= it <= 40
 
 fn hotel_at(heights: [Int]) -> Hotel {
-  Hotel(heights.map(height => Support { height, share: 100 }), heights.map(_ => Wall { limit: 9 }))
+  Hotel(
+    heights.map(height => Support { height, share: 100, bearing: 200 }),
+    heights.map(_ => Wall { limit: 9 }),
+  )
 }
 
 fn Hotel.loads(self) -> List<Int> { List.filled_by(@supports.size, at => @load(at)) }
@@ -16,10 +19,15 @@ test "a support far below its neighbors can't give more than it has" {
   expect hotel_at([90, 0, 90, 90, 90, 90]).loads() == [145, 10, 145, 100, 100, 100]
 }
 
-test "the loads add up to the weight" (ground: [(Height, Share); 8]) {
-  supports = ground.map(((height, share)) => Support { height, share })
-  hotel = Hotel(supports, List.filled(8, Wall { limit: 9 }))
-  expect hotel.loads().sum() == ground.sum(((_, share)) => share)
+test "the loads add up to the weight" (ground: [(Height, Share); 8], rounds: List<[Stroke; 8]>) {
+  supports = ground.map(((height, share)) => Support { height, share, bearing: 100 })
+  var hotel = Hotel(supports, List.filled(8, Wall { limit: 9 }))
+  weight = ground.sum(((_, share)) => share)
+  expect hotel.loads().sum() == weight
+  for strokes in rounds {
+    _ = hotel.jack(strokes)
+    expect hotel.loads().sum() == weight
+  }
 }
 
 test "a wall is silent, creaks or cracks by how far its supports differ" {
@@ -46,4 +54,28 @@ test "a wall gives way at its third crack" {
 test "the whole floor has to be level, and not just each wall" {
   expect hotel_at([0, 2, 4, 2]).outcome() is none
   expect hotel_at([0, 2, 3, 2]).outcome() == :level
+}
+
+test "ground settles by how far it's overloaded" {
+  (bearing, settled) = each((100, 0), (99, 1), (90, 1), (89, 2), (70, 3))
+  var hotel = hotel_at([20, 20, 20, 20])
+  hotel.supports[1].bearing = bearing
+  _ = hotel.jack([0, 5, 0, 0])
+  expect hotel.supports.map(support => support.height) == [20, 25 - settled, 20, 20]
+}
+
+test "settling alone can crack a wall" {
+  var hotel = hotel_at([20, 11, 11, 11])
+  hotel.supports[1].bearing = 60
+  expect hotel.jack([0, 0, 0, 0]) == [:crack, :silence, :silence, :creak]
+}
+
+test "soft ground packs until it bears its share" {
+  var hotel = hotel_at([20, 20, 20, 20])
+  hotel.supports[1].bearing = 70
+  for _ in 0..10 {
+    _ = hotel.jack([0, Stroke(20 - hotel.supports[1].height), 0, 0])
+  }
+
+  expect hotel.supports[1].height == 20 and hotel.supports[1].settled == 0
 }
