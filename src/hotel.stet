@@ -41,6 +41,9 @@ pub fn Hotel.new(take supports: List<Support>, take walls: List<Wall>) -> Hotel 
   Hotel { weight: supports.sum(support => support.share), supports, walls }
 }
 
+// The number of supports.
+pub fn Hotel.size(self) -> Size { @supports.size }
+
 // Applies a stroke to each support, all together, and returns the sound that each wall then makes.
 // Meanwhile the ground settles under the loads that the round began with.
 pub fn Hotel.jack(edit self, strokes: [Stroke]) -> List<Sound> {
@@ -129,7 +132,12 @@ spec fn Hotel.has_fallen(self) -> Bool {
   any wall in @walls { wall.cracks >= 3 }
 }
 
-spec fn Hotel.is_level(self) -> Bool {
+// No wall has a crack, or is past its limit.
+pub spec fn Hotel.is_intact(self) -> Bool {
+  every at in 0..@walls.size { @walls[at].cracks == 0 and not @is_overstrained(at) }
+}
+
+pub spec fn Hotel.is_level(self) -> Bool {
   every a in @supports {
     every b in @supports { a.height <= b.height + 3 }
   }
