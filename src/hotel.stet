@@ -30,6 +30,11 @@ pub data Wall {
 pub type Sound = silence | creak | crack
 pub type Outcome = level | collapsed
 
+pub data Gauge { height: Int, load: Int, settled: Size }
+
+// All that one player can see of the hotel: two supports, and the three walls that touch them.
+pub data Corner { left: Gauge, right: Gauge, left_wall: Wall, middle_wall: Wall, right_wall: Wall }
+
 // The fields are private, so that the rest of the program has to read them through the gauges.
 pub type Hotel { supports: List<Support>, walls: List<Wall>, pub readonly weight: Int }
   claim @supports.size >= 2 and @walls.size == @supports.size
@@ -43,6 +48,25 @@ pub fn Hotel.new(take supports: List<Support>, take walls: List<Wall>) -> Hotel 
 
 // The number of supports.
 pub fn Hotel.size(self) -> Size { @supports.size }
+
+// The player in seat i has supports 2i and 2i + 1.
+pub fn Hotel.corner(self, seat: Int) -> Corner {
+  require 0 <= seat and 2 * seat + 1 < @supports.size
+  claim @is_reading(result.left, 2 * seat) and @is_reading(result.right, 2 * seat + 1)
+
+  left = 2 * seat
+  Corner {
+    left: @gauge(left),
+    right: @gauge(left + 1),
+    left_wall: @walls[@previous(left)],
+    middle_wall: @walls[left],
+    right_wall: @walls[left + 1],
+  }
+}
+
+fn Hotel.gauge(self, at: Int) -> Gauge {
+  Gauge { height: @supports[at].height, load: @load(at), settled: @supports[at].settled }
+}
 
 // Applies a stroke to each support, all together, and returns the sound that each wall then makes.
 // Meanwhile the ground settles under the loads that the round began with.
@@ -143,6 +167,13 @@ pub spec fn Hotel.is_level(self) -> Bool {
   }
 }
 
+spec fn Hotel.is_reading(self, gauge: Gauge, at: Int) -> Bool {
+  0 <= at < @supports.size
+    and gauge.height == @supports[at].height
+    and gauge.load == @exact_load(at)
+    and gauge.settled == @supports[at].settled
+}
+
 // The weight that crosses a wall, toward the support that it starts at.
 spec fn Hotel.shift(self, wall: Int) -> Int {
   if not 0 <= wall < @supports.size { return 0 }
@@ -153,6 +184,16 @@ spec fn Hotel.shift(self, wall: Int) -> Int {
 spec fn Hotel.exact_load(self, at: Int) -> Int {
   if not 0 <= at < @supports.size { return 0 }
   @supports[at].share + @shift(at) - @shift(if at == 0 { @supports.size - 1 } else { at - 1 })
+}
+
+// Other supports affect what a player sees only by the load that they put on the player's own.
+pub proof fn other_gauges_are_hidden(a: Hotel, b: Hotel, seat: Int) {
+  require a.walls == b.walls and 0 <= seat and 2 * seat + 1 < a.supports.size
+  require every at in 2 * seat..2 * seat + 2 {
+    a.supports[at] == b.supports[at] and a.exact_load(at) == b.exact_load(at)
+  }
+
+  claim a.corner(seat) == b.corner(seat)
 }
 
 // However the hotel leans, the loads add up to its weight.

@@ -79,3 +79,17 @@ test "soft ground packs until it bears its share" {
 
   expect hotel.supports[1].height == 20 and hotel.supports[1].settled == 0
 }
+
+test "a corner shows its own two supports and the walls that touch them" {
+  var hotel = hotel_at([10, 12, 20, 21, 18, 15])
+  for at, edit wall in hotel.walls { wall.limit = 10 + at }
+  expect hotel.corner(0) == Corner {
+    left: Gauge { height: 10, load: 72, settled: 0 },
+    right: Gauge { height: 12, load: 76, settled: 0 },
+    left_wall: Wall { limit: 15 },
+    middle_wall: Wall { limit: 10 },
+    right_wall: Wall { limit: 11 },
+  }
+
+  expect hotel.corner(2).left.height == 18 and hotel.corner(2).left_wall.limit == 13
+}
