@@ -1,0 +1,115 @@
+// The turns of one game. In each round everybody signals, and then everybody pumps in secret.
+import ./hotel { Corner, Hotel, Outcome, Sound, Stroke }
+
+pub table Signal | meaning: Str {
+  low            | "I think I'm low, so I'm coming up."
+  high           | "I think I'm high, so I'm waiting for you."
+  even           | "I think I'm even with my neighbors."
+  lift           | "Everybody lift with me."
+  easy           | "Go easy, everybody."
+  sinking        | "My ground is giving way."
+  quiet          | "I have nothing to say."
+}
+
+// One player's strokes, for the two jacks of their corner.
+pub data Pump { left: Stroke, right: Stroke }
+
+pub type OutOfTurn = already_signaled | signals_come_first | already_pumped
+
+// What everybody learns when a round ends. There's a sound for each wall.
+pub data Report { round: Int, sounds: List<Sound>, outcome: Outcome? }
+
+// All that one player may know of a game. The lists have an item for each seat.
+pub data View {
+  seat: Int,
+  round: Int,
+  corner: Corner,
+  signals: List<Signal?>,
+  has_pumped: List<Bool>,
+}
+
+pub type Game { building: Hotel, round: Int, signals: List<Signal?>, pumps: List<Pump?> }
+  claim @pumps.size == @signals.size and @building.size() == 2 * @signals.size
+
+  // Nobody pumps until everybody has signaled.
+  claim every pump in @pumps { pump is none } or every signal in @signals { signal is not none }
+
+pub fn Game.new(take building: Hotel) -> Game {
+  require building.size() % 2 == 0
+
+  seats = building.size() / 2
+  Game { building, round: 1, signals: List.filled(seats, none), pumps: List.filled(seats, none) }
+}
+
+pub fn Game.view(self, seat: Int) -> View {
+  View {
+    seat,
+    round: @round,
+    corner: @building.corner(seat),
+    signals: @signals,
+    has_pumped: @pumps.map(pump => pump is not none),
+  }
+}
+
+// Returns true if that was the round's last signal.
+pub fn Game.signal(edit self, seat: Int, signal: Signal) -> Bool fails OutOfTurn {
+  require 0 <= seat < @signals.size
+  claim fails == ((old @signals)[seat] is not none)
+  claim if fails { identical(self, old self) } else { @signals[seat] == signal }
+  claim identical(self, Game { ..old self, signals: @signals })
+  claim every other in 0..@signals.size {
+    other == seat or @signals[other] == (old @signals)[other]
+  }
+
+  if @signals[seat] is not none { fail OutOfTurn.already_signaled }
+  @signals[seat] = signal
+  not @signals.has(none)
+}
+
+// Returns a report if that was the round's last pump.
+pub fn Game.pump(edit self, seat: Int, pump: Pump) -> Report? fails OutOfTurn {
+  require 0 <= seat < @pumps.size
+  claim fails == ((old @signals).has(none) or (old @pumps)[seat] is not none)
+  claim if fails { identical(self, old self) }
+
+  // Nothing moves until everybody has chosen.
+  claim if succeeds {
+    (result is none)
+      == any other in 0..@pumps.size { other != seat and (old @pumps)[other] is none }
+  }
+
+  claim if succeeds and result is none {
+    identical(self, Game { ..old self, pumps: @pumps }) and @pumps[seat] == pump
+  }
+
+  claim if succeeds and result is some(report) { report.outcome == @building.outcome() }
+  claim @building.weight == (old @building).weight
+
+  if @signals.has(none) { fail OutOfTurn.signals_come_first }
+  if @pumps[seat] is not none { fail OutOfTurn.already_pumped }
+  @pumps[seat] = pump
+  if @pumps.has(none) { return none }
+
+  sounds = @building.jack(strokes_of(@pumps))
+  report = Report { round: @round, sounds, outcome: @building.outcome() }
+  @round += 1
+  @signals = List.filled(@signals.size, none)
+  @pumps = List.filled(@pumps.size, none)
+  report
+}
+
+// Lists the strokes in the order of the supports.
+fn strokes_of(pumps: [Pump?]) -> List<Stroke> {
+  List.filled_by(2 * pumps.size, at => {
+    pump = pumps[at / 2] else panic("everybody has pumped")
+    if at % 2 == 0 { pump.left } else { pump.right }
+  })
+}
+
+// A player's view doesn't depend on anybody's strokes, or on any corner but their own.
+pub proof fn secrets_are_hidden(a: Game, b: Game, seat: Int) {
+  require 0 <= seat < a.signals.size and a.round == b.round and a.signals == b.signals
+  require a.building.corner(seat) == b.building.corner(seat)
+  require every at in 0..a.pumps.size { (a.pumps[at] is none) == (b.pumps[at] is none) }
+  claim a.view(seat) == b.view(seat)
+}
