@@ -3,3 +3,7 @@ stet 55 sha384:26ddffcae810c9e652173bd82c143449b901fbec22662ef3d37be99e9c436ea6b
 // All that this program may access. If its code needs more, stet check says what to add.
 limits src/main.stet
   may listen on $--listen
+
+  // Gauges reach the players by one path, which gives each of them only their own.
+  only src/game may use src/hotel.Hotel.corner
+  only src/crew may use src/game.Game.view

@@ -1,7 +1,7 @@
 // Reads the lines that players type.
 import ./crew { Name }
 
-pub type Command = join(crew: Name, name: Name) | leave | look | help | quit
+pub type Command = join(crew: Name, name: Name) | start | leave | look | help | quit
 
 // What's wrong with a line. It never holds the line, so nothing that was typed is sent back.
 pub type Typo = unknown_command | too_long | bad_join
@@ -11,6 +11,7 @@ pub fn parse(line: [u8]) -> Command fails Typo {
   match text.words().list() {
     ["join", crew_name, name] => :join(parse_name(crew_name), parse_name(name))
     ["join", ..] => fail Typo.bad_join
+    ["start"] => :start
     ["leave"] => :leave
     ["look"] => :look
     ["help"] => :help

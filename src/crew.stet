@@ -1,5 +1,9 @@
 // The players who work on one hotel together.
+import random
+import ./deal { CornerCount }
+import ./game { Game, View }
 
+pub const min_size = 3
 pub const max_size = 6
 
 // Other players see a name, so it's one short word that can't pass for a message.
@@ -9,23 +13,47 @@ fn is_name_byte(byte: u8) -> Bool { byte is 'a'..='z' | '0'..='9' | '-' | '_' }
 
 pub type PlayerId = distinct Int
 pub data Member { id: PlayerId, name: Name }
-pub type Refusal = no_crew | has_crew | crew_is_full | name_is_taken
+pub type Refusal = no_crew | has_crew | crew_is_full | name_is_taken | too_few | job_under_way
 
-pub type Crew { pub readonly members: List<Member> = [] }
+pub type Crew { pub readonly members: List<Member> = [], job: Game? = none }
   claim @members.size <= 6
+
+  // A job has three to six players, with a corner each.
+  claim if @job is some(job) { job.seats() == @members.size and @members.size >= 3 }
 
 pub fn Crew.new() -> Crew { Crew {} }
 
 pub fn Crew.names(self) -> List<Name> { @members.map(member => member.name) }
 
+pub fn Crew.ids(self) -> List<PlayerId> { @members.map(member => member.id) }
+
 pub fn Crew.seat_of(self, id: PlayerId) -> Int {
   @members.find_where(member => member.id == id) else panic("the player is in this crew")
 }
 
+pub fn Crew.is_working(self) -> Bool { @job is not none }
+
+// What that member may know of the job, if there is one.
+pub fn Crew.view(self, id: PlayerId) -> View? { @job.map(job => job.view(@seat_of(id))) }
+
 pub fn Crew.join(edit self, take newcomer: Member) fails Refusal {
+  if @is_working() { fail Refusal.job_under_way }
   if @members.size >= max_size { fail Refusal.crew_is_full }
   if @members.any(member => member.name == newcomer.name) { fail Refusal.name_is_taken }
   @members.push(newcomer)
 }
 
-pub fn Crew.leave(edit self, id: PlayerId) -> Member { @members.remove(@seat_of(id)) }
+// Leaving calls the job off. The seats shift, and nobody may inherit another's gauges.
+pub fn Crew.leave(edit self, id: PlayerId) -> Member {
+  claim @job is none
+
+  seat = @seat_of(id)
+  @job = none
+  @members.remove(seat)
+}
+
+pub fn Crew.start(edit self, edit rng: random.Rng) fails Refusal {
+  if @is_working() { fail Refusal.job_under_way }
+  corners = CornerCount.of(@members.size) else fail Refusal.too_few
+  @job = Game(deal.leaning_hotel(corners, edit rng))
+}

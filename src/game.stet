@@ -41,6 +41,8 @@ pub fn Game.new(take building: Hotel) -> Game {
   Game { building, round: 1, signals: List.filled(seats, none), pumps: List.filled(seats, none) }
 }
 
+pub fn Game.seats(self) -> Size { @signals.size }
+
 pub fn Game.view(self, seat: Int) -> View {
   View {
     seat,

@@ -1,5 +1,6 @@
 // The state that all connections share: the players, their outboxes and their crews. A change
 // runs on a draft, so if it fails or panics, the state stays as it was.
+import random
 import shared_state { SharedState, Table, Tx, Visitor }
 import tasks
 import ./command { Command }
@@ -50,11 +51,12 @@ pub fn Lobby.depart(edit self, edit tx: Tx, id: PlayerId) {
 pub fn Lobby.run(edit self, edit tx: Tx, id: PlayerId, order: Command) fails Refusal {
   match order {
     :join(crew_name, name) => @join(edit tx, crew_name, Member { id, name })
+    :start => @start(edit tx, @crew_of(id))
     :leave => {
       @leave(edit tx, id, @crew_of(id))
       @tell(edit tx, id, narrator.you_left)
     }
-    :look => @tell(edit tx, id, narrator.roster(@crews.at(@crew_of(id)).names()))
+    :look => @show_situation(edit tx, id, @crew_of(id))
     :help => @tell(edit tx, id, narrator.help)
     :quit => {
       @tell(edit tx, id, narrator.goodbye)
@@ -70,23 +72,43 @@ fn Lobby.join(edit self, edit tx: Tx, crew_name: Name, member: Member) {
   @crews.get_or_insert(crew_name, Crew()).join(member)
   @players.at_to_edit(member.id).crew = crew_name
   @tell_crew(edit tx, crew_name, narrator.joined(member.name))
-  @tell_roster(edit tx, crew_name)
+  @show_everyone(edit tx, crew_name)
 }
 
 fn Lobby.leave(edit self, edit tx: Tx, id: PlayerId, crew_name: Name) {
+  was_working = @crews.at(crew_name).is_working()
   member = @crews.at_to_edit(crew_name).leave(id)
   @players.at_to_edit(id).crew = none
   if @crews.at(crew_name).members.is_empty() { return @crews.remove(crew_name) }
   @tell_crew(edit tx, crew_name, narrator.left(member.name))
-  @tell_roster(edit tx, crew_name)
+  if was_working { @tell_crew(edit tx, crew_name, narrator.called_off) }
+  @show_everyone(edit tx, crew_name)
 }
 
-fn Lobby.tell_roster(edit self, edit tx: Tx, crew_name: Name) {
-  @tell_crew(edit tx, crew_name, narrator.roster(@crews.at(crew_name).names()))
+fn Lobby.start(edit self, edit tx: Tx, crew_name: Name) {
+  var rng = random.new(Random.bytes(8).load_le64(0))
+  @crews.at_to_edit(crew_name).start(edit rng)
+  @tell_crew(edit tx, crew_name, narrator.opening(@crews.at(crew_name).names()))
+  @show_everyone(edit tx, crew_name)
+}
+
+fn Lobby.show_everyone(edit self, edit tx: Tx, crew_name: Name) {
+  for id in @crews.at(crew_name).ids() { @show_situation(edit tx, id, crew_name) }
+}
+
+// Gauges are sent only from here, and the id that picks the view also picks the outbox.
+fn Lobby.show_situation(edit self, edit tx: Tx, id: PlayerId, crew_name: Name) {
+  team = @crews.at(crew_name)
+  lines = match team.view(id) {
+    some(view) => narrator.situation(team.names(), view)
+    none => narrator.roster(team.names())
+  }
+
+  @tell(edit tx, id, lines)
 }
 
 fn Lobby.tell_crew(edit self, edit tx: Tx, crew_name: Name, lines: Str) {
-  for id in @crews.at(crew_name).members.map(member => member.id) { @tell(edit tx, id, lines) }
+  for id in @crews.at(crew_name).ids() { @tell(edit tx, id, lines) }
 }
 
 pub fn Lobby.tell(edit self, edit tx: Tx, id: PlayerId, lines: Str) {

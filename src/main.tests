@@ -106,3 +106,45 @@ test "of three who want the last place at once, one gets it" with scenarios {
     expect replies.count(reply => reply.contains("that crew is full")) == 2
   })
 }
+
+// The numbers of the jacks whose gauges are in the text.
+fn jacks_in(text: Str) -> List<Int> {
+  text.lines().filter_map(line => (try line.strip_prefix("  JACK ")).cut(':').0.to_int())
+}
+
+test "a job starts with three to six, and each sees only their own jacks" with scenarios {
+  names = List.filled_by(each(3..=6), i => "p{i}")
+  with_server(() => {
+    gather("ritz", names)
+    expect jacks_in(send("p0", "start\n")) == [1, 2]
+    for seat in 1..names.size {
+      expect jacks_in(receive(names[seat])) == [2 * seat + 1, 2 * seat + 2]
+      expect jacks_in(send(names[seat], "look\n")) == [2 * seat + 1, 2 * seat + 2]
+    }
+
+    expect receive("p0") == ""
+  })
+}
+
+test "two can't start, and a job under way can't be joined or restarted" with scenarios {
+  with_server(() => {
+    gather("ritz", ["ann", "bob"])
+    expect send("ann", "start\n") == "Sorry, it takes at least 3 to work the jacks.\n"
+    gather("ritz", ["cy"])
+    _ = send("ann", "start\n")
+    expect send("ann", "start\n") == "Sorry, that crew is in the middle of a job.\n"
+    expect send("di", "join ritz di\n").ends_with("Sorry, that crew is in the middle of a job.\n")
+  })
+}
+
+test "a dropped connection calls the job off, and nobody inherits its gauges" with scenarios {
+  with_server(() => {
+    gather("ritz", ["ann", "bob", "cy", "di"])
+    _ = send("bob", "start\n")
+    close("ann")
+    roster = "Crew: bob, cy, di. Type start when all are here.\n"
+    expect receive("bob") == "ann leaves the crew.\nThe job is called off.\n{roster}"
+    expect send("bob", "look\n") == roster
+    expect jacks_in(send("bob", "start\n")) == [1, 2]
+  })
+}
