@@ -1,10 +1,20 @@
 // Reads the lines that players type.
 import ./crew { Name }
+import ./game { Pump, Signal }
+import ./hotel { Stroke }
 
-pub type Command = join(crew: Name, name: Name) | start | leave | look | help | quit
+pub type Command =
+  | join(crew: Name, name: Name)
+  | start
+  | signal(Signal)
+  | pump(Pump)
+  | leave
+  | look
+  | help
+  | quit
 
 // What's wrong with a line. It never holds the line, so nothing that was typed is sent back.
-pub type Typo = unknown_command | too_long | bad_join
+pub type Typo = unknown_command | too_long | bad_join | bad_signal | bad_pump
 
 pub fn parse(line: [u8]) -> Command fails Typo {
   text = line.utf8_lossy().lower_ascii()
@@ -12,6 +22,10 @@ pub fn parse(line: [u8]) -> Command fails Typo {
     ["join", crew_name, name] => :join(parse_name(crew_name), parse_name(name))
     ["join", ..] => fail Typo.bad_join
     ["start"] => :start
+    ["signal", word] => :signal(Signal.from_name(word) else fail Typo.bad_signal)
+    ["signal", ..] => fail Typo.bad_signal
+    ["pump", left, right] => :pump(Pump { left: parse_stroke(left), right: parse_stroke(right) })
+    ["pump", ..] => fail Typo.bad_pump
     ["leave"] => :leave
     ["look"] => :look
     ["help"] => :help
@@ -21,6 +35,19 @@ pub fn parse(line: [u8]) -> Command fails Typo {
 }
 
 fn parse_name(word: Str) -> Name { Name.of(word) else fail Typo.bad_join }
+
+fn parse_stroke(word: Str) -> Stroke {
+  number = word.parse_digits(10) else fail Typo.bad_pump
+  Stroke.of(number) else fail Typo.bad_pump
+}
+
+expect parse("signal Low") == :signal(:low)
+expect parse("signal {each("", "412", "low low", "lo")}") fails :bad_signal
+expect parse("pump 0 9") == :pump(Pump { left: 0, right: 9 })
+
+expect parse(
+  "pump {each("", "1", "1 2 3", "10 0", "0 -1", "1 x", "1 {"9".repeat(30)}")}"
+) fails :bad_pump
 
 expect parse("join Ritz Ann_2") == :join("ritz", "ann_2")
 expect parse("join ritz {"a".repeat(16)}") is :join(_, _)

@@ -1,7 +1,7 @@
 // The players who work on one hotel together.
 import random
 import ./deal { CornerCount }
-import ./game { Game, View }
+import ./game { Game, OutOfTurn, Pump, Report, Signal, View }
 
 pub const min_size = 3
 pub const max_size = 6
@@ -13,7 +13,16 @@ fn is_name_byte(byte: u8) -> Bool { byte is 'a'..='z' | '0'..='9' | '-' | '_' }
 
 pub type PlayerId = distinct Int
 pub data Member { id: PlayerId, name: Name }
-pub type Refusal = no_crew | has_crew | crew_is_full | name_is_taken | too_few | job_under_way
+
+pub type Refusal =
+  | no_crew
+  | has_crew
+  | crew_is_full
+  | name_is_taken
+  | too_few
+  | job_under_way
+  | no_job
+  | out_of_turn(OutOfTurn)
 
 pub type Crew { pub readonly members: List<Member> = [], job: Game? = none }
   claim @members.size <= 6
@@ -27,7 +36,9 @@ pub fn Crew.names(self) -> List<Name> { @members.map(member => member.name) }
 
 pub fn Crew.ids(self) -> List<PlayerId> { @members.map(member => member.id) }
 
-pub fn Crew.seat_of(self, id: PlayerId) -> Int {
+pub fn Crew.name_of(self, id: PlayerId) -> Name { @members[@seat_of(id)].name }
+
+fn Crew.seat_of(self, id: PlayerId) -> Int {
   @members.find_where(member => member.id == id) else panic("the player is in this crew")
 }
 
@@ -56,4 +67,25 @@ pub fn Crew.start(edit self, edit rng: random.Rng) fails Refusal {
   if @is_working() { fail Refusal.job_under_way }
   corners = CornerCount.of(@members.size) else fail Refusal.too_few
   @job = Game(deal.leaning_hotel(corners, edit rng))
+}
+
+// Returns true if that was the round's last signal.
+pub fn Crew.signal(edit self, id: PlayerId, signal: Signal) -> Bool fails Refusal {
+  seat = @seat_of(id)
+  edit job = @job else fail Refusal.no_job
+  job.signal(seat, signal) catch why { fail Refusal.out_of_turn(why) }
+}
+
+// Returns a report if that was the round's last pump.
+pub fn Crew.pump(edit self, id: PlayerId, pump: Pump) -> Report? fails Refusal {
+  // The job ends exactly when a report says that it was won or lost.
+  claim if succeeds {
+    (@job is none) == (result is some(report) and report.outcome is not none)
+  }
+
+  seat = @seat_of(id)
+  edit job = @job else fail Refusal.no_job
+  ending = job.pump(seat, pump) catch why { fail Refusal.out_of_turn(why) }
+  if ending?.outcome is not none { @job = none }
+  ending
 }

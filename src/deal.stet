@@ -2,6 +2,8 @@
 import random
 import ./hotel { Hotel, Share, Support, Wall }
 
+const firm_bearing = 200  // No support ever carries more, so only soft ground settles.
+
 pub type CornerCount = Int where 3 <= it <= 6
 
 // The floor rises both ways around the ring from its lowest support. That one stands on soft
@@ -12,7 +14,7 @@ pub fn leaning_hotel(corners: CornerCount, edit rng: random.Rng) -> Hotel {
 
   size = 2 * corners
   lowest = rng.below(size)
-  slope = rng.between(4, 6)
+  slope = rng.between(5, 7)
 
   // This varies widely, so that a height alone doesn't tell a player whether they're high or low.
   base = rng.between(200, 800)
@@ -20,7 +22,7 @@ pub fn leaning_hotel(corners: CornerCount, edit rng: random.Rng) -> Hotel {
   var supports = List<Support>(), walls = List<Wall>()
   for at in 0..size {
     invariant supports.size == at and walls.size == at
-    invariant every wall in walls { wall.cracks == 0 and wall.limit >= 9 }
+    invariant every wall in walls { wall.cracks == 0 and wall.limit >= 10 }
     invariant every i in 0..at {
       0 <= supports[i].height - base - rise(i, lowest, size, slope) <= 3
     }
@@ -29,10 +31,10 @@ pub fn leaning_hotel(corners: CornerCount, edit rng: random.Rng) -> Hotel {
     supports.push(Support {
       height: base + rise(at, lowest, size, slope) + rng.between(0, 3),
       share: Share(rng.between(94, 106)),
-      bearing: if is_soft { rng.between(70, 95) } else { rng.between(125, 160) },
+      bearing: if is_soft { rng.between(70, 95) } else { firm_bearing },
     })
 
-    walls.push(Wall { limit: rng.between(9, 12) })
+    walls.push(Wall { limit: rng.between(10, 12) })
   }
 
   spec opposite = if lowest < corners { lowest + corners } else { lowest - corners }

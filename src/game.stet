@@ -16,8 +16,8 @@ pub data Pump { left: Stroke, right: Stroke }
 
 pub type OutOfTurn = already_signaled | signals_come_first | already_pumped
 
-// What everybody learns when a round ends. There's a sound for each wall.
-pub data Report { round: Int, sounds: List<Sound>, outcome: Outcome? }
+// What everybody learns when a round ends. The lists have an item for each wall.
+pub data Report { round: Int, sounds: List<Sound>, cracks: List<Size>, outcome: Outcome? }
 
 // All that one player may know of a game. The lists have an item for each seat.
 pub data View {
@@ -93,7 +93,13 @@ pub fn Game.pump(edit self, seat: Int, pump: Pump) -> Report? fails OutOfTurn {
   if @pumps.has(none) { return none }
 
   sounds = @building.jack(strokes_of(@pumps))
-  report = Report { round: @round, sounds, outcome: @building.outcome() }
+  report = Report {
+    round: @round,
+    sounds,
+    cracks: @building.cracks(),
+    outcome: @building.outcome(),
+  }
+
   @round += 1
   @signals = List.filled(@signals.size, none)
   @pumps = List.filled(@pumps.size, none)

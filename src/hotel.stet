@@ -5,7 +5,7 @@ const stiffness = 4   // The tonnes that a wall moves to its higher end, for eac
 const max_shift = 45  // The most that one wall moves. Two of them can't take more than a share.
 
 // Ground sinks a millimeter for each such overload, or part of one.
-const tonnes_per_settlement = 10
+const tonnes_per_settlement = 20
 const packing = 2  // Ground bears this many more tonnes for each millimeter that it has sunk.
 
 pub const max_stroke = 9
@@ -48,6 +48,9 @@ pub fn Hotel.new(take supports: List<Support>, take walls: List<Wall>) -> Hotel 
 
 // The number of supports.
 pub fn Hotel.size(self) -> Size { @supports.size }
+
+// How often each wall has cracked, which is no secret, since everybody hears it.
+pub fn Hotel.cracks(self) -> List<Size> { @walls.map(wall => wall.cracks) }
 
 // The player in seat i has supports 2i and 2i + 1.
 pub fn Hotel.corner(self, seat: Int) -> Corner {

@@ -57,7 +57,7 @@ test "the whole floor has to be level, and not just each wall" {
 }
 
 test "ground settles by how far it's overloaded" {
-  (bearing, settled) = each((100, 0), (99, 1), (90, 1), (89, 2), (70, 3))
+  (bearing, settled) = each((100, 0), (99, 1), (80, 1), (79, 2), (59, 3))
   var hotel = hotel_at([20, 20, 20, 20])
   hotel.supports[1].bearing = bearing
   _ = hotel.jack([0, 5, 0, 0])
@@ -73,7 +73,7 @@ test "settling alone can crack a wall" {
 test "soft ground packs until it bears its share" {
   var hotel = hotel_at([20, 20, 20, 20])
   hotel.supports[1].bearing = 70
-  for _ in 0..10 {
+  for _ in 0..20 {
     _ = hotel.jack([0, Stroke(20 - hotel.supports[1].height), 0, 0])
   }
 

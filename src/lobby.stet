@@ -5,6 +5,7 @@ import shared_state { SharedState, Table, Tx, Visitor }
 import tasks
 import ./command { Command }
 import ./crew { Crew, Member, Name, PlayerId, Refusal }
+import ./game { Pump, Signal }
 import ./narrator
 
 pub const max_outbox_size = 64 << 10  // A player who falls further behind is disconnected.
@@ -52,6 +53,8 @@ pub fn Lobby.run(edit self, edit tx: Tx, id: PlayerId, order: Command) fails Ref
   match order {
     :join(crew_name, name) => @join(edit tx, crew_name, Member { id, name })
     :start => @start(edit tx, @crew_of(id))
+    :signal(signal) => @signal(edit tx, id, @crew_of(id), signal)
+    :pump(pump) => @pump(edit tx, id, @crew_of(id), pump)
     :leave => {
       @leave(edit tx, id, @crew_of(id))
       @tell(edit tx, id, narrator.you_left)
@@ -89,6 +92,20 @@ fn Lobby.start(edit self, edit tx: Tx, crew_name: Name) {
   var rng = random.new(Random.bytes(8).load_le64(0))
   @crews.at_to_edit(crew_name).start(edit rng)
   @tell_crew(edit tx, crew_name, narrator.opening(@crews.at(crew_name).names()))
+  @show_everyone(edit tx, crew_name)
+}
+
+fn Lobby.signal(edit self, edit tx: Tx, id: PlayerId, crew_name: Name, signal: Signal) {
+  was_last = @crews.at_to_edit(crew_name).signal(id, signal)
+  @tell_crew(edit tx, crew_name, narrator.signaled(@crews.at(crew_name).name_of(id), signal))
+  if was_last { @tell_crew(edit tx, crew_name, narrator.time_to_pump) }
+}
+
+fn Lobby.pump(edit self, edit tx: Tx, id: PlayerId, crew_name: Name, pump: Pump) {
+  ending = @crews.at_to_edit(crew_name).pump(id, pump)
+  @tell_crew(edit tx, crew_name, narrator.ready(@crews.at(crew_name).name_of(id)))
+  report = ending else return
+  @tell_crew(edit tx, crew_name, narrator.round_report(@crews.at(crew_name).names(), report))
   @show_everyone(edit tx, crew_name)
 }
 

@@ -148,3 +148,74 @@ test "a dropped connection calls the job off, and nobody inherits its gauges" wi
     expect jacks_in(send("bob", "start\n")) == [1, 2]
   })
 }
+
+const trio: List<Text> = ["ann", "bob", "cy"]
+
+// Sends each of the trio's lines in turn, and returns all that each then has been sent.
+fn play(lines: [Text]) -> List<Text> {
+  var heard = List.filled_by(3, seat => send(trio[seat], "{lines[seat]}\n"))
+  for seat, edit text in heard { text.add(receive(trio[seat])) }
+  heard
+}
+
+fn start_trio() {
+  gather("ritz", trio)
+  _ = play(["start", "", ""])
+}
+
+test "a round is a signal each, and then strokes that nobody else hears" with scenarios {
+  with_server(() => {
+    start_trio()
+    expect send("ann", "pump 1 1\n") == "Sorry, everybody signals before anybody pumps.\n"
+    expect send("ann", "signal 412\n").starts_with("Sorry, the signals are: low, high,")
+    expect send("ann", "signal easy\n") == "ann signals easy: \"Go easy, everybody.\"\n"
+    expect send("ann", "signal low\n") == "Sorry, you have had your signal for this round.\n"
+    expect send("ann", "look\n").ends_with("Waiting for bob, cy.\n")
+    expect receive("bob") == "ann signals easy: \"Go easy, everybody.\"\n"
+    for heard in play(["", "signal quiet", "signal low"]) {
+      expect heard.ends_with("The signals are in. Now type pump LEFT RIGHT, each from 0 to 9 mm.\n")
+    }
+
+    before = send("bob", "look\n")
+    expect play(["pump 2 1", "", ""]) == List.filled(3, Text("ann is ready.\n"))
+    expect send("ann", "pump 0 0\n") == "Sorry, you have chosen your strokes for this round.\n"
+    expect send("bob", "look\n") == before
+    for seat, heard in play(["", "pump 0 0", "pump 0 0"]) {
+      expect heard.contains("Heave!") and heard.contains("Round 2.")
+      expect jacks_in(heard) == [2 * seat + 1, 2 * seat + 2]
+    }
+  })
+}
+
+test "players who all move at once play exactly one round" with scenarios {
+  with_server(() => {
+    start_trio()
+    heard = simulate(only: [], () => {
+      _ = tasks.map(trio, name => send(name, "signal quiet\n"))
+      tasks.map(trio, name => send(name, "pump 1 1\n") + receive(name))
+    })
+
+    for seat, text in heard {
+      expect text.count("is ready.") == 3 and text.count("Heave!") == 1
+      expect jacks_in(text) == [2 * seat + 1, 2 * seat + 2]
+    }
+  })
+}
+
+test "a reckless crew brings a wall down, and can start again" with scenarios {
+  with_server(() => {
+    start_trio()
+    var story = ""
+    for _ in 0..6 {
+      _ = play(["signal lift", "signal easy", "signal easy"])
+      story.add(play(["pump 9 0", "pump 0 0", "pump 0 0"])[2])
+      if story.contains("THE HOTEL IS LOST") { break }
+    }
+
+    expect story.contains("CRACK! Wall 1-2 (ann) splits, and")
+    expect story.contains("gives way!\n")
+    expect jacks_in(story.cut_text("THE HOTEL IS LOST").1 else panic("it stands")).is_empty()
+    expect send("cy", "signal low\n") == "Sorry, the job hasn't started. Type start.\n"
+    expect send("cy", "start\n").contains("Round 1.")
+  })
+}

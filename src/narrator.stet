@@ -1,7 +1,7 @@
 // All the words that players read. Each text here is whole lines, without the last line ending.
 import ./command { Typo }
 import ./crew { Name, Refusal }
-import ./game { View }
+import ./game { Report, Signal, View }
 import ./hotel { Gauge, Wall }
 
 pub const welcome = """
@@ -14,6 +14,8 @@ pub const help = """
   Commands:
     join CREW NAME    join a crew, or found it
     start             start the job, once your crew has three to six
+    signal WORD       pass your one signal of the round
+    pump LEFT RIGHT   secretly raise your two jacks, by 0 to 9 mm each
     look              see where things stand
     leave             leave your crew, which calls off its job
     help              show this page
@@ -23,11 +25,18 @@ pub const help = """
 pub const goodbye = "Goodbye."
 pub const fell_behind = "You fell too far behind in reading. Goodbye."
 
+const pump_usage = "type pump LEFT RIGHT, each from 0 to {hotel.max_stroke} mm."
+pub const time_to_pump = "The signals are in. Now {pump_usage}"
+
+fn signal_names() -> Text { Signal.all.map(signal => signal.name).join(", ") }
+
 pub fn typo(mistake: Typo) -> Text {
   reason = match mistake {
     :unknown_command => "that isn't a command. Type help for the list."
     :too_long => "that line is too long."
     :bad_join => "type join CREW NAME. Each is 1 to 16 letters, digits, - or _."
+    :bad_signal => "the signals are: {signal_names()}."
+    :bad_pump => "{pump_usage}"
   }
 
   "Sorry, {reason}"
@@ -41,6 +50,10 @@ pub fn refusal(why: Refusal) -> Text {
     :name_is_taken => "somebody in that crew has that name."
     :too_few => "it takes at least {crew.min_size} to work the jacks."
     :job_under_way => "that crew is in the middle of a job."
+    :no_job => "the job hasn't started. Type start."
+    :out_of_turn(:already_signaled) => "you have had your signal for this round."
+    :out_of_turn(:signals_come_first) => "everybody signals before anybody pumps."
+    :out_of_turn(:already_pumped) => "you have chosen your strokes for this round."
   }
 
   "Sorry, {reason}"
@@ -83,7 +96,69 @@ pub fn situation(names: [Name], view: View) -> Text {
     wall_line(names, left + 1, corner.right_wall),
   ]
 
+  (lines + progress(names, view)).join("\n")
+}
+
+// Lists the round's signals so far, and says whose move it is.
+fn progress(names: [Name], view: View) -> List<Text> {
+  var lines = List<Text>(), awaited = List<Name>()
+  is_signaling = view.signals.has(none)
+  for seat, name in names {
+    if view.signals[seat] is some(signal) { lines.push(signaled(name, signal)) }
+    has_moved = if is_signaling { view.signals[seat] is not none } else { view.has_pumped[seat] }
+    if not has_moved { awaited.push(name) }
+  }
+
+  lines.push(
+    if not awaited.has(names[view.seat]) {
+      "Waiting for {awaited.join(", ")}."
+    } else if is_signaling {
+      "Type signal and one of: {signal_names()}."
+    } else {
+      time_to_pump
+    }
+  )
+  lines
+}
+
+pub fn signaled(name: Name, signal: Signal) -> Text {
+  "{name} signals {signal.name}: \"{signal.meaning}\""
+}
+
+pub fn ready(name: Name) -> Text { "{name} is ready." }
+
+pub fn round_report(names: [Name], report: Report) -> Text {
+  var lines: List<Text> = ["", "Heave!"]
+  for at, sound in report.sounds {
+    match sound {
+      :silence => {}
+      :creak => lines.push("Wall {wall_name(names, at)} creaks.")
+      :crack => lines.push("CRACK! Wall {wall_name(names, at)} {damage(report.cracks[at])}")
+    }
+  }
+
+  if report.sounds.all(sound => sound is :silence) { lines.push("The walls are quiet.") }
+  rounds = report.round.with_noun("round", "rounds")
+  match report.outcome {
+    none => {}
+    some(:level) => {
+      lines.push("THE FLOOR IS LEVEL! Upstairs, the piano rolls to a stop.")
+      lines.push(
+        "You did it in {rounds}, with {report.cracks.sum().with_noun("crack", "cracks")}.\n"
+      )
+    }
+    some(:collapsed) => {
+      lines.push("THE HOTEL IS LOST, after {rounds}. You scramble out, just ahead of the piano.\n")
+    }
+  }
+
   lines.join("\n")
+}
+
+table damage(cracks: Size) -> Str {
+  0..=1 => "splits, and plaster patters down."
+  2     => "splits again. One more and it goes."
+  else  => "gives way!"
 }
 
 fn gauge_line(at: Int, gauge: Gauge) -> Text {
@@ -92,8 +167,8 @@ fn gauge_line(at: Int, gauge: Gauge) -> Text {
 }
 
 fn wall_line(names: [Name], at: Int, wall: Wall) -> Text {
-  damage = if wall.cracks > 0 { ", {wall.cracks.with_noun("crack", "cracks")}" } else { "" }
-  "    | wall {wall_name(names, at)}: limit {wall.limit} mm{damage}"
+  scars = if wall.cracks > 0 { ", {wall.cracks.with_noun("crack", "cracks")}" } else { "" }
+  "    | wall {wall_name(names, at)}: limit {wall.limit} mm{scars}"
 }
 
 // Players count the jacks from 1.
