@@ -1,8 +1,8 @@
 // The building. Its supports stand in a ring, and wall i runs from support i to the next one.
 // Heights are in millimeters, and loads in tonnes.
 
-const stiffness = 4   // The tonnes that a wall moves to its higher end, for each millimeter.
-const max_shift = 45  // The most that one wall moves. Two of them can't take more than a share.
+pub const stiffness = 4  // The tonnes that a wall moves to its higher end, for each millimeter.
+const max_shift = 45     // The most that one wall moves. Two of them can't take more than a share.
 
 // Ground sinks a millimeter for each such overload, or part of one.
 const tonnes_per_settlement = 20

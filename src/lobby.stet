@@ -60,7 +60,7 @@ pub fn Lobby.run(edit self, edit tx: Tx, id: PlayerId, order: Command) fails Ref
       @tell(edit tx, id, narrator.you_left)
     }
     :look => @show_situation(edit tx, id, @crew_of(id))
-    :help => @tell(edit tx, id, narrator.help)
+    :help => @tell(edit tx, id, narrator.help())
     :quit => {
       @tell(edit tx, id, narrator.goodbye)
       @players.at_to_edit(id).outbox.is_last = true

@@ -16,7 +16,8 @@ fn receive(connection: Str) -> Text { send(connection, "") }
 test "a player is greeted, gets help and quits" with scenarios {
   with_server(() => {
     expect receive("ann").starts_with("LEVEL THE OLD HOTEL\n")
-    expect send("ann", "Help\r\n").contains("Commands:\n")
+    help = send("ann", "Help\r\n")
+    expect help.contains("Commands:\n") and help.contains("  sinking           My ground is")
 
     reply = write_bytes("ann", "quit\nhelp\n", 1s)
     expect reply.bytes() == "Goodbye.\n"
@@ -109,7 +110,7 @@ test "of three who want the last place at once, one gets it" with scenarios {
 
 // The numbers of the jacks whose gauges are in the text.
 fn jacks_in(text: Str) -> List<Int> {
-  text.lines().filter_map(line => (try line.strip_prefix("  JACK ")).cut(':').0.to_int())
+  text.lines().filter_map(line => (try line.strip_prefix("  JACK ")).cut(' ').0.to_int())
 }
 
 test "a job starts with three to six, and each sees only their own jacks" with scenarios {
@@ -217,5 +218,32 @@ test "a reckless crew brings a wall down, and can start again" with scenarios {
     expect jacks_in(story.cut_text("THE HOTEL IS LOST").1 else panic("it stands")).is_empty()
     expect send("cy", "signal low\n") == "Sorry, the job hasn't started. Type start.\n"
     expect send("cy", "start\n").contains("Round 1.")
+  })
+}
+
+// The number after `label` on each gauge in the text.
+fn readings(text: Str, label: Str) -> List<Int> {
+  gauges = text.lines().filter(line => line.starts_with("  JACK "))
+  gauges.filter_map(line => (try line.cut_text("{label} ").1).cut(' ').0.to_int())
+}
+
+test "a crew that compares gauges levels the floor, and its loads always add up" with scenarios {
+  with_server(() => {
+    start_trio()
+    var screens = play(["look", "look", "look"])
+    weight = readings(screens.join(""), "load").sum()
+    for _ in 0..20 {
+      expect readings(screens.join(""), "load").sum() == weight
+      heights = readings(screens.join(""), "height")
+      top = heights.max() else panic("no gauges")
+      strokes = heights.map(height => min(top - height, 9))
+      _ = play(["signal low", "signal low", "signal low"])
+      screens = play(List.filled_by(3, seat => "pump {strokes[2 * seat]} {strokes[2 * seat + 1]}"))
+      if screens[0].contains("THE FLOOR IS LEVEL!") { break }
+    }
+
+    for screen in screens {
+      expect screen.contains("THE FLOOR IS LEVEL!") and jacks_in(screen).is_empty()
+    }
   })
 }

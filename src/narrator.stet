@@ -10,17 +10,31 @@ pub const welcome = """
   Type join CREW NAME to meet your friends, as in: join ritz ann. Or type help.
   """
 
-pub const help = """
-  Commands:
-    join CREW NAME    join a crew, or found it
-    start             start the job, once your crew has three to six
-    signal WORD       pass your one signal of the round
-    pump LEFT RIGHT   secretly raise your two jacks, by 0 to 9 mm each
-    look              see where things stand
-    leave             leave your crew, which calls off its job
-    help              show this page
-    quit              hang up
+pub fn help() -> Text {
+  signals = Signal.all.map(signal => "  {signal.name.pad_end(18)}{signal.meaning}")
   """
+    The hotel stands on a ring of jacks, with a wall between each two. You work two jacks,
+    and only you see their gauges. Win by getting every jack within {hotel.level_tolerance} mm of every other.
+    Each round, everybody passes one signal. Then everybody pumps, in secret and all at once.
+      - On a flat floor a jack carries about 100 t. It takes {hotel.stiffness} t from a neighbor for each mm
+        that it stands above it. So a light jack is low, and a heavy one is high.
+      - Soft ground sinks under too much load, and slowly packs firm.
+      - A wall creaks as the difference between its jacks nears its limit. It cracks in
+        each round that ends past the limit, and at {hotel.fatal_cracks} cracks it gives way.
+      - Jacks only go up.
+    Commands:
+      join CREW NAME    join a crew, or found it
+      start             start the job, once your crew has three to six
+      signal WORD       pass your one signal of the round
+      pump LEFT RIGHT   raise your two jacks, by 0 to {hotel.max_stroke} mm each
+      look              see where things stand
+      leave             leave your crew, which calls off its job
+      help              show this page
+      quit              hang up
+    Signals:
+    {signals.join("\n")}
+    """
+}
 
 pub const goodbye = "Goodbye."
 pub const fell_behind = "You fell too far behind in reading. Goodbye."
@@ -163,7 +177,7 @@ table damage(cracks: Size) -> Str {
 
 fn gauge_line(at: Int, gauge: Gauge) -> Text {
   sinking = if gauge.settled > 0 { ", the ground sank {gauge.settled} mm" } else { "" }
-  "  JACK {at + 1}: height {gauge.height} mm, load {gauge.load} t{sinking}"
+  "  JACK {at + 1} ({if at % 2 == 0 { "left" } else { "right" }}): height {gauge.height} mm, load {gauge.load} t{sinking}"
 }
 
 fn wall_line(names: [Name], at: Int, wall: Wall) -> Text {
