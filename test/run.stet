@@ -1,0 +1,78 @@
+// Runs the built server on real sockets. Fifty full crews play at once until their walls give way,
+// and one player sends a line of 10 MB.
+import exec
+import net
+import settings
+
+const crews = 50
+const crew_size = 6
+
+// Reads until one of the endings has arrived, and returns all that came.
+fn read_until(client: net.Conn, endings: [Text]) -> Text {
+  var text = ""
+  while not endings.any(ending => text.contains(ending)) {
+    text.add((client.next() else panic("the server hung up")).utf8_lossy())
+  }
+
+  text
+}
+
+// Returns the load on each jack, and checks that the player was shown only their own two.
+fn loads_in(screen: Str, seat: Int) -> List<Int> {
+  gauges = screen.lines().filter_map(line => line.strip_prefix("  JACK "))
+  jacks = gauges.filter_map(gauge => gauge.cut(' ').0.to_int())
+  if jacks != [2 * seat + 1, 2 * seat + 2] { panic("a player saw the wrong gauges") }
+  gauges.map(gauge => gauge.cut_text("load ").1?.cut(' ').0.to_int() else panic("no load"))
+}
+
+// Plays a round in which only the first player pumps. Returns false if the job was over.
+fn play_round(players: [net.Conn], edit weight: Int?) -> Bool {
+  screens = players.map(player => read_until(player, ["Type signal", "IS LOST"]))
+  if screens.all(screen => screen.contains("IS LOST")) { return false }
+
+  total = List.filled_by(crew_size, seat => loads_in(screens[seat], seat).sum()).sum()
+  if weight is some(known) and known != total { panic("the loads don't add up") }
+  weight = total
+
+  for player in players { player.add("signal quiet\n".bytes) }
+  for player in players { _ = read_until(player, ["The signals are in."]) }
+  for seat, player in players { player.add("pump {if seat == 0 { 9 } else { 0 }} 0\n".bytes) }
+  true
+}
+
+fn main() {
+  program = Env.get("PROGRAM") else panic("PROGRAM isn't set")
+  port = settings.port("PORT") else panic("PORT isn't set")
+  command = exec.any_program(program, ["--listen", "127.0.0.1:{port}"])
+  :started(server) = exec.start(command, exec.Start { output: :pipe, error: :inherit })
+    else panic("the server didn't start")
+  if Exec.stream(server, :output)?.next() is none { panic("the server didn't start") }
+
+  var teams = List<List<net.Conn>>()
+  for team in 0..crews {
+    var players = List<net.Conn>()
+    for seat in 0..crew_size {
+      player = net.connect("127.0.0.1", port)
+      player.add("join crew-{team} p{seat}\n".bytes)
+      _ = read_until(player, ["p{seat} joins"])
+      players.push(player)
+    }
+
+    players[0].add("start\n".bytes)
+    teams.push(players)
+  }
+
+  rambler = net.connect("127.0.0.1", port)
+  rambler.add("{"x".repeat(10 << 20)}\nquit\n".bytes)
+  if not read_until(rambler, ["Goodbye."]).contains("too long") { panic("a long line got through") }
+
+  var weights: List<Int?> = List.filled(crews, none), is_playing = List.filled(crews, true)
+  for _ in 0..40 {
+    for team, players in teams {
+      if is_playing[team] { is_playing[team] = play_round(players, edit weights[team]) }
+    }
+  }
+
+  if is_playing.has(true) { panic("a wall never gave way") }
+  if exec.stop(server, :term, 10s) is not :exited(0) { panic("the server didn't stop cleanly") }
+}
