@@ -84,7 +84,24 @@ pub fn Game.pump(edit self, seat: Int, pump: Pump) -> Report? fails OutOfTurn {
     identical(self, Game { ..old self, pumps: @pumps }) and @pumps[seat] == pump
   }
 
-  claim if succeeds and result is some(report) { report.outcome == @building.outcome() }
+  // Then each jack has had its own player's stroke, and the report is true of the hotel that's
+  // left.
+  claim if succeeds and result is some(report) {
+    report.outcome == @building.outcome()
+      and report.sounds.size == @building.size()
+      and every wall, sound in report.sounds {
+        (sound is :crack) == @building.is_overstrained(wall)
+      }
+  }
+
+  claim if succeeds and result is not none {
+    every at, earlier in old @pumps {
+      chosen = earlier else pump
+      @building.pumped_since(old @building, 2 * at) == chosen.left
+        and @building.pumped_since(old @building, 2 * at + 1) == chosen.right
+    }
+  }
+
   claim @building.weight == (old @building).weight
 
   if @signals.has(none) { fail OutOfTurn.signals_come_first }

@@ -148,7 +148,7 @@ fn Hotel.load(self, at: Int) -> Int {
   own.share + weight_taken(own, @supports[@next(at)]) + weight_taken(own, @supports[@previous(at)])
 }
 
-spec fn Hotel.is_overstrained(self, wall: Int) -> Bool {
+pub spec fn Hotel.is_overstrained(self, wall: Int) -> Bool {
   if not 0 <= wall < @walls.size { return false }
   near = @supports[wall].height
   far = @supports[if wall + 1 == @supports.size { 0 } else { wall + 1 }].height
@@ -157,6 +157,12 @@ spec fn Hotel.is_overstrained(self, wall: Int) -> Bool {
 
 spec fn Hotel.has_fallen(self) -> Bool {
   any wall in @walls { wall.cracks >= 3 }
+}
+
+// How far a support has been pumped since `before`, whatever the ground then gave back.
+pub spec fn Hotel.pumped_since(self, before: Hotel, at: Int) -> Int {
+  if not (0 <= at < @supports.size and at < before.supports.size) { return 0 }
+  @supports[at].height + @supports[at].settled - before.supports[at].height
 }
 
 // No wall has a crack, or is past its limit.
