@@ -14,3 +14,15 @@
 5. I get one signal a round, from the fixed set, and all the signals come before any stroke.
 6. We win only when the floor is level, and lose only when a wall gives way.
 7. No hotel is already won, or already cracking, when we get it.
+
+## Other rules that a player would notice
+- Jacks only go up, and a game has no limit on its rounds and no clock on its turns.
+- On a flat floor each support carries a hidden 94 to 106 t, so a load is only a rough guide to the neighbors. One wall moves at most 45 t.
+- The lowest support, and about a quarter of the others, start on soft ground that bears 70 to 95 t. It sinks 1 mm a round for each 20 t of overload or part of that, and bears 2 t more for each millimeter that it sinks. Other ground never settles.
+- A wall's limit is 10 to 12 mm. It creaks past two thirds of that, and cracks again in each round that ends past it.
+- Signals are heard as they're sent. A signal or a pump can't be taken back.
+- The whole crew hears creaks and cracks, but only a jack's own player hears that it settled. Gauges stay secret after the game too.
+- Anybody who knows a crew's name may join it between jobs, and any member may start one. Seats go in order of joining. The crew stays together when a job ends.
+- Names are 1 to 16 letters, digits, `-` or `_`. Everything typed is read as lower case.
+- A mistyped line, or one over 256 bytes, is refused and the connection stays open, since hanging up would end the crew's game. A connection that begins as HTTP is closed.
+- A player who sends nothing for 30 minutes, or falls 64 KB behind in reading, is disconnected.
