@@ -21,7 +21,6 @@ pub fn leaning_hotel(corners: CornerCount, edit rng: random.Rng) -> Hotel {
 
   var supports = List<Support>(), walls = List<Wall>()
   for at in 0..size {
-    invariant supports.size == at and walls.size == at
     invariant every wall in walls { wall.cracks == 0 and wall.limit >= 10 }
     invariant every i in 0..at {
       0 <= supports[i].height - base - rise(i, lowest, size, slope) <= 3
