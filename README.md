@@ -32,13 +32,13 @@ A jack carries about 100 t on a flat floor, and takes 4 t from a neighbor for ea
 - The loads on the gauges add up to the building's weight, which never changes during a game, and no load is negative.
 - Nothing moves until everybody has chosen. Then each jack rises by its own player's stroke, less what its ground settled, and ground settles exactly when it's overloaded.
 - A wall cracks in a round exactly when its supports differ by more than its limit after all of that.
-- A player's view of the game holds their own two gauges. It depends on other supports only through the load on the player's own and the cracks in their walls, and not at all on strokes that haven't been applied yet.
+- A player's view of the game holds their own two gauges. It depends on other supports only through the load on the player's own and the cracks that everybody hears, and not at all on strokes that haven't been applied yet.
 - A player gets one signal and one pump a round, and nobody pumps until everybody has signaled.
 - A game is lost exactly when a round leaves a wall with three cracks, and otherwise won exactly when it leaves the floor level.
-- A game has three to six players, and starts with no wall past its limit and a floor that isn't level.
+- A game has three to six players, and a newly dealt hotel has no wall past its limit and a floor that isn't level.
 
 ## What's only tested
-- That each view goes to its own player's connection, and that the words match it.
+- That each connection moves for its own seat and is sent that seat's view, and that the words match the view and the round's report.
 - Reading commands, joining and leaving, creaks, how far ground settles, timeouts and shutdown.
 - That the game is fair. At each crew size, bots that use only their own gauges and the signals win at least 90 games of 100, and bots that pump at random lose at least 95.
 - That the built server carries fifty full crews at once.

@@ -81,7 +81,9 @@ pub fn Game.pump(edit self, seat: Int, pump: Pump) -> Report? fails OutOfTurn {
   }
 
   claim if succeeds and result is none {
-    identical(self, Game { ..old self, pumps: @pumps }) and @pumps[seat] == pump
+    identical(self, Game { ..old self, pumps: @pumps })
+      and @pumps[seat] == pump
+      and every other in 0..@pumps.size { other == seat or @pumps[other] == (old @pumps)[other] }
   }
 
   // Then each jack has had its own player's stroke, and the report is true of the hotel that's
@@ -100,6 +102,10 @@ pub fn Game.pump(edit self, seat: Int, pump: Pump) -> Report? fails OutOfTurn {
       @building.pumped_since(old @building, 2 * at) == chosen.left
         and @building.pumped_since(old @building, 2 * at + 1) == chosen.right
     }
+  }
+
+  claim if succeeds and result is not none {
+    @signals.all(signal => signal is none) and @pumps.all(next => next is none)
   }
 
   claim @building.weight == (old @building).weight
