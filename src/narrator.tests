@@ -1,0 +1,130 @@
+// Every number in these cases is different, so that none can stand in for another.
+import ./hotel { Corner, Outcome, Sound }
+
+const names: List<Name> = ["ann", "bob", "cy"]
+
+fn view_from(seat: Int, signals: List<Signal?>, has_pumped: List<Bool>) -> View {
+  corner = Corner {
+    left: Gauge { height: 676, load: 41, settled: 3 },
+    right: Gauge { height: 684, load: 112, settled: 0 },
+    left_wall: Wall { limit: 10, cracks: 2 },
+    middle_wall: Wall { limit: 11 },
+    right_wall: Wall { limit: 12, cracks: 1 },
+  }
+
+  View { seat, round: 7, corner, signals, has_pumped }
+}
+
+test "a corner is shown in order around the ring, with every reading" {
+  expect situation(names, view_from(0, [none, none, none], [false, false, false])) == """
+
+    Round 7. Your corner:
+        | wall 6-1 (cy to ann): limit 10 mm, 2 cracks
+      JACK 1 (left): height 676 mm, load 41 t, the ground sank 3 mm
+        | wall 1-2 (ann): limit 11 mm
+      JACK 2 (right): height 684 mm, load 112 t
+        | wall 2-3 (ann to bob): limit 12 mm, 1 crack
+    Type signal and one of: low, high, even, lift, easy, sinking, quiet.
+    """
+}
+
+test "the last corner closes the ring, and the round's signals follow it" {
+  expect situation(names, view_from(2, [:high, none, :sinking], [false, false, false])) == """
+
+    Round 7. Your corner:
+        | wall 4-5 (bob to cy): limit 10 mm, 2 cracks
+      JACK 5 (left): height 676 mm, load 41 t, the ground sank 3 mm
+        | wall 5-6 (cy): limit 11 mm
+      JACK 6 (right): height 684 mm, load 112 t
+        | wall 6-1 (cy to ann): limit 12 mm, 1 crack
+    ann signals high: "I think I'm high, so I'm waiting for you."
+    cy signals sinking: "My ground is giving way."
+    Waiting for bob.
+    """
+}
+
+test "once the signals are in, a player is asked to pump, or told who hasn't" {
+  (seat, last_line) = each(
+    (0, "The signals are in. Now type pump LEFT RIGHT, each from 0 to 9 mm."),
+    (1, "Waiting for ann, cy."),
+  )
+  view = view_from(seat, [:low, :low, :low], [false, true, false])
+  expect situation(names, view).ends_with("so I'm coming up.\"\n{last_line}")
+}
+
+test "a single millimeter of settling is shown" {
+  expect gauge_line(3, Gauge { height: 200, load: 99, settled: 1 })
+    == "  JACK 4 (right): height 200 mm, load 99 t, the ground sank 1 mm"
+}
+
+test "a report names each wall that creaked or cracked, and no other" {
+  report = Report {
+    round: 4,
+    sounds: [:silence, :creak, :crack, :silence, :crack, :creak],
+    cracks: [1, 0, 1, 2, 2, 1],
+    outcome: none,
+  }
+
+  expect round_report(names, report) == """
+
+    Heave!
+    Wall 2-3 (ann to bob) creaks.
+    CRACK! Wall 3-4 (bob) splits, and plaster patters down.
+    CRACK! Wall 5-6 (cy) splits again. One more and it goes.
+    Wall 6-1 (cy to ann) creaks.
+    """
+}
+
+test "a report says how the job ended" {
+  won = Report {
+    round: 9,
+    sounds: List.filled(6, Sound.silence),
+    cracks: [1, 0, 0, 2, 0, 1],
+    outcome: Outcome.level,
+  }
+
+  expect round_report(names, won) == """
+
+    Heave!
+    The walls are quiet.
+    THE FLOOR IS LEVEL! Upstairs, the piano rolls to a stop.
+    You did it in 9 rounds, with 4 cracks.
+
+    """
+
+  lost = Report {
+    round: 5,
+    sounds: [:silence, :silence, :silence, :crack, :silence, :silence],
+    cracks: [1, 0, 0, 3, 0, 0],
+    outcome: Outcome.collapsed,
+  }
+
+  expect round_report(names, lost) == """
+
+    Heave!
+    CRACK! Wall 4-5 (bob to cy) gives way!
+    THE HOTEL IS LOST, after 5 rounds. You scramble out, just ahead of the piano.
+
+    """
+}
+
+test "the opening says whose jacks are whose, and what counts as level" {
+  expect opening(names) == """
+
+    You crawl in under the old hotel. Somewhere overhead, a piano rolls across the ballroom.
+    The jacks stand in a ring: ann 1-2, bob 3-4, cy 5-6.
+    Bring them all within 3 mm of each other before a wall gives way.
+    """
+}
+
+test "help gives the game's real numbers" {
+  expect help().contains(each("within 3 mm", "takes 4 t", "at 3 cracks", "by 0 to 9 mm"))
+}
+
+expect roster(names[..1]) == "Crew: ann. You need 2 more."
+expect roster(names[..2]) == "Crew: ann, bob. You need 1 more."
+expect roster(names) == "Crew: ann, bob, cy. Type start when all are here."
+
+expect typo(:bad_join) == "Sorry, type join CREW NAME. Each is 1 to 16 letters, digits, - or _."
+expect typo(:bad_pump) == "Sorry, type pump LEFT RIGHT, each from 0 to 9 mm."
+expect typo(:bad_signal) == "Sorry, the signals are: low, high, even, lift, easy, sinking, quiet."
