@@ -1,6 +1,10 @@
 // These tests run the real main on a simulated network and clock.
+import random
 import tasks
 import server/scenarios { checkpoint, close, send_sigterm, wait, write_bytes }
+import ./deal { CornerCount }
+import ./game { Signal }
+import ./referee { Referee, readings, signal_prompt }
 
 fn with_server(scenario: fn()) {
   scenarios.run(main, settings: ["--listen", "127.0.0.1:8090"], scenario)
@@ -221,20 +225,14 @@ test "a reckless crew brings a wall down, and can start again" with scenarios {
   })
 }
 
-// The number after `label` on each gauge in the text.
-fn readings(text: Str, label: Str) -> List<Int> {
-  gauges = text.lines().filter(line => line.starts_with("  JACK "))
-  gauges.filter_map(line => (try line.cut_text("{label} ").1).cut(' ').0.to_int())
-}
-
 test "a crew that compares gauges levels the floor, and its loads always add up" with scenarios {
   with_server(() => {
     start_trio()
     var screens = play(["look", "look", "look"])
-    weight = readings(screens.join(""), "load").sum()
+    weight = readings(screens, "load").sum()
     for _ in 0..20 {
-      expect readings(screens.join(""), "load").sum() == weight
-      heights = readings(screens.join(""), "height")
+      expect readings(screens, "load").sum() == weight
+      heights = readings(screens, "height")
       top = heights.max() else panic("no gauges")
       strokes = heights.map(height => min(top - height, 9))
       _ = play(["signal low", "signal low", "signal low"])
@@ -245,5 +243,80 @@ test "a crew that compares gauges levels the floor, and its loads always add up"
     for screen in screens {
       expect screen.contains("THE FLOOR IS LEVEL!") and jacks_in(screen).is_empty()
     }
+  })
+}
+
+// Sends one player's line, and returns what each of the crew was sent for it.
+fn move(names: [Text], seat: Int, line: Str) -> List<Text> {
+  own = send(names[seat], "{line}\n")
+  names.map(name => if name == names[seat] { own } else { receive(name) })
+}
+
+// Everybody signals, in any order. Returns what was heard, in the order of the seats.
+fn pass_signals(names: [Text], referee: Referee, edit rng: random.Rng) -> Text {
+  var heard = List.filled(names.size, Text(""))
+  for turn, seat in rng.sample(List.filled_by(names.size, at => at), names.size) {
+    expect send(names[seat], "look\n") == referee.corner(seat) + heard.join("") + signal_prompt
+    signal = Signal.all[rng.below(Signal.all.size)]
+    heard[seat] = "{names[seat]} signals {signal.name}: \"{signal.meaning}\"\n"
+    news = heard[seat] + if turn == names.size - 1 { pump_prompt } else { "" }
+    expect move(names, seat, "signal {signal.name}") == names.map(_ => news)
+    expect send(names[seat], "signal low\n") == "Sorry, you have had your signal for this round.\n"
+  }
+
+  heard.join("")
+}
+
+const pump_prompt = "The signals are in. Now type pump LEFT RIGHT, each from 0 to 9 mm.\n"
+
+fn play_refereed_round(names: [Text], strokes: [Int], edit referee: Referee, edit rng: random.Rng) {
+  signals = pass_signals(names, referee, edit rng)
+  for turn, seat in rng.sample(List.filled_by(names.size, at => at), names.size) {
+    expect send(names[seat], "look\n") == referee.corner(seat) + signals + pump_prompt
+    heard = move(names, seat, "pump {strokes[2 * seat]} {strokes[2 * seat + 1]}")
+    ready = "{names[seat]} is ready.\n"
+    if turn < names.size - 1 {
+      expect heard == names.map(_ => ready)
+      expect send(names[seat], "pump 9 9\n")
+        == "Sorry, you have chosen your strokes for this round.\n"
+    } else {
+      expect heard.all(text => text.starts_with(ready))
+      referee.judge(strokes, heard.map(text => Text(text.trim_prefix(ready))))
+    }
+  }
+}
+
+// Every byte is compared, so a line that gave away a gauge or a stroke would fail, however worded.
+test "in a whole game, each player is sent just what a referee would tell them" (
+  size: CornerCount,
+  seed: u32,
+) with scenarios {
+  is_careful = each(true, false)
+  names = List.filled_by(size, seat => "p{seat}")
+  with_server(() => {
+    var rng = random.new(seed)
+    gather("savoy", trio)
+    _ = play(["start", "", ""])
+    _ = receive("stranger")
+    gather("ritz", names)
+    screens = move(names, rng.below(size), "start")
+    var referee = Referee(names, screens)
+    for seat, screen in screens { expect screen == referee.first_screen(seat) }
+
+    for round in 0..40 {
+      top = referee.heights().max() else panic("no gauges")
+      strokes = if is_careful and round > 0 {
+        referee.heights().map(height => min(top - height, 9))
+      } else {
+        List.filled_by(2 * size, _ => rng.below(10))
+      }
+
+      play_refereed_round(names, strokes, edit referee, edit rng)
+      if referee.is_over() { break }
+    }
+
+    expect referee.is_over()
+    for name in names { expect send(name, "look\n") == referee.roster() }
+    for outsider in trio + ["stranger"] { expect receive(outsider) == "" }
   })
 }

@@ -1,0 +1,182 @@
+// A referee who stands behind all the players, and works out each word that they should be sent.
+// It's written from SPEC.md and NOTES.md. Keep it apart from the game's code, and import none.
+
+// Ground is soft, and bears 70 to 95 t, or else it never settles.
+const bearings: List<Int> = List.filled_by(26, i => 70 + i) + [1_000_000]
+
+// No gauge shows what the ground bears, so `may_bear` has all that fits how it has sunk so far.
+data Jack { height: Int, share: Int = 0, sank: Int = 0, may_bear: List<Int> = bearings }
+
+pub type Referee {
+  names: List<Text>,
+  jacks: List<Jack>,
+  limits: List<Int>,
+  cracks: List<Int>,
+  round: Int = 1,
+}
+
+fn number_after(line: Str, label: Str) -> Int? {
+  (try line.cut_text("{label} ").1).cut(' ').0.to_int()
+}
+
+// The number after `label` on each gauge in the screens, or 0 if a gauge doesn't have it.
+pub fn readings(screens: [Text], label: Str) -> List<Int> {
+  lines = screens.flat_map(screen => screen.lines().filter(line => line.starts_with("  JACK ")))
+  lines.map(line => number_after(line, label) else 0)
+}
+
+// Learns the hotel from the first screen that each player was sent.
+pub fn Referee.new(names: [Text], screens: [Text]) -> Referee {
+  var referee = Referee {
+    names: copy names,
+    jacks: readings(screens, "height").map(height => Jack { height }),
+    limits: screens.flat_map(
+      screen => copy screen.lines().filter_map(line => number_after(line, "limit"))[1..]
+    ),
+    cracks: List.filled(2 * names.size, 0),
+  }
+
+  for at, load in readings(screens, "load") { referee.jacks[at].share = load - referee.load(at) }
+  expect referee.jacks.all(jack => 94 <= jack.share <= 106)
+  expect referee.limits.all(limit => 10 <= limit <= 12)
+  for wall, limit in referee.limits { expect referee.gap(wall) <= limit }
+  expect not referee.is_over()
+  referee
+}
+
+pub fn Referee.heights(self) -> List<Int> { @jacks.map(jack => jack.height) }
+
+fn Referee.height(self, at: Int) -> Int { @jacks[at.floor_mod(@jacks.size)].height }
+
+fn Referee.gap(self, wall: Int) -> Int { (@height(wall) - @height(wall + 1)).abs() }
+
+fn Referee.load(self, at: Int) -> Int {
+  taken = [at - 1, at + 1].sum(other => (4 * (@height(at) - @height(other))).clamp(-45, 45))
+  @jacks[at].share + taken
+}
+
+pub fn Referee.is_lost(self) -> Bool { @cracks.has(3) }
+
+pub fn Referee.is_over(self) -> Bool {
+  heights = @heights().sorted()
+  @is_lost() or heights[heights.size - 1] - heights[0] <= 3
+}
+
+fn sinking(load: Int, bearing: Int) -> Int { (max(load - bearing, 0) + 19) / 20 }
+
+// Ends a round, and checks all that each player was sent for it.
+pub fn Referee.judge(edit self, strokes: [Int], screens: [Text]) {
+  shown = readings(screens, "sank")
+
+  // The last round shows no gauges, so there the referee tries each way that the ground could sink.
+  guesses = if shown.is_empty() { @possible_sinkings() } else { [shown] }
+  endings = guesses.map(sank => @after_round(strokes, sank))
+  self = copy endings.first_where(ending => ending.round_screen(0) == screens[0]) else endings[0]
+
+  expect @jacks.all(jack => not jack.may_bear.is_empty())
+  for seat, screen in screens { expect screen == @round_screen(seat) }
+}
+
+fn Referee.possible_sinkings(self) -> List<List<Int>> {
+  var guesses: List<List<Int>> = [[]]
+  for at, jack in @jacks {
+    depths = Set.of(jack.may_bear.map(bearing => sinking(@load(at), bearing))).keys()
+    guesses = guesses.flat_map(guess => depths.map(depth => guess + [depth]))
+  }
+
+  guesses
+}
+
+fn Referee.after_round(self, strokes: [Int], sank: [Int]) -> Referee {
+  var next = Referee { ..self, round: @round + 1 }
+  for at, edit jack in next.jacks {
+    jack.height += strokes[at] - sank[at]
+    jack.sank = sank[at]
+    jack.may_bear.retain(bearing => sinking(@load(at), bearing) == sank[at])
+    for edit bearing in jack.may_bear { bearing += 2 * sank[at] }
+  }
+
+  for wall, limit in @limits {
+    if next.gap(wall) > limit { next.cracks[wall] += 1 }
+  }
+
+  next
+}
+
+fn Referee.wall_name(self, wall: Int) -> Text {
+  far_end = (wall + 1) % @jacks.size
+  (near, far) = (@names[wall / 2], @names[far_end / 2])
+  "{wall + 1}-{far_end + 1} ({if near == far { near } else { "{near} to {far}" }})"
+}
+
+const damage: List<Text> = [
+  "splits, and plaster patters down.",
+  "splits again. One more and it goes.",
+  "gives way!",
+]
+
+// All that a player is sent when a round ends.
+fn Referee.round_screen(self, seat: Int) -> Text {
+  var noises = ""
+  for wall, limit in @limits {
+    if @gap(wall) > limit {
+      noises.add("CRACK! Wall {@wall_name(wall)} {damage[@cracks[wall] - 1]}\n")
+    } else if @gap(wall) > limit * 2 / 3 {
+      noises.add("Wall {@wall_name(wall)} creaks.\n")
+    }
+  }
+
+  heard = "\nHeave!\n{if noises == "" { "The walls are quiet.\n" } else { noises }}"
+  if not @is_over() { return heard + @corner(seat) + signal_prompt }
+
+  rounds = (@round - 1).with_noun("round", "rounds")
+  ending = if @is_lost() {
+    "THE HOTEL IS LOST, after {rounds}. You scramble out, just ahead of the piano."
+  } else {
+    cracks = @cracks.sum().with_noun("crack", "cracks")
+    "THE FLOOR IS LEVEL! Upstairs, the piano rolls to a stop.\nYou did it in {rounds}, with {cracks}."
+  }
+
+  "{heard}{ending}\n\n{@roster()}"
+}
+
+pub const signal_prompt = "Type signal and one of: low, high, even, lift, easy, sinking, quiet.\n"
+
+pub fn Referee.roster(self) -> Text { "Crew: {@names.join(", ")}. Type start when all are here.\n" }
+
+// All that a player is sent when the job starts.
+pub fn Referee.first_screen(self, seat: Int) -> Text {
+  ring = List.filled_by(@names.size, at => "{@names[at]} {2 * at + 1}-{2 * at + 2}")
+  """
+
+    You crawl in under the old hotel. Somewhere overhead, a piano rolls across the ballroom.
+    The jacks stand in a ring: {ring.join(", ")}.
+    Bring them all within 3 mm of each other before a wall gives way.
+    {@corner(seat)}{signal_prompt}
+    """
+}
+
+pub fn Referee.corner(self, seat: Int) -> Text {
+  left = 2 * seat
+  """
+
+    Round {@round}. Your corner:
+        | {@wall((left - 1).floor_mod(@jacks.size))}
+      JACK {left + 1} (left): {@gauge(left)}
+        | {@wall(left)}
+      JACK {left + 2} (right): {@gauge(left + 1)}
+        | {@wall(left + 1)}
+
+    """
+}
+
+fn Referee.gauge(self, at: Int) -> Text {
+  jack = @jacks[at]
+  sank = if jack.sank == 0 { "" } else { ", the ground sank {jack.sank} mm" }
+  "height {jack.height} mm, load {@load(at)} t{sank}"
+}
+
+fn Referee.wall(self, at: Int) -> Text {
+  cracks = ["", ", 1 crack", ", 2 cracks"][@cracks[at]]
+  "wall {@wall_name(at)}: limit {@limits[at]} mm{cracks}"
+}
