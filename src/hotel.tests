@@ -1,3 +1,6 @@
+import random
+import ./deal { CornerCount }
+
 type Height = Int where 0 <= it <= 40
 
 fn hotel_at(heights: [Int]) -> Hotel {
@@ -92,4 +95,44 @@ test "a corner shows its own two supports and the walls that touch them" {
   }
 
   expect hotel.corner(2).left.height == 18 and hotel.corner(2).left_wall.limit == 13
+}
+
+// The next tests are about deal.stet. They're here because they read what no gauge shows.
+fn dealt_hotels(corners: CornerCount) -> List<Hotel> {
+  var rng = random.new(1)
+  List.filled_by(1000, _ => deal.leaning_hotel(corners, edit rng))
+}
+
+fn values_in(numbers: [Int]) -> List<Int> { Set.of(numbers).keys().sorted() }
+
+fn span(low: Int, high: Int) -> List<Int> { List.filled_by(high - low + 1, i => low + i) }
+
+test "deals use every share, limit and soft bearing in NOTES.md, and no others" {
+  hotels = dealt_hotels(CornerCount(each(3..=6)))
+  supports = hotels.flat_map(hotel => hotel.supports)
+  expect values_in(supports.map(support => support.share)) == span(94, 106)
+  expect values_in(supports.map(support => support.bearing)) == span(70, 95) + [200]
+  expect values_in(hotels.flat_map(hotel => hotel.walls.map(wall => wall.limit))) == span(10, 12)
+}
+
+test "the lowest support is on soft ground, and so are about a quarter of the others" {
+  corners = CornerCount(each(3..=6))
+  var soft_others = 0
+  for hotel in dealt_hotels(corners) {
+    expect (hotel.supports.min_by(support => support.height)?.bearing else 200) <= 95
+    soft_others += hotel.supports.count(support => support.bearing <= 95) - 1
+  }
+
+  expect 220 <= soft_others / (2 * corners - 1) <= 280
+}
+
+test "neither a seat nor a height says where the hotel is lowest" {
+  corners = CornerCount(each(3..=6))
+  hotels = dealt_hotels(corners)
+  lowest = hotels.filter_map(hotel => hotel.supports.find_min_by(support => support.height))
+  for at in 0..2 * corners { expect lowest.count(each => each == at) >= 300 / corners }
+
+  // The floors are spread far more widely than any hotel leans.
+  floors = hotels.filter_map(hotel => hotel.supports.map(support => support.height).min())
+  expect values_in(floors).size >= 400
 }

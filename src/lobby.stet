@@ -89,6 +89,13 @@ fn Lobby.leave(edit self, edit tx: Tx, id: PlayerId, crew_name: Name) {
 }
 
 fn Lobby.start(edit self, edit tx: Tx, crew_name: Name) {
+  // Whoever could guess the seed would know every gauge, so each job draws all 64 bits afresh.
+  claim before random.new(seed) {
+    last Random.bytes(8) returned drawn and seed == drawn.load_le64(0)
+  }
+
+  claim before Crew.start(_, dealer) { last random.new returned fresh and identical(dealer, fresh) }
+
   var rng = random.new(Random.bytes(8).load_le64(0))
   @crews.at_to_edit(crew_name).start(edit rng)
   @tell_crew(edit tx, crew_name, narrator.opening(@crews.at(crew_name).names()))

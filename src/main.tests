@@ -1,7 +1,7 @@
 // These tests run the real main on a simulated network and clock.
 import random
 import tasks
-import server/scenarios { checkpoint, close, send_sigterm, wait, write_bytes }
+import server/scenarios { checkpoint, close, send_sigterm, start, wait, write_bytes }
 import ./deal { CornerCount }
 import ./game { Signal }
 import ./referee { Referee, readings, signal_prompt }
@@ -222,6 +222,23 @@ test "a reckless crew brings a wall down, and can start again" with scenarios {
     expect jacks_in(story.cut_text("THE HOTEL IS LOST").1 else panic("it stands")).is_empty()
     expect send("cy", "signal low\n") == "Sorry, the job hasn't started. Type start.\n"
     expect send("cy", "start\n").contains("Round 1.")
+  })
+}
+
+test "a crew never gets the same hotel again, even after a restart" with scenarios {
+  with_server(() => {
+    var deals = Set<List<Int>>()
+    for _ in 0..2 {
+      gather("ritz", trio)
+      for _ in 0..10 {
+        expect deals.add(readings(play(["start", "", ""]), "height"))
+        _ = play(["", "", "leave\njoin ritz cy"])
+      }
+
+      for name in trio { close(name) }
+      send_sigterm()
+      start(["--listen", "127.0.0.1:8090"])
+    }
   })
 }
 
