@@ -36,6 +36,8 @@ pub type Game { building: Hotel, round: Int, signals: List<Signal?>, pumps: List
 
 pub fn Game.new(take building: Hotel) -> Game {
   require building.size() % 2 == 0
+  claim identical(result.building, building) and result.round == 1
+  claim result.signals.all(signal => signal is none) and result.pumps.all(pump => pump is none)
 
   seats = building.size() / 2
   Game { building, round: 1, signals: List.filled(seats, none), pumps: List.filled(seats, none) }
@@ -44,6 +46,11 @@ pub fn Game.new(take building: Hotel) -> Game {
 pub fn Game.seats(self) -> Size { @signals.size }
 
 pub fn Game.view(self, seat: Int) -> View {
+  claim result.seat == seat and result.corner == @building.corner(seat)
+  claim result.round == @round and result.signals == @signals
+  claim result.has_pumped.size == @pumps.size
+    and every at, pump in @pumps { result.has_pumped[at] == (pump is not none) }
+
   View {
     seat,
     round: @round,
@@ -61,6 +68,10 @@ pub fn Game.signal(edit self, seat: Int, signal: Signal) -> Bool fails OutOfTurn
   claim identical(self, Game { ..old self, signals: @signals })
   claim every other in 0..@signals.size {
     other == seat or @signals[other] == (old @signals)[other]
+  }
+
+  claim if succeeds {
+    result == every given in @signals { given is not none }
   }
 
   if @signals[seat] is not none { fail OutOfTurn.already_signaled }
@@ -90,11 +101,17 @@ pub fn Game.pump(edit self, seat: Int, pump: Pump) -> Report? fails OutOfTurn {
   // left.
   claim if succeeds and result is some(report) {
     report.outcome == @building.outcome()
+      and report.round == old @round
+      and report.cracks == @building.cracks()
       and report.sounds.size == @building.size()
       and every wall, sound in report.sounds {
         (sound is :crack) == @building.is_overstrained(wall)
+          and (sound is :creak) == @building.is_near_limit(wall)
       }
   }
+
+  // No wall gets a crack that the crew didn't hear.
+  claim if succeeds and result is not none { @building.was_judged_once(old @building) }
 
   claim if succeeds and result is not none {
     every at, earlier in old @pumps {
@@ -105,7 +122,9 @@ pub fn Game.pump(edit self, seat: Int, pump: Pump) -> Report? fails OutOfTurn {
   }
 
   claim if succeeds and result is not none {
-    @signals.all(signal => signal is none) and @pumps.all(next => next is none)
+    @round == old @round + 1
+      and @signals.all(signal => signal is none)
+      and @pumps.all(next => next is none)
   }
 
   claim @building.weight == (old @building).weight

@@ -50,12 +50,21 @@ pub fn Hotel.new(take supports: List<Support>, take walls: List<Wall>) -> Hotel 
 pub fn Hotel.size(self) -> Size { @supports.size }
 
 // How often each wall has cracked, which is no secret, since everybody hears it.
-pub fn Hotel.cracks(self) -> List<Size> { @walls.map(wall => wall.cracks) }
+pub fn Hotel.cracks(self) -> List<Size> {
+  claim result.size == @walls.size and every at, wall in @walls { result[at] == wall.cracks }
+
+  @walls.map(wall => wall.cracks)
+}
 
 // The player in seat i has supports 2i and 2i + 1.
 pub fn Hotel.corner(self, seat: Int) -> Corner {
   require 0 <= seat and 2 * seat + 1 < @supports.size
   claim @is_reading(result.left, 2 * seat) and @is_reading(result.right, 2 * seat + 1)
+
+  // The limits and cracks that it shows are the ones that those walls are judged by.
+  claim result.left_wall == @walls[(if seat == 0 { @walls.size } else { 2 * seat }) - 1]
+    and result.middle_wall == @walls[2 * seat]
+    and result.right_wall == @walls[2 * seat + 1]
 
   left = 2 * seat
   Corner {
@@ -83,6 +92,14 @@ pub fn Hotel.jack(edit self, strokes: [Stroke]) -> List<Sound> {
       and (@supports[at].settled > 0) == ((old self).exact_load(at) > (old @supports)[at].bearing)
   }
 
+  // Ground sinks a millimeter for each 20 t of overload or part of that, and packs as it does.
+  claim every at, was in old @supports {
+    overload = max((old self).exact_load(at) - was.bearing, 0)
+    20 * @supports[at].settled - 20 < overload <= 20 * @supports[at].settled
+      and @supports[at].bearing == was.bearing + 2 * @supports[at].settled
+      and @supports[at].share == was.share
+  }
+
   // A wall cracks, once, exactly when its supports end up differing by more than its limit.
   claim result.size == @walls.size
   claim every at in 0..@walls.size {
@@ -90,6 +107,8 @@ pub fn Hotel.jack(edit self, strokes: [Stroke]) -> List<Sound> {
       and @walls[at].cracks == (old @walls)[at].cracks + (if result[at] is :crack { 1 } else { 0 })
       and @walls[at].limit == (old @walls)[at].limit
   }
+
+  claim every at in 0..@walls.size { (result[at] is :creak) == @is_near_limit(at) }
 
   loads = List.filled_by(@supports.size, at => @load(at))
   for at, edit support in @supports { support.move(strokes[at], loads[at]) }
@@ -153,6 +172,22 @@ pub spec fn Hotel.is_overstrained(self, wall: Int) -> Bool {
   near = @supports[wall].height
   far = @supports[if wall + 1 == @supports.size { 0 } else { wall + 1 }].height
   near - far > @walls[wall].limit or far - near > @walls[wall].limit
+}
+
+// The wall is past two thirds of its limit, but not past the limit.
+pub spec fn Hotel.is_near_limit(self, wall: Int) -> Bool {
+  if not 0 <= wall < @walls.size { return false }
+  gap = @supports[wall].height
+    - @supports[if wall + 1 == @supports.size { 0 } else { wall + 1 }].height
+  3 * max(gap, -gap) > 2 * @walls[wall].limit and not @is_overstrained(wall)
+}
+
+// Each wall has kept its limit since `before`, and has one more crack if it's past it now.
+pub spec fn Hotel.was_judged_once(self, before: Hotel) -> Bool {
+  @walls.size == before.walls.size and every at, was in before.walls {
+    @walls[at].limit == was.limit
+      and @walls[at].cracks == was.cracks + (if @is_overstrained(at) { 1 } else { 0 })
+  }
 }
 
 spec fn Hotel.has_fallen(self) -> Bool {
