@@ -27,6 +27,11 @@ pub type Refusal =
 pub type Crew { pub readonly members: List<Member> = [], job: Game? = none }
   claim @members.size <= 6
 
+  // No two seats have the same player or the same name.
+  claim every seat, member in @members {
+    every other in @members[..seat] { other.id != member.id and other.name != member.name }
+  }
+
   // A job has three to six players, with a corner each.
   claim if @job is some(job) { job.seats() == @members.size and @members.size >= 3 }
 
@@ -45,9 +50,27 @@ fn Crew.seat_of(self, id: PlayerId) -> Int {
 pub fn Crew.is_working(self) -> Bool { @job is not none }
 
 // What that member may know of the job, if there is one.
-pub fn Crew.view(self, id: PlayerId) -> View? { @job.map(job => job.view(@seat_of(id))) }
+pub fn Crew.view(self, id: PlayerId) -> View? {
+  claim (result is none) == (@job is none)
+  claim if result is some(view) and @job is some(job) {
+    @is_seated(id, view.seat) and view == job.view(view.seat)
+  }
+
+  @job.map(job => job.view(@seat_of(id)))
+}
 
 pub fn Crew.join(edit self, take newcomer: Member) fails Refusal {
+  require @members.all(member => member.id != newcomer.id)
+  claim fails
+    == ((old @job) is not none
+      or (old @members).size == 6
+      or any member in old @members { member.name == newcomer.name })
+  claim if fails {
+    identical(self, old self)
+  } else {
+    @members == old @members + [newcomer] and @job is none
+  }
+
   if @is_working() { fail Refusal.job_under_way }
   if @members.size >= max_size { fail Refusal.crew_is_full }
   if @members.any(member => member.name == newcomer.name) { fail Refusal.name_is_taken }
@@ -56,7 +79,8 @@ pub fn Crew.join(edit self, take newcomer: Member) fails Refusal {
 
 // Leaving calls the job off. The seats shift, and nobody may inherit another's gauges.
 pub fn Crew.leave(edit self, id: PlayerId) -> Member {
-  claim @job is none
+  claim @job is none and result.id == id
+  claim @members == (old @members).filter(member => member.id != id)
 
   seat = @seat_of(id)
   @job = none
@@ -64,6 +88,10 @@ pub fn Crew.leave(edit self, id: PlayerId) -> Member {
 }
 
 pub fn Crew.start(edit self, edit rng: random.Rng) fails Refusal {
+  claim fails == ((old @job) is not none or @members.size < 3)
+  claim @members == old @members
+  claim if fails { identical(self, old self) } else { @job is some(job) and job.is_fresh() }
+
   if @is_working() { fail Refusal.job_under_way }
   corners = CornerCount.of(@members.size) else fail Refusal.too_few
   @job = Game(deal.leaning_hotel(corners, edit rng))
@@ -71,6 +99,13 @@ pub fn Crew.start(edit self, edit rng: random.Rng) fails Refusal {
 
 // Returns true if that was the round's last signal.
 pub fn Crew.signal(edit self, id: PlayerId, signal: Signal) -> Bool fails Refusal {
+  claim @members == old @members
+
+  // A player passes their own signal, for their own seat.
+  claim before Game.signal(_, seat, passed) { (old self).is_seated(id, seat) and passed == signal }
+  claim Game.signal.calls.size == if old @job is none { 0 } else { 1 }
+  claim fails == (old @job is none or Game.signal failed _)
+
   seat = @seat_of(id)
   edit job = @job else fail Refusal.no_job
   job.signal(seat, signal) catch why { fail Refusal.out_of_turn(why) }
@@ -78,6 +113,14 @@ pub fn Crew.signal(edit self, id: PlayerId, signal: Signal) -> Bool fails Refusa
 
 // Returns a report if that was the round's last pump.
 pub fn Crew.pump(edit self, id: PlayerId, pump: Pump) -> Report? fails Refusal {
+  claim @members == old @members
+
+  // A player works their own jacks, and the report is the game's.
+  claim before Game.pump(_, seat, chosen) { (old self).is_seated(id, seat) and chosen == pump }
+  claim Game.pump.calls.size == if old @job is none { 0 } else { 1 }
+  claim fails == (old @job is none or Game.pump failed _)
+  claim if succeeds { last Game.pump returned ending and result == ending }
+
   // The job ends exactly when a report says that it was won or lost.
   claim if succeeds {
     (@job is none) == (result is some(report) and report.outcome is not none)
@@ -88,4 +131,8 @@ pub fn Crew.pump(edit self, id: PlayerId, pump: Pump) -> Report? fails Refusal {
   ending = job.pump(seat, pump) catch why { fail Refusal.out_of_turn(why) }
   if ending?.outcome is not none { @job = none }
   ending
+}
+
+spec fn Crew.is_seated(self, id: PlayerId, seat: Int) -> Bool {
+  0 <= seat < @members.size and @members[seat].id == id
 }

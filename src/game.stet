@@ -156,6 +156,14 @@ fn strokes_of(pumps: [Pump?]) -> List<Stroke> {
   })
 }
 
+// Nobody has moved yet, and the hotel is neither cracking nor level.
+pub spec fn Game.is_fresh(self) -> Bool {
+  @round == 1
+    and every signal in @signals { signal is none }
+    and @building.is_intact()
+    and not @building.is_level()
+}
+
 // A player's view doesn't depend on anybody's strokes, or on any corner but their own.
 pub proof fn secrets_are_hidden(a: Game, b: Game, seat: Int) {
   require 0 <= seat < a.signals.size and a.round == b.round and a.signals == b.signals

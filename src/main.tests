@@ -136,6 +136,7 @@ test "two can't start, and a job under way can't be joined or restarted" with sc
     gather("ritz", ["ann", "bob"])
     expect send("ann", "start\n") == "Sorry, it takes at least 3 to work the jacks.\n"
     gather("ritz", ["cy"])
+    expect send("cy", "pump 1 1\n") == "Sorry, the job hasn't started. Type start.\n"
     _ = send("ann", "start\n")
     expect send("ann", "start\n") == "Sorry, that crew is in the middle of a job.\n"
     expect send("di", "join ritz di\n").ends_with("Sorry, that crew is in the middle of a job.\n")
