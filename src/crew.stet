@@ -41,7 +41,11 @@ pub fn Crew.names(self) -> List<Name> { @members.map(member => member.name) }
 
 pub fn Crew.ids(self) -> List<PlayerId> { @members.map(member => member.id) }
 
-pub fn Crew.name_of(self, id: PlayerId) -> Name { @members[@seat_of(id)].name }
+pub fn Crew.name_of(self, id: PlayerId) -> Name {
+  claim @members.has(Member { id, name: result })
+
+  @members[@seat_of(id)].name
+}
 
 fn Crew.seat_of(self, id: PlayerId) -> Int {
   @members.find_where(member => member.id == id) else panic("the player is in this crew")
@@ -105,6 +109,7 @@ pub fn Crew.signal(edit self, id: PlayerId, signal: Signal) -> Bool fails Refusa
   claim before Game.signal(_, seat, passed) { (old self).is_seated(id, seat) and passed == signal }
   claim Game.signal.calls.size == if old @job is none { 0 } else { 1 }
   claim fails == (old @job is none or Game.signal failed _)
+  claim if succeeds { result == @has_all_signals() }
 
   seat = @seat_of(id)
   edit job = @job else fail Refusal.no_job
@@ -132,6 +137,8 @@ pub fn Crew.pump(edit self, id: PlayerId, pump: Pump) -> Report? fails Refusal {
   if ending?.outcome is not none { @job = none }
   ending
 }
+
+pub spec fn Crew.has_all_signals(self) -> Bool { @job is some(job) and job.has_all_signals() }
 
 spec fn Crew.is_seated(self, id: PlayerId, seat: Int) -> Bool {
   0 <= seat < @members.size and @members[seat].id == id

@@ -70,9 +70,7 @@ pub fn Game.signal(edit self, seat: Int, signal: Signal) -> Bool fails OutOfTurn
     other == seat or @signals[other] == (old @signals)[other]
   }
 
-  claim if succeeds {
-    result == every given in @signals { given is not none }
-  }
+  claim if succeeds { result == @has_all_signals() }
 
   if @signals[seat] is not none { fail OutOfTurn.already_signaled }
   @signals[seat] = signal
@@ -98,11 +96,15 @@ pub fn Game.pump(edit self, seat: Int, pump: Pump) -> Report? fails OutOfTurn {
   }
 
   // Then each jack has had its own player's stroke, and the report is true of the hotel that's
-  // left.
+  // left. Everybody hears it, so it's built whole here, which leaves no field that could hide a
+  // gauge.
   claim if succeeds and result is some(report) {
-    report.outcome == @building.outcome()
-      and report.round == old @round
-      and report.cracks == @building.cracks()
+    report == Report {
+      round: old @round,
+      sounds: report.sounds,
+      cracks: @building.cracks(),
+      outcome: @building.outcome(),
+    }
       and report.sounds.size == @building.size()
       and every wall, sound in report.sounds {
         (sound is :crack) == @building.is_overstrained(wall)
@@ -154,6 +156,10 @@ fn strokes_of(pumps: [Pump?]) -> List<Stroke> {
     pump = pumps[at / 2] else panic("everybody has pumped")
     if at % 2 == 0 { pump.left } else { pump.right }
   })
+}
+
+pub spec fn Game.has_all_signals(self) -> Bool {
+  every signal in @signals { signal is not none }
 }
 
 // Nobody has moved yet, and the hotel is neither cracking nor level.

@@ -1,11 +1,13 @@
 // The state that all connections share: the players, their outboxes and their crews. A change
 // runs on a draft, so if it fails or panics, the state stays as it was.
+part secrecy
+
 import random
 import shared_state { SharedState, Table, Tx, Visitor }
 import tasks
 import ./command { Command }
 import ./crew { Crew, Member, Name, PlayerId, Refusal }
-import ./game { Pump, Signal }
+import ./game { Pump, Report, Signal, View }
 import ./narrator
 
 pub const max_outbox_size = 64 << 10  // A player who falls further behind is disconnected.
@@ -13,6 +15,12 @@ const output_added = tasks.Notify.new()
 
 // What a player has yet to be sent. If `is_last` is set, the connection ends after that.
 pub data Outbox { text: Text = "", is_last: Bool = false }
+
+fn Outbox.add(edit self, lines: Str) {
+  if @is_last { return }
+  @is_last = @text.size + lines.size >= max_outbox_size
+  @text.add("{if @is_last { narrator.fell_behind } else { lines }}\n")
+}
 
 type Player { outbox: Outbox = Outbox {}, crew: Name? = none }
 
@@ -44,12 +52,21 @@ pub fn Lobby.arrive(edit self, edit tx: Tx) -> PlayerId {
 
 // This runs as a cleanup, so it has to be safe to repeat.
 pub fn Lobby.depart(edit self, edit tx: Tx, id: PlayerId) {
+  claim every other: PlayerId {
+    other == id or @outbox_of(other) == @due(old self, id, :leave, other)
+  }
+
   player = @players.get(id) else return
   if player.crew is some(crew_name) { @leave(edit tx, id, crew_name) }
   @players.remove(id)
 }
 
 pub fn Lobby.run(edit self, edit tx: Tx, id: PlayerId, order: Command) fails Refusal {
+  // Each player is sent just what they're due, which is worked out from what they may know.
+  claim if succeeds {
+    every anyone: PlayerId { @outbox_of(anyone) == @due(old self, id, order, anyone) }
+  }
+
   match order {
     :join(crew_name, name) => @join(edit tx, crew_name, Member { id, name })
     :start => @start(edit tx, @crew_of(id))
@@ -71,6 +88,12 @@ pub fn Lobby.run(edit self, edit tx: Tx, id: PlayerId, order: Command) fails Ref
 fn Lobby.crew_of(self, id: PlayerId) -> Name { @players.at(id).crew else fail Refusal.no_crew }
 
 fn Lobby.join(edit self, edit tx: Tx, crew_name: Name, member: Member) {
+  claim if succeeds {
+    every anyone: PlayerId {
+      @outbox_of(anyone) == @after_news(old self, crew_name, :joined(member.name), anyone)
+    }
+  }
+
   if @players.at(member.id).crew is not none { fail Refusal.has_crew }
   @crews.get_or_insert(crew_name, Crew()).join(member)
   @players.at_to_edit(member.id).crew = crew_name
@@ -79,6 +102,11 @@ fn Lobby.join(edit self, edit tx: Tx, crew_name: Name, member: Member) {
 }
 
 fn Lobby.leave(edit self, edit tx: Tx, id: PlayerId, crew_name: Name) {
+  claim every anyone: PlayerId {
+    @outbox_of(anyone)
+      == @after_news(old self, crew_name, departure((old @crews).at(crew_name), id), anyone)
+  }
+
   was_working = @crews.at(crew_name).is_working()
   member = @crews.at_to_edit(crew_name).leave(id)
   @players.at_to_edit(id).crew = none
@@ -89,6 +117,12 @@ fn Lobby.leave(edit self, edit tx: Tx, id: PlayerId, crew_name: Name) {
 }
 
 fn Lobby.start(edit self, edit tx: Tx, crew_name: Name) {
+  claim if succeeds {
+    every anyone: PlayerId {
+      @outbox_of(anyone) == @after_news(old self, crew_name, :started, anyone)
+    }
+  }
+
   // Whoever could guess the seed would know every gauge, so each job draws all 64 bits afresh.
   claim before random.new(seed) {
     last Random.bytes(8) returned drawn and seed == drawn.load_le64(0)
@@ -103,12 +137,30 @@ fn Lobby.start(edit self, edit tx: Tx, crew_name: Name) {
 }
 
 fn Lobby.signal(edit self, edit tx: Tx, id: PlayerId, crew_name: Name, signal: Signal) {
+  claim if succeeds {
+    every anyone: PlayerId {
+      @outbox_of(anyone) == @after_news(
+        old self,
+        crew_name,
+        :signaled((old @crews).at(crew_name).name_of(id), signal),
+        anyone,
+      )
+    }
+  }
+
   was_last = @crews.at_to_edit(crew_name).signal(id, signal)
   @tell_crew(edit tx, crew_name, narrator.signaled(@crews.at(crew_name).name_of(id), signal))
   if was_last { @tell_crew(edit tx, crew_name, narrator.time_to_pump) }
 }
 
 fn Lobby.pump(edit self, edit tx: Tx, id: PlayerId, crew_name: Name, pump: Pump) {
+  claim if succeeds {
+    every anyone: PlayerId {
+      @outbox_of(anyone)
+        == @after_news(old self, crew_name, pumping((old @crews).at(crew_name), id, pump), anyone)
+    }
+  }
+
   ending = @crews.at_to_edit(crew_name).pump(id, pump)
   @tell_crew(edit tx, crew_name, narrator.ready(@crews.at(crew_name).name_of(id)))
   report = ending else return
@@ -117,11 +169,38 @@ fn Lobby.pump(edit self, edit tx: Tx, id: PlayerId, crew_name: Name, pump: Pump)
 }
 
 fn Lobby.show_everyone(edit self, edit tx: Tx, crew_name: Name) {
-  for id in @crews.at(crew_name).ids() { @show_situation(edit tx, id, crew_name) }
+  claim identical(@crews, old @crews)
+  claim every id: PlayerId {
+    was = (old self).outbox_of(id)
+    @outbox_of(id)
+      == if @is_member(id, crew_name) { was.plus(screen(@sight(id, crew_name))) } else { was }
+  }
+
+  ids = @crews.at(crew_name).ids()
+  for done, id in ids {
+    invariant identical(@crews, old @crews)
+    invariant every other: PlayerId {
+      was = (old self).outbox_of(other)
+      @outbox_of(other)
+        == if ids[..done].has(other) {
+          was.plus(screen((old self).sight(other, crew_name)))
+        } else {
+          was
+        }
+    }
+
+    @show_situation(edit tx, id, crew_name)
+  }
 }
 
 // Gauges are sent only from here, and the id that picks the view also picks the outbox.
 fn Lobby.show_situation(edit self, edit tx: Tx, id: PlayerId, crew_name: Name) {
+  claim identical(@crews, old @crews)
+  claim @outbox_of(id) == (old self).outbox_of(id).plus(screen((old self).sight(id, crew_name)))
+  claim every other: PlayerId {
+    other == id or @outbox_of(other) == (old self).outbox_of(other)
+  }
+
   team = @crews.at(crew_name)
   lines = match team.view(id) {
     some(view) => narrator.situation(team.names(), view)
@@ -132,14 +211,32 @@ fn Lobby.show_situation(edit self, edit tx: Tx, id: PlayerId, crew_name: Name) {
 }
 
 fn Lobby.tell_crew(edit self, edit tx: Tx, crew_name: Name, lines: Str) {
-  for id in @crews.at(crew_name).ids() { @tell(edit tx, id, lines) }
+  claim identical(@crews, old @crews)
+  claim every id: PlayerId {
+    was = (old self).outbox_of(id)
+    @outbox_of(id) == if @is_member(id, crew_name) { was.plus(lines) } else { was }
+  }
+
+  ids = @crews.at(crew_name).ids()
+  for done, id in ids {
+    invariant identical(@crews, old @crews)
+    invariant every other: PlayerId {
+      was = (old self).outbox_of(other)
+      @outbox_of(other) == if ids[..done].has(other) { was.plus(lines) } else { was }
+    }
+
+    @tell(edit tx, id, lines)
+  }
 }
 
 pub fn Lobby.tell(edit self, edit tx: Tx, id: PlayerId, lines: Str) {
-  edit outbox = @players.at_to_edit(id).outbox
-  if outbox.is_last { return }
-  outbox.is_last = outbox.text.size + lines.size >= max_outbox_size
-  outbox.text.add("{if outbox.is_last { narrator.fell_behind } else { lines }}\n")
+  claim identical(@crews, old @crews)
+  claim @outbox_of(id) == (old self).outbox_of(id).plus(lines)
+  claim every other: PlayerId {
+    other == id or @outbox_of(other) == (old self).outbox_of(other)
+  }
+
+  @players.at_to_edit(id).outbox.add(lines)
   tx.wake_all(output_for(id))
 }
 

@@ -1,0 +1,117 @@
+// What each player is due to be sent. Only the lobby's claims use this, so keep it apart from the
+// code that they check.
+part of lobby
+
+// All that one player may know of a crew.
+data Sight { names: List<Name>, has_all_signals: Bool, view: View? }
+
+// All that a crew may learn of a move. It has no place for a gauge or a stroke.
+type News =
+  | joined(Name)
+  | left(name: Name, was_working: Bool)
+  | started
+  | signaled(Name, Signal)
+  | pumped(Name, Report?)
+
+// What a member is sent for a move. This is never given the crew, so it can't tell a secret.
+spec fn Outbox.hear(self, news: News, sight: Sight) -> Outbox {
+  match news {
+    :joined(name) => @plus(narrator.joined(name)).plus(screen(sight))
+    :left(name, false) => @plus(narrator.left(name)).plus(screen(sight))
+    :left(name, true) => @plus(narrator.left(name)).plus(narrator.called_off).plus(screen(sight))
+    :started => @plus(narrator.opening(sight.names)).plus(screen(sight))
+    :signaled(name, signal) => {
+      heard = @plus(narrator.signaled(name, signal))
+      if sight.has_all_signals { heard.plus(narrator.time_to_pump) } else { heard }
+    }
+    :pumped(name, none) => @plus(narrator.ready(name))
+    :pumped(name, some(report)) => @plus(narrator.ready(name))
+      .plus(narrator.round_report(sight.names, report))
+      .plus(screen(sight))
+  }
+}
+
+spec fn screen(sight: Sight) -> Text {
+  opaque
+  if sight.view is some(view) {
+    narrator.situation(sight.names, view)
+  } else {
+    narrator.roster(sight.names)
+  }
+}
+
+spec fn Lobby.sight(self, viewer: PlayerId, crew_name: Name) -> Sight {
+  team = @crews.get(crew_name) else return Sight { names: [], has_all_signals: false, view: none }
+  Sight {
+    names: team.members.map(member => member.name),
+    has_all_signals: team.has_all_signals(),
+    view: team.view(viewer),
+  }
+}
+
+spec fn departure(team: Crew, id: PlayerId) -> News { :left(team.name_of(id), team.is_working()) }
+
+// This pumps on a copy of the crew, to learn the report.
+fn pumping(take team: Crew, id: PlayerId, pump: Pump) -> News {
+  report = team.pump(id, pump) catch _ { none }
+  :pumped(team.name_of(id), report)
+}
+
+// A crew's news reaches its members, and nobody else.
+spec fn Lobby.after_news(
+  self,
+  before: Lobby,
+  crew_name: Name,
+  news: News,
+  viewer: PlayerId,
+) -> Outbox {
+  was = before.outbox_of(viewer)
+  if @is_member(viewer, crew_name) { was.hear(news, @sight(viewer, crew_name)) } else { was }
+}
+
+// What should be in the viewer's outbox, now that the actor's order has been carried out.
+spec fn Lobby.due(
+  self,
+  before: Lobby,
+  actor: PlayerId,
+  order: Command,
+  viewer: PlayerId,
+) -> Outbox {
+  was = before.outbox_of(viewer)
+  if order is :join(wanted, name) { return @after_news(before, wanted, :joined(name), viewer) }
+  if viewer == actor and order is :help { return was.plus(narrator.help()) }
+  if viewer == actor and order is :quit {
+    return Outbox { ..was.plus(narrator.goodbye), is_last: true }
+  }
+
+  crew_name = before.players.get(actor)?.crew else return was
+  team = before.crews.get(crew_name) else return was
+  news: News = match order {
+    :look if viewer == actor => return was.plus(screen(before.sight(viewer, crew_name)))
+    :leave if viewer == actor => return was.plus(narrator.you_left)
+    :leave => departure(team, actor)
+    :start => :started
+    :signal(signal) => :signaled(team.name_of(actor), signal)
+    :pump(pump) => pumping(team, actor, pump)
+    :join(_, _) | :look | :help | :quit => return was
+  }
+
+  @after_news(before, crew_name, news, viewer)
+}
+
+spec fn Lobby.is_member(self, id: PlayerId, crew_name: Name) -> Bool {
+  @crews.get(crew_name) is some(team) and any member in team.members { member.id == id }
+}
+
+spec fn Lobby.outbox_of(self, id: PlayerId) -> Outbox { @players.get(id)?.outbox else Outbox {} }
+
+spec fn Outbox.plus(self, lines: Str) -> Outbox {
+  opaque
+  @with_lines(lines)
+}
+
+fn Outbox.with_lines(self, lines: Str) -> Outbox {
+  var longer = copy self
+  longer.add(lines)
+  longer
+}
