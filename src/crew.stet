@@ -65,10 +65,7 @@ pub fn Crew.view(self, id: PlayerId) -> View? {
 
 pub fn Crew.join(edit self, take newcomer: Member) fails Refusal {
   require @members.all(member => member.id != newcomer.id)
-  claim fails
-    == ((old @job) is not none
-      or (old @members).size == 6
-      or any member in old @members { member.name == newcomer.name })
+  claim (old self).bar_to_join(newcomer.name) == if fails why { some(why) } else { none }
   claim if fails {
     identical(self, old self)
   } else {
@@ -92,7 +89,7 @@ pub fn Crew.leave(edit self, id: PlayerId) -> Member {
 }
 
 pub fn Crew.start(edit self, edit rng: random.Rng) fails Refusal {
-  claim fails == ((old @job) is not none or @members.size < 3)
+  claim (old self).bar_to_start() == if fails why { some(why) } else { none }
   claim @members == old @members
   claim if fails { identical(self, old self) } else { @job is some(job) and job.is_fresh() }
 
@@ -108,7 +105,7 @@ pub fn Crew.signal(edit self, id: PlayerId, signal: Signal) -> Bool fails Refusa
   // A player passes their own signal, for their own seat.
   claim before Game.signal(_, seat, passed) { (old self).is_seated(id, seat) and passed == signal }
   claim Game.signal.calls.size == if old @job is none { 0 } else { 1 }
-  claim fails == (old @job is none or Game.signal failed _)
+  claim (old self).bar_to_signal(id) == if fails why { some(why) } else { none }
   claim if succeeds { result == @has_all_signals() }
 
   seat = @seat_of(id)
@@ -123,7 +120,7 @@ pub fn Crew.pump(edit self, id: PlayerId, pump: Pump) -> Report? fails Refusal {
   // A player works their own jacks, and the report is the game's.
   claim before Game.pump(_, seat, chosen) { (old self).is_seated(id, seat) and chosen == pump }
   claim Game.pump.calls.size == if old @job is none { 0 } else { 1 }
-  claim fails == (old @job is none or Game.pump failed _)
+  claim (old self).bar_to_pump(id) == if fails why { some(why) } else { none }
   claim if succeeds { last Game.pump returned ending and result == ending }
 
   // The job ends exactly when a report says that it was won or lost.
@@ -136,6 +133,29 @@ pub fn Crew.pump(edit self, id: PlayerId, pump: Pump) -> Report? fails Refusal {
   ending = job.pump(seat, pump) catch why { fail Refusal.out_of_turn(why) }
   if ending?.outcome is not none { @job = none }
   ending
+}
+
+// Why each move is refused, if it is. None of these looks at a gauge or a stroke.
+pub spec fn Crew.bar_to_join(self, name: Name) -> Refusal? {
+  if @job is not none { return :job_under_way }
+  if @members.size == 6 { return :crew_is_full }
+  if any member in @members { member.name == name } { :name_is_taken } else { none }
+}
+
+pub spec fn Crew.bar_to_start(self) -> Refusal? {
+  if @job is not none { :job_under_way } else if @members.size < 3 { :too_few } else { none }
+}
+
+pub spec fn Crew.bar_to_signal(self, id: PlayerId) -> Refusal? {
+  job = @job else return :no_job
+  seat = try @members.find_where(member => member.id == id)
+  :out_of_turn(try job.bar_to_signal(seat))
+}
+
+pub spec fn Crew.bar_to_pump(self, id: PlayerId) -> Refusal? {
+  job = @job else return :no_job
+  seat = try @members.find_where(member => member.id == id)
+  :out_of_turn(try job.bar_to_pump(seat))
 }
 
 pub spec fn Crew.has_all_signals(self) -> Bool { @job is some(job) and job.has_all_signals() }

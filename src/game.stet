@@ -64,6 +64,7 @@ pub fn Game.view(self, seat: Int) -> View {
 pub fn Game.signal(edit self, seat: Int, signal: Signal) -> Bool fails OutOfTurn {
   require 0 <= seat < @signals.size
   claim fails == ((old @signals)[seat] is not none)
+  claim if fails why { (old self).bar_to_signal(seat) == why }
   claim if fails { identical(self, old self) } else { @signals[seat] == signal }
   claim identical(self, Game { ..old self, signals: @signals })
   claim every other in 0..@signals.size {
@@ -81,6 +82,7 @@ pub fn Game.signal(edit self, seat: Int, signal: Signal) -> Bool fails OutOfTurn
 pub fn Game.pump(edit self, seat: Int, pump: Pump) -> Report? fails OutOfTurn {
   require 0 <= seat < @pumps.size
   claim fails == ((old @signals).has(none) or (old @pumps)[seat] is not none)
+  claim if fails why { (old self).bar_to_pump(seat) == why }
   claim if fails { identical(self, old self) }
 
   // Nothing moves until everybody has chosen.
@@ -156,6 +158,16 @@ fn strokes_of(pumps: [Pump?]) -> List<Stroke> {
     pump = pumps[at / 2] else panic("everybody has pumped")
     if at % 2 == 0 { pump.left } else { pump.right }
   })
+}
+
+// Why a move is refused, if it is. That depends only on who has moved, which everybody has heard.
+pub spec fn Game.bar_to_signal(self, seat: Int) -> OutOfTurn? {
+  if 0 <= seat < @signals.size and @signals[seat] is not none { :already_signaled } else { none }
+}
+
+pub spec fn Game.bar_to_pump(self, seat: Int) -> OutOfTurn? {
+  if not @has_all_signals() { return :signals_come_first }
+  if 0 <= seat < @pumps.size and @pumps[seat] is not none { :already_pumped } else { none }
 }
 
 pub spec fn Game.has_all_signals(self) -> Bool {

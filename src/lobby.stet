@@ -67,6 +67,13 @@ pub fn Lobby.run(edit self, edit tx: Tx, id: PlayerId, order: Command) fails Ref
     every anyone: PlayerId { @outbox_of(anyone) == @due(old self, id, order, anyone) }
   }
 
+  // It's refused only for a reason that's no secret, and otherwise it's carried out.
+  claim (old self).bar_to(id, order) == if fails why { some(why) } else { none }
+
+  // A player moves only for themselves, and just as they asked.
+  claim before Crew.signal(_, mover, signal) { mover == id and order == :signal(signal) }
+  claim before Crew.pump(_, mover, pump) { mover == id and order == :pump(pump) }
+
   match order {
     :join(crew_name, name) => @join(edit tx, crew_name, Member { id, name })
     :start => @start(edit tx, @crew_of(id))
@@ -88,6 +95,8 @@ pub fn Lobby.run(edit self, edit tx: Tx, id: PlayerId, order: Command) fails Ref
 fn Lobby.crew_of(self, id: PlayerId) -> Name { @players.at(id).crew else fail Refusal.no_crew }
 
 fn Lobby.join(edit self, edit tx: Tx, crew_name: Name, member: Member) {
+  claim (old self).bar_to(member.id, :join(crew_name, member.name))
+    == if fails why { some(why) } else { none }
   claim if succeeds {
     every anyone: PlayerId {
       @outbox_of(anyone) == @after_news(old self, crew_name, :joined(member.name), anyone)
@@ -117,6 +126,7 @@ fn Lobby.leave(edit self, edit tx: Tx, id: PlayerId, crew_name: Name) {
 }
 
 fn Lobby.start(edit self, edit tx: Tx, crew_name: Name) {
+  claim (old @crews).at(crew_name).bar_to_start() == if fails why { some(why) } else { none }
   claim if succeeds {
     every anyone: PlayerId {
       @outbox_of(anyone) == @after_news(old self, crew_name, :started, anyone)
@@ -137,6 +147,7 @@ fn Lobby.start(edit self, edit tx: Tx, crew_name: Name) {
 }
 
 fn Lobby.signal(edit self, edit tx: Tx, id: PlayerId, crew_name: Name, signal: Signal) {
+  claim (old @crews).at(crew_name).bar_to_signal(id) == if fails why { some(why) } else { none }
   claim if succeeds {
     every anyone: PlayerId {
       @outbox_of(anyone) == @after_news(
@@ -154,6 +165,7 @@ fn Lobby.signal(edit self, edit tx: Tx, id: PlayerId, crew_name: Name, signal: S
 }
 
 fn Lobby.pump(edit self, edit tx: Tx, id: PlayerId, crew_name: Name, pump: Pump) {
+  claim (old @crews).at(crew_name).bar_to_pump(id) == if fails why { some(why) } else { none }
   claim if succeeds {
     every anyone: PlayerId {
       @outbox_of(anyone)

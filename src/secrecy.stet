@@ -99,6 +99,25 @@ spec fn Lobby.due(
   @after_news(before, crew_name, news, viewer)
 }
 
+// Why an order is refused, if it is. A refusal could tell a secret too.
+spec fn Lobby.bar_to(self, actor: PlayerId, order: Command) -> Refusal? {
+  own_crew = @players.get(actor)?.crew
+  if order is :help | :quit { return none }
+  if order is :join(wanted, name) {
+    if own_crew is not none { return :has_crew }
+    return (try @crews.get(wanted)).bar_to_join(name)
+  }
+
+  crew_name = own_crew else return :no_crew
+  team = try @crews.get(crew_name)
+  match order {
+    :start => team.bar_to_start()
+    :signal(_) => team.bar_to_signal(actor)
+    :pump(_) => team.bar_to_pump(actor)
+    :join(_, _) | :leave | :look | :help | :quit => none
+  }
+}
+
 spec fn Lobby.is_member(self, id: PlayerId, crew_name: Name) -> Bool {
   @crews.get(crew_name) is some(team) and any member in team.members { member.id == id }
 }
