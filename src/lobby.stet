@@ -255,5 +255,10 @@ pub fn Lobby.tell(edit self, edit tx: Tx, id: PlayerId, lines: Str) {
 pub fn Lobby.has_output(self, id: PlayerId) -> Bool { @players.at(id).outbox.text != "" }
 
 pub fn Lobby.take_outbox(edit self, id: PlayerId) -> Outbox {
+  claim result == (old self).outbox_of(id) and @outbox_of(id) == Outbox {}
+  claim every other: PlayerId {
+    other == id or @outbox_of(other) == (old self).outbox_of(other)
+  }
+
   replace(edit @players.at_to_edit(id).outbox, Outbox {})
 }

@@ -6,8 +6,12 @@ import cli
 import net
 import tasks
 import server/listener
-import ./lobby { Shared }
+import ./hotel { Hotel }
+import ./lobby { Lobby, Shared }
 import ./talk
+
+// Gauges are read only by the two changes whose every word is accounted for in secrecy.stet.
+claim never uses Hotel.corner except [Lobby.run, Lobby.depart]
 
 data Options is cli.Cli {
   listen: net.Address,  // where players connect

@@ -38,6 +38,14 @@ test "a typo doesn't cost a player the connection" with scenarios {
   })
 }
 
+test "a line may have 256 bytes, and no more" with scenarios {
+  with_server(() => {
+    _ = receive("ann")
+    expect send("ann", "{"help".pad_end(256)}\n").contains("Commands:\n")
+    expect send("ann", "{"help".pad_end(257)}\n") == "Sorry, that line is too long.\n"
+  })
+}
+
 test "a web page's request is hung up on" with scenarios {
   with_server(() => {
     reply = write_bytes("browser", "POST / HTTP/1.1\r\nHost: x\r\n\r\nhelp\n", 1s)
@@ -190,6 +198,63 @@ test "a round is a signal each, and then strokes that nobody else hears" with sc
       expect heard.contains("Heave!") and heard.contains("Round 2.")
       expect jacks_in(heard) == [2 * seat + 1, 2 * seat + 2]
     }
+  })
+}
+
+test "news reaches a player who is halfway through a line, and the line still counts"
+    with scenarios {
+  with_server(() => {
+    start_trio()
+    expect send("ann", "signal ea") == ""
+    news = send("bob", "signal quiet\n")
+    expect receive("ann") == news
+    expect send("ann", "sy\n") == "ann signals easy: \"Go easy, everybody.\"\n"
+  })
+}
+
+const called_off = "The job is called off.\nCrew: bob, cy. You need 1 more.\n"
+
+test "a player who goes in mid-round calls the job off, and no stroke is applied" with scenarios {
+  with_server(() => {
+    start_trio()
+    _ = play(["signal low", "signal low", "signal low"])
+    _ = play(["", "pump 9 0", "pump 9 0"])
+    _ = send("ann", each("leave\n", "quit\n"))
+    expect receive("bob") == "ann leaves the crew.\n{called_off}"
+    expect send("bob", "pump 1 1\n") == "Sorry, the job hasn't started. Type start.\n"
+  })
+}
+
+test "a silent player is dropped after half an hour, however much the crew says" with scenarios {
+  with_server(() => {
+    start_trio()
+    wait(20m, jumps: 5)
+    _ = send("bob", "signal low\n") + send("cy", "signal low\n") + receive("bob")
+    wait(11m, jumps: 5)
+    expect receive("bob") == "ann leaves the crew.\n{called_off}"
+  })
+}
+
+test "if a player leaves as another pumps last, the whole crew hears the same order"
+    with scenarios {
+  with_server(() => {
+    start_trio()
+    _ = play(["signal low", "signal low", "signal low"])
+    _ = play(["pump 0 0", "pump 0 0", ""])
+    lines: List<Text> = ["leave\n", "", "pump 0 0\n"]
+    heard = simulate(
+      only: [],
+      () => tasks.map_index(3, seat => send(trio[seat], lines[seat]) + receive(trio[seat])),
+    )
+
+    was_played = heard[0].contains("Heave!")
+    for seat, text in heard {
+      expect text.count("Heave!") == Int(was_played)
+      expect jacks_in(text) == if was_played { [2 * seat + 1, 2 * seat + 2] } else { List<Int>() }
+    }
+
+    expect heard[1].ends_with(called_off)
+    expect heard[2].ends_with(if was_played { called_off } else { "Type start.\n" })
   })
 }
 

@@ -5,7 +5,7 @@ import tasks
 import server/listener
 import ./command { Typo }
 import ./crew { PlayerId }
-import ./lobby { Shared }
+import ./lobby { Lobby, Shared }
 import ./narrator
 
 const max_line_size = 256
@@ -30,6 +30,14 @@ fn tell(id: PlayerId, lines: Str) {
 }
 
 pub fn handle_connection(edit connection: listener.Connection) {
+  // A connection reads the outbox of the player who arrived on it, and moves only for them.
+  claim before Lobby.take_outbox(_, id) { Lobby.arrive returned id }
+  claim before Lobby.run(_, _, id, _) { Lobby.arrive returned id }
+  claim before tell(id, _) { Lobby.arrive returned id }
+  claim before listener.Connection.send(_, bytes) {
+    last Lobby.take_outbox returned outbox and bytes == outbox.text.bytes
+  }
+
   player = Presence { id: shared_state.change(Shared, (state, tx) => state.arrive(edit tx)) }
   loop {
     outbox = shared_state.change(Shared, (state, _) => state.take_outbox(player.id))
