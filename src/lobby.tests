@@ -35,3 +35,70 @@ test "a thousand servers deal a thousand different hotels" {
 
   expect deals.size == 1000
 }
+
+type Client = Int where 0 <= it <= 7
+type Step = join(Client, is_ritz: Bool) | leave(Client) | start(Client) | reconnect(Client)
+data Team { name: Name, clients: List<Int> = [], is_working: Bool = false }
+
+// Runs an order as the server does, on a draft that's dropped if the order is refused.
+fn Lobby.accepts(edit self, id: PlayerId, order: Command) -> Bool {
+  var draft = copy self, tx = Tx.for_test()
+  draft.run(edit tx, id, order) catch _ { return false }
+  self = draft
+  true
+}
+
+fn remove_client(edit teams: [Team], client: Client) {
+  edit team = teams.first_where(team => team.clients.has(client)) else return
+  team.clients.retain(other => other != client)
+  team.is_working = false
+}
+
+// The proofs send a crew's news to its members. This checks who those are.
+test "crews agree with a plain list of who joined and left" (steps: List<Step>) {
+  var state = Lobby {}, tx = Tx.for_test()
+  var ids = List.filled_by(8, _ => state.arrive(edit tx))
+  var teams = [Team { name: "savoy" }, Team { name: "ritz" }]
+
+  // Generated steps would seldom fill a crew from nothing.
+  opening = List.filled_by(each(0, 5), client => Step.join(Client(client), true))
+  for step in opening + steps {
+    match step {
+      :join(client, is_ritz) => {
+        is_free = not teams.any(team => team.clients.has(client))
+        edit team = teams[Int(is_ritz)]
+        may_join = is_free and not team.is_working and team.clients.size < 6
+        expect state.accepts(ids[client], :join(team.name, Name("p{client}"))) == may_join
+        if may_join { team.clients.push(client) }
+      }
+      :leave(client) => {
+        expect state.accepts(ids[client], :leave) == teams.any(team => team.clients.has(client))
+        remove_client(edit teams, client)
+      }
+      :start(client) => {
+        ready = teams.find_where(
+          team => team.clients.has(client) and team.clients.size >= 3 and not team.is_working
+        )
+        expect state.accepts(ids[client], :start) == (ready is not none)
+        if ready is some(at) { teams[at].is_working = true }
+      }
+      :reconnect(client) => {
+        state.depart(edit tx, ids[client])
+        ids[client] = state.arrive(edit tx)
+        remove_client(edit teams, client)
+      }
+    }
+
+    expect Set.of(ids).size == 8 and state.players.size() == 8
+    for client, id in ids {
+      expect state.players.at(id).crew == teams.first_where(team => team.clients.has(client))?.name
+    }
+
+    for team in teams {
+      expect state.crews.has(team.name) == not team.clients.is_empty()
+      real = state.crews.get(team.name) else continue
+      expect real.ids() == team.clients.map(client => ids[client])
+      expect real.is_working() == team.is_working
+    }
+  }
+}
