@@ -190,7 +190,6 @@ fn Lobby.show_everyone(edit self, edit tx: Tx, crew_name: Name) {
 
   ids = @crews.at(crew_name).ids()
   for done, id in ids {
-    invariant identical(@crews, old @crews)
     invariant every other: PlayerId {
       was = (old self).outbox_of(other)
       @outbox_of(other)
@@ -231,7 +230,6 @@ fn Lobby.tell_crew(edit self, edit tx: Tx, crew_name: Name, lines: Str) {
 
   ids = @crews.at(crew_name).ids()
   for done, id in ids {
-    invariant identical(@crews, old @crews)
     invariant every other: PlayerId {
       was = (old self).outbox_of(other)
       @outbox_of(other) == if ids[..done].has(other) { was.plus(lines) } else { was }
