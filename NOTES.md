@@ -9,7 +9,7 @@
 ## Rules that must always hold
 1. The loads on all the supports always add up to the building's weight, and none is below zero.
 2. A wall cracks only when its two supports differ by more than its limit, judged after all the strokes are applied together.
-3. Nobody sees another player's gauges.
+3. Nobody sees another player's gauges, or knows them from an earlier job.
 4. Nobody learns my stroke before choosing their own, and nothing moves until we have all chosen.
 5. I get one signal a round, from the fixed set, and all the signals come before any stroke.
 6. We win only when the floor is level, and lose only when a wall gives way.
@@ -19,6 +19,7 @@
 - Jacks only go up, and a game has no limit on its rounds and no clock on its turns.
 - On a flat floor each support carries a hidden 94 to 106 t, so a load is only a rough guide to the neighbors. One wall moves at most 45 t.
 - The lowest support, and about a quarter of the others, start on soft ground that bears 70 to 95 t. It sinks 1 mm a round for each 20 t of overload or part of that, and bears 2 t more for each millimeter that it sinks. Other ground never settles.
+- Any support is as likely to be the lowest, and the hotel's overall height varies by hundreds of millimeters, so neither a seat nor a height says who is low.
 - A wall's limit is 10 to 12 mm. It creaks past two thirds of that, and cracks again in each round that ends past it.
 - Signals are heard as they're sent. A signal or a pump can't be taken back.
 - The whole crew hears creaks and cracks, but only a jack's own player hears that it settled. Gauges stay secret after the game too.

@@ -29,19 +29,36 @@ Each player connects with a line-by-line client, as in `nc 127.0.0.1 7000`. To l
 A jack carries about 100 t on a flat floor, and takes 4 t from a neighbor for each millimeter that it stands above it. So jack 1 is well below di's jack 8, too. But di may be pumping as well.
 
 ## What's proved
-- The loads on the gauges add up to the building's weight, which never changes during a game, and no load is negative.
-- Nothing moves until everybody has chosen. Then each jack rises by its own player's stroke, less what its ground settled, and ground settles exactly when it's overloaded.
-- A wall cracks in a round exactly when its supports differ by more than its limit after all of that.
-- A player's view of the game holds their own two gauges. It depends on other supports only through the load on the player's own and the cracks that everybody hears, and not at all on strokes that haven't been applied yet.
-- A player gets one signal and one pump a round, and nobody pumps until everybody has signaled.
+The hotel and the turns:
+- The loads in the players' views add up to the building's weight, which never changes during a game, and no load is negative.
+- Nothing moves until everybody has chosen. Then each jack rises by its own player's stroke, less what its ground settled. Ground settles 1 mm for each 20 t of overload or part of that.
+- A wall cracks in a round exactly when its supports differ by more than its limit after all of that. Short of that, it creaks exactly when it's past two thirds of its limit. The round's report says just that, and a view has the limits that the walls are judged by.
+- A player gets one signal and one pump a round, for their own seat, and nobody pumps until everybody has signaled.
 - A game is lost exactly when a round leaves a wall with three cracks, and otherwise won exactly when it leaves the floor level.
-- A game has three to six players, and a newly dealt hotel has no wall past its limit and a floor that isn't level.
+- A game has three to six players, and starts with no wall past its limit and a floor that isn't level.
+
+The secrets:
+- A player's view holds their own two gauges. It depends on other supports only through the load on the player's own and the cracks that everybody hears, and not at all on strokes that haven't been applied yet.
+- When a command is carried out or somebody hangs up, all that goes into a player's outbox is worded from their own view and their crew's news. That's who came, went, signaled or is ready, and the round's number, creaks, cracks and outcome. Nobody outside the crew gets any of it.
+- Whether a command is refused, and why, depends only on who is in which crew, whether it has a job, and who has moved. No other command is refused.
+- A connection moves only for the player who arrived on it, and its loop sends only that player's outbox.
+- Each job's hotel is dealt from a seed of 64 fresh random bits.
+
+Where the proofs stop:
+- They say what the wording in narrator.stet is given, and not what it makes of it. They also take on trust the few lines that add text to an outbox.
+- They start from a command that has been read, and leave out the greeting, the words of a typo or a refusal, and the goodbye at a timeout or a shutdown.
+- They cover calls that return, so they say nothing of a panic, as at heights near 2^61 mm, or of how long a reply takes.
+- They don't say that gauges can't be guessed. A load is meant to hint at the neighbors, and the dealer's generator isn't a cryptographic one.
 
 ## What's only tested
-- That each connection moves for its own seat and is sent that seat's view, and that the words match the view and the round's report.
-- Reading commands, joining and leaving, creaks, how far ground settles, timeouts and shutdown.
+- The words. A referee, written from the rules and apart from the game's code, watches whole games of three to six over a simulated network, and expects every byte that each player is sent. narrator.tests has exact cases too.
+- That deals vary as NOTES.md says, and don't repeat between jobs or after a restart.
+- That each connection gets an id of its own, and that joining and leaving put it in the right crew.
+- Reading commands, moves that arrive together, timeouts, the limit on an outbox, and shutdown.
 - That the game is fair. At each crew size, bots that use only their own gauges and the signals win at least 90 games of 100, and bots that pump at random lose at least 95.
 - That the built server carries fifty full crews at once.
 
+That a mover has a seat in their crew, and that a newcomer has none yet, is checked at run time. If it were false, that change would be dropped and its connection ended.
+
 ## Where things are
-In src/, hotel.stet has the physics, deal.stet makes a hotel, game.stet has the turns, and crew.stet seats the players. lobby.stet holds the shared state, talk.stet handles a connection, command.stet reads lines, and narrator.stet has the game's words.
+In src/, hotel.stet has the physics, deal.stet makes a hotel, game.stet has the turns, and crew.stet seats the players. lobby.stet holds the shared state, and secrecy.stet says what its claims let each player be sent. talk.stet handles a connection, command.stet reads lines, and narrator.stet has the game's words.
