@@ -212,6 +212,16 @@ test "news reaches a player who is halfway through a line, and the line still co
   })
 }
 
+test "news reaches a player who is halfway through a line that's too long" with scenarios {
+  with_server(() => {
+    start_trio()
+    expect send("ann", "x".repeat(300)) == ""
+    news = send("bob", "signal quiet\n")
+    expect receive("ann") == news
+    expect send("ann", "quit\n") == "Sorry, that line is too long.\n"
+  })
+}
+
 const called_off = "The job is called off.\nCrew: bob, cy. You need 1 more.\n"
 
 test "a player who goes in mid-round calls the job off, and no stroke is applied" with scenarios {
