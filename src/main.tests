@@ -222,6 +222,45 @@ test "news reaches a player who is halfway through a line that's too long" with 
   })
 }
 
+type SpaceCount = Int where 0 <= it <= 600
+type NearLimit = Int where 255 <= it <= 258
+type Typing = spaces(SpaceCount) | pad_to(NearLimit) | look | carriage_return | enter
+
+// The reply to a line of those keys, from a player who is alone in a crew.
+fn reply_to(typed: Str) -> Text {
+  line = typed.trim_suffix("\r")
+  if line.size > 256 { return "Sorry, that line is too long.\n" }
+  match line.trim() {
+    "" => ""
+    "look" => "Crew: ann. You need 2 more.\n"
+    else => "Sorry, that isn't a command. Type help for the list.\n"
+  }
+}
+
+test "whatever a player is typing, news reaches them at once, and a line counts only as a whole" (
+  steps: [Typing; 12],
+) with scenarios {
+  with_server(() => {
+    gather("ritz", ["ann"])
+    var line = ""
+    for step in steps {
+      keys: Text = match step {
+        :spaces(count) => " ".repeat(count)
+        :pad_to(size) => " ".repeat(max(size - line.size, 0))
+        :look => "look"
+        :carriage_return => "\r"
+        :enter => "\n"
+      }
+
+      expect send("ann", keys) == if step is :enter { reply_to(line) } else { "" }
+      if step is :enter { line.clear() } else { line.add(keys) }
+
+      _ = send("bob", "join ritz bob\nleave\n")
+      expect receive("ann").ends_with("bob leaves the crew.\nCrew: ann. You need 2 more.\n")
+    }
+  })
+}
+
 const called_off = "The job is called off.\nCrew: bob, cy. You need 1 more.\n"
 
 test "a player who goes in mid-round calls the job off, and no stroke is applied" with scenarios {

@@ -38,6 +38,9 @@ pub fn handle_connection(edit connection: listener.Connection) {
     last Lobby.take_outbox returned outbox and bytes == outbox.text.bytes
   }
 
+  // It waits for the player's input only in the one way that news can interrupt.
+  claim never uses network except [listener.Connection.read_line_or, listener.Connection.send]
+
   player = Presence { id: shared_state.change(Shared, (state, tx) => state.arrive(edit tx)) }
   loop {
     outbox = shared_state.change(Shared, (state, _) => state.take_outbox(player.id))
