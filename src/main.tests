@@ -277,6 +277,7 @@ test "a player who goes in mid-round calls the job off, and no stroke is applied
 test "a silent player is dropped after half an hour, however much the crew says" with scenarios {
   with_server(() => {
     start_trio()
+    _ = send("ann", each("", "signal lo", "signal low\n", "x".repeat(300)))
     wait(20m, jumps: 5)
     _ = send("bob", "signal low\n") + send("cy", "signal low\n") + receive("bob")
     wait(11m, jumps: 5)

@@ -42,30 +42,34 @@ pub fn handle_connection(edit connection: listener.Connection) {
   claim never uses network except [listener.Connection.read_line_or, listener.Connection.send]
 
   player = Presence { id: shared_state.change(Shared, (state, tx) => state.arrive(edit tx)) }
+  var is_too_long = false  // Whether the line that's being typed has passed the limit.
   loop {
     outbox = shared_state.change(Shared, (state, _) => state.take_outbox(player.id))
     connection.send(outbox.text)
     if outbox.is_last { return }
 
     connection.mark_idle()
-    take_line(edit connection, player.id) catch Typo(mistake) {
+    take_line(edit connection, player.id, edit is_too_long) catch Typo(mistake) {
       tell(player.id, narrator.typo(mistake))
     }
   }
 }
 
 // Waits for a line and carries it out. It returns early if there's something to send.
-fn take_line(edit connection: listener.Connection, id: PlayerId) {
+fn take_line(edit connection: listener.Connection, id: PlayerId, edit is_too_long: Bool) {
   arrived = connection.read_line_or(
     max_line_size,
     lobby.output_for(id),
     () => shared_state.read(Shared, state => state.has_output(id)),
   ) catch :too_long {
-    connection.skip_line()
-    fail Typo.too_long
+    // Drop what has come of it, and wait for its end as for any other line's.
+    connection.skip(connection.buffered().find_or_end('\n'))
+    is_too_long = true
+    return
   }
 
   line = arrived else return
+  if replace(edit is_too_long, false) { fail Typo.too_long }
   if line.trim().is_empty() { return }
   order = command.parse(line)
   shared_state.change(Shared, (state, tx) => state.run(edit tx, id, order)) catch why {
