@@ -22,10 +22,14 @@ pub const options: listener.Options = listener.Options {
 unique type Presence { id: PlayerId } cleanup depart(id)
 
 fn depart(id: PlayerId) {
+  claim before Lobby.depart(_, _, leaver) { leaver == id }
+
   shared_state.change(Shared, (state, tx) => state.depart(edit tx, id))
 }
 
 fn tell(id: PlayerId, lines: Str) {
+  claim before Lobby.tell(_, _, hearer, _) { hearer == id }
+
   shared_state.change(Shared, (state, tx) => state.tell(edit tx, id, lines))
 }
 
@@ -37,6 +41,10 @@ pub fn handle_connection(edit connection: listener.Connection) {
   claim before listener.Connection.send(_, bytes) {
     last Lobby.take_outbox returned outbox and bytes == outbox.text.bytes
   }
+
+  // It has no other way to put words in an outbox, or to remove a player.
+  claim never uses Lobby.tell except [Lobby.arrive, Lobby.run, tell, depart]
+  claim never uses Lobby.depart except [depart]
 
   // It waits for the player's input only in the one way that news can interrupt.
   claim never uses network except [listener.Connection.read_line_or, listener.Connection.send]
