@@ -108,6 +108,12 @@ pub fn Crew.signal(edit self, id: PlayerId, signal: Signal) -> Bool fails Refusa
   claim (old self).bar_to_signal(id) == if fails why { some(why) } else { none }
   claim if succeeds { result == @has_all_signals() }
 
+  // The move is made in the crew's own game, which is kept as the move left it.
+  claim before Game.signal(game, _, _) { identical(old @job, some(game)) }
+  claim if succeeds {
+    every Game.signal(game, _, _) returned _ { identical(@job, some(game)) }
+  }
+
   seat = @seat_of(id)
   edit job = @job else fail Refusal.no_job
   job.signal(seat, signal) catch why { fail Refusal.out_of_turn(why) }
@@ -122,6 +128,12 @@ pub fn Crew.pump(edit self, id: PlayerId, pump: Pump) -> Report? fails Refusal {
   claim Game.pump.calls.size == if old @job is none { 0 } else { 1 }
   claim (old self).bar_to_pump(id) == if fails why { some(why) } else { none }
   claim if succeeds { last Game.pump returned ending and result == ending }
+
+  // The move is made in the crew's own game, which is kept as the move left it, unless it's over.
+  claim before Game.pump(game, _, _) { identical(old @job, some(game)) }
+  claim if succeeds {
+    every Game.pump(game, _, _) returned _ { @job is none or identical(@job, some(game)) }
+  }
 
   // The job ends exactly when a report says that it was won or lost.
   claim if succeeds {

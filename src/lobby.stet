@@ -56,6 +56,10 @@ pub fn Lobby.depart(edit self, edit tx: Tx, id: PlayerId) {
     other == id or @outbox_of(other) == @due(old self, id, :leave, other)
   }
 
+  claim every name: Name {
+    (old self).is_own_crew(id, name) or @has_same_crew(old self, name)
+  }
+
   player = @players.get(id) else return
   if player.crew is some(crew_name) { @leave(edit tx, id, crew_name) }
   @players.remove(id)
@@ -73,6 +77,13 @@ pub fn Lobby.run(edit self, edit tx: Tx, id: PlayerId, order: Command) fails Ref
   // A player moves only for themselves, and just as they asked.
   claim before Crew.signal(_, mover, signal) { mover == id and order == :signal(signal) }
   claim before Crew.pump(_, mover, pump) { mover == id and order == :pump(pump) }
+
+  // An order changes no crew but the one that it's for, and looking or asking changes none.
+  claim if succeeds {
+    every name: Name {
+      (old self).may_change(id, order, name) or @has_same_crew(old self, name)
+    }
+  }
 
   match order {
     :join(crew_name, name) => @join(edit tx, crew_name, Member { id, name })
@@ -140,6 +151,13 @@ fn Lobby.start(edit self, edit tx: Tx, crew_name: Name) {
 
   claim before Crew.start(_, dealer) { last random.new returned fresh and identical(dealer, fresh) }
 
+  // The move is made once, on the stored crew, which is kept as the move left it.
+  claim Crew.start.calls.size == 1
+  claim before Crew.start(team, _) { identical(team, (old @crews).at(crew_name)) }
+  claim if succeeds {
+    every Crew.start(team, _) returned _ { identical(team, @crews.at(crew_name)) }
+  }
+
   var rng = random.new(Random.bytes(8).load_le64(0))
   @crews.at_to_edit(crew_name).start(edit rng)
   @tell_crew(edit tx, crew_name, narrator.opening(@crews.at(crew_name).names()))
@@ -159,6 +177,13 @@ fn Lobby.signal(edit self, edit tx: Tx, id: PlayerId, crew_name: Name, signal: S
     }
   }
 
+  // The move is made once, on the stored crew, which is kept as the move left it.
+  claim Crew.signal.calls.size == 1
+  claim before Crew.signal(team, _, _) { identical(team, (old @crews).at(crew_name)) }
+  claim if succeeds {
+    every Crew.signal(team, _, _) returned _ { identical(team, @crews.at(crew_name)) }
+  }
+
   was_last = @crews.at_to_edit(crew_name).signal(id, signal)
   @tell_crew(edit tx, crew_name, narrator.signaled(@crews.at(crew_name).name_of(id), signal))
   if was_last { @tell_crew(edit tx, crew_name, narrator.time_to_pump) }
@@ -171,6 +196,13 @@ fn Lobby.pump(edit self, edit tx: Tx, id: PlayerId, crew_name: Name, pump: Pump)
       @outbox_of(anyone)
         == @after_news(old self, crew_name, pumping((old @crews).at(crew_name), id, pump), anyone)
     }
+  }
+
+  // The move is made once, on the stored crew, which is kept as the move left it.
+  claim Crew.pump.calls.size == 1
+  claim before Crew.pump(team, _, _) { identical(team, (old @crews).at(crew_name)) }
+  claim if succeeds {
+    every Crew.pump(team, _, _) returned _ { identical(team, @crews.at(crew_name)) }
   }
 
   ending = @crews.at_to_edit(crew_name).pump(id, pump)

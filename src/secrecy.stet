@@ -118,6 +118,22 @@ spec fn Lobby.bar_to(self, actor: PlayerId, order: Command) -> Refusal? {
   }
 }
 
+spec fn Lobby.may_change(self, actor: PlayerId, order: Command, crew_name: Name) -> Bool {
+  match order {
+    :join(wanted, _) => wanted == crew_name
+    :start | :signal(_) | :pump(_) | :leave => @is_own_crew(actor, crew_name)
+    :look | :help | :quit => false
+  }
+}
+
+spec fn Lobby.is_own_crew(self, id: PlayerId, crew_name: Name) -> Bool {
+  @players.get(id)?.crew == crew_name
+}
+
+spec fn Lobby.has_same_crew(self, before: Lobby, crew_name: Name) -> Bool {
+  identical(@crews.get(crew_name), before.crews.get(crew_name))
+}
+
 spec fn Lobby.is_member(self, id: PlayerId, crew_name: Name) -> Bool {
   @crews.get(crew_name) is some(team) and any member in team.members { member.id == id }
 }
