@@ -93,6 +93,9 @@ pub fn Crew.start(edit self, edit rng: random.Rng) fails Refusal {
   claim @members == old @members
   claim if fails { identical(self, old self) } else { @job is some(job) and job.is_fresh() }
 
+  // The hotel is dealt by the caller's generator, and not by one that's easier to guess.
+  claim before deal.leaning_hotel(_, dealer) { identical(dealer, old rng) }
+
   if @is_working() { fail Refusal.job_under_way }
   corners = CornerCount.of(@members.size) else fail Refusal.too_few
   @job = Game(deal.leaning_hotel(corners, edit rng))
