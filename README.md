@@ -36,24 +36,26 @@ The hotel and the turns:
 - A player gets one signal and one pump a round, for their own seat, and nobody pumps until everybody has signaled.
 - A game is lost exactly when a round leaves a wall with three cracks, and otherwise won exactly when it leaves the floor level.
 - A game has three to six players, and starts with no wall past its limit and a floor that isn't level.
+- Each start, signal and pump that's accepted is made once, in the player's own crew, and is kept. No command or hang-up changes another crew, and `look` and `help` change none.
 
 The secrets:
 - A player's view holds their own two gauges. It depends on other supports only through the load on the player's own and the cracks that everybody hears, and not at all on strokes that haven't been applied yet.
 - When a command is carried out or somebody hangs up, all that goes into a player's outbox is worded from their own view and their crew's news. That's who came, went, signaled or is ready, and the round's number, creaks, cracks and outcome. Nobody outside the crew gets any of it.
 - Whether a command is refused, and why, depends only on who is in which crew, whether it has a job, and who has moved. No other command is refused.
-- A connection moves only for the player who arrived on it, and its loop sends only that player's outbox.
-- Each job's hotel is dealt from a seed of 64 fresh random bits.
+- A connection carries out commands only for the player who arrived on it, tells only them of a typo or a refusal, and sends only their outbox.
+- For each job, the dealer is given a generator that's seeded with 64 fresh random bits.
 
 Where the proofs stop:
 - They say what the wording in narrator.stet is given, and not what it makes of it. They also take on trust the few lines that add text to an outbox.
 - They start from a command that has been read, and leave out the greeting, the words of a typo or a refusal, and the goodbye at a timeout or a shutdown.
 - They cover calls that return, so they say nothing of a panic, as at heights near 2^61 mm, or of how long a reply takes.
-- They don't say that gauges can't be guessed. A load is meant to hint at the neighbors, and the dealer's generator isn't a cryptographic one.
+- They don't say that gauges can't be guessed. A load gives away the next jack's height to within about 2 mm, and the dealer's generator isn't a cryptographic one.
 
 ## What's only tested
 - The words. A referee, written from the rules and apart from the game's code, watches whole games of three to six over a simulated network, and expects every byte that each player is sent. narrator.tests has exact cases too.
 - That deals vary as NOTES.md says, and don't repeat between jobs or after a restart.
-- That each connection gets an id of its own, and that joining and leaving put it in the right crew.
+- That each connection gets an id of its own, that joining and leaving put it in the right crew, and that a hang-up removes the right player.
+- That news reaches a player at once, whatever they're in the middle of typing.
 - Reading commands, moves that arrive together, timeouts, the limit on an outbox, and shutdown.
 - That the game is fair. At each crew size, bots that use only their own gauges and the signals win at least 90 games of 100, and bots that pump at random lose at least 95.
 - That the built server carries fifty full crews at once.
