@@ -1,13 +1,7 @@
 # Notes
 
 ## Open questions about the spec
-- **How many supports does a player have?** The spec says "one corner" and "their own supports". Here a corner is two neighboring jacks, each with its own stroke.
-- **Does the ground settle before or after the walls are judged?** Here it settles while the crew pumps, under the loads that the gauges showed. So the walls are judged once a round, on the heights that the gauges show next. That means that settling alone can crack a wall, even in a first round where nobody pumps. Judging before it settles would leave cracks to the strokes alone.
-- **When does a wall give way?** Here, at its third crack.
-- **What if a player drops out of a game?** Here the job is called off. Handing the corner to somebody else would show them another player's gauges.
-- **Should a player who is waiting for the others be timed out?** Here they are, after 30 minutes without typing, even if they have made their move, and that calls the job off. The clock could run only while it's their turn.
-- **Should a crew be able to keep strangers out?** Here anybody who knows its name may join between jobs. A stranger can then take the free seats, start a job and never move, or join and leave so fast that a member on a slow link falls behind and is disconnected. A password for each crew would stop that.
-- **How much may a load tell of a neighbor's gauge?** Here a player can work out the next jack's height to within about 2 mm, which is how a careful crew wins. Shares that varied more would hide it better, and make the game harder.
+None.
 
 ## Rules that must always hold
 1. The loads on all the supports always add up to the building's weight, and none is below zero.
@@ -17,16 +11,28 @@
 5. I get one signal a round, from the fixed set, and all the signals come before any stroke.
 6. We win only when the floor is level, and lose only when a wall gives way.
 7. No hotel is already won, or already cracking, when we get it.
+8. Only my key gets my seat, and nobody else is ever sent my key.
+9. A seat has one connection at most. One that was replaced sees no later gauge and makes no later move.
+10. Being cut off and coming back changes nothing in the job, and never gives me a second signal or pump in a round.
 
 ## Other rules that a player would notice
 - Jacks only go up, and a game has no limit on its rounds and no clock on its turns.
 - On a flat floor each support carries a hidden 94 to 106 t, so a load isn't an exact guide to the neighbors. One wall moves at most 45 t.
 - The lowest support, and about a quarter of the others, start on soft ground that bears 70 to 95 t. It sinks 1 mm a round for each 20 t of overload or part of that, and bears 2 t more for each millimeter that it sinks. Other ground never settles.
 - Any support is as likely to be the lowest, and the hotel's overall height varies by hundreds of millimeters, so a seat never says who is low, and a height seldom does. The lowest stands at 200 to 803 mm.
+- The ground settles while the crew pumps, under the loads that the gauges showed, and then the walls are judged. So settling alone can crack a wall.
+- Working out a neighbor's height from your own load is the game, and isn't seeing their gauge.
 - A wall's limit is 10 to 12 mm. It creaks past two thirds of that, and cracks again in each round that ends past it.
 - Signals are heard as they're sent. A signal or a pump can't be taken back.
 - The whole crew hears creaks and cracks, but only a jack's own player hears that it settled. Gauges stay secret after the game too.
-- Anybody who knows a crew's name may join it between jobs, and any member may start one. Seats go in order of joining. The crew stays together when a job ends.
+- Anybody who knows a crew's name may join it between jobs, with no password, and any member may start one. Seats go in order of joining.
+- The reply to a `join` begins with that player's key, which is 12 lower-case letters and digits and can't be guessed. It's new at each join, and good until its player leaves the crew.
+- A player whose connection ends during a job, in any way but `quit`, is cut off and keeps their seat. Their moves stand and nobody moves for them. The others are told, and each corner screen names those who are cut off, in seat order, just before its last line.
+- Between jobs, a lost connection leaves the crew. When no member is still connected, the crew and its job are gone.
+- `rejoin` works in a job or between jobs, and even while the seat's old connection is open. That one is told and closed, and no more of its lines are carried out. The crew hears only that the player is back. The player then gets the report of this job's latest round, if one has ended, and what `look` shows. Between jobs there's no report.
+- `rejoin` is refused first for anything but a valid crew name and one more word, then if the connection is in a crew already, and then if no seat has that key. A crew that doesn't exist gets the same reply as a wrong key.
+- Any member may call the job off by `stop`, and stay in the crew. `leave` and `quit` call it off too.
+- However a job ends, those who are cut off then leave the crew, and are announced in seat order just before the crew list. The rest stay together.
 - Names are 1 to 16 letters, digits, `-` or `_`. Everything typed is read as lower case.
-- A mistyped line, or one over 256 bytes, is refused and the connection stays open, since hanging up would end the crew's game. A connection that begins as HTTP is closed.
-- A player who sends nothing for 30 minutes, or falls 64 KB behind in reading, is disconnected.
+- A mistyped line, or one over 256 bytes, is refused and the connection stays open. A connection that begins as HTTP is closed.
+- A player who sends nothing for 30 minutes, or falls 64 KB behind in reading, is disconnected. The 30 minutes also start again at each start, signal or pump that's accepted in their crew, but at no other news.
