@@ -6,6 +6,7 @@ import ./hotel { Stroke }
 pub type Command =
   | join(crew: Name, name: Name)
   | start
+  | stop
   | signal(Signal)
   | pump(Pump)
   | leave
@@ -22,6 +23,7 @@ pub fn parse(line: [u8]) -> Command fails Typo {
     ["join", crew_name, name] => :join(parse_name(crew_name), parse_name(name))
     ["join", ..] => fail Typo.bad_join
     ["start"] => :start
+    ["stop"] => :stop
     ["signal", word] => :signal(Signal.from_name(word) else fail Typo.bad_signal)
     ["signal", ..] => fail Typo.bad_signal
     ["pump", left, right] => :pump(Pump { left: parse_stroke(left), right: parse_stroke(right) })

@@ -101,6 +101,14 @@ pub fn Crew.start(edit self, edit rng: random.Rng) fails Refusal {
   @job = Game(deal.leaning_hotel(corners, edit rng))
 }
 
+pub fn Crew.stop(edit self) fails Refusal {
+  claim (old self).bar_to_stop() == if fails why { some(why) } else { none }
+  claim @members == old @members and @job is none
+
+  if not @is_working() { fail Refusal.no_job }
+  @job = none
+}
+
 // Returns true if that was the round's last signal.
 pub fn Crew.signal(edit self, id: PlayerId, signal: Signal) -> Bool fails Refusal {
   claim @members == old @members
@@ -159,6 +167,10 @@ pub spec fn Crew.bar_to_join(self, name: Name) -> Refusal? {
 
 pub spec fn Crew.bar_to_start(self) -> Refusal? {
   if @job is not none { :job_under_way } else if @members.size < 3 { :too_few } else { none }
+}
+
+pub spec fn Crew.bar_to_stop(self) -> Refusal? {
+  if @job is none { :no_job } else { none }
 }
 
 pub spec fn Crew.bar_to_signal(self, id: PlayerId) -> Refusal? {

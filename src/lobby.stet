@@ -88,6 +88,7 @@ pub fn Lobby.run(edit self, edit tx: Tx, id: PlayerId, order: Command) fails Ref
   match order {
     :join(crew_name, name) => @join(edit tx, crew_name, Member { id, name })
     :start => @start(edit tx, @crew_of(id))
+    :stop => @stop(edit tx, id, @crew_of(id))
     :signal(signal) => @signal(edit tx, id, @crew_of(id), signal)
     :pump(pump) => @pump(edit tx, id, @crew_of(id), pump)
     :leave => {
@@ -161,6 +162,23 @@ fn Lobby.start(edit self, edit tx: Tx, crew_name: Name) {
   var rng = random.new(Random.bytes(8).load_le64(0))
   @crews.at_to_edit(crew_name).start(edit rng)
   @tell_crew(edit tx, crew_name, narrator.opening(@crews.at(crew_name).names()))
+  @show_everyone(edit tx, crew_name)
+}
+
+fn Lobby.stop(edit self, edit tx: Tx, id: PlayerId, crew_name: Name) {
+  claim (old @crews).at(crew_name).bar_to_stop() == if fails why { some(why) } else { none }
+  claim if succeeds {
+    every anyone: PlayerId {
+      @outbox_of(anyone)
+        == @after_news(old self, crew_name, stopping((old @crews).at(crew_name), id), anyone)
+    }
+  }
+
+  claim if succeeds { not @crews.at(crew_name).is_working() }
+
+  @crews.at_to_edit(crew_name).stop()
+  @tell_crew(edit tx, crew_name, narrator.stopped(@crews.at(crew_name).name_of(id)))
+  @tell_crew(edit tx, crew_name, narrator.called_off)
   @show_everyone(edit tx, crew_name)
 }
 

@@ -37,7 +37,14 @@ test "a thousand servers deal a thousand different hotels" {
 }
 
 type Client = Int where 0 <= it <= 7
-type Step = join(Client, is_ritz: Bool) | leave(Client) | start(Client) | reconnect(Client)
+
+type Step =
+  | join(Client, is_ritz: Bool)
+  | leave(Client)
+  | start(Client)
+  | stop(Client)
+  | reconnect(Client)
+
 data Team { name: Name, clients: List<Int> = [], is_working: Bool = false }
 
 // Runs an order as the server does, on a draft that's dropped if the order is refused.
@@ -81,6 +88,11 @@ test "crews agree with a plain list of who joined and left" (steps: List<Step>) 
         )
         expect state.accepts(ids[client], :start) == (ready is not none)
         if ready is some(at) { teams[at].is_working = true }
+      }
+      :stop(client) => {
+        busy = teams.find_where(team => team.clients.has(client) and team.is_working)
+        expect state.accepts(ids[client], :stop) == (busy is not none)
+        if busy is some(at) { teams[at].is_working = false }
       }
       :reconnect(client) => {
         state.depart(edit tx, ids[client])

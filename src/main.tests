@@ -274,6 +274,22 @@ test "a player who goes in mid-round calls the job off, and no stroke is applied
   })
 }
 
+test "any member may stop the job, and the crew stays together" with scenarios {
+  with_server(() => {
+    expect send("di", "stop\n").ends_with("Sorry, you aren't in a crew. Type join CREW NAME.\n")
+    start_trio()
+    _ = play(["signal low", "signal low", "signal low"])
+    _ = play(["pump 9 0", "", "pump 9 0"])
+    roster = "Crew: ann, bob, cy. Type start when all are here.\n"
+    for heard in play(["", "stop", ""]) {
+      expect heard == "bob stops the job.\nThe job is called off.\n{roster}"
+    }
+
+    expect play(["", "stop", ""]) == ["", "Sorry, the job hasn't started. Type start.\n", ""]
+    expect send("cy", "start\n").contains("Round 1.")
+  })
+}
+
 test "a silent player is dropped after half an hour, however much the crew says" with scenarios {
   with_server(() => {
     start_trio()

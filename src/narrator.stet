@@ -27,6 +27,7 @@ pub fn help() -> Text {
       start             start the job, once your crew has three to six
       signal WORD       pass your one signal of the round
       pump LEFT RIGHT   raise your two jacks, by 0 to {hotel.max_stroke} mm each
+      stop              call off the job, and stay in your crew
       look              see where things stand
       leave             leave your crew, which calls off its job
       help              show this page
@@ -79,6 +80,8 @@ pub const called_off = "The job is called off."
 pub fn joined(name: Name) -> Text { "{name} joins the crew." }
 
 pub fn left(name: Name) -> Text { "{name} leaves the crew." }
+
+pub fn stopped(name: Name) -> Text { "{name} stops the job." }
 
 pub fn roster(names: [Name]) -> Text {
   missing = crew.min_size - names.size

@@ -10,6 +10,7 @@ type News =
   | joined(Name)
   | left(name: Name, was_working: Bool)
   | started
+  | stopped(Name)
   | signaled(Name, Signal)
   | pumped(Name, Report?)
 
@@ -20,6 +21,7 @@ spec fn Outbox.hear(self, news: News, sight: Sight) -> Outbox {
     :left(name, false) => @plus(narrator.left(name)).plus(screen(sight))
     :left(name, true) => @plus(narrator.left(name)).plus(narrator.called_off).plus(screen(sight))
     :started => @plus(narrator.opening(sight.names)).plus(screen(sight))
+    :stopped(name) => @plus(narrator.stopped(name)).plus(narrator.called_off).plus(screen(sight))
     :signaled(name, signal) => {
       heard = @plus(narrator.signaled(name, signal))
       if sight.has_all_signals { heard.plus(narrator.time_to_pump) } else { heard }
@@ -50,6 +52,8 @@ spec fn Lobby.sight(self, viewer: PlayerId, crew_name: Name) -> Sight {
 }
 
 spec fn departure(team: Crew, id: PlayerId) -> News { :left(team.name_of(id), team.is_working()) }
+
+spec fn stopping(team: Crew, id: PlayerId) -> News { :stopped(team.name_of(id)) }
 
 // This pumps on a copy of the crew, to learn the report.
 fn pumping(take team: Crew, id: PlayerId, pump: Pump) -> News {
@@ -91,6 +95,7 @@ spec fn Lobby.due(
     :leave if viewer == actor => return was.plus(narrator.you_left)
     :leave => departure(team, actor)
     :start => :started
+    :stop => stopping(team, actor)
     :signal(signal) => :signaled(team.name_of(actor), signal)
     :pump(pump) => pumping(team, actor, pump)
     :join(_, _) | :look | :help | :quit => return was
@@ -112,6 +117,7 @@ spec fn Lobby.bar_to(self, actor: PlayerId, order: Command) -> Refusal? {
   team = try @crews.get(crew_name)
   match order {
     :start => team.bar_to_start()
+    :stop => team.bar_to_stop()
     :signal(_) => team.bar_to_signal(actor)
     :pump(_) => team.bar_to_pump(actor)
     :join(_, _) | :leave | :look | :help | :quit => none
@@ -121,7 +127,7 @@ spec fn Lobby.bar_to(self, actor: PlayerId, order: Command) -> Refusal? {
 spec fn Lobby.may_change(self, actor: PlayerId, order: Command, crew_name: Name) -> Bool {
   match order {
     :join(wanted, _) => wanted == crew_name
-    :start | :signal(_) | :pump(_) | :leave => @is_own_crew(actor, crew_name)
+    :start | :stop | :signal(_) | :pump(_) | :leave => @is_own_crew(actor, crew_name)
     :look | :help | :quit => false
   }
 }
