@@ -2,6 +2,7 @@
 import random
 import ./deal { CornerCount }
 import ./game { Game, OutOfTurn, Pump, Report, Signal, View }
+import ./key { Key }
 
 pub const min_size = 3
 pub const max_size = 6
@@ -12,7 +13,7 @@ pub type Name = Text where 1 <= it.size <= 16 and it.bytes.all(is_name_byte)
 fn is_name_byte(byte: u8) -> Bool { byte is 'a'..='z' | '0'..='9' | '-' | '_' }
 
 pub type PlayerId = distinct Int
-pub data Member { id: PlayerId, name: Name }
+pub data Member { id: PlayerId, name: Name, key: Key }
 
 pub type Refusal =
   | no_crew
@@ -42,7 +43,7 @@ pub fn Crew.names(self) -> List<Name> { @members.map(member => member.name) }
 pub fn Crew.ids(self) -> List<PlayerId> { @members.map(member => member.id) }
 
 pub fn Crew.name_of(self, id: PlayerId) -> Name {
-  claim @members.has(Member { id, name: result })
+  claim any member in @members { member.id == id and member.name == result }
 
   @members[@seat_of(id)].name
 }

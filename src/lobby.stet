@@ -8,6 +8,7 @@ import tasks
 import ./command { Command }
 import ./crew { Crew, Member, Name, PlayerId, Refusal }
 import ./game { Pump, Report, Signal, View }
+import ./key { Key }
 import ./narrator
 
 pub const max_outbox_size = 64 << 10  // A player who falls further behind is disconnected.
@@ -86,7 +87,7 @@ pub fn Lobby.run(edit self, edit tx: Tx, id: PlayerId, order: Command) fails Ref
   }
 
   match order {
-    :join(crew_name, name) => @join(edit tx, crew_name, Member { id, name })
+    :join(crew_name, name) => @join(edit tx, crew_name, Member { id, name, key: key.draw() })
     :start => @start(edit tx, @crew_of(id))
     :stop => @stop(edit tx, id, @crew_of(id))
     :signal(signal) => @signal(edit tx, id, @crew_of(id), signal)
@@ -111,13 +112,14 @@ fn Lobby.join(edit self, edit tx: Tx, crew_name: Name, member: Member) {
     == if fails why { some(why) } else { none }
   claim if succeeds {
     every anyone: PlayerId {
-      @outbox_of(anyone) == @after_news(old self, crew_name, :joined(member.name), anyone)
+      @outbox_of(anyone) == @after_joining(old self, crew_name, member.id, member.name, anyone)
     }
   }
 
   if @players.at(member.id).crew is not none { fail Refusal.has_crew }
   @crews.get_or_insert(crew_name, Crew()).join(member)
   @players.at_to_edit(member.id).crew = crew_name
+  @tell(edit tx, member.id, narrator.your_key(crew_name, member.key))
   @tell_crew(edit tx, crew_name, narrator.joined(member.name))
   @show_everyone(edit tx, crew_name)
 }

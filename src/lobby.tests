@@ -22,6 +22,9 @@ fn first_deal() -> Text {
   var state = Lobby {}, tx = Tx.for_test()
   ids = List.filled_by(3, _ => state.arrive(edit tx))
   for seat, id in ids { state.run(edit tx, id, :join("ritz", Name("p{seat}"))) }
+
+  // Their keys would make any two deals look different.
+  for id in ids { _ = state.take_outbox(id) }
   state.run(edit tx, ids[0], :start)
   ids.map(id => state.take_outbox(id).text).join("")
 }

@@ -107,7 +107,36 @@ test "a player has one crew, and a name of their own in it" with scenarios {
 
     close("ann")
     wait(1s)
-    expect send("bob", "join ritz ann\n").starts_with("ann joins the crew.\nCrew: ann.")
+    reply = send("bob", "join ritz ann\n")
+    expect reply == key_line(key_in(reply)) + "ann joins the crew.\nCrew: ann. You need 2 more.\n"
+  })
+}
+
+fn key_line(key: Str) -> Text {
+  "If you're cut off, connect again and type: rejoin ritz {key}\n"
+}
+
+fn key_in(reply: Str) -> Text {
+  key = reply.cut_text("type: rejoin ritz ").1?.cut('\n').0 else panic("no key was sent")
+  expect key.size == 12 and key.bytes.all(byte => byte is 'a'..='z' | '0'..='9')
+  key
+}
+
+test "each join gives a new key, to that player alone" with scenarios {
+  with_server(() => {
+    gather("ritz", ["ann"])
+    _ = receive("bob")
+    news = "bob joins the crew.\nCrew: ann, bob. You need 1 more.\n"
+    var keys = Set<Text>()
+    for _ in 0..5 {
+      reply = send("bob", "join Ritz bob\n")
+      expect reply == key_line(key_in(reply)) + news
+      expect keys.add(key_in(reply))
+      expect receive("ann") == news
+      expect send("bob", "join ritz bob\n")
+        == "Sorry, you're in a crew already. Type leave first.\n"
+      _ = send("bob", "leave\n") + receive("ann")
+    }
   })
 }
 

@@ -3,6 +3,7 @@ import ./command { Typo }
 import ./crew { Name, Refusal }
 import ./game { Report, Signal, View }
 import ./hotel { Gauge, Wall }
+import ./key { Key }
 
 pub const welcome = """
   LEVEL THE OLD HOTEL
@@ -76,6 +77,10 @@ pub fn refusal(why: Refusal) -> Text {
 
 pub const you_left = "You left the crew."
 pub const called_off = "The job is called off."
+
+pub fn your_key(crew_name: Name, own: Key) -> Text {
+  "If you're cut off, connect again and type: rejoin {crew_name} {own}"
+}
 
 pub fn joined(name: Name) -> Text { "{name} joins the crew." }
 

@@ -73,6 +73,25 @@ spec fn Lobby.after_news(
   if @is_member(viewer, crew_name) { was.hear(news, @sight(viewer, crew_name)) } else { was }
 }
 
+// A newcomer is first sent the key of their own seat. Nothing else here is ever given a key.
+spec fn Lobby.after_joining(
+  self,
+  before: Lobby,
+  crew_name: Name,
+  newcomer: PlayerId,
+  name: Name,
+  viewer: PlayerId,
+) -> Outbox {
+  if viewer == newcomer
+      and @crews.get(crew_name)?.members.last() is some(own)
+      and own.id == viewer {
+    keyed = before.outbox_of(viewer).plus(narrator.your_key(crew_name, own.key))
+    return keyed.hear(:joined(name), @sight(viewer, crew_name))
+  }
+
+  @after_news(before, crew_name, :joined(name), viewer)
+}
+
 // What should be in the viewer's outbox, now that the actor's order has been carried out.
 spec fn Lobby.due(
   self,
@@ -82,7 +101,7 @@ spec fn Lobby.due(
   viewer: PlayerId,
 ) -> Outbox {
   was = before.outbox_of(viewer)
-  if order is :join(wanted, name) { return @after_news(before, wanted, :joined(name), viewer) }
+  if order is :join(wanted, name) { return @after_joining(before, wanted, actor, name, viewer) }
   if viewer == actor and order is :help { return was.plus(narrator.help()) }
   if viewer == actor and order is :quit {
     return Outbox { ..was.plus(narrator.goodbye), is_last: true }

@@ -1,0 +1,20 @@
+// The secret that gets a player their seat back.
+import clock
+
+pub type Key = Text where it.size == 12 and it.bytes.all(byte => byte is 'a'..='z' | '0'..='9')
+
+const key_count = 36.pow(12)
+
+// Every key is as likely as any other, which makes about 62 bits to guess.
+pub fn draw() -> Key { spell(clock.random_id(key_count)) }
+
+fn spell(number: Int) -> Key { Key(number.to_radix(36, width: 12)) }
+
+expect spell(0) == "000000000000"
+expect spell(key_count - 1) == "zzzzzzzzzzzz"
+
+test "keys don't repeat, and each place takes every letter and digit" {
+  keys = List.filled_by(2000, _ => draw())
+  expect Set.of(keys).size == 2000
+  for at in 0..12 { expect Set.of(keys.map(key => key[at])).size == 36 }
+}
