@@ -17,6 +17,7 @@ Each player connects with a line-by-line client, as in `nc 127.0.0.1 7000`. To l
 | `start` | start the job, once three to six have joined |
 | `signal low` | pass your signal: `low`, `high`, `even`, `lift`, `easy`, `sinking` or `quiet` |
 | `pump 5 2` | raise your left jack by 5 mm and your right by 2. Each stroke is 0 to 9 |
+| `rejoin ritz KEY` | get your seat back from a new connection, with the key that `join` gave you |
 | `stop` | call the job off, and stay in the crew |
 | `look`, `help`, `leave`, `quit` | see where things stand, read the rules, leave the crew, or hang up |
 

@@ -5,6 +5,7 @@ import ./hotel { Stroke }
 
 pub type Command =
   | join(crew: Name, name: Name)
+  | rejoin(crew: Name, key: Text)  // Any word will do for a key, though it may fit no seat.
   | start
   | stop
   | signal(Signal)
@@ -15,13 +16,15 @@ pub type Command =
   | quit
 
 // What's wrong with a line. It never holds the line, so nothing that was typed is sent back.
-pub type Typo = unknown_command | too_long | bad_join | bad_signal | bad_pump
+pub type Typo = unknown_command | too_long | bad_join | bad_rejoin | bad_signal | bad_pump
 
 pub fn parse(line: [u8]) -> Command fails Typo {
   text = line.utf8_lossy().lower_ascii()
   match text.words().list() {
     ["join", crew_name, name] => :join(parse_name(crew_name), parse_name(name))
     ["join", ..] => fail Typo.bad_join
+    ["rejoin", crew_name, word] => :rejoin(Name.of(crew_name) else fail Typo.bad_rejoin, word)
+    ["rejoin", ..] => fail Typo.bad_rejoin
     ["start"] => :start
     ["stop"] => :stop
     ["signal", word] => :signal(Signal.from_name(word) else fail Typo.bad_signal)
@@ -54,6 +57,9 @@ expect parse(
 expect parse("join Ritz Ann_2") == :join("ritz", "ann_2")
 expect parse("join ritz {"a".repeat(16)}") is :join(_, _)
 expect parse("join ritz {each("", "a b", "é", "a:", "a\u{1b}", "a".repeat(17))}") fails :bad_join
+expect parse("REJOIN Ritz 0123456789AB") == :rejoin("ritz", "0123456789ab")
+expect parse("rejoin ritz é?") == :rejoin("ritz", "é?")
+expect parse("rejoin {each("", "ritz", "ritz a b", "é a", "{"a".repeat(17)} a")}") fails :bad_rejoin
 expect parse("  HELP ") == :help
 expect parse("help me") fails :unknown_command
 expect parse([0xff, 0]) fails :unknown_command

@@ -20,6 +20,8 @@ pub type Refusal =
   | has_crew
   | crew_is_full
   | name_is_taken
+  | no_such_key
+  | was_replaced
   | too_few
   | job_under_way
   | no_job
@@ -77,6 +79,28 @@ pub fn Crew.join(edit self, take newcomer: Member) fails Refusal {
   if @members.size >= max_size { fail Refusal.crew_is_full }
   if @members.any(member => member.name == newcomer.name) { fail Refusal.name_is_taken }
   @members.push(newcomer)
+}
+
+// Gives the connection that key's seat, and returns the seat as it was.
+pub fn Crew.rejoin(edit self, id: PlayerId, guess: Str) -> Member fails Refusal {
+  require @members.all(member => member.id != id)
+  claim (old self).bar_to_rejoin(guess) == if fails why { some(why) } else { none }
+  claim if fails { identical(self, old self) }
+
+  // The job is untouched, and all that changes is the connection of the seat that has that key.
+  claim identical(@job, old @job)
+  claim if succeeds {
+    (old self).holder_of(guess) == result
+      and result.key.bytes == guess.bytes
+      and @members == (old @members).map(member => if member == result {
+        Member { ..member, id }
+      } else {
+        member
+      })
+  }
+
+  seat = @members.find_where(member => key.matches(member.key, guess)) else fail Refusal.no_such_key
+  replace(edit @members[seat], Member { ..@members[seat], id })
 }
 
 // Leaving calls the job off. The seats shift, and nobody may inherit another's gauges.
@@ -166,6 +190,10 @@ pub spec fn Crew.bar_to_join(self, name: Name) -> Refusal? {
   if any member in @members { member.name == name } { :name_is_taken } else { none }
 }
 
+pub spec fn Crew.bar_to_rejoin(self, guess: Str) -> Refusal? {
+  if @holder_of(guess) is none { :no_such_key } else { none }
+}
+
 pub spec fn Crew.bar_to_start(self) -> Refusal? {
   if @job is not none { :job_under_way } else if @members.size < 3 { :too_few } else { none }
 }
@@ -184,6 +212,10 @@ pub spec fn Crew.bar_to_pump(self, id: PlayerId) -> Refusal? {
   job = @job else return :no_job
   seat = try @members.find_where(member => member.id == id)
   :out_of_turn(try job.bar_to_pump(seat))
+}
+
+pub spec fn Crew.holder_of(self, guess: Str) -> Member? {
+  @members[try @members.find_where(member => member.key.bytes == guess.bytes)]
 }
 
 pub spec fn Crew.has_all_signals(self) -> Bool { @job is some(job) and job.has_all_signals() }

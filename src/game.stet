@@ -26,9 +26,16 @@ pub data View {
   corner: Corner,
   signals: List<Signal?>,
   has_pumped: List<Bool>,
+  latest_report: Report?,
 }
 
-pub type Game { building: Hotel, round: Int, signals: List<Signal?>, pumps: List<Pump?> }
+pub type Game {
+  building: Hotel,
+  round: Int,
+  signals: List<Signal?>,
+  pumps: List<Pump?>,
+  latest_report: Report? = none,  // for a player who comes back
+}
   claim @pumps.size == @signals.size and @building.size() == 2 * @signals.size
 
   // Nobody pumps until everybody has signaled.
@@ -38,6 +45,7 @@ pub fn Game.new(take building: Hotel) -> Game {
   require building.size() % 2 == 0
   claim identical(result.building, building) and result.round == 1
   claim result.signals.all(signal => signal is none) and result.pumps.all(pump => pump is none)
+  claim result.latest_report is none
 
   seats = building.size() / 2
   Game { building, round: 1, signals: List.filled(seats, none), pumps: List.filled(seats, none) }
@@ -48,6 +56,7 @@ pub fn Game.seats(self) -> Size { @signals.size }
 pub fn Game.view(self, seat: Int) -> View {
   claim result.seat == seat and result.corner == @building.corner(seat)
   claim result.round == @round and result.signals == @signals
+  claim result.latest_report == @latest_report
   claim result.has_pumped.size == @pumps.size
     and every at, pump in @pumps { result.has_pumped[at] == (pump is not none) }
 
@@ -57,6 +66,7 @@ pub fn Game.view(self, seat: Int) -> View {
     corner: @building.corner(seat),
     signals: @signals,
     has_pumped: @pumps.map(pump => pump is not none),
+    latest_report: @latest_report,
   }
 }
 
@@ -127,6 +137,7 @@ pub fn Game.pump(edit self, seat: Int, pump: Pump) -> Report? fails OutOfTurn {
 
   claim if succeeds and result is not none {
     @round == old @round + 1
+      and @latest_report == result
       and @signals.all(signal => signal is none)
       and @pumps.all(next => next is none)
   }
@@ -146,6 +157,7 @@ pub fn Game.pump(edit self, seat: Int, pump: Pump) -> Report? fails OutOfTurn {
     outcome: @building.outcome(),
   }
 
+  @latest_report = report
   @round += 1
   @signals = List.filled(@signals.size, none)
   @pumps = List.filled(@pumps.size, none)
@@ -177,6 +189,7 @@ pub spec fn Game.has_all_signals(self) -> Bool {
 // Nobody has moved yet, and the hotel is neither cracking nor level.
 pub spec fn Game.is_fresh(self) -> Bool {
   @round == 1
+    and @latest_report is none
     and every signal in @signals { signal is none }
     and @building.is_intact()
     and not @building.is_level()
@@ -185,7 +198,7 @@ pub spec fn Game.is_fresh(self) -> Bool {
 // A player's view doesn't depend on anybody's strokes, or on any corner but their own.
 pub proof fn secrets_are_hidden(a: Game, b: Game, seat: Int) {
   require 0 <= seat < a.signals.size and a.round == b.round and a.signals == b.signals
-  require a.building.corner(seat) == b.building.corner(seat)
+  require a.building.corner(seat) == b.building.corner(seat) and a.latest_report == b.latest_report
   require every at in 0..a.pumps.size { (a.pumps[at] is none) == (b.pumps[at] is none) }
   claim a.view(seat) == b.view(seat)
 }

@@ -1,5 +1,6 @@
 // The secret that gets a player their seat back.
 import clock
+import sha256
 
 pub type Key = Text where it.size == 12 and it.bytes.all(byte => byte is 'a'..='z' | '0'..='9')
 
@@ -9,6 +10,13 @@ const key_count = 36.pow(12)
 pub fn draw() -> Key { spell(clock.random_id(key_count)) }
 
 fn spell(number: Int) -> Key { Key(number.to_radix(36, width: 12)) }
+
+// The time that this takes doesn't say how much of a guess was right.
+pub fn matches(key: Key, guess: Str) -> Bool {
+  claim result == (key.bytes == guess.bytes)
+
+  sha256.constant_time_eq(key, guess)
+}
 
 expect spell(0) == "000000000000"
 expect spell(key_count - 1) == "zzzzzzzzzzzz"

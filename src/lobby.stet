@@ -23,7 +23,11 @@ fn Outbox.add(edit self, lines: Str) {
   @text.add("{if @is_last { narrator.fell_behind } else { lines }}\n")
 }
 
-type Player { outbox: Outbox = Outbox {}, crew: Name? = none }
+type Player {
+  outbox: Outbox = Outbox {},
+  crew: Name? = none,
+  was_replaced: Bool = false,  // Its lines may still arrive before the connection has closed.
+}
 
 pub shared port Shared = SharedState<Lobby>
 
@@ -86,8 +90,10 @@ pub fn Lobby.run(edit self, edit tx: Tx, id: PlayerId, order: Command) fails Ref
     }
   }
 
+  if @players.at(id).was_replaced { fail Refusal.was_replaced }
   match order {
     :join(crew_name, name) => @join(edit tx, crew_name, Member { id, name, key: key.draw() })
+    :rejoin(crew_name, guess) => @rejoin(edit tx, id, crew_name, guess)
     :start => @start(edit tx, @crew_of(id))
     :stop => @stop(edit tx, id, @crew_of(id))
     :signal(signal) => @signal(edit tx, id, @crew_of(id), signal)
@@ -98,10 +104,7 @@ pub fn Lobby.run(edit self, edit tx: Tx, id: PlayerId, order: Command) fails Ref
     }
     :look => @show_situation(edit tx, id, @crew_of(id))
     :help => @tell(edit tx, id, narrator.help())
-    :quit => {
-      @tell(edit tx, id, narrator.goodbye)
-      @players.at_to_edit(id).outbox.is_last = true
-    }
+    :quit => @hang_up(edit tx, id, narrator.goodbye)
   }
 }
 
@@ -122,6 +125,33 @@ fn Lobby.join(edit self, edit tx: Tx, crew_name: Name, member: Member) {
   @tell(edit tx, member.id, narrator.your_key(crew_name, member.key))
   @tell_crew(edit tx, crew_name, narrator.joined(member.name))
   @show_everyone(edit tx, crew_name)
+}
+
+fn Lobby.rejoin(edit self, edit tx: Tx, id: PlayerId, crew_name: Name, guess: Str) {
+  if @players.at(id).crew is not none { fail Refusal.has_crew }
+  if not @crews.has(crew_name) { fail Refusal.no_such_key }
+  former = @crews.at_to_edit(crew_name).rejoin(id, guess)
+  @players.at_to_edit(id).crew = crew_name
+  @dismiss(edit tx, former.id)
+  @tell_crew(edit tx, crew_name, narrator.back(former.name))
+  if @crews.at(crew_name).view(id)?.latest_report is some(report) {
+    @tell(edit tx, id, narrator.round_report(@crews.at(crew_name).names(), report))
+  }
+
+  @show_situation(edit tx, id, crew_name)
+}
+
+// Ends a connection whose seat was taken up from another.
+fn Lobby.dismiss(edit self, edit tx: Tx, id: PlayerId) {
+  @hang_up(edit tx, id, narrator.replaced)
+  edit player = @players.at_to_edit(id)
+  player.crew = none
+  player.was_replaced = true
+}
+
+fn Lobby.hang_up(edit self, edit tx: Tx, id: PlayerId, last_words: Str) {
+  @tell(edit tx, id, last_words)
+  @players.at_to_edit(id).outbox.is_last = true
 }
 
 fn Lobby.leave(edit self, edit tx: Tx, id: PlayerId, crew_name: Name) {

@@ -17,6 +17,20 @@ test "the outbox of a player who doesn't read stops growing" {
   expect outbox.text.size < max_outbox_size + 100
 }
 
+test "a line that was on its way from a replaced connection does nothing" {
+  var state = Lobby {}, tx = Tx.for_test()
+  ids = List.filled_by(4, _ => state.arrive(edit tx))
+  for seat in 0..3 {
+    state.run(edit tx, ids[seat], :join("ritz", Name("p{seat}")))
+  }
+
+  state.run(edit tx, ids[0], :start)
+  rejoin = Command.rejoin("ritz", state.crews.at("ritz").members[0].key)
+  state.run(edit tx, ids[3], rejoin)
+  late = each(rejoin, :signal(:low), :join("savoy", "p0"), :look, :stop, :leave, :quit)
+  expect state.run(edit tx, ids[0], late) fails :was_replaced
+}
+
 // The gauges that three players are dealt, in a server that has only just started.
 fn first_deal() -> Text {
   var state = Lobby {}, tx = Tx.for_test()

@@ -498,3 +498,98 @@ test "in a whole game, each player is sent just what a referee would tell them" 
     for outsider in trio + ["stranger"] { expect receive(outsider) == "" }
   })
 }
+
+const replaced = "Your seat was taken up from another connection. Goodbye.\n"
+const no_such_key = "Sorry, no seat there has that key.\n"
+
+// Has each player join ritz, and returns their keys.
+fn gather_keys(names: [Text]) -> List<Text> {
+  keys = names.map(name => key_in(send(name, "join ritz {name}\n")))
+  for name in names { _ = receive(name) }
+  keys
+}
+
+// Returns the trio's keys, and their first screens.
+fn start_with_keys() -> (List<Text>, List<Text>) {
+  keys = gather_keys(trio)
+  (keys, play(["start", "", ""]))
+}
+
+// Opens a new connection, and returns the reply to its first line.
+fn call_in(connection: Str, line: Str) -> Text {
+  _ = receive(connection)
+  send(connection, "{line}\n")
+}
+
+test "a key takes the seat from a connection that's still open, with no second move"
+    with scenarios {
+  with_server(() => {
+    (keys, screens) = start_with_keys()
+    signal = play(["signal low", "", ""])[0]
+    expect call_in("ann 2", "REJOIN Ritz {keys[0].upper_ascii()}")
+      == "ann is back.\n{Referee(trio, screens).corner(0)}{signal}Waiting for bob, cy.\n"
+
+    farewell = write_bytes("ann", "", 1s)
+    expect farewell.bytes() == replaced and farewell.is_closed()
+    wait(10s)
+    expect receive("bob") == "ann is back.\n"
+    expect send("ann 2", "signal high\n") == "Sorry, you have had your signal for this round.\n"
+
+    _ = send("bob", "signal low\n") + send("cy", "signal low\n") + send("ann 2", "pump 1 1\n")
+    expect call_in("ann 3", "rejoin ritz {keys[0]}").ends_with("Waiting for bob, cy.\n")
+    expect send("ann 3", "pump 9 9\n") == "Sorry, you have chosen your strokes for this round.\n"
+  })
+}
+
+test "a player who comes back gets the latest report of this job, and of no other" with scenarios {
+  with_server(() => {
+    (keys, _) = start_with_keys()
+    var heard = ""
+    for _ in 0..2 {
+      _ = play(["signal low", "signal low", "signal low"])
+      heard = play(["pump 9 0", "pump 0 0", "pump 0 0"])[1]
+    }
+
+    expect call_in("bob 2", "rejoin ritz {keys[1]}")
+      == "bob is back.\n{heard.cut_text("cy is ready.\n").1 else panic("cy didn't pump")}"
+
+    _ = send("ann", "stop\n")
+    expect call_in("bob 3", "rejoin ritz {keys[1]}")
+      == "bob is back.\nCrew: ann, bob, cy. Type start when all are here.\n"
+    expect receive("bob 2").ends_with(replaced)
+
+    _ = send("ann", "start\n")
+    expect call_in("bob 4", "rejoin ritz {keys[1]}").starts_with("bob is back.\n\nRound 1.")
+  })
+}
+
+test "a key is no good once its player has left the crew" with scenarios {
+  how = each("leave", "quit", "hang up")
+  with_server(() => {
+    keys = gather_keys(trio)
+    if how == "hang up" { close("ann") } else { _ = send("ann", "{how}\n") }
+    expect receive("bob") == "ann leaves the crew.\nCrew: bob, cy. You need 1 more.\n"
+    expect receive("cy") == "ann leaves the crew.\nCrew: bob, cy. You need 1 more.\n"
+    expect call_in("ann 2", "rejoin ritz {keys[0]}") == no_such_key
+  })
+}
+
+test "of three who use one key at once, just one is left in the seat" with scenarios {
+  with_server(() => {
+    (keys, _) = start_with_keys()
+    line = "rejoin ritz {keys[0]}\nsignal low\n"
+    heard = simulate(only: [], () => tasks.map_index(3, i => send("p{i}", line)))
+    stories = List.filled_by(3, i => if heard[i].ends_with(replaced) {
+      heard[i]
+    } else {
+      heard[i] + receive("p{i}")
+    })
+
+    expect stories.count(story => story.ends_with(replaced)) == 2
+    expect receive("ann").ends_with(replaced)
+    wait(10s)
+    news = receive("bob")
+    expect news.count("ann is back.\n") == 3 and news.count("ann signals low") == 1
+    expect news.lines().size == 4
+  })
+}

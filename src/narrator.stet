@@ -25,6 +25,7 @@ pub fn help() -> Text {
       - Jacks only go up.
     Commands:
       join CREW NAME    join a crew, or found it
+      rejoin CREW KEY   get your seat back, with the key that you were given on joining
       start             start the job, once your crew has three to six
       signal WORD       pass your one signal of the round
       pump LEFT RIGHT   raise your two jacks, by 0 to {hotel.max_stroke} mm each
@@ -39,6 +40,7 @@ pub fn help() -> Text {
 }
 
 pub const goodbye = "Goodbye."
+pub const replaced = "Your seat was taken up from another connection. Goodbye."
 pub const fell_behind = "You fell too far behind in reading. Goodbye."
 
 const pump_usage = "type pump LEFT RIGHT, each from 0 to {hotel.max_stroke} mm."
@@ -51,6 +53,7 @@ pub fn typo(mistake: Typo) -> Text {
     :unknown_command => "that isn't a command. Type help for the list."
     :too_long => "that line is too long."
     :bad_join => "type join CREW NAME. Each is 1 to 16 letters, digits, - or _."
+    :bad_rejoin => "type rejoin CREW KEY."
     :bad_signal => "the signals are: {signal_names()}."
     :bad_pump => "{pump_usage}"
   }
@@ -64,6 +67,8 @@ pub fn refusal(why: Refusal) -> Text {
     :has_crew => "you're in a crew already. Type leave first."
     :crew_is_full => "that crew is full."
     :name_is_taken => "somebody in that crew has that name."
+    :no_such_key => "no seat there has that key."
+    :was_replaced => "your seat was taken up from another connection."
     :too_few => "it takes at least {crew.min_size} to work the jacks."
     :job_under_way => "that crew is in the middle of a job."
     :no_job => "the job hasn't started. Type start."
@@ -83,6 +88,8 @@ pub fn your_key(crew_name: Name, own: Key) -> Text {
 }
 
 pub fn joined(name: Name) -> Text { "{name} joins the crew." }
+
+pub fn back(name: Name) -> Text { "{name} is back." }
 
 pub fn left(name: Name) -> Text { "{name} leaves the crew." }
 

@@ -12,7 +12,7 @@ fn view_from(seat: Int, signals: List<Signal?>, has_pumped: List<Bool>) -> View 
     right_wall: Wall { limit: 12, cracks: 1 },
   }
 
-  View { seat, round: 7, corner, signals, has_pumped }
+  View { seat, round: 7, corner, signals, has_pumped, latest_report: none }
 }
 
 test "a corner is shown in order around the ring, with every reading" {
@@ -119,6 +119,10 @@ test "the opening says whose jacks are whose, and what counts as level" {
 
 test "help gives the game's real numbers" {
   expect help().contains(each("within 3 mm", "takes 4 t", "at 3 cracks", "by 0 to 9 mm"))
+}
+
+test "help gives the commands for a player who is cut off, and for their crew" {
+  expect help().contains(each("\n  rejoin CREW KEY ", "\n  stop "))
 }
 
 expect roster(names[..1]) == "Crew: ann. You need 2 more."

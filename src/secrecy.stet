@@ -8,6 +8,7 @@ data Sight { names: List<Name>, has_all_signals: Bool, view: View? }
 // All that a crew may learn of a move. It has no place for a gauge or a stroke.
 type News =
   | joined(Name)
+  | came_back(Name)
   | left(name: Name, was_working: Bool)
   | started
   | stopped(Name)
@@ -18,6 +19,7 @@ type News =
 spec fn Outbox.hear(self, news: News, sight: Sight) -> Outbox {
   match news {
     :joined(name) => @plus(narrator.joined(name)).plus(screen(sight))
+    :came_back(name) => @plus(narrator.back(name))
     :left(name, false) => @plus(narrator.left(name)).plus(screen(sight))
     :left(name, true) => @plus(narrator.left(name)).plus(narrator.called_off).plus(screen(sight))
     :started => @plus(narrator.opening(sight.names)).plus(screen(sight))
@@ -92,6 +94,28 @@ spec fn Lobby.after_joining(
   @after_news(before, crew_name, :joined(name), viewer)
 }
 
+// The seat's old connection is only told goodbye, and its new one catches up.
+spec fn Lobby.after_rejoining(
+  self,
+  before: Lobby,
+  crew_name: Name,
+  actor: PlayerId,
+  guess: Str,
+  viewer: PlayerId,
+) -> Outbox {
+  was = before.outbox_of(viewer)
+  former = before.crews.get(crew_name)?.holder_of(guess) else return was
+  if former.id == viewer {
+    return Outbox { ..was.plus(narrator.replaced), is_last: true }
+  }
+
+  heard = @after_news(before, crew_name, :came_back(former.name), viewer)
+  if viewer != actor { return heard }
+  sight = @sight(viewer, crew_name)
+  report = sight.view?.latest_report else return heard.plus(screen(sight))
+  heard.plus(narrator.round_report(sight.names, report)).plus(screen(sight))
+}
+
 // What should be in the viewer's outbox, now that the actor's order has been carried out.
 spec fn Lobby.due(
   self,
@@ -102,6 +126,10 @@ spec fn Lobby.due(
 ) -> Outbox {
   was = before.outbox_of(viewer)
   if order is :join(wanted, name) { return @after_joining(before, wanted, actor, name, viewer) }
+  if order is :rejoin(wanted, guess) {
+    return @after_rejoining(before, wanted, actor, guess, viewer)
+  }
+
   if viewer == actor and order is :help { return was.plus(narrator.help()) }
   if viewer == actor and order is :quit {
     return Outbox { ..was.plus(narrator.goodbye), is_last: true }
@@ -117,7 +145,7 @@ spec fn Lobby.due(
     :stop => stopping(team, actor)
     :signal(signal) => :signaled(team.name_of(actor), signal)
     :pump(pump) => pumping(team, actor, pump)
-    :join(_, _) | :look | :help | :quit => return was
+    :join(_, _) | :rejoin(_, _) | :look | :help | :quit => return was
   }
 
   @after_news(before, crew_name, news, viewer)
@@ -126,10 +154,17 @@ spec fn Lobby.due(
 // Why an order is refused, if it is. A refusal could tell a secret too.
 spec fn Lobby.bar_to(self, actor: PlayerId, order: Command) -> Refusal? {
   own_crew = @players.get(actor)?.crew
+  if @was_replaced(actor) { return :was_replaced }
   if order is :help | :quit { return none }
   if order is :join(wanted, name) {
     if own_crew is not none { return :has_crew }
     return (try @crews.get(wanted)).bar_to_join(name)
+  }
+
+  if order is :rejoin(wanted, guess) {
+    if own_crew is not none { return :has_crew }
+    sought = @crews.get(wanted) else return :no_such_key
+    return sought.bar_to_rejoin(guess)
   }
 
   crew_name = own_crew else return :no_crew
@@ -139,13 +174,13 @@ spec fn Lobby.bar_to(self, actor: PlayerId, order: Command) -> Refusal? {
     :stop => team.bar_to_stop()
     :signal(_) => team.bar_to_signal(actor)
     :pump(_) => team.bar_to_pump(actor)
-    :join(_, _) | :leave | :look | :help | :quit => none
+    :join(_, _) | :rejoin(_, _) | :leave | :look | :help | :quit => none
   }
 }
 
 spec fn Lobby.may_change(self, actor: PlayerId, order: Command, crew_name: Name) -> Bool {
   match order {
-    :join(wanted, _) => wanted == crew_name
+    :join(wanted, _) | :rejoin(wanted, _) => wanted == crew_name
     :start | :stop | :signal(_) | :pump(_) | :leave => @is_own_crew(actor, crew_name)
     :look | :help | :quit => false
   }
@@ -154,6 +189,8 @@ spec fn Lobby.may_change(self, actor: PlayerId, order: Command, crew_name: Name)
 spec fn Lobby.is_own_crew(self, id: PlayerId, crew_name: Name) -> Bool {
   @players.get(id)?.crew == crew_name
 }
+
+spec fn Lobby.was_replaced(self, id: PlayerId) -> Bool { @players.get(id)?.was_replaced else false }
 
 spec fn Lobby.has_same_crew(self, before: Lobby, crew_name: Name) -> Bool {
   identical(@crews.get(crew_name), before.crews.get(crew_name))
