@@ -13,7 +13,12 @@ pub type Name = Text where 1 <= it.size <= 16 and it.bytes.all(is_name_byte)
 fn is_name_byte(byte: u8) -> Bool { byte is 'a'..='z' | '0'..='9' | '-' | '_' }
 
 pub type PlayerId = distinct Int
-pub data Member { id: PlayerId, name: Name, key: Key }
+
+pub data Member {
+  id: PlayerId?,  // the seat's connection, or none while its player is cut off
+  name: Name,
+  key: Key,
+}
 
 pub type Refusal =
   | no_crew
@@ -32,8 +37,13 @@ pub type Crew { pub readonly members: List<Member> = [], job: Game? = none }
 
   // No two seats have the same player or the same name.
   claim every seat, member in @members {
-    every other in @members[..seat] { other.id != member.id and other.name != member.name }
+    every other in @members[..seat] {
+      (other.id is none or other.id != member.id) and other.name != member.name
+    }
   }
+
+  // A seat is kept for a player who is cut off only while the job lasts.
+  claim @job is not none or every member in @members { member.id is not none }
 
   // A job has three to six players, with a corner each.
   claim if @job is some(job) { job.seats() == @members.size and @members.size >= 3 }
@@ -42,7 +52,12 @@ pub fn Crew.new() -> Crew { Crew {} }
 
 pub fn Crew.names(self) -> List<Name> { @members.map(member => member.name) }
 
-pub fn Crew.ids(self) -> List<PlayerId> { @members.map(member => member.id) }
+pub fn Crew.cut_off_names(self) -> List<Name> {
+  @members.filter(member => member.id is none).map(member => member.name)
+}
+
+// The connections of those who aren't cut off.
+pub fn Crew.ids(self) -> List<PlayerId> { @members.filter_map(member => member.id) }
 
 pub fn Crew.name_of(self, id: PlayerId) -> Name {
   claim any member in @members { member.id == id and member.name == result }
@@ -67,7 +82,7 @@ pub fn Crew.view(self, id: PlayerId) -> View? {
 }
 
 pub fn Crew.join(edit self, take newcomer: Member) fails Refusal {
-  require @members.all(member => member.id != newcomer.id)
+  require newcomer.id is not none and @members.all(member => member.id != newcomer.id)
   claim (old self).bar_to_join(newcomer.name) == if fails why { some(why) } else { none }
   claim if fails {
     identical(self, old self)
@@ -103,14 +118,36 @@ pub fn Crew.rejoin(edit self, id: PlayerId, guess: Str) -> Member fails Refusal 
   replace(edit @members[seat], Member { ..@members[seat], id })
 }
 
+// Keeps the seat of a player whose connection has ended, and returns their name.
+pub fn Crew.cut_off(edit self, id: PlayerId) -> Name {
+  require @is_working()
+  claim identical(@job, old @job) and result == (old self).name_of(id)
+  claim @members == (old @members).map(member => if member.id == id {
+    Member { ..member, id: none }
+  } else {
+    member
+  })
+
+  edit member = @members[@seat_of(id)]
+  member.id = none
+  member.name
+}
+
+// However a job ends, those who are cut off then leave.
+fn Crew.end_job(edit self) {
+  claim @job is none and @members == (old self).connected()
+
+  @job = none
+  @members.retain(member => member.id is not none)
+}
+
 // Leaving calls the job off. The seats shift, and nobody may inherit another's gauges.
 pub fn Crew.leave(edit self, id: PlayerId) -> Member {
   claim @job is none and result.id == id
-  claim @members == (old @members).filter(member => member.id != id)
+  claim @members == (old self).connected().filter(member => member.id != id)
 
-  seat = @seat_of(id)
-  @job = none
-  @members.remove(seat)
+  @end_job()
+  @members.remove(@seat_of(id))
 }
 
 pub fn Crew.start(edit self, edit rng: random.Rng) fails Refusal {
@@ -128,10 +165,14 @@ pub fn Crew.start(edit self, edit rng: random.Rng) fails Refusal {
 
 pub fn Crew.stop(edit self) fails Refusal {
   claim (old self).bar_to_stop() == if fails why { some(why) } else { none }
-  claim @members == old @members and @job is none
+  claim if fails {
+    identical(self, old self)
+  } else {
+    @job is none and @members == (old self).connected()
+  }
 
   if not @is_working() { fail Refusal.no_job }
-  @job = none
+  @end_job()
 }
 
 // Returns true if that was the round's last signal.
@@ -157,7 +198,7 @@ pub fn Crew.signal(edit self, id: PlayerId, signal: Signal) -> Bool fails Refusa
 
 // Returns a report if that was the round's last pump.
 pub fn Crew.pump(edit self, id: PlayerId, pump: Pump) -> Report? fails Refusal {
-  claim @members == old @members
+  claim @members == if succeeds and @job is none { (old self).connected() } else { old @members }
 
   // A player works their own jacks, and the report is the game's.
   claim before Game.pump(_, seat, chosen) { (old self).is_seated(id, seat) and chosen == pump }
@@ -179,7 +220,7 @@ pub fn Crew.pump(edit self, id: PlayerId, pump: Pump) -> Report? fails Refusal {
   seat = @seat_of(id)
   edit job = @job else fail Refusal.no_job
   ending = job.pump(seat, pump) catch why { fail Refusal.out_of_turn(why) }
-  if ending?.outcome is not none { @job = none }
+  if ending?.outcome is not none { @end_job() }
   ending
 }
 
@@ -213,6 +254,8 @@ pub spec fn Crew.bar_to_pump(self, id: PlayerId) -> Refusal? {
   seat = try @members.find_where(member => member.id == id)
   :out_of_turn(try job.bar_to_pump(seat))
 }
+
+spec fn Crew.connected(self) -> [Member] { @members.filter(member => member.id is not none) }
 
 pub spec fn Crew.holder_of(self, guess: Str) -> Member? {
   @members[try @members.find_where(member => member.key.bytes == guess.bytes)]

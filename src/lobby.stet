@@ -8,7 +8,7 @@ import tasks
 import ./command { Command }
 import ./crew { Crew, Member, Name, PlayerId, Refusal }
 import ./game { Pump, Report, Signal, View }
-import ./key { Key }
+import ./key
 import ./narrator
 
 pub const max_outbox_size = 64 << 10  // A player who falls further behind is disconnected.
@@ -33,7 +33,7 @@ pub shared port Shared = SharedState<Lobby>
 
 pub type Lobby {
   players: Table<PlayerId, Player> = Table(),
-  crews: Table<Name, Crew> = Table(),  // A crew goes when its last member does.
+  crews: Table<Name, Crew> = Table(),  // A crew goes when no member is still connected.
   arrivals: Int = 0,
 }
 
@@ -58,7 +58,7 @@ pub fn Lobby.arrive(edit self, edit tx: Tx) -> PlayerId {
 // This runs as a cleanup, so it has to be safe to repeat.
 pub fn Lobby.depart(edit self, edit tx: Tx, id: PlayerId) {
   claim every other: PlayerId {
-    other == id or @outbox_of(other) == @due(old self, id, :leave, other)
+    other == id or @outbox_of(other) == @due_at_hang_up(old self, id, other)
   }
 
   claim every name: Name {
@@ -66,7 +66,14 @@ pub fn Lobby.depart(edit self, edit tx: Tx, id: PlayerId) {
   }
 
   player = @players.get(id) else return
-  if player.crew is some(crew_name) { @leave(edit tx, id, crew_name) }
+  if player.crew is some(crew_name) {
+    if @crews.at(crew_name).is_working() {
+      @cut_off(edit tx, id, crew_name)
+    } else {
+      @leave(edit tx, id, crew_name)
+    }
+  }
+
   @players.remove(id)
 }
 
@@ -92,7 +99,7 @@ pub fn Lobby.run(edit self, edit tx: Tx, id: PlayerId, order: Command) fails Ref
 
   if @players.at(id).was_replaced { fail Refusal.was_replaced }
   match order {
-    :join(crew_name, name) => @join(edit tx, crew_name, Member { id, name, key: key.draw() })
+    :join(crew_name, name) => @join(edit tx, id, crew_name, name)
     :rejoin(crew_name, guess) => @rejoin(edit tx, id, crew_name, guess)
     :start => @start(edit tx, @crew_of(id))
     :stop => @stop(edit tx, id, @crew_of(id))
@@ -104,26 +111,29 @@ pub fn Lobby.run(edit self, edit tx: Tx, id: PlayerId, order: Command) fails Ref
     }
     :look => @show_situation(edit tx, id, @crew_of(id))
     :help => @tell(edit tx, id, narrator.help())
-    :quit => @hang_up(edit tx, id, narrator.goodbye)
+    :quit => {
+      if @players.at(id).crew is some(crew_name) { @leave(edit tx, id, crew_name) }
+      @hang_up(edit tx, id, narrator.goodbye)
+    }
   }
 }
 
 fn Lobby.crew_of(self, id: PlayerId) -> Name { @players.at(id).crew else fail Refusal.no_crew }
 
-fn Lobby.join(edit self, edit tx: Tx, crew_name: Name, member: Member) {
-  claim (old self).bar_to(member.id, :join(crew_name, member.name))
-    == if fails why { some(why) } else { none }
+fn Lobby.join(edit self, edit tx: Tx, id: PlayerId, crew_name: Name, name: Name) {
+  claim (old self).bar_to(id, :join(crew_name, name)) == if fails why { some(why) } else { none }
   claim if succeeds {
     every anyone: PlayerId {
-      @outbox_of(anyone) == @after_joining(old self, crew_name, member.id, member.name, anyone)
+      @outbox_of(anyone) == @after_joining(old self, crew_name, id, name, anyone)
     }
   }
 
-  if @players.at(member.id).crew is not none { fail Refusal.has_crew }
+  if @players.at(id).crew is not none { fail Refusal.has_crew }
+  member = Member { id, name, key: key.draw() }
   @crews.get_or_insert(crew_name, Crew()).join(member)
-  @players.at_to_edit(member.id).crew = crew_name
-  @tell(edit tx, member.id, narrator.your_key(crew_name, member.key))
-  @tell_crew(edit tx, crew_name, narrator.joined(member.name))
+  @players.at_to_edit(id).crew = crew_name
+  @tell(edit tx, id, narrator.your_key(crew_name, member.key))
+  @tell_crew(edit tx, crew_name, narrator.joined(name))
   @show_everyone(edit tx, crew_name)
 }
 
@@ -132,7 +142,7 @@ fn Lobby.rejoin(edit self, edit tx: Tx, id: PlayerId, crew_name: Name, guess: St
   if not @crews.has(crew_name) { fail Refusal.no_such_key }
   former = @crews.at_to_edit(crew_name).rejoin(id, guess)
   @players.at_to_edit(id).crew = crew_name
-  @dismiss(edit tx, former.id)
+  if former.id is some(old_connection) { @dismiss(edit tx, old_connection) }
   @tell_crew(edit tx, crew_name, narrator.back(former.name))
   if @crews.at(crew_name).view(id)?.latest_report is some(report) {
     @tell(edit tx, id, narrator.round_report(@crews.at(crew_name).names(), report))
@@ -154,6 +164,12 @@ fn Lobby.hang_up(edit self, edit tx: Tx, id: PlayerId, last_words: Str) {
   @players.at_to_edit(id).outbox.is_last = true
 }
 
+fn Lobby.cut_off(edit self, edit tx: Tx, id: PlayerId, crew_name: Name) {
+  name = @crews.at_to_edit(crew_name).cut_off(id)
+  if @crews.at(crew_name).ids().is_empty() { return @crews.remove(crew_name) }
+  @tell_crew(edit tx, crew_name, narrator.is_cut_off(name))
+}
+
 fn Lobby.leave(edit self, edit tx: Tx, id: PlayerId, crew_name: Name) {
   claim every anyone: PlayerId {
     @outbox_of(anyone)
@@ -161,11 +177,13 @@ fn Lobby.leave(edit self, edit tx: Tx, id: PlayerId, crew_name: Name) {
   }
 
   was_working = @crews.at(crew_name).is_working()
+  cut_off = @crews.at(crew_name).cut_off_names()
   member = @crews.at_to_edit(crew_name).leave(id)
   @players.at_to_edit(id).crew = none
   if @crews.at(crew_name).members.is_empty() { return @crews.remove(crew_name) }
   @tell_crew(edit tx, crew_name, narrator.left(member.name))
   if was_working { @tell_crew(edit tx, crew_name, narrator.called_off) }
+  @announce_leavers(edit tx, crew_name, cut_off)
   @show_everyone(edit tx, crew_name)
 }
 
@@ -208,9 +226,12 @@ fn Lobby.stop(edit self, edit tx: Tx, id: PlayerId, crew_name: Name) {
 
   claim if succeeds { not @crews.at(crew_name).is_working() }
 
+  name = @crews.at(crew_name).name_of(id)
+  cut_off = @crews.at(crew_name).cut_off_names()
   @crews.at_to_edit(crew_name).stop()
-  @tell_crew(edit tx, crew_name, narrator.stopped(@crews.at(crew_name).name_of(id)))
+  @tell_crew(edit tx, crew_name, narrator.stopped(name))
   @tell_crew(edit tx, crew_name, narrator.called_off)
+  @announce_leavers(edit tx, crew_name, cut_off)
   @show_everyone(edit tx, crew_name)
 }
 
@@ -255,11 +276,20 @@ fn Lobby.pump(edit self, edit tx: Tx, id: PlayerId, crew_name: Name, pump: Pump)
     every Crew.pump(team, _, _) returned _ { identical(team, @crews.at(crew_name)) }
   }
 
+  // If this ends the job the seats may shift, but the report names the walls as they were.
+  names = @crews.at(crew_name).names()
+  name = @crews.at(crew_name).name_of(id)
+  cut_off = @crews.at(crew_name).cut_off_names()
   ending = @crews.at_to_edit(crew_name).pump(id, pump)
-  @tell_crew(edit tx, crew_name, narrator.ready(@crews.at(crew_name).name_of(id)))
+  @tell_crew(edit tx, crew_name, narrator.ready(name))
   report = ending else return
-  @tell_crew(edit tx, crew_name, narrator.round_report(@crews.at(crew_name).names(), report))
+  @tell_crew(edit tx, crew_name, narrator.round_report(names, report))
+  if report.outcome is not none { @announce_leavers(edit tx, crew_name, cut_off) }
   @show_everyone(edit tx, crew_name)
+}
+
+fn Lobby.announce_leavers(edit self, edit tx: Tx, crew_name: Name, names: [Name]) {
+  if not names.is_empty() { @tell_crew(edit tx, crew_name, narrator.all_left(names)) }
 }
 
 fn Lobby.show_everyone(edit self, edit tx: Tx, crew_name: Name) {
@@ -296,7 +326,7 @@ fn Lobby.show_situation(edit self, edit tx: Tx, id: PlayerId, crew_name: Name) {
 
   team = @crews.at(crew_name)
   lines = match team.view(id) {
-    some(view) => narrator.situation(team.names(), view)
+    some(view) => narrator.situation(team.names(), team.cut_off_names(), view)
     none => narrator.roster(team.names())
   }
 

@@ -62,7 +62,8 @@ type Step =
   | stop(Client)
   | reconnect(Client)
 
-data Team { name: Name, clients: List<Int> = [], is_working: Bool = false }
+// A seat has none in place of its client while that player is cut off.
+data Team { name: Name, clients: List<Int?> = [], is_working: Bool = false }
 
 // Runs an order as the server does, on a draft that's dropped if the order is refused.
 fn Lobby.accepts(edit self, id: PlayerId, order: Command) -> Bool {
@@ -75,7 +76,18 @@ fn Lobby.accepts(edit self, id: PlayerId, order: Command) -> Bool {
 fn remove_client(edit teams: [Team], client: Client) {
   edit team = teams.first_where(team => team.clients.has(client)) else return
   team.clients.retain(other => other != client)
-  team.is_working = false
+  team.end_job()
+}
+
+fn Team.end_job(edit self) {
+  @is_working = false
+  @clients.retain(client => client is not none)
+}
+
+fn lose_client(edit teams: [Team], client: Client) {
+  edit team = teams.first_where(team => team.clients.has(client)) else return
+  team.clients = team.clients.map(other => if other == client { none } else { other })
+  if not team.is_working or team.clients.all(other => other is none) { team.end_job() }
 }
 
 // The proofs send a crew's news to its members. This checks who those are.
@@ -109,12 +121,12 @@ test "crews agree with a plain list of who joined and left" (steps: List<Step>) 
       :stop(client) => {
         busy = teams.find_where(team => team.clients.has(client) and team.is_working)
         expect state.accepts(ids[client], :stop) == (busy is not none)
-        if busy is some(at) { teams[at].is_working = false }
+        if busy is some(at) { teams[at].end_job() }
       }
       :reconnect(client) => {
         state.depart(edit tx, ids[client])
         ids[client] = state.arrive(edit tx)
-        remove_client(edit teams, client)
+        lose_client(edit teams, client)
       }
     }
 
@@ -126,7 +138,8 @@ test "crews agree with a plain list of who joined and left" (steps: List<Step>) 
     for team in teams {
       expect state.crews.has(team.name) == not team.clients.is_empty()
       real = state.crews.get(team.name) else continue
-      expect real.ids() == team.clients.map(client => ids[client])
+      expect real.members.map(member => member.id)
+        == team.clients.map(seat => seat.map(client => ids[client]))
       expect real.is_working() == team.is_working
     }
   }

@@ -180,13 +180,19 @@ test "two can't start, and a job under way can't be joined or restarted" with sc
   })
 }
 
-test "a dropped connection calls the job off, and nobody inherits its gauges" with scenarios {
+fn cut_off(name: Str) -> Text { "{name} is cut off. Wait for them, or type stop.\n" }
+
+const stopped = "bob stops the job.\nThe job is called off.\n"
+
+test "nobody inherits the gauges of a dropped connection" with scenarios {
   with_server(() => {
     gather("ritz", ["ann", "bob", "cy", "di"])
     _ = send("bob", "start\n")
     close("ann")
     roster = "Crew: bob, cy, di. Type start when all are here.\n"
-    expect receive("bob") == "ann leaves the crew.\nThe job is called off.\n{roster}"
+    expect receive("bob") == cut_off("ann")
+    expect jacks_in(send("bob", "look\n")) == [3, 4]
+    expect send("bob", "stop\n") == "{stopped}ann leaves the crew.\n{roster}"
     expect send("bob", "look\n") == roster
     expect jacks_in(send("bob", "start\n")) == [1, 2]
   })
@@ -326,7 +332,7 @@ test "a silent player is dropped after half an hour, however much the crew says"
     wait(20m, jumps: 5)
     _ = send("bob", "signal low\n") + send("cy", "signal low\n") + receive("bob")
     wait(11m, jumps: 5)
-    expect receive("bob") == "ann leaves the crew.\n{called_off}"
+    expect receive("bob") == cut_off("ann")
   })
 }
 
@@ -591,5 +597,119 @@ test "of three who use one key at once, just one is left in the seat" with scena
     news = receive("bob")
     expect news.count("ann is back.\n") == 3 and news.count("ann signals low") == 1
     expect news.lines().size == 4
+  })
+}
+
+test "a cut-off player's strokes stand, and they come back to the round that followed"
+    with scenarios {
+  with_server(() => {
+    (keys, screens) = start_with_keys()
+    var referee = Referee(trio, screens)
+    _ = play(["signal low", "signal low", "signal low"])
+    _ = play(["pump 3 0", "", ""])
+    close("ann")
+    for name in trio[1..] { expect receive(name) == cut_off("ann") }
+
+    _ = send("bob", "pump 0 0\n") + receive("cy")
+    heard = [send("cy", "pump 0 0\n"), receive("bob")]
+    for text in heard { expect text.ends_with("Cut off: ann.\n{signal_prompt}") }
+
+    reply = call_in("ann 2", "rejoin ritz {keys[0]}")
+    for name in trio[1..] { expect receive(name) == "ann is back.\n" }
+    expect reply.starts_with("ann is back.\n")
+    others = heard.map(text => text.trim_prefix("cy is ready.\n").replace("Cut off: ann.\n", ""))
+    referee.judge([3, 0, 0, 0, 0, 0], [reply.trim_prefix("ann is back.\n"), others[1], others[0]])
+  })
+}
+
+test "the game waits for a cut-off player's move" with scenarios {
+  with_server(() => {
+    (keys, _) = start_with_keys()
+    close("ann")
+    _ = send("bob", "signal low\n") + send("cy", "signal low\n")
+    expect send("cy", "look\n").ends_with("Cut off: ann.\nWaiting for ann.\n")
+    expect send("cy", "pump 1 1\n") == "Sorry, everybody signals before anybody pumps.\n"
+    expect call_in("ann 2", "rejoin ritz {keys[0]}").ends_with(signal_prompt)
+    expect send("ann 2", "signal low\n").ends_with(pump_prompt)
+  })
+}
+
+test "a cut-off player's seat is kept from all who come without its key" with scenarios {
+  with_server(() => {
+    (keys, _) = start_with_keys()
+    gather("plaza", ["zed"])
+    close("ann")
+    _ = receive("bob") + receive("cy")
+    expect call_in("di", "join ritz ann") == "Sorry, that crew is in the middle of a job.\n"
+    key = keys[0]
+    for words in [
+      "ritz ann",
+      "ritz 000000000000",
+      "savoy {key}",
+      "plaza {key}",
+      "ritz {key[..11]}",
+      "ritz {key}0",
+    ] {
+      expect send("di", "rejoin {words}\n") == no_such_key
+    }
+
+    for name in ["di", "bob"] {
+      expect send(name, "rejoin ritz\n") == "Sorry, type rejoin CREW KEY.\n"
+    }
+
+    for words in ["ritz {key}", "savoy x"] {
+      expect send("bob", "rejoin {words}\n")
+        == "Sorry, you're in a crew already. Type leave first.\n"
+    }
+
+    for name in ["bob", "cy", "zed"] { expect receive(name) == "" }
+  })
+}
+
+test "when the job is stopped, a cut-off player leaves and their key is no good" with scenarios {
+  with_server(() => {
+    (keys, _) = start_with_keys()
+    close("ann")
+    _ = receive("bob") + receive("cy")
+    news = "{stopped}ann leaves the crew.\nCrew: bob, cy. You need 1 more.\n"
+    expect send("bob", "stop\n") == news and receive("cy") == news
+    expect send("bob", "stop\n") == "Sorry, the job hasn't started. Type start.\n"
+    expect call_in("di", "rejoin ritz {keys[0]}") == no_such_key
+    expect key_in(call_in("ann", "join ritz ann")) != keys[0]
+    expect send("di", "rejoin ritz {keys[0]}\n") == no_such_key
+  })
+}
+
+test "when a player leaves a job, those who are cut off follow in seat order" with scenarios {
+  with_server(() => {
+    gather("ritz", ["ann", "bob", "cy", "di"])
+    _ = send("bob", "start\n")
+    close("cy")
+    expect receive("bob") == cut_off("cy")
+    close("ann")
+    expect receive("bob") == cut_off("ann")
+    expect send("bob", "look\n").ends_with("Cut off: ann, cy.\n{signal_prompt}")
+    _ = send("di", each("leave\n", "quit\n"))
+    expect receive("bob") == """
+      di leaves the crew.
+      The job is called off.
+      ann leaves the crew.
+      cy leaves the crew.
+      Crew: bob. You need 2 more.
+
+      """
+  })
+}
+
+test "when no member is still connected, the crew and its job are gone" with scenarios {
+  last_line = each("", "leave\n", "quit\n")
+  with_server(() => {
+    (keys, _) = start_with_keys()
+    for name in trio[..2] { close(name) }
+    _ = receive("cy") + send("cy", last_line)
+    close("cy")
+    for key in keys { expect call_in("di", "rejoin ritz {key}") == no_such_key }
+    reply = send("di", "join ritz di\n")
+    expect reply == key_line(key_in(reply)) + "di joins the crew.\nCrew: di. You need 2 more.\n"
   })
 }

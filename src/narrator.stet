@@ -89,9 +89,13 @@ pub fn your_key(crew_name: Name, own: Key) -> Text {
 
 pub fn joined(name: Name) -> Text { "{name} joins the crew." }
 
+pub fn is_cut_off(name: Name) -> Text { "{name} is cut off. Wait for them, or type stop." }
+
 pub fn back(name: Name) -> Text { "{name} is back." }
 
 pub fn left(name: Name) -> Text { "{name} leaves the crew." }
+
+pub fn all_left(names: [Name]) -> Text { names.map(name => left(name)).join("\n") }
 
 pub fn stopped(name: Name) -> Text { "{name} stops the job." }
 
@@ -112,7 +116,7 @@ pub fn opening(names: [Name]) -> Text {
 }
 
 // Shows a player their own corner, in order around the ring.
-pub fn situation(names: [Name], view: View) -> Text {
+pub fn situation(names: [Name], cut_off: [Name], view: View) -> Text {
   corner = view.corner
   left = 2 * view.seat
   lines = [
@@ -125,11 +129,11 @@ pub fn situation(names: [Name], view: View) -> Text {
     wall_line(names, left + 1, corner.right_wall),
   ]
 
-  (lines + progress(names, view)).join("\n")
+  (lines + progress(names, cut_off, view)).join("\n")
 }
 
-// Lists the round's signals so far, and says whose move it is.
-fn progress(names: [Name], view: View) -> List<Text> {
+// Lists the round's signals so far, and says who is cut off and whose move it is.
+fn progress(names: [Name], cut_off: [Name], view: View) -> List<Text> {
   var lines = List<Text>(), awaited = List<Name>()
   is_signaling = view.signals.has(none)
   for seat, name in names {
@@ -138,6 +142,7 @@ fn progress(names: [Name], view: View) -> List<Text> {
     if not has_moved { awaited.push(name) }
   }
 
+  if not cut_off.is_empty() { lines.push("Cut off: {cut_off.join(", ")}.") }
   lines.push(
     if not awaited.has(names[view.seat]) {
       "Waiting for {awaited.join(", ")}."

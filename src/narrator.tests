@@ -16,7 +16,7 @@ fn view_from(seat: Int, signals: List<Signal?>, has_pumped: List<Bool>) -> View 
 }
 
 test "a corner is shown in order around the ring, with every reading" {
-  expect situation(names, view_from(0, [none, none, none], [false, false, false])) == """
+  expect situation(names, [], view_from(0, [none, none, none], [false, false, false])) == """
 
     Round 7. Your corner:
         | wall 6-1 (cy to ann): limit 10 mm, 2 cracks
@@ -29,7 +29,7 @@ test "a corner is shown in order around the ring, with every reading" {
 }
 
 test "the last corner closes the ring, and the round's signals follow it" {
-  expect situation(names, view_from(2, [:high, none, :sinking], [false, false, false])) == """
+  expect situation(names, [], view_from(2, [:high, none, :sinking], [false, false, false])) == """
 
     Round 7. Your corner:
         | wall 4-5 (bob to cy): limit 10 mm, 2 cracks
@@ -49,7 +49,13 @@ test "once the signals are in, a player is asked to pump, or told who hasn't" {
     (1, "Waiting for ann, cy."),
   )
   view = view_from(seat, [:low, :low, :low], [false, true, false])
-  expect situation(names, view).ends_with("so I'm coming up.\"\n{last_line}")
+  expect situation(names, [], view).ends_with("so I'm coming up.\"\n{last_line}")
+}
+
+test "those who are cut off are named after the signals, just before the last line" {
+  view = view_from(1, [none, :quiet, none], [false, false, false])
+  expect situation(names, ["ann", "cy"], view)
+    .ends_with("nothing to say.\"\nCut off: ann, cy.\nWaiting for ann, cy.")
 }
 
 test "a single millimeter of settling is shown" {

@@ -3,64 +3,86 @@
 part of lobby
 
 // All that one player may know of a crew.
-data Sight { names: List<Name>, has_all_signals: Bool, view: View? }
+data Sight { names: List<Name>, cut_off: List<Name>, has_all_signals: Bool, view: View? }
 
-// All that a crew may learn of a move. It has no place for a gauge or a stroke.
+// All that a crew may learn of a move. It has no place for a gauge, a stroke or a key. Its lists
+// are of the crew as it was before the move.
 type News =
   | joined(Name)
+  | was_cut_off(Name)
   | came_back(Name)
-  | left(name: Name, was_working: Bool)
+  | left(name: Name, was_working: Bool, cut_off: List<Name>)
   | started
-  | stopped(Name)
+  | stopped(name: Name, cut_off: List<Name>)
   | signaled(Name, Signal)
-  | pumped(Name, Report?)
+  | pumped(name: Name, report: Report?, names: List<Name>, cut_off: List<Name>)
 
 // What a member is sent for a move. This is never given the crew, so it can't tell a secret.
 spec fn Outbox.hear(self, news: News, sight: Sight) -> Outbox {
   match news {
     :joined(name) => @plus(narrator.joined(name)).plus(screen(sight))
+    :was_cut_off(name) => @plus(narrator.is_cut_off(name))
     :came_back(name) => @plus(narrator.back(name))
-    :left(name, false) => @plus(narrator.left(name)).plus(screen(sight))
-    :left(name, true) => @plus(narrator.left(name)).plus(narrator.called_off).plus(screen(sight))
+    :left(name, was_working, cut_off) => {
+      heard = @plus(narrator.left(name))
+      ended = if was_working { heard.plus(narrator.called_off) } else { heard }
+      ended.plus_leavers(cut_off).plus(screen(sight))
+    }
     :started => @plus(narrator.opening(sight.names)).plus(screen(sight))
-    :stopped(name) => @plus(narrator.stopped(name)).plus(narrator.called_off).plus(screen(sight))
+    :stopped(name, cut_off) => @plus(narrator.stopped(name))
+      .plus(narrator.called_off)
+      .plus_leavers(cut_off)
+      .plus(screen(sight))
     :signaled(name, signal) => {
       heard = @plus(narrator.signaled(name, signal))
       if sight.has_all_signals { heard.plus(narrator.time_to_pump) } else { heard }
     }
-    :pumped(name, none) => @plus(narrator.ready(name))
-    :pumped(name, some(report)) => @plus(narrator.ready(name))
-      .plus(narrator.round_report(sight.names, report))
-      .plus(screen(sight))
+    :pumped(name, none, _, _) => @plus(narrator.ready(name))
+    :pumped(name, some(report), names, cut_off) => {
+      heard = @plus(narrator.ready(name)).plus(narrator.round_report(names, report))
+      ended = if report.outcome is none { heard } else { heard.plus_leavers(cut_off) }
+      ended.plus(screen(sight))
+    }
   }
+}
+
+spec fn Outbox.plus_leavers(self, names: List<Name>) -> Outbox {
+  if names.size == 0 { self } else { @plus(narrator.all_left(names)) }
 }
 
 spec fn screen(sight: Sight) -> Text {
   opaque
   if sight.view is some(view) {
-    narrator.situation(sight.names, view)
+    narrator.situation(sight.names, sight.cut_off, view)
   } else {
     narrator.roster(sight.names)
   }
 }
 
 spec fn Lobby.sight(self, viewer: PlayerId, crew_name: Name) -> Sight {
-  team = @crews.get(crew_name) else return Sight { names: [], has_all_signals: false, view: none }
+  team = @crews.get(crew_name)
+    else return Sight { names: [], cut_off: [], has_all_signals: false, view: none }
   Sight {
     names: team.members.map(member => member.name),
+    cut_off: team.cut_off_names(),
     has_all_signals: team.has_all_signals(),
     view: team.view(viewer),
   }
 }
 
-spec fn departure(team: Crew, id: PlayerId) -> News { :left(team.name_of(id), team.is_working()) }
+spec fn departure(team: Crew, id: PlayerId) -> News {
+  :left(team.name_of(id), team.is_working(), team.cut_off_names())
+}
 
-spec fn stopping(team: Crew, id: PlayerId) -> News { :stopped(team.name_of(id)) }
+spec fn stopping(team: Crew, id: PlayerId) -> News {
+  :stopped(team.name_of(id), team.cut_off_names())
+}
 
 // This pumps on a copy of the crew, to learn the report.
-fn pumping(take team: Crew, id: PlayerId, pump: Pump) -> News {
-  report = team.pump(id, pump) catch _ { none }
-  :pumped(team.name_of(id), report)
+fn pumping(team: Crew, id: PlayerId, pump: Pump) -> News {
+  var trial = copy team
+  report = trial.pump(id, pump) catch _ { none }
+  :pumped(team.name_of(id), report, team.names(), team.cut_off_names())
 }
 
 // A crew's news reaches its members, and nobody else.
@@ -140,12 +162,26 @@ spec fn Lobby.due(
   news: News = match order {
     :look if viewer == actor => return was.plus(screen(before.sight(viewer, crew_name)))
     :leave if viewer == actor => return was.plus(narrator.you_left)
-    :leave => departure(team, actor)
+    :leave | :quit => departure(team, actor)
     :start => :started
     :stop => stopping(team, actor)
     :signal(signal) => :signaled(team.name_of(actor), signal)
     :pump(pump) => pumping(team, actor, pump)
-    :join(_, _) | :rejoin(_, _) | :look | :help | :quit => return was
+    :join(_, _) | :rejoin(_, _) | :look | :help => return was
+  }
+
+  @after_news(before, crew_name, news, viewer)
+}
+
+// The same, now that the actor's connection has ended.
+spec fn Lobby.due_at_hang_up(self, before: Lobby, actor: PlayerId, viewer: PlayerId) -> Outbox {
+  was = before.outbox_of(viewer)
+  crew_name = before.players.get(actor)?.crew else return was
+  team = before.crews.get(crew_name) else return was
+  news: News = if team.is_working() {
+    :was_cut_off(team.name_of(actor))
+  } else {
+    departure(team, actor)
   }
 
   @after_news(before, crew_name, news, viewer)
@@ -181,8 +217,8 @@ spec fn Lobby.bar_to(self, actor: PlayerId, order: Command) -> Refusal? {
 spec fn Lobby.may_change(self, actor: PlayerId, order: Command, crew_name: Name) -> Bool {
   match order {
     :join(wanted, _) | :rejoin(wanted, _) => wanted == crew_name
-    :start | :stop | :signal(_) | :pump(_) | :leave => @is_own_crew(actor, crew_name)
-    :look | :help | :quit => false
+    :start | :stop | :signal(_) | :pump(_) | :leave | :quit => @is_own_crew(actor, crew_name)
+    :look | :help => false
   }
 }
 
