@@ -15,7 +15,11 @@ pub const max_outbox_size = 64 << 10  // A player who falls further behind is di
 const output_added = tasks.Notify.new()
 
 // What a player has yet to be sent. If `is_last` is set, the connection ends after that.
-pub data Outbox { text: Text = "", is_last: Bool = false }
+pub data Outbox {
+  text: Text = "",
+  is_last: Bool = false,
+  restarts_clock: Bool = false,  // whether the player's silent minutes start again
+}
 
 fn Outbox.add(edit self, lines: Str) {
   if @is_last { return }
@@ -213,6 +217,7 @@ fn Lobby.start(edit self, edit tx: Tx, crew_name: Name) {
   @crews.at_to_edit(crew_name).start(edit rng)
   @tell_crew(edit tx, crew_name, narrator.opening(@crews.at(crew_name).names()))
   @show_everyone(edit tx, crew_name)
+  @restart_clocks(crew_name)
 }
 
 fn Lobby.stop(edit self, edit tx: Tx, id: PlayerId, crew_name: Name) {
@@ -258,6 +263,7 @@ fn Lobby.signal(edit self, edit tx: Tx, id: PlayerId, crew_name: Name, signal: S
   was_last = @crews.at_to_edit(crew_name).signal(id, signal)
   @tell_crew(edit tx, crew_name, narrator.signaled(@crews.at(crew_name).name_of(id), signal))
   if was_last { @tell_crew(edit tx, crew_name, narrator.time_to_pump) }
+  @restart_clocks(crew_name)
 }
 
 fn Lobby.pump(edit self, edit tx: Tx, id: PlayerId, crew_name: Name, pump: Pump) {
@@ -282,6 +288,7 @@ fn Lobby.pump(edit self, edit tx: Tx, id: PlayerId, crew_name: Name, pump: Pump)
   cut_off = @crews.at(crew_name).cut_off_names()
   ending = @crews.at_to_edit(crew_name).pump(id, pump)
   @tell_crew(edit tx, crew_name, narrator.ready(name))
+  @restart_clocks(crew_name)
   report = ending else return
   @tell_crew(edit tx, crew_name, narrator.round_report(names, report))
   if report.outcome is not none { @announce_leavers(edit tx, crew_name, cut_off) }
@@ -290,6 +297,11 @@ fn Lobby.pump(edit self, edit tx: Tx, id: PlayerId, crew_name: Name, pump: Pump)
 
 fn Lobby.announce_leavers(edit self, edit tx: Tx, crew_name: Name, names: [Name]) {
   if not names.is_empty() { @tell_crew(edit tx, crew_name, narrator.all_left(names)) }
+}
+
+// Each connection learns of this along with the news of the move, which wakes it.
+fn Lobby.restart_clocks(edit self, crew_name: Name) {
+  for id in @crews.at(crew_name).ids() { @players.at_to_edit(id).outbox.restarts_clock = true }
 }
 
 fn Lobby.show_everyone(edit self, edit tx: Tx, crew_name: Name) {

@@ -325,13 +325,21 @@ test "any member may stop the job, and the crew stays together" with scenarios {
   })
 }
 
-test "a silent player is dropped after half an hour, however much the crew says" with scenarios {
+test "a silent player is dropped after half an hour, however much other news they get"
+    with scenarios {
   with_server(() => {
-    start_trio()
+    (keys, _) = start_with_keys()
     _ = send("ann", each("", "signal lo", "signal low\n", "x".repeat(300)))
     wait(20m, jumps: 5)
-    _ = send("bob", "signal low\n") + send("cy", "signal low\n") + receive("bob")
-    wait(11m, jumps: 5)
+
+    // Moves that are refused don't count.
+    _ = send("bob", "pump 1 1\nstart\n") + send("cy", "look\n")
+    _ = call_in("cy 2", "rejoin ritz {keys[2]}")
+    close("cy 2")
+    _ = receive("bob")
+    wait(9m, jumps: 5)
+    expect receive("bob") == ""
+    wait(2m, jumps: 5)
     expect receive("bob") == cut_off("ann")
   })
 }
@@ -711,5 +719,67 @@ test "when no member is still connected, the crew and its job are gone" with sce
     for key in keys { expect call_in("di", "rejoin ritz {key}") == no_such_key }
     reply = send("di", "join ritz di\n")
     expect reply == key_line(key_in(reply)) + "di joins the crew.\nCrew: di. You need 2 more.\n"
+  })
+}
+
+const timed_out = "You have been silent for too long. Goodbye.\n"
+
+test "a player who waits for the others has half an hour from the crew's last move" with scenarios {
+  with_server(() => {
+    start_trio()
+    _ = send("ann", each("signal low\n", "signal low\npum", "signal low\n{"x".repeat(300)}"))
+    wait(20m, jumps: 5)
+    _ = send("bob", "signal low\n")
+    wait(5m, jumps: 5)
+    _ = send("cy", "signal low\n")
+    wait(15m, jumps: 5)
+    _ = send("bob", "look\n") + send("cy", "look\n")
+    wait(14m, jumps: 5)
+    for name in trio { expect not write_bytes(name, "", 1s).is_closed() }
+    wait(1m, jumps: 5)
+    expect receive("ann") == timed_out
+    for name in trio[1..] { expect receive(name) == cut_off("ann") }
+  })
+}
+
+test "a start, a signal or a pump restarts the clocks of its own crew, and nothing else does"
+    with scenarios {
+  (earlier, line, restarts) = each(
+    (0, "start", true),
+    (1, "signal low", true),
+    (2, "pump 0 0", true),
+    (1, "stop", false),
+    (1, "leave", false),
+    (0, "leave\njoin ritz bob", false),
+  )
+  with_server(() => {
+    gather("savoy", ["zed"])
+    gather("ritz", trio)
+    if earlier >= 1 { _ = play(["start", "", ""]) }
+    if earlier >= 2 { _ = play(["signal low", "signal low", "signal low"]) }
+    wait(20m, jumps: 5)
+    _ = send("bob", "{line}\n")
+    wait(11m, jumps: 5)
+    expect receive("zed") == timed_out
+    expect receive("ann").ends_with(timed_out) == not restarts
+    if restarts {
+      wait(18m, jumps: 5)
+      expect receive("ann") == ""
+      wait(2m, jumps: 5)
+      expect receive("ann").ends_with(timed_out)
+    }
+  })
+}
+
+test "part of a line restarts a player's clock too" with scenarios {
+  with_server(() => {
+    _ = receive("ann")
+    for keys in ["he", "l", "x".repeat(300), "x"] {
+      wait(29m, jumps: 5)
+      expect send("ann", keys) == ""
+    }
+
+    wait(31m, jumps: 5)
+    expect receive("ann") == timed_out
   })
 }

@@ -28,23 +28,25 @@ spec fn Outbox.hear(self, news: News, sight: Sight) -> Outbox {
       ended = if was_working { heard.plus(narrator.called_off) } else { heard }
       ended.plus_leavers(cut_off).plus(screen(sight))
     }
-    :started => @plus(narrator.opening(sight.names)).plus(screen(sight))
+    :started => @plus(narrator.opening(sight.names)).plus(screen(sight)).restarted()
     :stopped(name, cut_off) => @plus(narrator.stopped(name))
       .plus(narrator.called_off)
       .plus_leavers(cut_off)
       .plus(screen(sight))
     :signaled(name, signal) => {
       heard = @plus(narrator.signaled(name, signal))
-      if sight.has_all_signals { heard.plus(narrator.time_to_pump) } else { heard }
+      (if sight.has_all_signals { heard.plus(narrator.time_to_pump) } else { heard }).restarted()
     }
-    :pumped(name, none, _, _) => @plus(narrator.ready(name))
+    :pumped(name, none, _, _) => @plus(narrator.ready(name)).restarted()
     :pumped(name, some(report), names, cut_off) => {
-      heard = @plus(narrator.ready(name)).plus(narrator.round_report(names, report))
+      heard = @plus(narrator.ready(name)).restarted().plus(narrator.round_report(names, report))
       ended = if report.outcome is none { heard } else { heard.plus_leavers(cut_off) }
       ended.plus(screen(sight))
     }
   }
 }
+
+spec fn Outbox.restarted(self) -> Outbox { Outbox { ..self, restarts_clock: true } }
 
 spec fn Outbox.plus_leavers(self, names: List<Name>) -> Outbox {
   if names.size == 0 { self } else { @plus(narrator.all_left(names)) }

@@ -9,9 +9,11 @@ import ./lobby { Lobby, Shared }
 import ./narrator
 
 const max_line_size = 256
+const max_silence = 30m  // People think, and wait for their friends.
 
 pub const options: listener.Options = listener.Options {
-  idle_timeout: 30m,  // People think, and wait for their friends.
+  // The listener's clock can't be restarted, so each connection keeps its own.
+  idle_timeout: forever,
   shutdown_timeout: 4s,
   limits: tasks.Limits { cpu: :per_slice(10s), memory: 2 << 20 },
   files_per_connection: 0,
@@ -46,29 +48,54 @@ pub fn handle_connection(edit connection: listener.Connection) {
   claim never uses Lobby.tell except [Lobby.arrive, Lobby.run, tell, depart]
   claim never uses Lobby.depart except [depart]
 
-  // It waits for the player's input only in the one way that news can interrupt.
-  claim never uses network except [listener.Connection.read_line_or, listener.Connection.send]
+  // It waits for the player's input only in ways that news can interrupt.
+  claim never uses network except [
+    listener.Connection.wait_for_more_input_or,
+    listener.Connection.read_line_or,
+    listener.Connection.send,
+  ]
 
   player = Presence { id: shared_state.change(Shared, (state, tx) => state.arrive(edit tx)) }
   var is_too_long = false  // Whether the line that's being typed has passed the limit.
+  var deadline = Clock.monotonic() + max_silence
   loop {
     outbox = shared_state.change(Shared, (state, _) => state.take_outbox(player.id))
+    if outbox.restarts_clock { deadline = Clock.monotonic() + max_silence }
+    is_overdue = Clock.monotonic() >= deadline
     connection.send(outbox.text)
     if outbox.is_last { return }
 
     connection.mark_idle()
+    if is_overdue { fail listener.EndReason.idle }
+    if not await_input(edit connection, player.id, deadline) { continue }
+
+    deadline = Clock.monotonic() + max_silence
     take_line(edit connection, player.id, edit is_too_long) catch Typo(mistake) {
       tell(player.id, narrator.typo(mistake))
     }
   }
 }
 
-// Waits for a line and carries it out. It returns early if there's something to send.
+// Returns true if the player has typed, even part of a line. It returns false at the deadline, or
+// as soon as there's something to send.
+fn await_input(
+  edit connection: listener.Connection,
+  id: PlayerId,
+  deadline: MonotonicTime,
+) -> Bool {
+  connection.wait_for_more_input_or(
+    lobby.output_for(id),
+    deadline - Clock.monotonic(),
+    () => shared_state.read(Shared, state => state.has_output(id)),
+  ) is :input
+}
+
+// Carries out a line if a whole one has arrived, and doesn't wait for one.
 fn take_line(edit connection: listener.Connection, id: PlayerId, edit is_too_long: Bool) {
   arrived = connection.read_line_or(
     max_line_size,
     lobby.output_for(id),
-    () => shared_state.read(Shared, state => state.has_output(id)),
+    () => true,
   ) catch :too_long {
     // Drop what has come of it, and wait for its end as for any other line's.
     connection.skip(connection.buffered().find_or_end('\n'))
