@@ -54,16 +54,26 @@ test "a thousand servers deal a thousand different hotels" {
 }
 
 type Client = Int where 0 <= it <= 7
+type KeyChoice = Int where 0 <= it <= 15
 
 type Step =
   | join(Client, is_ritz: Bool)
+  | rejoin(Client, is_ritz: Bool, KeyChoice)
   | leave(Client)
+  | quit(Client)
   | start(Client)
   | stop(Client)
   | reconnect(Client)
 
-// A seat has none in place of its client while that player is cut off.
-data Team { name: Name, clients: List<Int?> = [], is_working: Bool = false }
+data Seat { client: Int?, name: Name, key: Text }  // It has no client while its player is cut off.
+data Team { name: Name, seats: List<Seat> = [], is_working: Bool = false }
+
+fn Team.has(self, client: Client) -> Bool { @seats.any(seat => seat.client == client) }
+
+fn Team.end_job(edit self) {
+  @is_working = false
+  @seats.retain(seat => seat.client is not none)
+}
 
 // Runs an order as the server does, on a draft that's dropped if the order is refused.
 fn Lobby.accepts(edit self, id: PlayerId, order: Command) -> Bool {
@@ -74,72 +84,111 @@ fn Lobby.accepts(edit self, id: PlayerId, order: Command) -> Bool {
 }
 
 fn remove_client(edit teams: [Team], client: Client) {
-  edit team = teams.first_where(team => team.clients.has(client)) else return
-  team.clients.retain(other => other != client)
+  edit team = teams.first_where(team => team.has(client)) else return
+  team.seats.retain(seat => seat.client != client)
   team.end_job()
 }
 
-fn Team.end_job(edit self) {
-  @is_working = false
-  @clients.retain(client => client is not none)
+fn lose_client(edit teams: [Team], client: Client) {
+  edit team = teams.first_where(team => team.has(client)) else return
+  for edit seat in team.seats {
+    if seat.client == client { seat.client = none }
+  }
+
+  if not team.is_working or team.seats.all(seat => seat.client is none) { team.end_job() }
 }
 
-fn lose_client(edit teams: [Team], client: Client) {
-  edit team = teams.first_where(team => team.clients.has(client)) else return
-  team.clients = team.clients.map(other => if other == client { none } else { other })
-  if not team.is_working or team.clients.all(other => other is none) { team.end_job() }
+// Ends a connection, and returns the one that the same client opens next.
+fn Lobby.reconnect(edit self, id: PlayerId) -> PlayerId {
+  var tx = Tx.for_test()
+  @depart(edit tx, id)
+  @arrive(edit tx)
 }
 
 // The proofs send a crew's news to its members. This checks who those are.
-test "crews agree with a plain list of who joined and left" (steps: List<Step>) {
+test "crews agree with a plain list of who joined, left, was cut off and came back" (
+  steps: List<Step>,
+) {
   var state = Lobby {}, tx = Tx.for_test()
   var ids = List.filled_by(8, _ => state.arrive(edit tx))
   var teams = [Team { name: "savoy" }, Team { name: "ritz" }]
+  var keys = List<Text>()  // every key that has been given out, even if it's no good now
 
   // Generated steps would seldom fill a crew from nothing.
-  opening = List.filled_by(each(0, 5), client => Step.join(Client(client), true))
+  five = List.filled_by(5, client => Step.join(Client(client), true))
+  opening = each(List<Step>(), five, five + [Step.start(0), Step.reconnect(1)])
   for step in opening + steps {
     match step {
       :join(client, is_ritz) => {
-        is_free = not teams.any(team => team.clients.has(client))
+        is_free = not teams.any(team => team.has(client))
+        name = Name("p{client}")
         edit team = teams[Int(is_ritz)]
-        may_join = is_free and not team.is_working and team.clients.size < 6
-        expect state.accepts(ids[client], :join(team.name, Name("p{client}"))) == may_join
-        if may_join { team.clients.push(client) }
+        may_join = is_free
+          and not team.is_working
+          and team.seats.size < 6
+          and team.seats.all(seat => seat.name != name)
+        expect state.accepts(ids[client], :join(team.name, name)) == may_join
+        if may_join {
+          told = state.take_outbox(ids[client]).text.cut_text("type: rejoin {team.name} ").1
+          key = told?.cut('\n').0 else panic("no key was sent")
+          expect not keys.has(key)
+          keys.push(key)
+          team.seats.push(Seat { client, name, key })
+        }
+      }
+      :rejoin(client, is_ritz, choice) => {
+        is_free = not teams.any(team => team.has(client))
+        key: Text = if keys.is_empty() { "0" } else { keys[choice % keys.size] }
+        edit team = teams[Int(is_ritz)]
+        found = if is_free { team.seats.find_where(seat => seat.key == key) } else { none }
+        expect state.accepts(ids[client], :rejoin(team.name, key)) == (found is not none)
+        if found is some(at) and replace(edit team.seats[at].client, client) is some(former) {
+          expect state.take_outbox(ids[former]).is_last
+          ids[former] = state.reconnect(ids[former])
+        }
       }
       :leave(client) => {
-        expect state.accepts(ids[client], :leave) == teams.any(team => team.clients.has(client))
+        expect state.accepts(ids[client], :leave) == teams.any(team => team.has(client))
+        remove_client(edit teams, client)
+      }
+      :quit(client) => {
+        expect state.accepts(ids[client], :quit)
+        ids[client] = state.reconnect(ids[client])
         remove_client(edit teams, client)
       }
       :start(client) => {
         ready = teams.find_where(
-          team => team.clients.has(client) and team.clients.size >= 3 and not team.is_working
+          team => team.has(client) and team.seats.size >= 3 and not team.is_working
         )
         expect state.accepts(ids[client], :start) == (ready is not none)
         if ready is some(at) { teams[at].is_working = true }
       }
       :stop(client) => {
-        busy = teams.find_where(team => team.clients.has(client) and team.is_working)
+        busy = teams.find_where(team => team.has(client) and team.is_working)
         expect state.accepts(ids[client], :stop) == (busy is not none)
         if busy is some(at) { teams[at].end_job() }
       }
       :reconnect(client) => {
-        state.depart(edit tx, ids[client])
-        ids[client] = state.arrive(edit tx)
+        ids[client] = state.reconnect(ids[client])
         lose_client(edit teams, client)
       }
     }
 
     expect Set.of(ids).size == 8 and state.players.size() == 8
     for client, id in ids {
-      expect state.players.at(id).crew == teams.first_where(team => team.clients.has(client))?.name
+      expect state.players.at(id).crew == teams.first_where(team => team.has(Client(client)))?.name
+
+      // A joiner has read their own key by now, so any key here would be one too many.
+      heard = state.take_outbox(id).text
+      expect not keys.any(key => heard.contains(key))
     }
 
     for team in teams {
-      expect state.crews.has(team.name) == not team.clients.is_empty()
+      expect state.crews.has(team.name) == not team.seats.is_empty()
       real = state.crews.get(team.name) else continue
       expect real.members.map(member => member.id)
-        == team.clients.map(seat => seat.map(client => ids[client]))
+        == team.seats.map(seat => seat.client.map(client => ids[client]))
+      expect real.names() == team.seats.map(seat => seat.name)
       expect real.is_working() == team.is_working
     }
   }

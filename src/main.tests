@@ -473,9 +473,15 @@ fn play_refereed_round(names: [Text], strokes: [Int], edit referee: Referee, edi
         == "Sorry, you have chosen your strokes for this round.\n"
     } else {
       expect heard.all(text => text.starts_with(ready))
-      referee.judge(strokes, heard.map(text => Text(text.trim_prefix(ready))))
+      screens = heard.map(text => Text(text.trim_prefix(ready)))
+      referee.judge(strokes, screens, screens)
     }
   }
+}
+
+fn choose_strokes(heights: [Int], is_careful: Bool, edit rng: random.Rng) -> List<Int> {
+  top = heights.max() else panic("no gauges")
+  heights.map(height => if is_careful { min(top - height, 9) } else { rng.below(10) })
 }
 
 // Every byte is compared, so a line that gave away a gauge or a stroke would fail, however worded.
@@ -496,13 +502,7 @@ test "in a whole game, each player is sent just what a referee would tell them" 
     for seat, screen in screens { expect screen == referee.first_screen(seat) }
 
     for round in 0..40 {
-      top = referee.heights().max() else panic("no gauges")
-      strokes = if is_careful and round > 0 {
-        referee.heights().map(height => min(top - height, 9))
-      } else {
-        List.filled_by(2 * size, _ => rng.below(10))
-      }
-
+      strokes = choose_strokes(referee.heights(), is_careful and round > 0, edit rng)
       play_refereed_round(names, strokes, edit referee, edit rng)
       if referee.is_over() { break }
     }
@@ -626,7 +626,8 @@ test "a cut-off player's strokes stand, and they come back to the round that fol
     for name in trio[1..] { expect receive(name) == "ann is back.\n" }
     expect reply.starts_with("ann is back.\n")
     others = heard.map(text => text.trim_prefix("cy is ready.\n").replace("Cut off: ann.\n", ""))
-    referee.judge([3, 0, 0, 0, 0, 0], [reply.trim_prefix("ann is back.\n"), others[1], others[0]])
+    all_three: List<Text> = [reply.trim_prefix("ann is back.\n"), others[1], others[0]]
+    referee.judge([3, 0, 0, 0, 0, 0], all_three, all_three)
   })
 }
 
@@ -781,5 +782,91 @@ test "part of a line restarts a player's clock too" with scenarios {
 
     wait(31m, jumps: 5)
     expect receive("ann") == timed_out
+  })
+}
+
+// Sends a line from one seat, and returns what each was sent, which is nothing if it's cut off.
+fn move_among(names: [Text], referee: Referee, seat: Int, line: Str) -> List<Text> {
+  own = send(names[seat], "{line}\n")
+  List.filled_by(names.size, at => {
+    if at == seat { own } else if referee.is_cut_off(at) { "" } else { receive(names[at]) }
+  })
+}
+
+// Everybody pumps in any order, and all but the last may then be cut off. Returns what the last
+// pump set off.
+fn pump_and_drop(
+  names: [Text],
+  strokes: [Int],
+  edit referee: Referee,
+  edit rng: random.Rng,
+) -> List<Text> {
+  for turn, seat in rng.sample(List.filled_by(names.size, at => at), names.size) {
+    heard = move_among(names, referee, seat, "pump {strokes[2 * seat]} {strokes[2 * seat + 1]}")
+    rest = heard.map(text => Text(text.trim_prefix("{names[seat]} is ready.\n")))
+    if turn == names.size - 1 { return rest }
+    expect rest.all(text => text == "")
+    if rng.chance(0.5) { continue }
+
+    close(names[seat])
+    referee.set_cut_off(seat, true)
+    for at, name in names {
+      if not referee.is_cut_off(at) { expect receive(name) == cut_off(names[seat]) }
+    }
+  }
+
+  panic("nobody pumped")
+}
+
+// Brings back all who are cut off, in seat order, and returns what each seat got for its own
+// rejoin.
+fn bring_back(names: [Text], keys: [Text], take referee: Referee) -> List<Text> {
+  List.filled_by(names.size, seat => {
+    if not referee.is_cut_off(seat) { return "" }
+    referee.set_cut_off(seat, false)
+    _ = receive(names[seat])
+    heard = move_among(names, referee, seat, "rejoin ritz {keys[seat]}")
+    for at, text in heard {
+      if at != seat and not referee.is_cut_off(at) { expect text == "{names[seat]} is back.\n" }
+    }
+
+    heard[seat]
+  })
+}
+
+test "in a whole game on bad links, each player is sent just what a referee would tell them" (
+  size: CornerCount,
+  seed: u32,
+) with scenarios {
+  is_careful = each(true, false)
+  names = List.filled_by(size, seat => "p{seat}")
+  with_server(() => {
+    var rng = random.new(seed)
+    keys = gather_keys(names)
+    var referee = Referee(names, move(names, 0, "start"))
+    for _ in 0..40 {
+      _ = pass_signals(names, referee, edit rng)
+      strokes = choose_strokes(referee.heights(), is_careful, edit rng)
+      screens = pump_and_drop(names, strokes, edit referee, edit rng)
+      if readings(screens, "height").is_empty() {
+        referee.judge(strokes, screens, [])
+        break
+      }
+
+      replies = bring_back(names, keys, referee)
+      referee.judge(strokes, screens, List.filled_by(size, seat => screens[seat] + replies[seat]))
+      for seat, reply in replies {
+        if not referee.is_cut_off(seat) { continue }
+        referee.set_cut_off(seat, false)
+        look = referee.corner(seat) + referee.cut_off_line() + signal_prompt
+        expect reply == "{names[seat]} is back.\n{referee.report()}{look}"
+      }
+    }
+
+    expect referee.is_over()
+    for seat, key in keys {
+      expect (call_in("late {seat}", "rejoin ritz {key}") == no_such_key)
+        == referee.is_cut_off(seat)
+    }
   })
 }

@@ -13,6 +13,7 @@ pub type Referee {
   limits: List<Int>,
   cracks: List<Int>,
   round: Int = 1,
+  cut_off: Set<Int> = Set(),  // by seat
 }
 
 fn number_after(line: Str, label: Str) -> Int? {
@@ -64,17 +65,22 @@ pub fn Referee.is_over(self) -> Bool {
 
 fn sinking(load: Int, bearing: Int) -> Int { (max(load - bearing, 0) + 19) / 20 }
 
-// Ends a round, and checks all that each player was sent for it.
-pub fn Referee.judge(edit self, strokes: [Int], screens: [Text]) {
-  shown = readings(screens, "sank")
+// Ends a round, and checks all that each player was sent for it. `gauges` has a screen for each
+// seat, even of those who were cut off, or no gauge at all if the job is over.
+pub fn Referee.judge(edit self, strokes: [Int], screens: [Text], gauges: [Text]) {
+  shown = readings(gauges, "sank")
 
   // The last round shows no gauges, so there the referee tries each way that the ground could sink.
   guesses = if shown.is_empty() { @possible_sinkings() } else { [shown] }
   endings = guesses.map(sank => @after_round(strokes, sank))
-  self = copy endings.first_where(ending => ending.round_screen(0) == screens[0]) else endings[0]
+  witness = screens.find_where(screen => screen != "") else panic("nobody heard the round")
+  self = copy endings.first_where(ending => ending.round_screen(witness) == screens[witness])
+    else endings[0]
 
   expect @jacks.all(jack => not jack.may_bear.is_empty())
-  for seat, screen in screens { expect screen == @round_screen(seat) }
+  for seat, screen in screens {
+    expect screen == if @is_cut_off(seat) { "" } else { @round_screen(seat) }
+  }
 }
 
 fn Referee.possible_sinkings(self) -> List<List<Int>> {
@@ -117,6 +123,17 @@ const damage: List<Text> = [
 
 // All that a player is sent when a round ends.
 fn Referee.round_screen(self, seat: Int) -> Text {
+  if not @is_over() {
+    return @report() + @corner(seat) + @cut_off_line() + signal_prompt
+  }
+
+  leavers = @names_where(cut_off: true).map(name => "{name} leaves the crew.\n")
+  @report() + leavers.join("") + @roster()
+}
+
+// What everybody heard of the latest round, if one has ended.
+pub fn Referee.report(self) -> Text {
+  if @round == 1 { return "" }
   var noises = ""
   for wall, limit in @limits {
     if @gap(wall) > limit {
@@ -127,7 +144,7 @@ fn Referee.round_screen(self, seat: Int) -> Text {
   }
 
   heard = "\nHeave!\n{if noises == "" { "The walls are quiet.\n" } else { noises }}"
-  if not @is_over() { return heard + @corner(seat) + signal_prompt }
+  if not @is_over() { return heard }
 
   rounds = (@round - 1).with_noun("round", "rounds")
   ending = if @is_lost() {
@@ -137,12 +154,36 @@ fn Referee.round_screen(self, seat: Int) -> Text {
     "THE FLOOR IS LEVEL! Upstairs, the piano rolls to a stop.\nYou did it in {rounds}, with {cracks}."
   }
 
-  "{heard}{ending}\n\n{@roster()}"
+  "{heard}{ending}\n\n"
 }
 
 pub const signal_prompt = "Type signal and one of: low, high, even, lift, easy, sinking, quiet.\n"
 
-pub fn Referee.roster(self) -> Text { "Crew: {@names.join(", ")}. Type start when all are here.\n" }
+pub fn Referee.roster(self) -> Text {
+  names = @names_where(cut_off: false)
+  advice = if names.size < 3 {
+    "You need {3 - names.size} more."
+  } else {
+    "Type start when all are here."
+  }
+
+  "Crew: {names.join(", ")}. {advice}\n"
+}
+
+pub fn Referee.set_cut_off(edit self, seat: Int, is_cut_off: Bool) {
+  if is_cut_off { @cut_off.add(seat) } else { @cut_off.swap_remove(seat) }
+}
+
+pub fn Referee.is_cut_off(self, seat: Int) -> Bool { @cut_off.has(seat) }
+
+fn Referee.names_where(self, cut_off: Bool) -> List<Text> {
+  seats = List.filled_by(@names.size, seat => seat)
+  seats.filter(seat => @is_cut_off(seat) == cut_off).map(seat => @names[seat])
+}
+
+pub fn Referee.cut_off_line(self) -> Text {
+  if @cut_off.is_empty() { "" } else { "Cut off: {@names_where(cut_off: true).join(", ")}.\n" }
+}
 
 // All that a player is sent when the job starts.
 pub fn Referee.first_screen(self, seat: Int) -> Text {
