@@ -57,7 +57,15 @@ pub fn Crew.cut_off_names(self) -> List<Name> {
 }
 
 // The connections of those who aren't cut off.
-pub fn Crew.ids(self) -> List<PlayerId> { @members.filter_map(member => member.id) }
+pub fn Crew.ids(self) -> List<PlayerId> {
+  claim every id: PlayerId {
+    result.has(id) == any member in @members { member.id == id }
+  }
+
+  claim every at, id in result { not result[..at].has(id) }
+
+  @members.filter_map(member => member.id)
+}
 
 pub fn Crew.name_of(self, id: PlayerId) -> Name {
   claim any member in @members { member.id == id and member.name == result }
@@ -143,7 +151,7 @@ fn Crew.end_job(edit self) {
 
 // Leaving calls the job off. The seats shift, and nobody may inherit another's gauges.
 pub fn Crew.leave(edit self, id: PlayerId) -> Member {
-  claim @job is none and result.id == id
+  claim @job is none and result.id == id and result.name == (old self).name_of(id)
   claim @members == (old self).connected().filter(member => member.id != id)
 
   @end_job()
@@ -254,6 +262,8 @@ pub spec fn Crew.bar_to_pump(self, id: PlayerId) -> Refusal? {
   seat = try @members.find_where(member => member.id == id)
   :out_of_turn(try job.bar_to_pump(seat))
 }
+
+pub spec fn Crew.has_same_job(self, before: Crew) -> Bool { identical(@job, before.job) }
 
 spec fn Crew.connected(self) -> [Member] { @members.filter(member => member.id is not none) }
 

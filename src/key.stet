@@ -7,7 +7,11 @@ pub type Key = Text where it.size == 12 and it.bytes.all(byte => byte is 'a'..='
 const key_count = 36.pow(12)
 
 // Every key is as likely as any other, which makes about 62 bits to guess.
-pub fn draw() -> Key { spell(clock.random_id(key_count)) }
+pub fn draw() -> Key {
+  claim last clock.random_id(key_count) returned number and result == spell(number)
+
+  spell(clock.random_id(key_count))
+}
 
 fn spell(number: Int) -> Key { Key(number.to_radix(36, width: 12)) }
 

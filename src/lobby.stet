@@ -69,6 +69,13 @@ pub fn Lobby.depart(edit self, edit tx: Tx, id: PlayerId) {
     (old self).is_own_crew(id, name) or @has_same_crew(old self, name)
   }
 
+  // A job goes on just as it was, so long as anybody else is connected to it.
+  claim if (old @players).get(id)?.crew is some(name)
+      and (old @crews).get(name) is some(was)
+      and was.is_working() {
+    @keeps_job(name, was) == any member in was.members { member.id is not none and member.id != id }
+  }
+
   player = @players.get(id) else return
   if player.crew is some(crew_name) {
     if @crews.at(crew_name).is_working() {
@@ -93,6 +100,15 @@ pub fn Lobby.run(edit self, edit tx: Tx, id: PlayerId, order: Command) fails Ref
   // A player moves only for themselves, and just as they asked.
   claim before Crew.signal(_, mover, signal) { mover == id and order == :signal(signal) }
   claim before Crew.pump(_, mover, pump) { mover == id and order == :pump(pump) }
+
+  claim before Crew.rejoin(_, taker, guess) {
+    taker == id and order is :rejoin(_, typed) and typed == guess
+  }
+
+  // Coming back changes nothing in the job.
+  claim if succeeds and order is :rejoin(name, _) {
+    (old @crews).get(name) is some(was) and @keeps_job(name, was)
+  }
 
   // An order changes no crew but the one that it's for, and looking or asking changes none.
   claim if succeeds {
@@ -125,12 +141,15 @@ pub fn Lobby.run(edit self, edit tx: Tx, id: PlayerId, order: Command) fails Ref
 fn Lobby.crew_of(self, id: PlayerId) -> Name { @players.at(id).crew else fail Refusal.no_crew }
 
 fn Lobby.join(edit self, edit tx: Tx, id: PlayerId, crew_name: Name, name: Name) {
-  claim (old self).bar_to(id, :join(crew_name, name)) == if fails why { some(why) } else { none }
+  claim (old self).bar_to_join(id, crew_name, name) == if fails why { some(why) } else { none }
   claim if succeeds {
     every anyone: PlayerId {
       @outbox_of(anyone) == @after_joining(old self, crew_name, id, name, anyone)
     }
   }
+
+  // The seat's key is drawn afresh.
+  claim before Crew.join(_, newcomer) { last key.draw returned fresh and newcomer.key == fresh }
 
   if @players.at(id).crew is not none { fail Refusal.has_crew }
   member = Member { id, name, key: key.draw() }
@@ -142,12 +161,41 @@ fn Lobby.join(edit self, edit tx: Tx, id: PlayerId, crew_name: Name, name: Name)
 }
 
 fn Lobby.rejoin(edit self, edit tx: Tx, id: PlayerId, crew_name: Name, guess: Str) {
+  claim (old self).bar_to_rejoin(id, crew_name, guess) == if fails why { some(why) } else { none }
+  claim if succeeds {
+    every anyone: PlayerId {
+      @outbox_of(anyone) == @after_rejoining(old self, crew_name, id, guess, anyone)
+    }
+  }
+
+  // The seat's old connection is out of the crew, and marked so that it can give no more orders.
+  claim if succeeds and (old @crews).at(crew_name).holder_of(guess)?.id is some(former) {
+    @was_replaced(former) and not @is_member(former, crew_name)
+  }
+
+  // The seat is taken once, in the stored crew, which is kept as that left it.
+  claim if succeeds { Crew.rejoin.calls.size == 1 }
+  claim before Crew.rejoin(team, _, _) { identical(team, (old @crews).at(crew_name)) }
+  claim if succeeds {
+    every Crew.rejoin(team, _, _) returned _ { identical(team, @crews.at(crew_name)) }
+  }
+
   if @players.at(id).crew is not none { fail Refusal.has_crew }
   if not @crews.has(crew_name) { fail Refusal.no_such_key }
   former = @crews.at_to_edit(crew_name).rejoin(id, guess)
   @players.at_to_edit(id).crew = crew_name
-  if former.id is some(old_connection) { @dismiss(edit tx, old_connection) }
   @tell_crew(edit tx, crew_name, narrator.back(former.name))
+  @catch_up(edit tx, id, crew_name)
+  if former.id is some(old_connection) { @dismiss(edit tx, old_connection) }
+}
+
+fn Lobby.catch_up(edit self, edit tx: Tx, id: PlayerId, crew_name: Name) {
+  claim identical(@crews, old @crews)
+  claim @outbox_of(id) == (old self).outbox_of(id).caught_up((old self).sight(id, crew_name))
+  claim every other: PlayerId {
+    other == id or @outbox_of(other) == (old self).outbox_of(other)
+  }
+
   if @crews.at(crew_name).view(id)?.latest_report is some(report) {
     @tell(edit tx, id, narrator.round_report(@crews.at(crew_name).names(), report))
   }
@@ -157,6 +205,13 @@ fn Lobby.rejoin(edit self, edit tx: Tx, id: PlayerId, crew_name: Name, guess: St
 
 // Ends a connection whose seat was taken up from another.
 fn Lobby.dismiss(edit self, edit tx: Tx, id: PlayerId) {
+  claim identical(@crews, old @crews) and @was_replaced(id)
+  claim @outbox_of(id)
+    == Outbox { ..(old self).outbox_of(id).plus(narrator.replaced), is_last: true }
+  claim every other: PlayerId {
+    other == id or @outbox_of(other) == (old self).outbox_of(other)
+  }
+
   @hang_up(edit tx, id, narrator.replaced)
   edit player = @players.at_to_edit(id)
   player.crew = none
@@ -169,6 +224,15 @@ fn Lobby.hang_up(edit self, edit tx: Tx, id: PlayerId, last_words: Str) {
 }
 
 fn Lobby.cut_off(edit self, edit tx: Tx, id: PlayerId, crew_name: Name) {
+  claim every anyone: PlayerId {
+    @outbox_of(anyone) == @after_news(
+      old self,
+      crew_name,
+      :was_cut_off((old @crews).at(crew_name).name_of(id)),
+      anyone,
+    )
+  }
+
   name = @crews.at_to_edit(crew_name).cut_off(id)
   if @crews.at(crew_name).ids().is_empty() { return @crews.remove(crew_name) }
   @tell_crew(edit tx, crew_name, narrator.is_cut_off(name))
@@ -295,13 +359,33 @@ fn Lobby.pump(edit self, edit tx: Tx, id: PlayerId, crew_name: Name, pump: Pump)
   @show_everyone(edit tx, crew_name)
 }
 
-fn Lobby.announce_leavers(edit self, edit tx: Tx, crew_name: Name, names: [Name]) {
+fn Lobby.announce_leavers(edit self, edit tx: Tx, crew_name: Name, names: List<Name>) {
+  claim identical(@crews, old @crews)
+  claim every id: PlayerId {
+    was = (old self).outbox_of(id)
+    @outbox_of(id) == if @is_member(id, crew_name) { was.plus_leavers(names) } else { was }
+  }
+
   if not names.is_empty() { @tell_crew(edit tx, crew_name, narrator.all_left(names)) }
 }
 
 // Each connection learns of this along with the news of the move, which wakes it.
 fn Lobby.restart_clocks(edit self, crew_name: Name) {
-  for id in @crews.at(crew_name).ids() { @players.at_to_edit(id).outbox.restarts_clock = true }
+  claim identical(@crews, old @crews)
+  claim every id: PlayerId {
+    was = (old self).outbox_of(id)
+    @outbox_of(id) == if @is_member(id, crew_name) { was.restarted() } else { was }
+  }
+
+  ids = @crews.at(crew_name).ids()
+  for done, id in ids {
+    invariant every other: PlayerId {
+      was = (old self).outbox_of(other)
+      @outbox_of(other) == if ids[..done].has(other) { was.restarted() } else { was }
+    }
+
+    @players.at_to_edit(id).outbox.restarts_clock = true
+  }
 }
 
 fn Lobby.show_everyone(edit self, edit tx: Tx, crew_name: Name) {

@@ -46,6 +46,11 @@ spec fn Outbox.hear(self, news: News, sight: Sight) -> Outbox {
   }
 }
 
+spec fn Outbox.caught_up(self, sight: Sight) -> Outbox {
+  report = sight.view?.latest_report else return @plus(screen(sight))
+  @plus(narrator.round_report(sight.names, report)).plus(screen(sight))
+}
+
 spec fn Outbox.restarted(self) -> Outbox { Outbox { ..self, restarts_clock: true } }
 
 spec fn Outbox.plus_leavers(self, names: List<Name>) -> Outbox {
@@ -134,10 +139,7 @@ spec fn Lobby.after_rejoining(
   }
 
   heard = @after_news(before, crew_name, :came_back(former.name), viewer)
-  if viewer != actor { return heard }
-  sight = @sight(viewer, crew_name)
-  report = sight.view?.latest_report else return heard.plus(screen(sight))
-  heard.plus(narrator.round_report(sight.names, report)).plus(screen(sight))
+  if viewer == actor { heard.caught_up(@sight(viewer, crew_name)) } else { heard }
 }
 
 // What should be in the viewer's outbox, now that the actor's order has been carried out.
@@ -191,21 +193,12 @@ spec fn Lobby.due_at_hang_up(self, before: Lobby, actor: PlayerId, viewer: Playe
 
 // Why an order is refused, if it is. A refusal could tell a secret too.
 spec fn Lobby.bar_to(self, actor: PlayerId, order: Command) -> Refusal? {
-  own_crew = @players.get(actor)?.crew
   if @was_replaced(actor) { return :was_replaced }
   if order is :help | :quit { return none }
-  if order is :join(wanted, name) {
-    if own_crew is not none { return :has_crew }
-    return (try @crews.get(wanted)).bar_to_join(name)
-  }
+  if order is :join(wanted, name) { return @bar_to_join(actor, wanted, name) }
+  if order is :rejoin(wanted, guess) { return @bar_to_rejoin(actor, wanted, guess) }
 
-  if order is :rejoin(wanted, guess) {
-    if own_crew is not none { return :has_crew }
-    sought = @crews.get(wanted) else return :no_such_key
-    return sought.bar_to_rejoin(guess)
-  }
-
-  crew_name = own_crew else return :no_crew
+  crew_name = @players.get(actor)?.crew else return :no_crew
   team = try @crews.get(crew_name)
   match order {
     :start => team.bar_to_start()
@@ -214,6 +207,17 @@ spec fn Lobby.bar_to(self, actor: PlayerId, order: Command) -> Refusal? {
     :pump(_) => team.bar_to_pump(actor)
     :join(_, _) | :rejoin(_, _) | :leave | :look | :help | :quit => none
   }
+}
+
+spec fn Lobby.bar_to_join(self, actor: PlayerId, wanted: Name, name: Name) -> Refusal? {
+  if @players.get(actor)?.crew is not none { return :has_crew }
+  (try @crews.get(wanted)).bar_to_join(name)
+}
+
+spec fn Lobby.bar_to_rejoin(self, actor: PlayerId, wanted: Name, guess: Str) -> Refusal? {
+  if @players.get(actor)?.crew is not none { return :has_crew }
+  team = @crews.get(wanted) else return :no_such_key
+  team.bar_to_rejoin(guess)
 }
 
 spec fn Lobby.may_change(self, actor: PlayerId, order: Command, crew_name: Name) -> Bool {
@@ -232,6 +236,10 @@ spec fn Lobby.was_replaced(self, id: PlayerId) -> Bool { @players.get(id)?.was_r
 
 spec fn Lobby.has_same_crew(self, before: Lobby, crew_name: Name) -> Bool {
   identical(@crews.get(crew_name), before.crews.get(crew_name))
+}
+
+spec fn Lobby.keeps_job(self, crew_name: Name, before: Crew) -> Bool {
+  @crews.get(crew_name) is some(team) and team.has_same_job(before)
 }
 
 spec fn Lobby.is_member(self, id: PlayerId, crew_name: Name) -> Bool {
