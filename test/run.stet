@@ -1,5 +1,5 @@
 // Runs the built server on real sockets. Fifty full crews play at once until their walls give way,
-// and one player sends a line of 10 MB.
+// after each crew's last seat is taken up from a new connection. One player sends a line of 10 MB.
 import exec
 import net
 import settings
@@ -50,15 +50,23 @@ fn main() {
 
   var teams = List<List<net.Conn>>()
   for team in 0..crews {
-    var players = List<net.Conn>()
+    var players = List<net.Conn>(), rejoin = ""
     for seat in 0..crew_size {
       player = net.connect("127.0.0.1", port)
       player.add("join crew-{team} p{seat}\n".bytes)
-      _ = read_until(player, ["p{seat} joins"])
+      reply = read_until(player, ["p{seat} joins"])
+      rejoin = reply.cut_text("and type: ").1?.cut('\n').0 else panic("no key was sent")
       players.push(player)
     }
 
     players[0].add("start\n".bytes)
+    former = players.pop() else panic("the crew is empty")
+    _ = read_until(former, ["Type signal"])
+    successor = net.connect("127.0.0.1", port)
+    successor.add("{rejoin}\n".bytes)
+    _ = read_until(former, ["taken up from another connection. Goodbye.\n"])
+    if former.next() is not none { panic("a replaced connection was sent more") }
+    players.push(successor)
     teams.push(players)
   }
 
