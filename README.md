@@ -9,6 +9,8 @@ A cooperative game for three to six players, served over TCP. The hotel leans on
 
 Each player connects with a line-by-line client, as in `nc 127.0.0.1 7000`. To let other machines in, listen on `0.0.0.0:7000`. There's no sign-in or encryption, and nothing is saved.
 
+Anybody who knows a crew's name can join it between jobs. Nothing lists the crews, so choose a name that's hard to guess.
+
 ## Playing
 
 | Type | To |
@@ -30,6 +32,8 @@ Each player connects with a line-by-line client, as in `nc 127.0.0.1 7000`. To l
 
 A jack carries about 100 t on a flat floor, and takes 4 t from a neighbor for each millimeter that it stands above it. So jack 1 is well below di's jack 8, too. But di may be pumping as well.
 
+Keep the `rejoin` line that you get on joining, and show it to nobody. If your connection ends during a job, your seat and your moves are kept until the job ends, so long as somebody in the crew is still connected. The others can wait for you, or `stop`. `leave` and `quit` call the job off for everybody. You're disconnected after 30 minutes in which you type nothing and nobody in your crew starts, signals or pumps.
+
 ## What's proved
 The hotel and the turns:
 - The loads in the players' views add up to the building's weight, which never changes during a game, and no load is negative.
@@ -40,10 +44,17 @@ The hotel and the turns:
 - A game has three to six players, and starts with no wall past its limit and a floor that isn't level.
 - Each start, signal and pump that's accepted is made once, in the player's own crew, and is kept. No command or hang-up changes another crew, and `look` and `help` change none.
 
+Keys and seats:
+- Each join draws its seat's key afresh from the system's random numbers. A `rejoin` gets a seat only with that seat's key, and changes no other seat.
+- A seat has one connection at most. The one that was replaced is taken out of the crew, gets a goodbye as the last thing in its outbox, and is marked. Every order from a marked connection is refused.
+- A hang-up during a job leaves the job just as it was, unless nobody else is connected, and then the job is gone. A `rejoin` leaves it just as it was too. So neither gives anybody a second signal or pump.
+- However a job ends, nobody who is cut off still has a seat.
+- A start, a signal or a pump that's accepted tells each connection in that crew to restart its clock. No other order or hang-up does.
+
 The secrets:
-- A player's view holds their own two gauges. It depends on other supports only through the load on the player's own and the cracks that everybody hears, and not at all on strokes that haven't been applied yet.
-- When a command is carried out or somebody hangs up, all that goes into a player's outbox is worded from their own view and their crew's news. That's who came, went, signaled or is ready, and the round's number, creaks, cracks and outcome. Nobody outside the crew gets any of it.
-- Whether a command is refused, and why, depends only on who is in which crew, whether it has a job, and who has moved. No other command is refused.
+- A player's view holds their own two gauges. It depends on other supports only through the load on the player's own and the creaks and cracks that everybody hears, and not at all on strokes that haven't been applied yet.
+- When a command is carried out or somebody hangs up, all that goes into a player's outbox is worded from their own view and their crew's news. That's who came, went, was cut off, came back, stopped the job, signaled or is ready, and the round's number, creaks, cracks and outcome. Nobody outside the crew gets any of it. The only key that goes into an outbox is a newcomer's own.
+- Whether a command is refused, and why, depends only on who is in which crew, whether it has a job, who has moved, whether a key fits, and whether the connection was replaced. No other command is refused.
 - A connection carries out commands only for the player who arrived on it, tells only them of a typo or a refusal, and sends only their outbox.
 - For each job, the dealer is given a generator that's seeded with 64 fresh random bits.
 
@@ -54,15 +65,16 @@ Where the proofs stop:
 - They don't say that gauges can't be guessed. A load gives away the next jack's height to within about 2 mm, and the dealer's generator isn't a cryptographic one.
 
 ## What's only tested
-- The words. A referee, written from the rules and apart from the game's code, watches whole games of three to six over a simulated network, and expects every byte that each player is sent. narrator.tests has exact cases too.
+- The words. A referee, written from the rules and apart from the game's code, watches whole games of three to six over a simulated network, with and without lost connections, and expects every byte that each player is sent. narrator.tests has exact cases too.
 - That deals vary as NOTES.md says, and don't repeat between jobs or after a restart.
-- That each connection gets an id of its own, that joining and leaving put it in the right crew, and that a hang-up removes the right player.
+- That each connection gets an id of its own, that joining, leaving and rejoining put it in the right crew, that a hang-up removes or cuts off the right player, that those who are connected keep their seats when a job ends, and that a replaced connection stays marked until it closes.
+- That keys don't repeat, and use every letter and digit.
 - That news reaches a player at once, whatever they're in the middle of typing.
-- Reading commands, moves that arrive together, timeouts, the limit on an outbox, and shutdown.
+- Reading commands, moves and rejoins that arrive together, the 30 minutes themselves, the limit on an outbox, and shutdown.
 - That the game is fair. At each crew size, bots that use only their own gauges and the signals win at least 90 games of 100, and bots that pump at random lose at least 95.
 - That the built server carries fifty full crews at once.
 
 That a mover has a seat in their crew, and that a newcomer has none yet, is checked at run time. If it were false, that change would be dropped and its connection ended.
 
 ## Where things are
-In src/, hotel.stet has the physics, deal.stet makes a hotel, game.stet has the turns, and crew.stet seats the players. lobby.stet holds the shared state, and secrecy.stet says what its claims let each player be sent. talk.stet handles a connection, command.stet reads lines, and narrator.stet has the game's words.
+In src/, hotel.stet has the physics, deal.stet makes a hotel, game.stet has the turns, crew.stet seats the players, and key.stet makes their keys. lobby.stet holds the shared state, and secrecy.stet says what its claims let each player be sent. talk.stet handles a connection, command.stet reads lines, and narrator.stet has the game's words.
