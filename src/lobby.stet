@@ -153,6 +153,8 @@ fn Lobby.join(edit self, edit tx: Tx, id: PlayerId, crew_name: Name, name: Name)
 
   if @players.at(id).crew is not none { fail Refusal.has_crew }
   member = Member { id, name, key: key.draw() }
+
+  // allow(slow-guard): a crew has six seats at most.
   @crews.get_or_insert(crew_name, Crew()).join(member)
   @players.at_to_edit(id).crew = crew_name
   @tell(edit tx, id, narrator.your_key(crew_name, member.key))
@@ -182,6 +184,8 @@ fn Lobby.rejoin(edit self, edit tx: Tx, id: PlayerId, crew_name: Name, guess: St
 
   if @players.at(id).crew is not none { fail Refusal.has_crew }
   if not @crews.has(crew_name) { fail Refusal.no_such_key }
+
+  // allow(slow-guard): a crew has six seats at most.
   former = @crews.at_to_edit(crew_name).rejoin(id, guess)
   @players.at_to_edit(id).crew = crew_name
   @tell_crew(edit tx, crew_name, narrator.back(former.name))
