@@ -14,25 +14,33 @@ None.
 8. Only my key gets my seat, and nobody else is ever sent my key.
 9. A seat has one connection at most. One that was replaced sees no later gauge and makes no later move.
 10. Being cut off and coming back changes nothing in the job, and never gives me a second signal or pump in a round.
+11. A wall is judged by just the limit that its players could see when the round's last signal was given.
+12. In weather, the props left and the walls propped always add up to the number of players.
+13. Whatever we do, no job in a storm or a gale lasts more than 40 rounds.
 
 ## Other rules that a player would notice
-- Jacks only go up, and a game has no limit on its rounds and no clock on its turns.
+- Jacks only go up, and a game has no clock on its turns. Nothing cuts a job short at any round: one in weather ends because its walls wear out.
 - On a flat floor each support carries a hidden 94 to 106 t, so a load isn't an exact guide to the neighbors. One wall moves at most 45 t.
 - The lowest support, and about a quarter of the others, start on soft ground that bears 70 to 95 t. It sinks 1 mm a round for each 20 t of overload or part of that, and bears 2 t more for each millimeter that it sinks. Other ground never settles.
 - Any support is as likely to be the lowest, and the hotel's overall height varies by hundreds of millimeters, so a seat never says who is low, and a height seldom does. The lowest stands at 200 to 803 mm.
 - The ground settles while the crew pumps, under the loads that the gauges showed, and then the walls are judged. So settling alone can crack a wall.
 - Working out a neighbor's height from your own load is the game, and isn't seeing their gauge.
-- A wall's limit is 10 to 12 mm. It creaks past two thirds of that, and cracks again in each round that ends past it.
+- A wall is dealt a limit of 10 to 12 mm, in any weather. It creaks past two thirds of its limit as it stands, and cracks again in each round that ends past it. A wall that gives way loses the job, even if the floor is level.
+- `start` with anything after it but `storm` or `gale` is refused for that, ahead of its other refusals. Neither weather nor props carry over to the next job.
+- In weather, a round is judged first. Then, if the job goes on, every limit falls, never below 0, and the report's last line says so. Weakening cracks nothing by itself.
+- A propped wall keeps its cracks, and its limit goes on falling. A prop can't be taken back, moves no jack, carries no load and isn't a signal. The whole crew hears who propped which wall and how many props are left, but not the wall's limit.
+- `prop` is refused, in this order: for anything but one more word, with no crew or no job, in a plain job, after the player's own signal, if the word isn't one of their three walls just as the screen writes it, if that wall has had its prop, and if the stock is empty.
+- In weather, each corner screen gives the weather and the props left, and marks a propped wall. A win says how many props were to spare.
 - Signals are heard as they're sent. A signal or a pump can't be taken back.
 - The whole crew hears creaks and cracks, but only a jack's own player hears that it settled. Gauges stay secret after the game too.
 - Anybody who knows a crew's name may join it between jobs, with no password, and any member may start one. Seats go in order of joining.
 - The reply to a `join` begins with that player's key, which is 12 lower-case letters and digits and can't be guessed. It's new at each join, and good until its player leaves the crew.
 - A player whose connection ends during a job, in any way but `quit`, is cut off and keeps their seat. Their moves stand and nobody moves for them. The others are told, and each corner screen names those who are cut off, in seat order, just before its last line.
 - Between jobs, a lost connection leaves the crew. When no member is still connected, the crew and its job are gone.
-- `rejoin` works in a job or between jobs, and even while the seat's old connection is open. That one is told and closed, and no more of its lines are carried out. The crew hears only that the player is back. The player then gets the report of this job's latest round, if one has ended, and what `look` shows. Between jobs there's no report.
+- `rejoin` works in a job or between jobs, and even while the seat's old connection is open. That one is told and closed, and no more of its lines are carried out. The crew hears only that the player is back. The player then gets the report of this job's latest round, if one has ended, just as it was told, and what `look` shows. Between jobs there's no report.
 - `rejoin` is refused first for anything but a valid crew name and one more word, then if the connection is in a crew already, and then if no seat has that key. A crew that doesn't exist gets the same reply as a wrong key.
 - Any member may call the job off by `stop`, and stay in the crew. `leave` and `quit` call it off too.
 - However a job ends, those who are cut off then leave the crew, and are announced in seat order just before the crew list. The rest stay together.
 - Names are 1 to 16 letters, digits, `-` or `_`. Everything typed is read as lower case.
 - A mistyped line, or one over 256 bytes, is refused and the connection stays open. A connection that begins as HTTP is closed.
-- A player who sends nothing for 30 minutes, or falls 64 KB behind in reading, is disconnected. The 30 minutes also start again at each start, signal or pump that's accepted in their crew, but at no other news.
+- A player who sends nothing for 30 minutes, or falls 64 KB behind in reading, is disconnected. The 30 minutes also start again at each start, prop, signal or pump that's accepted in their crew, but at no other news.
