@@ -11,13 +11,25 @@ pub table Signal | meaning: Str {
   quiet          | "I have nothing to say."
 }
 
+// `loss` is the millimeters that every wall's limit falls after each round.
+pub table Weather | loss: Size {
+  storm           | 1
+  gale            | 2
+}
+
 // One player's strokes, for the two jacks of their corner.
 pub data Pump { left: Stroke, right: Stroke }
 
 pub type OutOfTurn = already_signaled | signals_come_first | already_pumped
 
 // What everybody learns when a round ends. The lists have an item for each wall.
-pub data Report { round: Int, sounds: List<Sound>, cracks: List<Size>, outcome: Outcome? }
+pub data Report {
+  round: Int,
+  sounds: List<Sound>,
+  cracks: List<Size>,
+  outcome: Outcome?,
+  weather: Weather? = none,
+}
 
 // All that one player may know of a game. The lists have an item for each seat.
 pub data View {
@@ -27,10 +39,12 @@ pub data View {
   signals: List<Signal?>,
   has_pumped: List<Bool>,
   latest_report: Report?,
+  weather: Weather? = none,
 }
 
 pub type Game {
   building: Hotel,
+  pub readonly weather: Weather?,  // none in a plain job
   round: Int,
   signals: List<Signal?>,
   pumps: List<Pump?>,
@@ -41,14 +55,20 @@ pub type Game {
   // Nobody pumps until everybody has signaled.
   claim every pump in @pumps { pump is none } or every signal in @signals { signal is not none }
 
-pub fn Game.new(take building: Hotel) -> Game {
+pub fn Game.new(take building: Hotel, weather: Weather? = none) -> Game {
   require building.size() % 2 == 0
   claim identical(result.building, building) and result.round == 1
   claim result.signals.all(signal => signal is none) and result.pumps.all(pump => pump is none)
-  claim result.latest_report is none
+  claim result.latest_report is none and result.weather == weather
 
   seats = building.size() / 2
-  Game { building, round: 1, signals: List.filled(seats, none), pumps: List.filled(seats, none) }
+  Game {
+    building,
+    weather,
+    round: 1,
+    signals: List.filled(seats, none),
+    pumps: List.filled(seats, none),
+  }
 }
 
 pub fn Game.seats(self) -> Size { @signals.size }
@@ -56,7 +76,7 @@ pub fn Game.seats(self) -> Size { @signals.size }
 pub fn Game.view(self, seat: Int) -> View {
   claim result.seat == seat and result.corner == @building.corner(seat)
   claim result.round == @round and result.signals == @signals
-  claim result.latest_report == @latest_report
+  claim result.latest_report == @latest_report and result.weather == @weather
   claim result.has_pumped.size == @pumps.size
     and every at, pump in @pumps { result.has_pumped[at] == (pump is not none) }
 
@@ -67,6 +87,7 @@ pub fn Game.view(self, seat: Int) -> View {
     signals: @signals,
     has_pumped: @pumps.map(pump => pump is not none),
     latest_report: @latest_report,
+    weather: @weather,
   }
 }
 
@@ -116,16 +137,20 @@ pub fn Game.pump(edit self, seat: Int, pump: Pump) -> Report? fails OutOfTurn {
       sounds: report.sounds,
       cracks: @building.cracks(),
       outcome: @building.outcome(),
+      weather: @weather,
     }
       and report.sounds.size == @building.size()
       and every wall, sound in report.sounds {
-        (sound is :crack) == @building.is_overstrained(wall)
-          and (sound is :creak) == @building.is_near_limit(wall)
+        (sound is :crack) == @building.is_overstrained(wall, old @building)
+          and (sound is :creak) == @building.is_near_limit(wall, old @building)
       }
   }
 
-  // No wall gets a crack that the crew didn't hear.
-  claim if succeeds and result is not none { @building.was_judged_once(old @building) }
+  // No wall gets a crack that the crew didn't hear. Limits fall only in weather, if the job goes
+  // on.
+  claim if succeeds and result is some(report) {
+    @building.was_judged_once(old @building, if report.outcome is none { @loss() } else { 0 })
+  }
 
   claim if succeeds and result is not none {
     every at, earlier in old @pumps {
@@ -142,7 +167,7 @@ pub fn Game.pump(edit self, seat: Int, pump: Pump) -> Report? fails OutOfTurn {
       and @pumps.all(next => next is none)
   }
 
-  claim @building.weight == (old @building).weight
+  claim @building.weight == (old @building).weight and @weather == old @weather
 
   if @signals.has(none) { fail OutOfTurn.signals_come_first }
   if @pumps[seat] is not none { fail OutOfTurn.already_pumped }
@@ -155,8 +180,10 @@ pub fn Game.pump(edit self, seat: Int, pump: Pump) -> Report? fails OutOfTurn {
     sounds,
     cracks: @building.cracks(),
     outcome: @building.outcome(),
+    weather: @weather,
   }
 
+  if report.outcome is none and @weather is some(weather) { @building.weaken(weather.loss) }
   @latest_report = report
   @round += 1
   @signals = List.filled(@signals.size, none)
@@ -186,6 +213,15 @@ pub spec fn Game.has_all_signals(self) -> Bool {
   every signal in @signals { signal is not none }
 }
 
+// What each limit loses after a round.
+spec fn Game.loss(self) -> Int {
+  match @weather {
+    none => 0
+    some(:storm) => 1
+    some(:gale) => 2
+  }
+}
+
 // Nobody has moved yet, and the hotel is neither cracking nor level.
 pub spec fn Game.is_fresh(self) -> Bool {
   @round == 1
@@ -199,6 +235,7 @@ pub spec fn Game.is_fresh(self) -> Bool {
 pub proof fn secrets_are_hidden(a: Game, b: Game, seat: Int) {
   require 0 <= seat < a.signals.size and a.round == b.round and a.signals == b.signals
   require a.building.corner(seat) == b.building.corner(seat) and a.latest_report == b.latest_report
+  require a.weather == b.weather
   require every at in 0..a.pumps.size { (a.pumps[at] is none) == (b.pumps[at] is none) }
   claim a.view(seat) == b.view(seat)
 }

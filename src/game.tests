@@ -1,8 +1,8 @@
 import ./hotel { Support, Wall }
 
-fn game_at(heights: [Int]) -> Game {
+fn game_at(heights: [Int], limit: Size = 9, weather: Weather? = none) -> Game {
   supports = heights.map(height => Support { height, share: 100, bearing: 200 })
-  Game(Hotel(supports, heights.map(_ => Wall { limit: 9 })))
+  Game(Hotel(supports, heights.map(_ => Wall { limit })), weather)
 }
 
 fn Game.heights(self) -> List<Int> {
@@ -44,4 +44,63 @@ test "the round that levels the floor says so" {
   game.signal_all()
   for seat in 1..3 { _ = game.pump(seat, Pump { left: 0, right: 0 }) }
   expect game.pump(0, Pump { left: 6, right: 4 })?.outcome == :level
+}
+
+// Plays a round in which everybody signals who hasn't yet.
+fn Game.play(edit self, strokes: [Stroke]) -> Report {
+  for seat in 0..@seats() {
+    if @signals[seat] is none { _ = @signal(seat, :quiet) }
+  }
+
+  for seat in 0..@seats() {
+    ending = @pump(seat, Pump { left: strokes[2 * seat], right: strokes[2 * seat + 1] })
+    if ending is some(report) { return report }
+  }
+
+  panic("the round didn't end")
+}
+
+fn Game.rest(edit self) -> Report { @play(List.filled(2 * @seats(), Stroke(0))) }
+
+// Wall 1-2.
+fn Game.first_wall(self) -> Wall { @view(0).corner.middle_wall }
+
+test "a round is judged before the storm weakens the walls, and the next by what it left" {
+  var game = game_at([10, 0, 2, 4, 6, 8], limit: 10, weather: :storm)
+  expect game.rest().sounds[0] == :creak
+  expect game.first_wall() == Wall { limit: 9 }
+
+  (gap, sound) = each((6, Sound.silence), (7, Sound.creak), (9, Sound.creak), (10, Sound.crack))
+  expect game.play([0, Stroke(10 - gap), 0, 0, 0, 0]).sounds[0] == sound
+}
+
+// Walls 2-3 and 6-1 take the whole lean, which is just too much to be level.
+fn stepped_game(weather: Weather?) -> Game { game_at([0, 0, 4, 4, 4, 4], limit: 11, weather) }
+
+// A gale cracks those two in rounds 5 and 6. So round 7 passes the lean to walls 3-4 and 5-6.
+fn Game.hold_out(edit self) -> Report {
+  if @round == 7 { @play([4, 4, 0, 4, 4, 0]) } else { @rest() }
+}
+
+test "limits fall by the weather's loss, to 0 and no further" {
+  (weather, expected) = each(
+    (some(Weather.gale), [11, 9, 7, 5, 3, 1, 0, 0]),
+    (some(Weather.storm), [11, 10, 9, 8, 7, 6, 5, 4]),
+    (none, [11, 11, 11, 11, 11, 11, 11, 11]),
+  )
+  var game = stepped_game(weather)
+  for limit in expected {
+    expect game.first_wall().limit == limit
+    if game.round < 8 { expect game.hold_out().outcome is none }
+  }
+}
+
+test "at a limit of 0 any gap cracks a wall, and a third crack loses even a level floor" {
+  var game = game_at([4, 0, 0, 0, 0, 0], limit: 0, weather: :gale)
+  for _ in 0..2 { expect game.rest().outcome is none }
+
+  report = game.play([0, 3, 4, 4, 4, 4])
+  expect game.heights() == [4, 3, 4, 4, 4, 4]
+  expect report.sounds == [:crack, :crack, :silence, :silence, :silence, :silence]
+  expect report.outcome == :collapsed
 }

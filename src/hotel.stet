@@ -23,7 +23,7 @@ pub data Support {
 }
 
 pub data Wall {
-  limit: Int,  // the greatest difference between its supports that it can stand
+  limit: Size,  // the greatest difference between its supports that it can stand
   cracks: Size = 0,
 }
 
@@ -103,12 +103,12 @@ pub fn Hotel.jack(edit self, strokes: [Stroke]) -> List<Sound> {
   // A wall cracks, once, exactly when its supports end up differing by more than its limit.
   claim result.size == @walls.size
   claim every at in 0..@walls.size {
-    (result[at] is :crack) == @is_overstrained(at)
+    (result[at] is :crack) == @is_overstrained(at, old self)
       and @walls[at].cracks == (old @walls)[at].cracks + (if result[at] is :crack { 1 } else { 0 })
       and @walls[at].limit == (old @walls)[at].limit
   }
 
-  claim every at in 0..@walls.size { (result[at] is :creak) == @is_near_limit(at) }
+  claim every at in 0..@walls.size { (result[at] is :creak) == @is_near_limit(at, old self) }
 
   loads = List.filled_by(@supports.size, at => @load(at))
   for at, edit support in @supports { support.move(strokes[at], loads[at]) }
@@ -119,6 +119,16 @@ pub fn Hotel.jack(edit self, strokes: [Stroke]) -> List<Sound> {
   }
 
   sounds
+}
+
+// Lowers every wall's limit. That cracks nothing, since only `jack` judges the walls.
+pub fn Hotel.weaken(edit self, loss: Size) {
+  claim identical(self, Hotel { ..old self, walls: @walls }) and @walls.size == old @walls.size
+  claim every at, was in old @walls {
+    @walls[at] == Wall { ..was, limit: max(was.limit - loss, 0) }
+  }
+
+  for edit wall in @walls { wall.limit = max(wall.limit - loss, 0) }
 }
 
 // Packing makes soft ground firm in the end, so that no corner is beyond saving.
@@ -167,26 +177,32 @@ fn Hotel.load(self, at: Int) -> Int {
   own.share + weight_taken(own, @supports[@next(at)]) + weight_taken(own, @supports[@previous(at)])
 }
 
-pub spec fn Hotel.is_overstrained(self, wall: Int) -> Bool {
-  if not 0 <= wall < @walls.size { return false }
+// How far a wall's two supports differ.
+spec fn Hotel.gap(self, wall: Int) -> Int {
+  if not 0 <= wall < @supports.size { return 0 }
   near = @supports[wall].height
   far = @supports[if wall + 1 == @supports.size { 0 } else { wall + 1 }].height
-  near - far > @walls[wall].limit or far - near > @walls[wall].limit
+  max(near - far, far - near)
 }
 
-// The wall is past two thirds of its limit, but not past the limit.
-pub spec fn Hotel.is_near_limit(self, wall: Int) -> Bool {
-  if not 0 <= wall < @walls.size { return false }
-  gap = @supports[wall].height
-    - @supports[if wall + 1 == @supports.size { 0 } else { wall + 1 }].height
-  3 * max(gap, -gap) > 2 * @walls[wall].limit and not @is_overstrained(wall)
+// The wall is now past the limit that it had in `before`.
+pub spec fn Hotel.is_overstrained(self, wall: Int, before: Hotel) -> Bool {
+  0 <= wall < before.walls.size and @gap(wall) > before.walls[wall].limit
 }
 
-// Each wall has kept its limit since `before`, and has one more crack if it's past it now.
-pub spec fn Hotel.was_judged_once(self, before: Hotel) -> Bool {
+// The wall is now past two thirds of that limit, but not past the limit.
+pub spec fn Hotel.is_near_limit(self, wall: Int, before: Hotel) -> Bool {
+  0 <= wall < before.walls.size
+    and 3 * @gap(wall) > 2 * before.walls[wall].limit
+    and not @is_overstrained(wall, before)
+}
+
+// Each wall has one more crack if it's past the limit that it had in `before`. It has kept that
+// limit, less any loss.
+pub spec fn Hotel.was_judged_once(self, before: Hotel, loss: Int) -> Bool {
   @walls.size == before.walls.size and every at, was in before.walls {
-    @walls[at].limit == was.limit
-      and @walls[at].cracks == was.cracks + (if @is_overstrained(at) { 1 } else { 0 })
+    @walls[at].limit == max(was.limit - loss, 0)
+      and @walls[at].cracks == was.cracks + (if @is_overstrained(at, before) { 1 } else { 0 })
   }
 }
 
@@ -202,7 +218,7 @@ pub spec fn Hotel.pumped_since(self, before: Hotel, at: Int) -> Int {
 
 // No wall has a crack, or is past its limit.
 pub spec fn Hotel.is_intact(self) -> Bool {
-  every at in 0..@walls.size { @walls[at].cracks == 0 and not @is_overstrained(at) }
+  every at in 0..@walls.size { @walls[at].cracks == 0 and not @is_overstrained(at, self) }
 }
 
 pub spec fn Hotel.is_level(self) -> Bool {
