@@ -1,12 +1,12 @@
 // Reads the lines that players type.
 import ./crew { Name }
-import ./game { Pump, Signal }
+import ./game { Pump, Signal, Weather }
 import ./hotel { Stroke }
 
 pub type Command =
   | join(crew: Name, name: Name)
   | rejoin(crew: Name, key: Text)  // Any word will do for a key, though it may fit no seat.
-  | start
+  | start(Weather?)
   | stop
   | signal(Signal)
   | pump(Pump)
@@ -16,7 +16,14 @@ pub type Command =
   | quit
 
 // What's wrong with a line. It never holds the line, so nothing that was typed is sent back.
-pub type Typo = unknown_command | too_long | bad_join | bad_rejoin | bad_signal | bad_pump
+pub type Typo =
+  | unknown_command
+  | too_long
+  | bad_join
+  | bad_rejoin
+  | bad_start
+  | bad_signal
+  | bad_pump
 
 pub fn parse(line: [u8]) -> Command fails Typo {
   text = line.utf8_lossy().lower_ascii()
@@ -25,7 +32,9 @@ pub fn parse(line: [u8]) -> Command fails Typo {
     ["join", ..] => fail Typo.bad_join
     ["rejoin", crew_name, word] => :rejoin(Name.of(crew_name) else fail Typo.bad_rejoin, word)
     ["rejoin", ..] => fail Typo.bad_rejoin
-    ["start"] => :start
+    ["start"] => :start(none)
+    ["start", word] => :start(parse_weather(word))
+    ["start", ..] => fail Typo.bad_start
     ["stop"] => :stop
     ["signal", word] => :signal(Signal.from_name(word) else fail Typo.bad_signal)
     ["signal", ..] => fail Typo.bad_signal
@@ -41,11 +50,16 @@ pub fn parse(line: [u8]) -> Command fails Typo {
 
 fn parse_name(word: Str) -> Name { Name.of(word) else fail Typo.bad_join }
 
+fn parse_weather(word: Str) -> Weather { Weather.from_name(word) else fail Typo.bad_start }
+
 fn parse_stroke(word: Str) -> Stroke {
   number = word.parse_digits(10) else fail Typo.bad_pump
   Stroke.of(number) else fail Typo.bad_pump
 }
 
+expect parse("start") == :start(none)
+expect parse("START Gale") == :start(Weather.gale)
+expect parse("start {each("calm", "storm now", "storm gale", "none")}") fails :bad_start
 expect parse("signal Low") == :signal(:low)
 expect parse("signal {each("", "412", "low low", "lo")}") fails :bad_signal
 expect parse("pump 0 9") == :pump(Pump { left: 0, right: 9 })

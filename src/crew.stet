@@ -1,7 +1,7 @@
 // The players who work on one hotel together.
 import random
 import ./deal { CornerCount }
-import ./game { Game, OutOfTurn, Pump, Report, Signal, View }
+import ./game { Game, OutOfTurn, Pump, Report, Signal, View, Weather }
 import ./key { Key }
 
 pub const min_size = 3
@@ -158,17 +158,21 @@ pub fn Crew.leave(edit self, id: PlayerId) -> Member {
   @members.remove(@seat_of(id))
 }
 
-pub fn Crew.start(edit self, edit rng: random.Rng) fails Refusal {
+pub fn Crew.start(edit self, weather: Weather?, edit rng: random.Rng) fails Refusal {
   claim (old self).bar_to_start() == if fails why { some(why) } else { none }
   claim @members == old @members
-  claim if fails { identical(self, old self) } else { @job is some(job) and job.is_fresh() }
+  claim if fails {
+    identical(self, old self)
+  } else {
+    @job is some(job) and job.is_fresh() and job.weather == weather
+  }
 
   // The hotel is dealt by the caller's generator, and not by one that's easier to guess.
   claim before deal.leaning_hotel(_, dealer) { identical(dealer, old rng) }
 
   if @is_working() { fail Refusal.job_under_way }
   corners = CornerCount.of(@members.size) else fail Refusal.too_few
-  @job = Game(deal.leaning_hotel(corners, edit rng))
+  @job = Game(deal.leaning_hotel(corners, edit rng), weather)
 }
 
 pub fn Crew.stop(edit self) fails Refusal {

@@ -7,7 +7,7 @@ import shared_state { SharedState, Table, Tx, Visitor }
 import tasks
 import ./command { Command }
 import ./crew { Crew, Member, Name, PlayerId, Refusal }
-import ./game { Pump, Report, Signal, View }
+import ./game { Pump, Report, Signal, View, Weather }
 import ./key
 import ./narrator
 
@@ -98,6 +98,7 @@ pub fn Lobby.run(edit self, edit tx: Tx, id: PlayerId, order: Command) fails Ref
   claim (old self).bar_to(id, order) == if fails why { some(why) } else { none }
 
   // A player moves only for themselves, and just as they asked.
+  claim before Crew.start(_, weather, _) { order == :start(weather) }
   claim before Crew.signal(_, mover, signal) { mover == id and order == :signal(signal) }
   claim before Crew.pump(_, mover, pump) { mover == id and order == :pump(pump) }
 
@@ -121,7 +122,7 @@ pub fn Lobby.run(edit self, edit tx: Tx, id: PlayerId, order: Command) fails Ref
   match order {
     :join(crew_name, name) => @join(edit tx, id, crew_name, name)
     :rejoin(crew_name, guess) => @rejoin(edit tx, id, crew_name, guess)
-    :start => @start(edit tx, @crew_of(id))
+    :start(weather) => @start(edit tx, @crew_of(id), weather)
     :stop => @stop(edit tx, id, @crew_of(id))
     :signal(signal) => @signal(edit tx, id, @crew_of(id), signal)
     :pump(pump) => @pump(edit tx, id, @crew_of(id), pump)
@@ -259,11 +260,11 @@ fn Lobby.leave(edit self, edit tx: Tx, id: PlayerId, crew_name: Name) {
   @show_everyone(edit tx, crew_name)
 }
 
-fn Lobby.start(edit self, edit tx: Tx, crew_name: Name) {
+fn Lobby.start(edit self, edit tx: Tx, crew_name: Name, weather: Weather?) {
   claim (old @crews).at(crew_name).bar_to_start() == if fails why { some(why) } else { none }
   claim if succeeds {
     every anyone: PlayerId {
-      @outbox_of(anyone) == @after_news(old self, crew_name, :started, anyone)
+      @outbox_of(anyone) == @after_news(old self, crew_name, :started(weather), anyone)
     }
   }
 
@@ -272,18 +273,20 @@ fn Lobby.start(edit self, edit tx: Tx, crew_name: Name) {
     last Random.bytes(8) returned drawn and seed == drawn.load_le64(0)
   }
 
-  claim before Crew.start(_, dealer) { last random.new returned fresh and identical(dealer, fresh) }
+  claim before Crew.start(_, _, dealer) {
+    last random.new returned fresh and identical(dealer, fresh)
+  }
 
   // The move is made once, on the stored crew, which is kept as the move left it.
   claim Crew.start.calls.size == 1
-  claim before Crew.start(team, _) { identical(team, (old @crews).at(crew_name)) }
+  claim before Crew.start(team, _, _) { identical(team, (old @crews).at(crew_name)) }
   claim if succeeds {
-    every Crew.start(team, _) returned _ { identical(team, @crews.at(crew_name)) }
+    every Crew.start(team, _, _) returned _ { identical(team, @crews.at(crew_name)) }
   }
 
   var rng = random.new(Random.bytes(8).load_le64(0))
-  @crews.at_to_edit(crew_name).start(edit rng)
-  @tell_crew(edit tx, crew_name, narrator.opening(@crews.at(crew_name).names()))
+  @crews.at_to_edit(crew_name).start(weather, edit rng)
+  @tell_crew(edit tx, crew_name, narrator.opening(@crews.at(crew_name).names(), weather))
   @show_everyone(edit tx, crew_name)
   @restart_clocks(crew_name)
 }

@@ -24,7 +24,7 @@ test "a line that was on its way from a replaced connection does nothing" {
     state.run(edit tx, ids[seat], :join("ritz", Name("p{seat}")))
   }
 
-  state.run(edit tx, ids[0], :start)
+  state.run(edit tx, ids[0], :start(none))
   rejoin = Command.rejoin("ritz", state.crews.at("ritz").members[0].key)
   state.run(edit tx, ids[3], rejoin)
   late = each(rejoin, :signal(:low), :join("savoy", "p0"), :look, :stop, :leave, :quit)
@@ -39,7 +39,7 @@ fn first_deal() -> Text {
 
   // Their keys would make any two deals look different.
   for id in ids { _ = state.take_outbox(id) }
-  state.run(edit tx, ids[0], :start)
+  state.run(edit tx, ids[0], :start(none))
   ids.map(id => state.take_outbox(id).text).join("")
 }
 
@@ -160,7 +160,7 @@ test "crews agree with a plain list of who joined, left, was cut off and came ba
         ready = teams.find_where(
           team => team.has(client) and team.seats.size >= 3 and not team.is_working
         )
-        expect state.accepts(ids[client], :start) == (ready is not none)
+        expect state.accepts(ids[client], :start(none)) == (ready is not none)
         if ready is some(at) { teams[at].is_working = true }
       }
       :stop(client) => {

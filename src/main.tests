@@ -870,3 +870,66 @@ test "in a whole game on bad links, each player is sent just what a referee woul
     }
   })
 }
+
+const bad_start = "Sorry, type start, start storm or start gale.\n"
+
+test "start takes a storm or a gale, and is refused first for anything else" with scenarios {
+  with_server(() => {
+    expect call_in("di", "start calm") == bad_start
+    expect send("di", "start storm\n") == "Sorry, you aren't in a crew. Type join CREW NAME.\n"
+    gather("ritz", trio)
+    for line in ["start calm", "start storm now"] {
+      expect play([line, "", ""]) == [bad_start, "", ""]
+    }
+
+    _ = play(["start storm", "", ""])
+    expect play(["start calm", "", ""]) == [bad_start, "", ""]
+    expect play(["start gale", "", ""]) == ["Sorry, that crew is in the middle of a job.\n", "", ""]
+  })
+}
+
+// The limits of the three walls on a screen.
+fn limits_in(screen: Str) -> List<Int> {
+  screen.lines().filter_map(line => (try line.cut_text(": limit ").1).cut(' ').0.to_int())
+}
+
+// Plays a round that pumps each jack toward the highest, and returns what the last pump set off.
+fn level_up(screens: [Text]) -> List<Text> {
+  heights = readings(screens, "height")
+  top = heights.max() else panic("no gauges")
+  strokes = heights.map(height => min(top - height, 9))
+  _ = play(["signal low", "signal low", "signal low"])
+  heard = play(List.filled_by(3, seat => "pump {strokes[2 * seat]} {strokes[2 * seat + 1]}"))
+  heard.map(text => Text(text.cut_text("cy is ready.\n").1 else panic("cy didn't pump")))
+}
+
+// Starts jobs by that line until one has a silent first round. Returns the first screens, and what
+// that round set off.
+fn start_quietly(line: Str) -> (List<Text>, List<Text>) {
+  for _ in 0..100 {
+    screens = play([line, "", ""])
+    heard = level_up(screens)
+    if heard[0].contains("The walls are quiet.") { return (screens, heard) }
+    _ = play(["stop", "", ""])
+  }
+
+  panic("every hotel creaked")
+}
+
+test "a gale is announced, and takes 2 mm from every limit after a round" with scenarios {
+  with_server(() => {
+    gather("ritz", trio)
+    (screens, reports) = start_quietly("START Gale")
+    for seat, heard in reports {
+      expect screens[seat].contains(
+        "gives way.\nA gale is blowing. After each round, every wall's limit falls by 2 mm.\n\nRound 1"
+      )
+      limits = limits_in(screens[seat])
+      expect limits.size == 3 and limits.all(limit => 10 <= limit <= 12)
+      expect heard.starts_with(
+        "\nHeave!\nThe walls are quiet.\nThe gale weakens the walls.\n\nRound 2"
+      )
+      expect limits_in(heard) == limits.map(limit => limit - 2)
+    }
+  })
+}

@@ -1,7 +1,7 @@
 // All the words that players read. Each text here is whole lines, without the last line ending.
 import ./command { Typo }
 import ./crew { Name, Refusal }
-import ./game { Report, Signal, View }
+import ./game { Report, Signal, View, Weather }
 import ./hotel { Gauge, Wall }
 import ./key { Key }
 
@@ -54,6 +54,7 @@ pub fn typo(mistake: Typo) -> Text {
     :too_long => "that line is too long."
     :bad_join => "type join CREW NAME. Each is 1 to 16 letters, digits, - or _."
     :bad_rejoin => "type rejoin CREW KEY."
+    :bad_start => "type start, start storm or start gale."
     :bad_signal => "the signals are: {signal_names()}."
     :bad_pump => "{pump_usage}"
   }
@@ -105,14 +106,17 @@ pub fn roster(names: [Name]) -> Text {
   "Crew: {names.join(", ")}. {advice}"
 }
 
-pub fn opening(names: [Name]) -> Text {
+pub fn opening(names: [Name], weather: Weather?) -> Text {
   places = List.filled_by(names.size, seat => "{names[seat]} {2 * seat + 1}-{2 * seat + 2}")
-  """
+  briefing = """
 
     You crawl in under the old hotel. Somewhere overhead, a piano rolls across the ballroom.
     The jacks stand in a ring: {places.join(", ")}.
     Bring them all within {hotel.level_tolerance} mm of each other before a wall gives way.
     """
+
+  wind = weather else return briefing
+  "{briefing}\nA {wind.name} is blowing. After each round, every wall's limit falls by {wind.loss} mm."
 }
 
 // Shows a player their own corner, in order around the ring.
@@ -174,7 +178,9 @@ pub fn round_report(names: [Name], report: Report) -> Text {
   if report.sounds.all(sound => sound is :silence) { lines.push("The walls are quiet.") }
   rounds = report.round.with_noun("round", "rounds")
   match report.outcome {
-    none => {}
+    none => if report.weather is some(weather) {
+      lines.push("The {weather.name} weakens the walls.")
+    }
     some(:level) => {
       lines.push("THE FLOOR IS LEVEL! Upstairs, the piano rolls to a stop.")
       lines.push(

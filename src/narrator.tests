@@ -115,12 +115,26 @@ test "a report says how the job ended" {
 }
 
 test "the opening says whose jacks are whose, and what counts as level" {
-  expect opening(names) == """
+  expect opening(names, none) == """
 
     You crawl in under the old hotel. Somewhere overhead, a piano rolls across the ballroom.
     The jacks stand in a ring: ann 1-2, bob 3-4, cy 5-6.
     Bring them all within 3 mm of each other before a wall gives way.
     """
+}
+
+test "in weather, the opening gains a line" {
+  expect opening(names, :storm)
+    == opening(names, none)
+      + "\nA storm is blowing. After each round, every wall's limit falls by 1 mm."
+}
+
+test "a report ends with the weakening only if the job goes on" {
+  quiet = Report { round: 4, sounds: [:silence], cracks: [0], outcome: none, weather: :gale }
+  expect round_report(names, quiet) == "\nHeave!\nThe walls are quiet.\nThe gale weakens the walls."
+
+  last = Report { ..quiet, outcome: each(Outcome.all) }
+  expect not round_report(names, last).contains("weakens")
 }
 
 test "help gives the game's real numbers" {

@@ -12,7 +12,7 @@ type News =
   | was_cut_off(Name)
   | came_back(Name)
   | left(name: Name, was_working: Bool, cut_off: List<Name>)
-  | started
+  | started(Weather?)
   | stopped(name: Name, cut_off: List<Name>)
   | signaled(Name, Signal)
   | pumped(name: Name, report: Report?, names: List<Name>, cut_off: List<Name>)
@@ -28,7 +28,8 @@ spec fn Outbox.hear(self, news: News, sight: Sight) -> Outbox {
       ended = if was_working { heard.plus(narrator.called_off) } else { heard }
       ended.plus_leavers(cut_off).plus(screen(sight))
     }
-    :started => @plus(narrator.opening(sight.names)).plus(screen(sight)).restarted()
+    :started(weather) =>
+      @plus(narrator.opening(sight.names, weather)).plus(screen(sight)).restarted()
     :stopped(name, cut_off) => @plus(narrator.stopped(name))
       .plus(narrator.called_off)
       .plus_leavers(cut_off)
@@ -167,7 +168,7 @@ spec fn Lobby.due(
     :look if viewer == actor => return was.plus(screen(before.sight(viewer, crew_name)))
     :leave if viewer == actor => return was.plus(narrator.you_left)
     :leave | :quit => departure(team, actor)
-    :start => :started
+    :start(weather) => :started(weather)
     :stop => stopping(team, actor)
     :signal(signal) => :signaled(team.name_of(actor), signal)
     :pump(pump) => pumping(team, actor, pump)
@@ -201,7 +202,7 @@ spec fn Lobby.bar_to(self, actor: PlayerId, order: Command) -> Refusal? {
   crew_name = @players.get(actor)?.crew else return :no_crew
   team = try @crews.get(crew_name)
   match order {
-    :start => team.bar_to_start()
+    :start(_) => team.bar_to_start()
     :stop => team.bar_to_stop()
     :signal(_) => team.bar_to_signal(actor)
     :pump(_) => team.bar_to_pump(actor)
@@ -223,7 +224,7 @@ spec fn Lobby.bar_to_rejoin(self, actor: PlayerId, wanted: Name, guess: Str) -> 
 spec fn Lobby.may_change(self, actor: PlayerId, order: Command, crew_name: Name) -> Bool {
   match order {
     :join(wanted, _) | :rejoin(wanted, _) => wanted == crew_name
-    :start | :stop | :signal(_) | :pump(_) | :leave | :quit => @is_own_crew(actor, crew_name)
+    :start(_) | :stop | :signal(_) | :pump(_) | :leave | :quit => @is_own_crew(actor, crew_name)
     :look | :help => false
   }
 }
