@@ -10,7 +10,7 @@ pub type CornerCount = Int where 3 <= it <= 6
 // ground, and so do about a quarter of the others.
 pub fn leaning_hotel(corners: CornerCount, edit rng: random.Rng) -> Hotel {
   claim result.size() == 2 * corners
-  claim result.is_intact() and not result.is_level()
+  claim result.is_intact() and not result.is_level() and result.props_in_use() == 0
 
   size = 2 * corners
   lowest = rng.below(size)
@@ -21,7 +21,10 @@ pub fn leaning_hotel(corners: CornerCount, edit rng: random.Rng) -> Hotel {
 
   var supports = List<Support>(), walls = List<Wall>()
   for at in 0..size {
-    invariant every wall in walls { wall.cracks == 0 and wall.limit >= 10 }
+    invariant every wall in walls {
+      wall.cracks == 0 and wall.limit >= 10 and not wall.is_propped
+    }
+
     invariant every i in 0..at {
       0 <= supports[i].height - base - rise(i, lowest, size, slope) <= 3
     }

@@ -20,7 +20,11 @@ pub table Weather | loss: Size {
 // One player's strokes, for the two jacks of their corner.
 pub data Pump { left: Stroke, right: Stroke }
 
+// A wall as players know it, by the numbers of its two jacks. They count from 1.
+pub data WallName { from: Int, to: Int }
+
 pub type OutOfTurn = already_signaled | signals_come_first | already_pumped
+pub type CantProp = no_weather | has_signaled | not_own_wall | already_propped | none_left
 
 // What everybody learns when a round ends. The lists have an item for each wall.
 pub data Report {
@@ -29,7 +33,11 @@ pub data Report {
   cracks: List<Size>,
   outcome: Outcome?,
   weather: Weather? = none,
+  props_left: Size = 0,
 }
+
+// What everybody learns when a wall is propped.
+pub data Propping { wall: Int, props_left: Size }
 
 // All that one player may know of a game. The lists have an item for each seat.
 pub data View {
@@ -40,11 +48,13 @@ pub data View {
   has_pumped: List<Bool>,
   latest_report: Report?,
   weather: Weather? = none,
+  props_left: Size = 0,
 }
 
 pub type Game {
   building: Hotel,
   pub readonly weather: Weather?,  // none in a plain job
+  props_left: Size,
   round: Int,
   signals: List<Signal?>,
   pumps: List<Pump?>,
@@ -52,11 +62,14 @@ pub type Game {
 }
   claim @pumps.size == @signals.size and @building.size() == 2 * @signals.size
 
+  // In weather there's a prop for each player, in the stock or on a wall. A plain job has none.
+  claim @props_left + @building.props_in_use() == if @weather is none { 0 } else { @signals.size }
+
   // Nobody pumps until everybody has signaled.
   claim every pump in @pumps { pump is none } or every signal in @signals { signal is not none }
 
 pub fn Game.new(take building: Hotel, weather: Weather? = none) -> Game {
-  require building.size() % 2 == 0
+  require building.size() % 2 == 0 and building.props_in_use() == 0
   claim identical(result.building, building) and result.round == 1
   claim result.signals.all(signal => signal is none) and result.pumps.all(pump => pump is none)
   claim result.latest_report is none and result.weather == weather
@@ -65,6 +78,7 @@ pub fn Game.new(take building: Hotel, weather: Weather? = none) -> Game {
   Game {
     building,
     weather,
+    props_left: if weather is none { 0 } else { seats },
     round: 1,
     signals: List.filled(seats, none),
     pumps: List.filled(seats, none),
@@ -77,6 +91,7 @@ pub fn Game.view(self, seat: Int) -> View {
   claim result.seat == seat and result.corner == @building.corner(seat)
   claim result.round == @round and result.signals == @signals
   claim result.latest_report == @latest_report and result.weather == @weather
+  claim result.props_left == @props_left
   claim result.has_pumped.size == @pumps.size
     and every at, pump in @pumps { result.has_pumped[at] == (pump is not none) }
 
@@ -88,7 +103,43 @@ pub fn Game.view(self, seat: Int) -> View {
     has_pumped: @pumps.map(pump => pump is not none),
     latest_report: @latest_report,
     weather: @weather,
+    props_left: @props_left,
   }
+}
+
+// `name` is none for a word that names no wall at all.
+pub fn Game.prop(edit self, seat: Int, name: WallName?) -> Propping fails CantProp {
+  require 0 <= seat < @signals.size
+  claim (old self).bar_to_prop(seat, name) == if fails why { some(why) } else { none }
+  claim if fails { identical(self, old self) }
+
+  // Once the last signal is given, the limits stay as they are until the walls are judged.
+  claim if (old self).has_all_signals() { fails }
+
+  // One prop goes from the stock to the wall that was named, and nothing else changes.
+  claim identical(self, Game { ..old self, building: @building, props_left: @props_left })
+  claim if succeeds {
+    (old self).wall_on_screen(seat, name) == result.wall
+      and @building.gained_prop(old @building, result.wall)
+      and @props_left == old @props_left - 1
+      and result.props_left == @props_left
+  }
+
+  if @weather is none { fail CantProp.no_weather }
+  if @signals[seat] is not none { fail CantProp.has_signaled }
+  size = @building.size()
+  own_walls = [(2 * seat - 1).floor_mod(size), 2 * seat, 2 * seat + 1]
+  wall = own_walls.first_where(at => name == name_of_wall(at, size)) else fail CantProp.not_own_wall
+  if @building.is_propped(wall) { fail CantProp.already_propped }
+  if @props_left == 0 { fail CantProp.none_left }
+
+  @building.prop(wall)
+  @props_left -= 1
+  Propping { wall, props_left: @props_left }
+}
+
+pub fn name_of_wall(at: Int, ring_size: Int) -> WallName {
+  WallName { from: at + 1, to: (at + 1) % ring_size + 1 }
 }
 
 // Returns true if that was the round's last signal.
@@ -138,6 +189,7 @@ pub fn Game.pump(edit self, seat: Int, pump: Pump) -> Report? fails OutOfTurn {
       cracks: @building.cracks(),
       outcome: @building.outcome(),
       weather: @weather,
+      props_left: @props_left,
     }
       and report.sounds.size == @building.size()
       and every wall, sound in report.sounds {
@@ -181,6 +233,7 @@ pub fn Game.pump(edit self, seat: Int, pump: Pump) -> Report? fails OutOfTurn {
     cracks: @building.cracks(),
     outcome: @building.outcome(),
     weather: @weather,
+    props_left: @props_left,
   }
 
   if report.outcome is none and @weather is some(weather) { @building.weaken(weather.loss) }
@@ -209,6 +262,24 @@ pub spec fn Game.bar_to_pump(self, seat: Int) -> OutOfTurn? {
   if 0 <= seat < @pumps.size and @pumps[seat] is not none { :already_pumped } else { none }
 }
 
+// This also depends on which walls were propped, which everybody has heard too.
+pub spec fn Game.bar_to_prop(self, seat: Int, name: WallName?) -> CantProp? {
+  if @weather is none { return :no_weather }
+  if 0 <= seat < @signals.size and @signals[seat] is not none { return :has_signaled }
+  wall = @wall_on_screen(seat, name) else return :not_own_wall
+  if @building.is_propped(wall) { return :already_propped }
+  if @props_left == 0 { :none_left } else { none }
+}
+
+// Which wall that is, if it's one of the three that touch the seat's jacks.
+spec fn Game.wall_on_screen(self, seat: Int, name: WallName?) -> Int? {
+  WallName { from, to } = try name
+  last = 2 * @signals.size
+  is_wall = 1 <= from <= last and to == if from == last { 1 } else { from + 1 }
+  is_own = (from - 1) / 2 == seat or (to - 1) / 2 == seat
+  if is_wall and is_own { from - 1 } else { none }
+}
+
 pub spec fn Game.has_all_signals(self) -> Bool {
   every signal in @signals { signal is not none }
 }
@@ -235,7 +306,7 @@ pub spec fn Game.is_fresh(self) -> Bool {
 pub proof fn secrets_are_hidden(a: Game, b: Game, seat: Int) {
   require 0 <= seat < a.signals.size and a.round == b.round and a.signals == b.signals
   require a.building.corner(seat) == b.building.corner(seat) and a.latest_report == b.latest_report
-  require a.weather == b.weather
+  require a.weather == b.weather and a.props_left == b.props_left
   require every at in 0..a.pumps.size { (a.pumps[at] is none) == (b.pumps[at] is none) }
   claim a.view(seat) == b.view(seat)
 }

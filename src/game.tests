@@ -104,3 +104,65 @@ test "at a limit of 0 any gap cracks a wall, and a third crack loses even a leve
   expect report.sounds == [:crack, :crack, :silence, :silence, :silence, :silence]
   expect report.outcome == :collapsed
 }
+
+fn wall(from: Int, to: Int) -> WallName { WallName { from, to } }
+
+test "a propped wall keeps its crack, is judged by 4 mm more, and goes on weakening" {
+  var game = game_at([6, 12, 0, 0, 0, 0], limit: 11, weather: :storm)
+  _ = game.rest()
+  before = game.view(0).corner
+  expect before.right_wall == Wall { limit: 10, cracks: 1 }
+
+  _ = game.signal(0, :quiet)
+  expect game.prop(1, wall(2, 3)) == Propping { wall: 1, props_left: 2 }
+  expect game.view(0).corner
+    == Corner { ..before, right_wall: Wall { limit: 14, cracks: 1, is_propped: true } }
+  expect game.view(0).signals == [:quiet, none, none]
+
+  (gap, sound) = each((9, Sound.silence), (10, Sound.creak), (14, Sound.creak), (15, Sound.crack))
+  expect game.play([0, Stroke(gap - 9), 3, 0, 0, 0]).sounds[1] == sound
+  expect game.view(0).corner.right_wall.limit == 13
+  expect game.prop(0, wall(2, 3)) fails :already_propped
+}
+
+test "a prop on a wall that's worn to 0 lasts two rounds of a gale" {
+  var game = stepped_game(:gale)
+  for _ in 0..6 { _ = game.hold_out() }
+
+  _ = game.prop(0, wall(1, 2))
+  for limit in [4, 2, 0] {
+    expect game.first_wall().limit == limit
+    if game.round < 9 { expect game.hold_out().outcome is none }
+  }
+}
+
+test "a player may prop just the three walls that touch their jacks" {
+  seats = each(3..=6)
+  last = 2 * seats
+  for seat in 0..seats {
+    var propped = List<Int>()
+    for from in -1..=last + 2 {
+      for to in -1..=last + 2 {
+        var game = game_at(List.filled(last, 0), weather: :storm)
+        _ = game.prop(seat, wall(from, to)) catch :not_own_wall { continue }
+        expect to == from % last + 1 and game.building.is_propped(from - 1)
+        propped.push(from)
+      }
+    }
+
+    expect propped == [if seat == 0 { last } else { 2 * seat }, 2 * seat + 1, 2 * seat + 2].sorted()
+  }
+}
+
+test "a prop is refused for the first reason that applies" {
+  var plain = stepped_game(none), game = stepped_game(:storm)
+  _ = plain.signal(0, :quiet)
+  expect plain.prop(0, none) fails :no_weather
+
+  for name in [wall(6, 1), wall(1, 2), wall(2, 3)] { _ = game.prop(0, name) }
+  _ = game.signal(0, :quiet)
+  expect game.prop(0, none) fails :has_signaled
+  expect game.prop(1, wall(1, 2)) fails :not_own_wall
+  expect game.prop(1, wall(2, 3)) fails :already_propped
+  expect game.prop(1, wall(3, 4)) fails :none_left
+}

@@ -11,6 +11,7 @@ const packing = 2  // Ground bears this many more tonnes for each millimeter tha
 pub const max_stroke = 9
 pub const level_tolerance = 3  // The floor is level when no two supports differ by more.
 pub const fatal_cracks = 3     // A wall gives way at this many.
+pub const prop_strength = 4    // What a prop adds to a wall's limit.
 
 pub type Stroke = Int where 0 <= it <= max_stroke
 pub type Share = Int where 90 <= it <= 110
@@ -25,6 +26,7 @@ pub data Support {
 pub data Wall {
   limit: Size,  // the greatest difference between its supports that it can stand
   cracks: Size = 0,
+  is_propped: Bool = false,
 }
 
 pub type Sound = silence | creak | crack
@@ -55,6 +57,11 @@ pub fn Hotel.cracks(self) -> List<Size> {
 
   @walls.map(wall => wall.cracks)
 }
+
+// Which walls are propped is no secret either.
+pub fn Hotel.is_propped(self, wall: Int) -> Bool { @walls[wall].is_propped }
+
+pub fn Hotel.props_in_use(self) -> Size { @walls.count(wall => wall.is_propped) }
 
 // The player in seat i has supports 2i and 2i + 1.
 pub fn Hotel.corner(self, seat: Int) -> Corner {
@@ -106,6 +113,7 @@ pub fn Hotel.jack(edit self, strokes: [Stroke]) -> List<Sound> {
     (result[at] is :crack) == @is_overstrained(at, old self)
       and @walls[at].cracks == (old @walls)[at].cracks + (if result[at] is :crack { 1 } else { 0 })
       and @walls[at].limit == (old @walls)[at].limit
+      and @walls[at].is_propped == (old @walls)[at].is_propped
   }
 
   claim every at in 0..@walls.size { (result[at] is :creak) == @is_near_limit(at, old self) }
@@ -129,6 +137,14 @@ pub fn Hotel.weaken(edit self, loss: Size) {
   }
 
   for edit wall in @walls { wall.limit = max(wall.limit - loss, 0) }
+}
+
+pub fn Hotel.prop(edit self, wall: Int) {
+  require 0 <= wall < @walls.size and not @walls[wall].is_propped
+  claim @gained_prop(old self, wall)
+
+  @walls[wall].limit += prop_strength
+  @walls[wall].is_propped = true
 }
 
 // Packing makes soft ground firm in the end, so that no corner is beyond saving.
@@ -203,7 +219,26 @@ pub spec fn Hotel.was_judged_once(self, before: Hotel, loss: Int) -> Bool {
   @walls.size == before.walls.size and every at, was in before.walls {
     @walls[at].limit == max(was.limit - loss, 0)
       and @walls[at].cracks == was.cracks + (if @is_overstrained(at, before) { 1 } else { 0 })
+      and @walls[at].is_propped == was.is_propped
   }
+}
+
+// All that has changed since `before` is that the wall has its one prop, and stands 4 mm more.
+pub spec fn Hotel.gained_prop(self, before: Hotel, wall: Int) -> Bool {
+  @supports == before.supports
+    and @weight == before.weight
+    and 0 <= wall < @walls.size
+    and every at, was in before.walls {
+      now = @walls[at]
+      if at == wall {
+        not was.is_propped
+          and now.is_propped
+          and now.limit == was.limit + 4
+          and now.cracks == was.cracks
+      } else {
+        now == was
+      }
+    }
 }
 
 spec fn Hotel.has_fallen(self) -> Bool {

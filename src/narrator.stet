@@ -1,7 +1,7 @@
 // All the words that players read. Each text here is whole lines, without the last line ending.
 import ./command { Typo }
 import ./crew { Name, Refusal }
-import ./game { Report, Signal, View, Weather }
+import ./game { Report, Signal, View, WallName, Weather }
 import ./hotel { Gauge, Wall }
 import ./key { Key }
 
@@ -211,9 +211,8 @@ fn wall_line(names: [Name], at: Int, wall: Wall) -> Text {
   "    | wall {wall_name(names, at)}: limit {wall.limit} mm{scars}"
 }
 
-// Players count the jacks from 1.
 fn wall_name(names: [Name], at: Int) -> Text {
-  far_end = (at + 1) % (2 * names.size)
-  owners = if at % 2 == 0 { names[at / 2] } else { "{names[at / 2]} to {names[far_end / 2]}" }
-  "{at + 1}-{far_end + 1} ({owners})"
+  WallName { from, to } = game.name_of_wall(at, 2 * names.size)
+  owners = if at % 2 == 0 { names[at / 2] } else { "{names[at / 2]} to {names[(to - 1) / 2]}" }
+  "{from}-{to} ({owners})"
 }
