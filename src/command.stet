@@ -1,6 +1,6 @@
 // Reads the lines that players type.
 import ./crew { Name }
-import ./game { Pump, Signal, Weather }
+import ./game { Pump, Signal, WallName, Weather }
 import ./hotel { Stroke }
 
 pub type Command =
@@ -8,6 +8,7 @@ pub type Command =
   | rejoin(crew: Name, key: Text)  // Any word will do for a key, though it may fit no seat.
   | start(Weather?)
   | stop
+  | prop(WallName?)  // A word that names no wall is refused only after other reasons.
   | signal(Signal)
   | pump(Pump)
   | leave
@@ -22,6 +23,7 @@ pub type Typo =
   | bad_join
   | bad_rejoin
   | bad_start
+  | bad_prop
   | bad_signal
   | bad_pump
 
@@ -36,6 +38,8 @@ pub fn parse(line: [u8]) -> Command fails Typo {
     ["start", word] => :start(parse_weather(word))
     ["start", ..] => fail Typo.bad_start
     ["stop"] => :stop
+    ["prop", word] => :prop(parse_wall(word))
+    ["prop", ..] => fail Typo.bad_prop
     ["signal", word] => :signal(Signal.from_name(word) else fail Typo.bad_signal)
     ["signal", ..] => fail Typo.bad_signal
     ["pump", left, right] => :pump(Pump { left: parse_stroke(left), right: parse_stroke(right) })
@@ -52,6 +56,13 @@ fn parse_name(word: Str) -> Name { Name.of(word) else fail Typo.bad_join }
 
 fn parse_weather(word: Str) -> Weather { Weather.from_name(word) else fail Typo.bad_start }
 
+// It has to be written just as a screen would write it, so `01-2` names no wall.
+fn parse_wall(word: Str) -> WallName? {
+  (first, rest) = word.cut('-')
+  name = WallName { from: try first.to_int(), to: try (try rest).to_int() }
+  if word == "{name.from}-{name.to}" { name } else { none }
+}
+
 fn parse_stroke(word: Str) -> Stroke {
   number = word.parse_digits(10) else fail Typo.bad_pump
   Stroke.of(number) else fail Typo.bad_pump
@@ -60,6 +71,9 @@ fn parse_stroke(word: Str) -> Stroke {
 expect parse("start") == :start(none)
 expect parse("START Gale") == :start(Weather.gale)
 expect parse("start {each("calm", "storm now", "storm gale", "none")}") fails :bad_start
+expect parse("PROP 12-1") == :prop(WallName { from: 12, to: 1 })
+expect parse("prop {each("01-2", "1-02", "+1-2", "1-", "12", "1-2-3", "left")}") == :prop(none)
+expect parse("prop {each("", "1 2", "1-2 (ann)")}") fails :bad_prop
 expect parse("signal Low") == :signal(:low)
 expect parse("signal {each("", "412", "low low", "lo")}") fails :bad_signal
 expect parse("pump 0 9") == :pump(Pump { left: 0, right: 9 })

@@ -1,7 +1,7 @@
 // The players who work on one hotel together.
 import random
 import ./deal { CornerCount }
-import ./game { Game, OutOfTurn, Pump, Report, Signal, View, Weather }
+import ./game { CantProp, Game, OutOfTurn, Propping, Pump, Report, Signal, View, WallName, Weather }
 import ./key { Key }
 
 pub const min_size = 3
@@ -31,6 +31,7 @@ pub type Refusal =
   | job_under_way
   | no_job
   | out_of_turn(OutOfTurn)
+  | cant_prop(CantProp)
 
 pub type Crew { pub readonly members: List<Member> = [], job: Game? = none }
   claim @members.size <= 6
@@ -187,6 +188,26 @@ pub fn Crew.stop(edit self) fails Refusal {
   @end_job()
 }
 
+pub fn Crew.prop(edit self, id: PlayerId, wall: WallName?) -> Propping fails Refusal {
+  claim @members == old @members
+
+  // A player props the wall that they named, from their own seat, and the news is the game's.
+  claim before Game.prop(_, seat, named) { (old self).is_seated(id, seat) and named == wall }
+  claim Game.prop.calls.size == if old @job is none { 0 } else { 1 }
+  claim (old self).bar_to_prop(id, wall) == if fails why { some(why) } else { none }
+  claim if succeeds { last Game.prop returned propping and result == propping }
+
+  // The move is made in the crew's own game, which is kept as the move left it.
+  claim before Game.prop(game, _, _) { identical(old @job, some(game)) }
+  claim if succeeds {
+    every Game.prop(game, _, _) returned _ { identical(@job, some(game)) }
+  }
+
+  seat = @seat_of(id)
+  edit job = @job else fail Refusal.no_job
+  job.prop(seat, wall) catch why { fail Refusal.cant_prop(why) }
+}
+
 // Returns true if that was the round's last signal.
 pub fn Crew.signal(edit self, id: PlayerId, signal: Signal) -> Bool fails Refusal {
   claim @members == old @members
@@ -253,6 +274,12 @@ pub spec fn Crew.bar_to_start(self) -> Refusal? {
 
 pub spec fn Crew.bar_to_stop(self) -> Refusal? {
   if @job is none { :no_job } else { none }
+}
+
+pub spec fn Crew.bar_to_prop(self, id: PlayerId, wall: WallName?) -> Refusal? {
+  job = @job else return :no_job
+  seat = try @members.find_where(member => member.id == id)
+  :cant_prop(try job.bar_to_prop(seat, wall))
 }
 
 pub spec fn Crew.bar_to_signal(self, id: PlayerId) -> Refusal? {

@@ -7,7 +7,7 @@ import shared_state { SharedState, Table, Tx, Visitor }
 import tasks
 import ./command { Command }
 import ./crew { Crew, Member, Name, PlayerId, Refusal }
-import ./game { Pump, Report, Signal, View, Weather }
+import ./game { Propping, Pump, Report, Signal, View, WallName, Weather }
 import ./key
 import ./narrator
 
@@ -99,6 +99,7 @@ pub fn Lobby.run(edit self, edit tx: Tx, id: PlayerId, order: Command) fails Ref
 
   // A player moves only for themselves, and just as they asked.
   claim before Crew.start(_, weather, _) { order == :start(weather) }
+  claim before Crew.prop(_, mover, wall) { mover == id and order == :prop(wall) }
   claim before Crew.signal(_, mover, signal) { mover == id and order == :signal(signal) }
   claim before Crew.pump(_, mover, pump) { mover == id and order == :pump(pump) }
 
@@ -124,6 +125,7 @@ pub fn Lobby.run(edit self, edit tx: Tx, id: PlayerId, order: Command) fails Ref
     :rejoin(crew_name, guess) => @rejoin(edit tx, id, crew_name, guess)
     :start(weather) => @start(edit tx, @crew_of(id), weather)
     :stop => @stop(edit tx, id, @crew_of(id))
+    :prop(wall) => @prop(edit tx, id, @crew_of(id), wall)
     :signal(signal) => @signal(edit tx, id, @crew_of(id), signal)
     :pump(pump) => @pump(edit tx, id, @crew_of(id), pump)
     :leave => {
@@ -309,6 +311,29 @@ fn Lobby.stop(edit self, edit tx: Tx, id: PlayerId, crew_name: Name) {
   @tell_crew(edit tx, crew_name, narrator.called_off)
   @announce_leavers(edit tx, crew_name, cut_off)
   @show_everyone(edit tx, crew_name)
+}
+
+fn Lobby.prop(edit self, edit tx: Tx, id: PlayerId, crew_name: Name, wall: WallName?) {
+  claim (old @crews).at(crew_name).bar_to_prop(id, wall) == if fails why { some(why) } else { none }
+  claim if succeeds {
+    every anyone: PlayerId {
+      @outbox_of(anyone)
+        == @after_news(old self, crew_name, propping((old @crews).at(crew_name), id, wall), anyone)
+    }
+  }
+
+  // The move is made once, on the stored crew, which is kept as the move left it.
+  claim Crew.prop.calls.size == 1
+  claim before Crew.prop(team, _, _) { identical(team, (old @crews).at(crew_name)) }
+  claim if succeeds {
+    every Crew.prop(team, _, _) returned _ { identical(team, @crews.at(crew_name)) }
+  }
+
+  names = @crews.at(crew_name).names()
+  name = @crews.at(crew_name).name_of(id)
+  news = @crews.at_to_edit(crew_name).prop(id, wall)
+  @tell_crew(edit tx, crew_name, narrator.propped(names, name, news))
+  @restart_clocks(crew_name)
 }
 
 fn Lobby.signal(edit self, edit tx: Tx, id: PlayerId, crew_name: Name, signal: Signal) {

@@ -933,3 +933,73 @@ test "a gale is announced, and takes 2 mm from every limit after a round" with s
     }
   })
 }
+
+fn to_all(line: Str) -> List<Text> { List.filled(3, Text("{line}\n")) }
+
+fn start_storm() -> List<Text> {
+  gather("ritz", trio)
+  play(["start storm", "", ""])
+}
+
+test "a refused prop is told to that player alone, and changes nothing" with scenarios {
+  with_server(() => {
+    usage = "Sorry, type prop WALL, as in: prop 1-2.\n"
+    expect call_in("di", "prop") == usage
+    expect send("di", "prop left\n") == "Sorry, you aren't in a crew. Type join CREW NAME.\n"
+    gather("ritz", trio)
+    expect play(["prop 1-2", "", ""]) == ["Sorry, the job hasn't started. Type start.\n", "", ""]
+
+    _ = play(["start storm", "", ""])
+    before = play(["look", "look", "look"])
+    for line in ["prop", "prop 1 2"] { expect play([line, "", ""]) == [usage, "", ""] }
+    for word in ["3-4", "2-1", "01-2", "left"] {
+      expect play(["prop {word}", "", ""]) == ["Sorry, that isn't one of your walls.\n", "", ""]
+    }
+
+    expect play(["look", "look", "look"]) == before
+    _ = play(["signal low", "", ""])
+    for line in ["prop 1-2", "prop 3-4"] {
+      expect play([line, "", ""]) == ["Sorry, props go in before your signal.\n", "", ""]
+    }
+  })
+}
+
+test "of two who want the last prop at once, one gets it" with scenarios {
+  with_server(() => {
+    _ = start_storm()
+    expect play(["prop 6-1", "", ""])
+      == to_all("ann props wall 6-1 (cy to ann). The crew has 2 props left.")
+    expect play(["prop 1-2", "", ""])
+      == to_all("ann props wall 1-2 (ann). The crew has 1 prop left.")
+
+    lines: List<Text> = ["", "prop 3-4\n", "prop 5-6\n"]
+    heard = simulate(
+      only: [],
+      () => tasks.map_index(3, seat => send(trio[seat], lines[seat]) + receive(trio[seat])),
+    )
+
+    (loser, wall) = if heard[0].starts_with("bob") { (2, "3-4 (bob)") } else { (1, "5-6 (cy)") }
+    news = "{trio[3 - loser]} props wall {wall}. The crew has 0 props left.\n"
+    for seat, text in heard {
+      expect text == news + if seat == loser { "Sorry, the crew has no props left.\n" } else { "" }
+    }
+
+    expect send("cy", "prop 6-1\n") == "Sorry, that wall is propped already.\n"
+  })
+}
+
+test "an accepted prop restarts the crew's clocks, and a refused one doesn't" with scenarios {
+  with_server(() => {
+    _ = start_storm()
+    wait(20m, jumps: 5)
+    _ = send("bob", "prop 3-4\n")
+    wait(20m, jumps: 5)
+    expect send("bob", "prop 3-4\n") == "Sorry, that wall is propped already.\n"
+    _ = send("cy", "look\n")
+    wait(9m, jumps: 5)
+    for name in trio { expect not write_bytes(name, "", 1s).is_closed() }
+    wait(1m, jumps: 5)
+    expect receive("ann") == timed_out
+    for name in trio[1..] { expect receive(name) == cut_off("ann") }
+  })
+}

@@ -1,7 +1,7 @@
 // All the words that players read. Each text here is whole lines, without the last line ending.
 import ./command { Typo }
 import ./crew { Name, Refusal }
-import ./game { Report, Signal, View, WallName, Weather }
+import ./game { Propping, Report, Signal, View, WallName, Weather }
 import ./hotel { Gauge, Wall }
 import ./key { Key }
 
@@ -55,6 +55,7 @@ pub fn typo(mistake: Typo) -> Text {
     :bad_join => "type join CREW NAME. Each is 1 to 16 letters, digits, - or _."
     :bad_rejoin => "type rejoin CREW KEY."
     :bad_start => "type start, start storm or start gale."
+    :bad_prop => "type prop WALL, as in: prop 1-2."
     :bad_signal => "the signals are: {signal_names()}."
     :bad_pump => "{pump_usage}"
   }
@@ -76,6 +77,11 @@ pub fn refusal(why: Refusal) -> Text {
     :out_of_turn(:already_signaled) => "you have had your signal for this round."
     :out_of_turn(:signals_come_first) => "everybody signals before anybody pumps."
     :out_of_turn(:already_pumped) => "you have chosen your strokes for this round."
+    :cant_prop(:no_weather) => "there are props only in a storm or a gale."
+    :cant_prop(:has_signaled) => "props go in before your signal."
+    :cant_prop(:not_own_wall) => "that isn't one of your walls."
+    :cant_prop(:already_propped) => "that wall is propped already."
+    :cant_prop(:none_left) => "the crew has no props left."
   }
 
   "Sorry, {reason}"
@@ -158,6 +164,12 @@ fn progress(names: [Name], cut_off: [Name], view: View) -> List<Text> {
   )
   lines
 }
+
+pub fn propped(names: [Name], name: Name, news: Propping) -> Text {
+  "{name} props wall {wall_name(names, news.wall)}. The crew has {props(news.props_left)} left."
+}
+
+fn props(count: Size) -> Text { count.with_noun("prop", "props") }
 
 pub fn signaled(name: Name, signal: Signal) -> Text {
   "{name} signals {signal.name}: \"{signal.meaning}\""

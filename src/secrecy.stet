@@ -14,6 +14,7 @@ type News =
   | left(name: Name, was_working: Bool, cut_off: List<Name>)
   | started(Weather?)
   | stopped(name: Name, cut_off: List<Name>)
+  | propped(name: Name, propping: Propping?, names: List<Name>)
   | signaled(Name, Signal)
   | pumped(name: Name, report: Report?, names: List<Name>, cut_off: List<Name>)
 
@@ -34,6 +35,9 @@ spec fn Outbox.hear(self, news: News, sight: Sight) -> Outbox {
       .plus(narrator.called_off)
       .plus_leavers(cut_off)
       .plus(screen(sight))
+    :propped(_, none, _) => self
+    :propped(name, some(propping), names) =>
+      @plus(narrator.propped(names, name, propping)).restarted()
     :signaled(name, signal) => {
       heard = @plus(narrator.signaled(name, signal))
       (if sight.has_all_signals { heard.plus(narrator.time_to_pump) } else { heard }).restarted()
@@ -84,6 +88,13 @@ spec fn departure(team: Crew, id: PlayerId) -> News {
 
 spec fn stopping(team: Crew, id: PlayerId) -> News {
   :stopped(team.name_of(id), team.cut_off_names())
+}
+
+// This props on a copy of the crew, to learn which wall it is and what's left.
+fn propping(team: Crew, id: PlayerId, wall: WallName?) -> News {
+  var trial = copy team
+  done = some(trial.prop(id, wall)) catch _ { none }
+  :propped(team.name_of(id), done, team.names())
 }
 
 // This pumps on a copy of the crew, to learn the report.
@@ -170,6 +181,7 @@ spec fn Lobby.due(
     :leave | :quit => departure(team, actor)
     :start(weather) => :started(weather)
     :stop => stopping(team, actor)
+    :prop(wall) => propping(team, actor, wall)
     :signal(signal) => :signaled(team.name_of(actor), signal)
     :pump(pump) => pumping(team, actor, pump)
     :join(_, _) | :rejoin(_, _) | :look | :help => return was
@@ -204,6 +216,7 @@ spec fn Lobby.bar_to(self, actor: PlayerId, order: Command) -> Refusal? {
   match order {
     :start(_) => team.bar_to_start()
     :stop => team.bar_to_stop()
+    :prop(wall) => team.bar_to_prop(actor, wall)
     :signal(_) => team.bar_to_signal(actor)
     :pump(_) => team.bar_to_pump(actor)
     :join(_, _) | :rejoin(_, _) | :leave | :look | :help | :quit => none
@@ -224,7 +237,8 @@ spec fn Lobby.bar_to_rejoin(self, actor: PlayerId, wanted: Name, guess: Str) -> 
 spec fn Lobby.may_change(self, actor: PlayerId, order: Command, crew_name: Name) -> Bool {
   match order {
     :join(wanted, _) | :rejoin(wanted, _) => wanted == crew_name
-    :start(_) | :stop | :signal(_) | :pump(_) | :leave | :quit => @is_own_crew(actor, crew_name)
+    :start(_) | :stop | :prop(_) | :signal(_) | :pump(_) | :leave | :quit =>
+      @is_own_crew(actor, crew_name)
     :look | :help => false
   }
 }
