@@ -924,6 +924,7 @@ test "a gale is announced, and takes 2 mm from every limit after a round" with s
       expect screens[seat].contains(
         "gives way.\nA gale is blowing. After each round, every wall's limit falls by 2 mm.\n\nRound 1"
       )
+      expect screens[seat].contains("\nRound 1, in a gale, with 3 props left. Your corner:\n")
       limits = limits_in(screens[seat])
       expect limits.size == 3 and limits.all(limit => 10 <= limit <= 12)
       expect heard.starts_with(
@@ -1001,5 +1002,77 @@ test "an accepted prop restarts the crew's clocks, and a refused one doesn't" wi
     wait(1m, jumps: 5)
     expect receive("ann") == timed_out
     for name in trio[1..] { expect receive(name) == cut_off("ann") }
+  })
+}
+
+test "a prop after another's signal shows on both sides of the wall, and moves nothing"
+    with scenarios {
+  with_server(() => {
+    gather("ritz", trio)
+    (_, before) = start_quietly("start storm")
+    _ = play(["signal low", "", ""])
+    expect play(["", "prop 2-3", ""])
+      == to_all("bob props wall 2-3 (ann to bob). The crew has 2 props left.")
+
+    after = play(["look", "look", "look"])
+    wall = "    | wall 2-3 (ann to bob): limit {limits_in(before[0])[2] + 4} mm, propped\n"
+    expect after.map(screen => screen.contains(wall)) == [true, true, false]
+    expect after[0].starts_with("\nRound 2, in a storm, with 2 props left. Your corner:\n")
+    expect after[0].ends_with("Waiting for bob, cy.\n") and after[1].ends_with(signal_prompt)
+    for label in ["height", "load"] { expect readings(after, label) == readings(before, label) }
+  })
+}
+
+test "a crew that has used every prop beats the storm with none to spare" with scenarios {
+  with_server(() => {
+    var screens = start_storm()
+    _ = play(["prop 6-1\nprop 1-2", "prop 3-4", ""])
+    while not readings(screens, "height").is_empty() { screens = level_up(screens) }
+
+    for screen in screens {
+      ending = screen.cut_text("You did it").1 else panic("they lost")
+      expect ending.lines()[1..] == [
+        "You beat the storm, with 0 props to spare.",
+        "",
+        "Crew: ann, bob, cy. Type start when all are here.",
+      ]
+      expect not screen.contains("weakens")
+    }
+  })
+}
+
+test "a player who comes back finds the props as they stand, and the report as it was told"
+    with scenarios {
+  with_server(() => {
+    keys = gather_keys(trio)
+    (_, heard) = start_quietly("start storm")
+    report = heard[1].cut_text("\nRound 2").0
+    expect report.ends_with("The storm weakens the walls.\n")
+    _ = send("ann", "prop 1-2\n")
+    close("ann")
+
+    reply = call_in("ann 2", "rejoin ritz {keys[0]}")
+    expect reply.starts_with("ann is back.\n{report}\nRound 2, in a storm, with 2 props left.")
+    expect reply.contains("wall 1-2 (ann): limit {limits_in(heard[0])[1] + 4} mm, propped\n")
+  })
+}
+
+test "neither weather nor props carry over to the next job" with scenarios {
+  with_server(() => {
+    _ = start_storm()
+    _ = play(["prop 1-2", "stop", ""])
+    (screens, heard) = start_quietly("start")
+    for seat, screen in screens {
+      expect screen == Referee(trio, screens).first_screen(seat)
+      expect heard[seat].starts_with("\nHeave!\nThe walls are quiet.\n\nRound 2. Your corner:\n")
+      expect limits_in(heard[seat]) == limits_in(screen)
+    }
+
+    expect play(["prop 1-2", "", ""])
+      == ["Sorry, there are props only in a storm or a gale.\n", "", ""]
+    expect send("bob", "stop\nstart storm\n").contains("with 3 props left")
+    _ = send("bob", "stop\n")
+    gather("ritz", ["di"])
+    expect send("di", "start storm\n").contains("with 4 props left")
   })
 }

@@ -23,10 +23,17 @@ pub fn help() -> Text {
       - A wall creaks as the difference between its jacks nears its limit. It cracks in
         each round that ends past the limit, and at {hotel.fatal_cracks} cracks it gives way.
       - Jacks only go up.
+    For a harder job, work through a storm or a gale.
+      - After each round, every wall's limit falls: by {Weather.storm.loss} mm in a storm, and {Weather.gale.loss} mm in a gale.
+      - The crew shares one prop for each player. A prop adds {hotel.prop_strength} mm to a wall's limit.
+        A wall takes one prop in a job, and you can't take it back.
     Commands:
       join CREW NAME    join a crew, or found it
       rejoin CREW KEY   get your seat back, with the key that you were given on joining
       start             start the job, once your crew has three to six
+      start storm       start it in a storm
+      start gale        start it in a gale
+      prop WALL         prop one of your three walls before you signal, as in: prop 1-2
       signal WORD       pass your one signal of the round
       pump LEFT RIGHT   raise your two jacks, by 0 to {hotel.max_stroke} mm each
       stop              call off the job, and stay in your crew
@@ -129,9 +136,14 @@ pub fn opening(names: [Name], weather: Weather?) -> Text {
 pub fn situation(names: [Name], cut_off: [Name], view: View) -> Text {
   corner = view.corner
   left = 2 * view.seat
+  conditions = match view.weather {
+    some(weather) => ", in a {weather.name}, with {props(view.props_left)} left"
+    none => ""
+  }
+
   lines = [
     "",
-    "Round {view.round}. Your corner:",
+    "Round {view.round}{conditions}. Your corner:",
     wall_line(names, (left - 1).floor_mod(2 * names.size), corner.left_wall),
     gauge_line(left, corner.left),
     wall_line(names, left, corner.middle_wall),
@@ -195,9 +207,12 @@ pub fn round_report(names: [Name], report: Report) -> Text {
     }
     some(:level) => {
       lines.push("THE FLOOR IS LEVEL! Upstairs, the piano rolls to a stop.")
-      lines.push(
-        "You did it in {rounds}, with {report.cracks.sum().with_noun("crack", "cracks")}.\n"
-      )
+      lines.push("You did it in {rounds}, with {report.cracks.sum().with_noun("crack", "cracks")}.")
+      if report.weather is some(weather) {
+        lines.push("You beat the {weather.name}, with {props(report.props_left)} to spare.")
+      }
+
+      lines.push("")
     }
     some(:collapsed) => {
       lines.push("THE HOTEL IS LOST, after {rounds}. You scramble out, just ahead of the piano.\n")
@@ -220,7 +235,7 @@ fn gauge_line(at: Int, gauge: Gauge) -> Text {
 
 fn wall_line(names: [Name], at: Int, wall: Wall) -> Text {
   scars = if wall.cracks > 0 { ", {wall.cracks.with_noun("crack", "cracks")}" } else { "" }
-  "    | wall {wall_name(names, at)}: limit {wall.limit} mm{scars}"
+  "    | wall {wall_name(names, at)}: limit {wall.limit} mm{scars}{if wall.is_propped { ", propped" } else { "" }}"
 }
 
 fn wall_name(names: [Name], at: Int) -> Text {

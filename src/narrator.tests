@@ -58,6 +58,25 @@ test "those who are cut off are named after the signals, just before the last li
     .ends_with("nothing to say.\"\nCut off: ann, cy.\nWaiting for ann, cy.")
 }
 
+test "in weather a corner gives the stock, and marks a propped wall after its cracks" {
+  (props_left, stock) = each((0, "0 props"), (1, "1 prop"), (4, "4 props"))
+  var view = view_from(0, [none, none, none], [false, false, false])
+  view.weather = :storm
+  view.props_left = props_left
+  view.corner.middle_wall = Wall { limit: 15, is_propped: true }
+  view.corner.right_wall = Wall { limit: 14, cracks: 1, is_propped: true }
+  expect situation(names, [], view) == """
+
+    Round 7, in a storm, with {stock} left. Your corner:
+        | wall 6-1 (cy to ann): limit 10 mm, 2 cracks
+      JACK 1 (left): height 676 mm, load 41 t, the ground sank 3 mm
+        | wall 1-2 (ann): limit 15 mm, propped
+      JACK 2 (right): height 684 mm, load 112 t
+        | wall 2-3 (ann to bob): limit 14 mm, 1 crack, propped
+    Type signal and one of: low, high, even, lift, easy, sinking, quiet.
+    """
+}
+
 test "a single millimeter of settling is shown" {
   expect gauge_line(3, Gauge { height: 200, load: 99, settled: 1 })
     == "  JACK 4 (right): height 200 mm, load 99 t, the ground sank 1 mm"
@@ -135,6 +154,34 @@ test "a report ends with the weakening only if the job goes on" {
 
   last = Report { ..quiet, outcome: each(Outcome.all) }
   expect not round_report(names, last).contains("weakens")
+}
+
+test "a win in weather says how many props were to spare, and a loss doesn't" {
+  won = Report {
+    round: 9,
+    sounds: [:silence],
+    cracks: [2],
+    outcome: :level,
+    weather: :gale,
+    props_left: 1,
+  }
+
+  expect round_report(names, won)
+    .ends_with("You did it in 9 rounds, with 2 cracks.\nYou beat the gale, with 1 prop to spare.\n")
+  expect round_report(names, Report { ..won, outcome: :collapsed }).ends_with("of the piano.\n")
+}
+
+test "help explains weather and props" {
+  expect help().contains(
+    each(
+      "\n  start storm ",
+      "\n  start gale ",
+      "\n  prop WALL ",
+      "1 mm in a storm",
+      "2 mm in a gale",
+      "adds 4 mm",
+    )
+  )
 }
 
 test "help gives the game's real numbers" {
