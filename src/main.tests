@@ -444,10 +444,20 @@ fn move(names: [Text], seat: Int, line: Str) -> List<Text> {
   names.map(name => if name == names[seat] { own } else { receive(name) })
 }
 
-// Everybody signals, in any order. Returns what was heard, in the order of the seats.
-fn pass_signals(names: [Text], referee: Referee, edit rng: random.Rng) -> Text {
+// Anybody asks for a prop, on a wall that's theirs or just beyond.
+fn try_prop(names: [Text], signals: [Text], edit referee: Referee, edit rng: random.Rng) {
+  seat = rng.below(names.size)
+  wall = (2 * seat + rng.between(-2, 2)).floor_mod(2 * names.size)
+  heard = move(names, seat, "prop {referee.wall_word(wall)}")
+  expect heard == referee.prop(seat, wall, has_signaled: signals[seat] != "")
+}
+
+// Everybody signals, in any order, with some props in between. Returns the signals that were heard,
+// in the order of the seats.
+fn pass_signals(names: [Text], edit referee: Referee, edit rng: random.Rng) -> Text {
   var heard = List.filled(names.size, Text(""))
   for turn, seat in rng.sample(List.filled_by(names.size, at => at), names.size) {
+    if rng.chance(0.5) { try_prop(names, heard, edit referee, edit rng) }
     expect send(names[seat], "look\n") == referee.corner(seat) + heard.join("") + signal_prompt
     signal = Signal.all[rng.below(Signal.all.size)]
     heard[seat] = "{names[seat]} signals {signal.name}: \"{signal.meaning}\"\n"
@@ -456,13 +466,14 @@ fn pass_signals(names: [Text], referee: Referee, edit rng: random.Rng) -> Text {
     expect send(names[seat], "signal low\n") == "Sorry, you have had your signal for this round.\n"
   }
 
+  try_prop(names, heard, edit referee, edit rng)
   heard.join("")
 }
 
 const pump_prompt = "The signals are in. Now type pump LEFT RIGHT, each from 0 to 9 mm.\n"
 
 fn play_refereed_round(names: [Text], strokes: [Int], edit referee: Referee, edit rng: random.Rng) {
-  signals = pass_signals(names, referee, edit rng)
+  signals = pass_signals(names, edit referee, edit rng)
   for turn, seat in rng.sample(List.filled_by(names.size, at => at), names.size) {
     expect send(names[seat], "look\n") == referee.corner(seat) + signals + pump_prompt
     heard = move(names, seat, "pump {strokes[2 * seat]} {strokes[2 * seat + 1]}")
@@ -510,6 +521,44 @@ test "in a whole game, each player is sent just what a referee would tell them" 
     expect referee.is_over()
     for name in names { expect send(name, "look\n") == referee.roster() }
     for outsider in trio + ["stranger"] { expect receive(outsider) == "" }
+  })
+}
+
+type Style = careful | careless | stalling
+
+// Keeps the floor just short of level, and moves its one high jack along to spare the walls.
+fn stall(heights: [Int], round: Int) -> List<Int> {
+  top = heights.max() else panic("no gauges")
+  high = 2 * round % heights.size
+  List.filled_by(heights.size, at => min(top - heights[at] + if at == high { 4 } else { 0 }, 9))
+}
+
+test "in a whole game in weather, each player is sent just what a referee would tell them" (
+  size: CornerCount,
+  style: Style,
+  seed: u32,
+) with scenarios {
+  weather = each("storm", "gale")
+  names = List.filled_by(size, seat => "p{seat}")
+  with_server(() => {
+    var rng = random.new(seed)
+    gather("ritz", names)
+    screens = move(names, rng.below(size), "start {weather}")
+    var referee = Referee(names, screens, weather)
+    for seat, screen in screens { expect screen == referee.first_screen(seat) }
+
+    for round in 0..40 {
+      strokes = if style is :stalling {
+        stall(referee.heights(), round)
+      } else {
+        choose_strokes(referee.heights(), style is :careful, edit rng)
+      }
+
+      play_refereed_round(names, strokes, edit referee, edit rng)
+      if referee.is_over() { break }
+    }
+
+    expect referee.is_over()
   })
 }
 
@@ -839,13 +888,14 @@ test "in a whole game on bad links, each player is sent just what a referee woul
   seed: u32,
 ) with scenarios {
   is_careful = each(true, false)
+  weather = each("", "storm")
   names = List.filled_by(size, seat => "p{seat}")
   with_server(() => {
     var rng = random.new(seed)
     keys = gather_keys(names)
-    var referee = Referee(names, move(names, 0, "start"))
+    var referee = Referee(names, move(names, 0, "start {weather}"), weather)
     for _ in 0..40 {
-      _ = pass_signals(names, referee, edit rng)
+      _ = pass_signals(names, edit referee, edit rng)
       strokes = choose_strokes(referee.heights(), is_careful, edit rng)
       screens = pump_and_drop(names, strokes, edit referee, edit rng)
       if readings(screens, "height").is_empty() {

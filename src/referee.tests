@@ -10,7 +10,10 @@ data Jack { height: Int, share: Int = 0, sank: Int = 0, may_bear: List<Int> = be
 pub type Referee {
   names: List<Text>,
   jacks: List<Jack>,
+  weather: Text,  // empty in a plain job
   limits: List<Int>,
+  propped: Set<Int> = Set(),
+  noises: Text = "",  // what the walls did in the latest round
   cracks: List<Int>,
   round: Int = 1,
   cut_off: Set<Int> = Set(),  // by seat
@@ -27,9 +30,10 @@ pub fn readings(screens: [Text], label: Str) -> List<Int> {
 }
 
 // Learns the hotel from the first screen that each player was sent.
-pub fn Referee.new(names: [Text], screens: [Text]) -> Referee {
+pub fn Referee.new(names: [Text], screens: [Text], weather: Str = "") -> Referee {
   var referee = Referee {
     names: copy names,
+    weather,
     jacks: readings(screens, "height").map(height => Jack { height }),
     limits: screens.flat_map(
       screen => copy screen.lines().filter_map(line => number_after(line, "limit"))[1..]
@@ -94,7 +98,7 @@ fn Referee.possible_sinkings(self) -> List<List<Int>> {
 }
 
 fn Referee.after_round(self, strokes: [Int], sank: [Int]) -> Referee {
-  var next = Referee { ..self, round: @round + 1 }
+  var next = Referee { ..self, round: @round + 1, noises: "" }
   for at, edit jack in next.jacks {
     jack.height += strokes[at] - sank[at]
     jack.sank = sank[at]
@@ -103,10 +107,51 @@ fn Referee.after_round(self, strokes: [Int], sank: [Int]) -> Referee {
   }
 
   for wall, limit in @limits {
-    if next.gap(wall) > limit { next.cracks[wall] += 1 }
+    if next.gap(wall) > limit {
+      next.noises.add("CRACK! Wall {@wall_name(wall)} {damage[@cracks[wall]]}\n")
+      next.cracks[wall] += 1
+    } else if next.gap(wall) > limit * 2 / 3 {
+      next.noises.add("Wall {@wall_name(wall)} creaks.\n")
+    }
   }
 
+  next.limits = @limits.map(limit => max(limit - @loss(), 0))
   next
+}
+
+fn Referee.loss(self) -> Int {
+  if @weather == "gale" { 2 } else if @weather == "storm" { 1 } else { 0 }
+}
+
+fn Referee.stock(self) -> Text {
+  left = @names.size - @propped.size
+  if left == 1 { "1 prop" } else { "{left} props" }
+}
+
+// How a player would type that wall.
+pub fn Referee.wall_word(self, wall: Int) -> Text { @wall_name(wall).cut(' ').0 }
+
+// Returns what each seat hears when a player asks for a prop.
+pub fn Referee.prop(edit self, seat: Int, wall: Int, has_signaled: Bool) -> List<Text> {
+  refusal = if @weather == "" {
+    "there are props only in a storm or a gale"
+  } else if has_signaled {
+    "props go in before your signal"
+  } else if not @corner(seat).contains("wall {@wall_name(wall)}") {
+    "that isn't one of your walls"
+  } else if @propped.has(wall) {
+    "that wall is propped already"
+  } else if @propped.size == @names.size {
+    "the crew has no props left"
+  } else {
+    @propped.add(wall)
+    @limits[wall] += 4
+    return @names.map(
+      _ => "{@names[seat]} props wall {@wall_name(wall)}. The crew has {@stock()} left.\n"
+    )
+  }
+
+  List.filled_by(@names.size, at => if at == seat { "Sorry, {refusal}.\n" } else { "" })
 }
 
 fn Referee.wall_name(self, wall: Int) -> Text {
@@ -134,17 +179,10 @@ fn Referee.round_screen(self, seat: Int) -> Text {
 // What everybody heard of the latest round, if one has ended.
 pub fn Referee.report(self) -> Text {
   if @round == 1 { return "" }
-  var noises = ""
-  for wall, limit in @limits {
-    if @gap(wall) > limit {
-      noises.add("CRACK! Wall {@wall_name(wall)} {damage[@cracks[wall] - 1]}\n")
-    } else if @gap(wall) > limit * 2 / 3 {
-      noises.add("Wall {@wall_name(wall)} creaks.\n")
-    }
+  heard = "\nHeave!\n{if @noises == "" { "The walls are quiet.\n" } else { @noises }}"
+  if not @is_over() {
+    return heard + @in_weather("The {@weather} weakens the walls.\n")
   }
-
-  heard = "\nHeave!\n{if noises == "" { "The walls are quiet.\n" } else { noises }}"
-  if not @is_over() { return heard }
 
   rounds = (@round - 1).with_noun("round", "rounds")
   ending = if @is_lost() {
@@ -152,9 +190,14 @@ pub fn Referee.report(self) -> Text {
   } else {
     cracks = @cracks.sum().with_noun("crack", "cracks")
     "THE FLOOR IS LEVEL! Upstairs, the piano rolls to a stop.\nYou did it in {rounds}, with {cracks}."
+      + @in_weather("\nYou beat the {@weather}, with {@stock()} to spare.")
   }
 
   "{heard}{ending}\n\n"
+}
+
+fn Referee.in_weather(self, words: Str) -> Text {
+  if @weather == "" { "" } else { words }
 }
 
 pub const signal_prompt = "Type signal and one of: low, high, even, lift, easy, sinking, quiet.\n"
@@ -188,12 +231,15 @@ pub fn Referee.cut_off_line(self) -> Text {
 // All that a player is sent when the job starts.
 pub fn Referee.first_screen(self, seat: Int) -> Text {
   ring = List.filled_by(@names.size, at => "{@names[at]} {2 * at + 1}-{2 * at + 2}")
+  warning = @in_weather(
+    "A {@weather} is blowing. After each round, every wall's limit falls by {@loss()} mm.\n"
+  )
   """
 
     You crawl in under the old hotel. Somewhere overhead, a piano rolls across the ballroom.
     The jacks stand in a ring: {ring.join(", ")}.
     Bring them all within 3 mm of each other before a wall gives way.
-    {@corner(seat)}{signal_prompt}
+    {warning}{@corner(seat)}{signal_prompt}
     """
 }
 
@@ -201,7 +247,7 @@ pub fn Referee.corner(self, seat: Int) -> Text {
   left = 2 * seat
   """
 
-    Round {@round}. Your corner:
+    Round {@round}{@in_weather(", in a {@weather}, with {@stock()} left")}. Your corner:
         | {@wall((left - 1).floor_mod(@jacks.size))}
       JACK {left + 1} (left): {@gauge(left)}
         | {@wall(left)}
@@ -219,5 +265,5 @@ fn Referee.gauge(self, at: Int) -> Text {
 
 fn Referee.wall(self, at: Int) -> Text {
   cracks = ["", ", 1 crack", ", 2 cracks"][@cracks[at]]
-  "wall {@wall_name(at)}: limit {@limits[at]} mm{cracks}"
+  "wall {@wall_name(at)}: limit {@limits[at]} mm{cracks}{if @propped.has(at) { ", propped" } else { "" }}"
 }
