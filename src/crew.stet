@@ -49,6 +49,9 @@ pub type Crew { pub readonly members: List<Member> = [], job: Game? = none }
   // A job has three to six players, with a corner each.
   claim if @job is some(job) { job.seats() == @members.size and @members.size >= 3 }
 
+  // No job in weather goes past round 40.
+  claim if @job is some(job) { job.is_wearing_out() and job.is_on_time() }
+
 pub fn Crew.new() -> Crew { Crew {} }
 
 pub fn Crew.names(self) -> List<Name> { @members.map(member => member.name) }
@@ -142,12 +145,13 @@ pub fn Crew.cut_off(edit self, id: PlayerId) -> Name {
   member.name
 }
 
-// However a job ends, those who are cut off then leave.
-fn Crew.end_job(edit self) {
-  claim @job is none and @members == (old self).connected()
+// However a job ends, those who are cut off then leave. It takes fields and not the crew, since
+// a crew's claims needn't hold of a game that's over.
+fn end_job(edit job: Game?, edit members: List<Member>) {
+  claim job is none and members == (old members).filter(member => member.id is not none)
 
-  @job = none
-  @members.retain(member => member.id is not none)
+  job = none
+  members.retain(member => member.id is not none)
 }
 
 // Leaving calls the job off. The seats shift, and nobody may inherit another's gauges.
@@ -155,7 +159,7 @@ pub fn Crew.leave(edit self, id: PlayerId) -> Member {
   claim @job is none and result.id == id and result.name == (old self).name_of(id)
   claim @members == (old self).connected().filter(member => member.id != id)
 
-  @end_job()
+  end_job(edit @job, edit @members)
   @members.remove(@seat_of(id))
 }
 
@@ -185,7 +189,7 @@ pub fn Crew.stop(edit self) fails Refusal {
   }
 
   if not @is_working() { fail Refusal.no_job }
-  @end_job()
+  end_job(edit @job, edit @members)
 }
 
 pub fn Crew.prop(edit self, id: PlayerId, wall: WallName?) -> Propping fails Refusal {
@@ -253,7 +257,7 @@ pub fn Crew.pump(edit self, id: PlayerId, pump: Pump) -> Report? fails Refusal {
   seat = @seat_of(id)
   edit job = @job else fail Refusal.no_job
   ending = job.pump(seat, pump) catch why { fail Refusal.out_of_turn(why) }
-  if ending?.outcome is not none { @end_job() }
+  if ending?.outcome is not none { end_job(edit @job, edit @members) }
   ending
 }
 

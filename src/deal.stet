@@ -10,6 +10,7 @@ pub type CornerCount = Int where 3 <= it <= 6
 // ground, and so do about a quarter of the others.
 pub fn leaning_hotel(corners: CornerCount, edit rng: random.Rng) -> Hotel {
   claim result.size() == 2 * corners
+  claim result.reserve(12) == 4 * corners  // No limit is over 12 mm.
   claim result.is_intact() and not result.is_level() and result.props_in_use() == 0
 
   size = 2 * corners
@@ -22,7 +23,7 @@ pub fn leaning_hotel(corners: CornerCount, edit rng: random.Rng) -> Hotel {
   var supports = List<Support>(), walls = List<Wall>()
   for at in 0..size {
     invariant every wall in walls {
-      wall.cracks == 0 and wall.limit >= 10 and not wall.is_propped
+      wall.cracks == 0 and 10 <= wall.limit <= 12 and not wall.is_propped
     }
 
     invariant every i in 0..at {

@@ -118,6 +118,7 @@ pub fn Game.prop(edit self, seat: Int, name: WallName?) -> Propping fails CantPr
 
   // One prop goes from the stock to the wall that was named, and nothing else changes.
   claim identical(self, Game { ..old self, building: @building, props_left: @props_left })
+  claim if (old self).is_wearing_out() { @is_wearing_out() }
   claim if succeeds {
     (old self).wall_on_screen(seat, name) == result.wall
       and @building.gained_prop(old @building, result.wall)
@@ -134,6 +135,7 @@ pub fn Game.prop(edit self, seat: Int, name: WallName?) -> Propping fails CantPr
   if @props_left == 0 { fail CantProp.none_left }
 
   @building.prop(wall)
+  proof hotel.prop_adds_four(old @building, @building, wall, max(13 - @round, 0))
   @props_left -= 1
   Propping { wall, props_left: @props_left }
 }
@@ -219,6 +221,10 @@ pub fn Game.pump(edit self, seat: Int, pump: Pump) -> Report? fails OutOfTurn {
       and @pumps.all(next => next is none)
   }
 
+  claim if (old self).is_wearing_out() and succeeds and result?.outcome is none {
+    @is_wearing_out()
+  }
+
   claim @building.weight == (old @building).weight and @weather == old @weather
 
   if @signals.has(none) { fail OutOfTurn.signals_come_first }
@@ -236,7 +242,11 @@ pub fn Game.pump(edit self, seat: Int, pump: Pump) -> Report? fails OutOfTurn {
     props_left: @props_left,
   }
 
-  if report.outcome is none and @weather is some(weather) { @building.weaken(weather.loss) }
+  if report.outcome is none and @weather is some(weather) {
+    @building.weaken(weather.loss)
+    proof hotel.weather_wears(old @building, @building, weather.loss, max(13 - @round, 0))
+  }
+
   @latest_report = report
   @round += 1
   @signals = List.filled(@signals.size, none)
@@ -292,6 +302,18 @@ spec fn Game.loss(self) -> Int {
     some(:gale) => 2
   }
 }
+
+// Why a job in weather has to end. Only props can keep a limit above 13 less the round, and from
+// round 13 each round uses up two of the eight that a player brings: two cracks on each of two
+// walls, and a prop's 4 mm.
+pub spec fn Game.is_wearing_out(self) -> Bool {
+  @weather is none
+    or @building.reserve(max(13 - @round, 0)) + 4 * @props_left + 2 * max(@round - 13, 0)
+        <= 8 * @signals.size
+      and not @building.has_fallen()
+}
+
+pub spec fn Game.is_on_time(self) -> Bool { @weather is none or @round <= 40 }
 
 // Nobody has moved yet, and the hotel is neither cracking nor level.
 pub spec fn Game.is_fresh(self) -> Bool {
