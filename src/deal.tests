@@ -1,5 +1,5 @@
 // Crews of bots play the dealt hotels, to check that the game is fair and worth playing.
-import ./game { Game, Pump, Report, Signal, View }
+import ./game { Game, Pump, Report, Signal, View, Weather }
 import ./hotel { Gauge, Outcome, Stroke }
 
 type Style = careful | careless | idle
@@ -38,9 +38,9 @@ fn careful_pump(view: View) -> Pump {
 }
 
 // Returns the last round's report, after at most `rounds`. Each bot has only its own view.
-fn play(style: Style, corners: CornerCount, seed: Int, rounds: Int) -> Report {
+fn play(style: Style, corners: CornerCount, weather: Weather?, seed: Int, rounds: Int) -> Report {
   var rng = random.new(seed)
-  var job = Game(leaning_hotel(corners, edit rng))
+  var job = Game(leaning_hotel(corners, edit rng), weather)
   loop {
     for seat in 0..corners { _ = job.signal(seat, choose_signal(job.view(seat))) }
     for seat in 0..corners {
@@ -56,8 +56,15 @@ fn play(style: Style, corners: CornerCount, seed: Int, rounds: Int) -> Report {
   }
 }
 
-fn count_games(style: Style, corners: CornerCount, outcome: Outcome?) -> Int {
-  List.filled_by(100, seed => play(style, corners, seed, 40).outcome).count(end => end == outcome)
+fn count_games(
+  style: Style,
+  corners: CornerCount,
+  outcome: Outcome?,
+  weather: Weather? = none,
+) -> Int {
+  List
+    .filled_by(100, seed => play(style, corners, weather, seed, 40).outcome)
+    .count(end => end == outcome)
 }
 
 test "a careful crew nearly always wins, from its own gauges and the signals" {
@@ -70,4 +77,15 @@ test "a crew that pumps at random nearly always loses" {
 
 test "a hotel doesn't level itself" {
   expect count_games(:idle, CornerCount(each(3..=6)), :level) == 0
+}
+
+test "a careful crew that uses no props can beat a gale, though less often than a storm" {
+  corners = CornerCount(each(3..=6))
+  expect 0
+    < count_games(:careful, corners, :level, :gale)
+    < count_games(:careful, corners, :level, :storm)
+}
+
+test "in weather, no crew is still at work after 40 rounds" {
+  expect count_games(each(Style.all), CornerCount(each(3..=6)), none, each(Weather.all)) == 0
 }

@@ -1,5 +1,6 @@
 // Runs the built server on real sockets. Fifty full crews play at once until their walls give way,
-// after each crew's last seat is taken up from a new connection. One player sends a line of 10 MB.
+// after each crew's last seat is taken up from a new connection. Two crews in three work in
+// weather, and use all their props. One player sends a line of 10 MB.
 import exec
 import net
 import settings
@@ -40,6 +41,17 @@ fn play_round(players: [net.Conn], edit weight: Int?) -> Bool {
   true
 }
 
+// The first three seats prop two walls each, all at once.
+fn use_all_props(players: [net.Conn], witness: net.Conn) {
+  for seat in 0..3 {
+    left = 2 * seat + 1
+    players[seat].add("prop {left}-{left + 1}\nprop {left + 1}-{left + 2}\n".bytes)
+  }
+
+  heard = read_until(witness, ["The crew has 0 props left."])
+  if heard.count(" props wall ") != crew_size { panic("the props don't add up") }
+}
+
 fn main() {
   program = Env.get("PROGRAM") else panic("PROGRAM isn't set")
   port = settings.port("PORT") else panic("PORT isn't set")
@@ -59,9 +71,12 @@ fn main() {
       players.push(player)
     }
 
-    players[0].add("start\n".bytes)
+    weather = ["", "storm", "gale"][team % 3]
+    players[0].add("start {weather}\n".bytes)
     former = players.pop() else panic("the crew is empty")
     _ = read_until(former, ["Type signal"])
+    if weather != "" { use_all_props(players, former) }
+
     successor = net.connect("127.0.0.1", port)
     successor.add("{rejoin}\n".bytes)
     _ = read_until(former, ["taken up from another connection. Goodbye.\n"])
