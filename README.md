@@ -17,6 +17,8 @@ Anybody who knows a crew's name can join it between jobs. Nothing lists the crew
 |-|-|
 | `join ritz ann` | join the crew `ritz` as `ann`. Many crews can play at once |
 | `start` | start the job, once three to six have joined |
+| `start storm`, `start gale` | start a harder job, in that weather |
+| `prop 2-3` | in weather, prop one of your three walls, before your signal |
 | `signal low` | pass your signal: `low`, `high`, `even`, `lift`, `easy`, `sinking` or `quiet` |
 | `pump 5 2` | raise your left jack by 5 mm and your right by 2. Each stroke is 0 to 9 |
 | `rejoin ritz KEY` | get your seat back from a new connection, with the key that `join` gave you |
@@ -32,29 +34,41 @@ Anybody who knows a crew's name can join it between jobs. Nothing lists the crew
 
 A jack carries about 100 t on a flat floor, and takes 4 t from a neighbor for each millimeter that it stands above it. So jack 1 is well below di's jack 8, too. But di may be pumping as well.
 
-Keep the `rejoin` line that you get on joining, and show it to nobody. If your connection ends during a job, your seat and your moves are kept until the job ends, so long as somebody in the crew is still connected. The others can wait for you, or `stop`. `leave` and `quit` call the job off for everybody. You're disconnected after 30 minutes in which you type nothing and nobody in your crew starts, signals or pumps.
+Keep the `rejoin` line that you get on joining, and show it to nobody. If your connection ends during a job, your seat and your moves are kept until the job ends, so long as somebody in the crew is still connected. The others can wait for you, or `stop`. `leave` and `quit` call the job off for everybody. You're disconnected after 30 minutes in which you type nothing and nobody in your crew starts, props, signals or pumps.
+
+### Weather and props
+After each round of a storm, every wall's limit falls by 1 mm, down to 0. In a gale it falls by 2 mm. A round is judged first, by the limits as they stood at its last signal. At a limit of 0 any difference cracks a wall, so you can't creep on for ever.
+
+The crew shares one prop for each player, and anybody may use any number of them. Type `prop` and one of your three walls, just as your screen writes it, in any round but before your own signal. The wall's limit rises by 4 mm at once, and goes on falling like the others. Its cracks stay. A wall takes one prop in a job, and you can't take it back. Neither weather nor props carry over to the next job.
 
 ## What's proved
 The hotel and the turns:
 - The loads in the players' views add up to the building's weight, which never changes during a game, and no load is negative.
 - Nothing moves until everybody has chosen. Then each jack rises by its own player's stroke, less what its ground settled. Ground settles 1 mm for each 20 t of overload or part of that.
-- A wall cracks in a round exactly when its supports differ by more than its limit after all of that. Short of that, it creaks exactly when it's past two thirds of its limit. The round's report says just that, and a view has the limits that the walls are judged by.
+- A wall cracks in a round exactly when its supports differ by more than its limit after all of that. Short of that, it creaks exactly when it's past two thirds of its limit. The round's report says just that, and a view has the walls' limits as they stand.
 - A player gets one signal and one pump a round, for their own seat, and nobody pumps until everybody has signaled.
 - A game is lost exactly when a round leaves a wall with three cracks, and otherwise won exactly when it leaves the floor level.
 - A game has three to six players, and starts with no wall past its limit and a floor that isn't level.
-- Each start, signal and pump that's accepted is made once, in the player's own crew, and is kept. No command or hang-up changes another crew, and `look` and `help` change none.
+- Each start, prop, signal and pump that's accepted is made once, in the player's own crew, and is kept. No command or hang-up changes another crew, and `look` and `help` change none.
+
+Weather and props:
+- A job has the weather that was asked for, and keeps it. After a round that doesn't end the job, every limit falls by 1 mm in a storm or 2 mm in a gale, but not below 0, and that cracks nothing. In a plain job no limit ever changes.
+- From a round's last signal until its walls are judged, no limit changes. So they're judged by the limits that the players' views had at that signal.
+- A prop is accepted exactly when there's weather, its player hasn't signaled, the wall is one of their three and has no prop, and the stock isn't empty. It adds 4 mm to that wall's limit, takes one from the stock, and changes nothing else in the job.
+- In weather, the props left and the walls propped always add up to the number of players. A plain job has none.
+- Whatever the crew does, no job in weather goes past round 40. Nothing counts the rounds to stop it: the walls wear out.
 
 Keys and seats:
 - Each join draws its seat's key afresh from the system's random numbers. A `rejoin` gets a seat only with that seat's key, and changes no other seat.
 - A seat has one connection at most. The one that was replaced is taken out of the crew, gets a goodbye as the last thing in its outbox, and is marked. Every order from a marked connection is refused.
 - A hang-up during a job leaves the job just as it was, unless nobody else is connected, and then the job is gone. A `rejoin` leaves it just as it was too. So neither gives anybody a second signal or pump.
 - However a job ends, nobody who is cut off still has a seat.
-- A start, a signal or a pump that's accepted tells each connection in that crew to restart its clock. No other order or hang-up does.
+- A start, a prop, a signal or a pump that's accepted tells each connection in that crew to restart its clock. No other order or hang-up does.
 
 The secrets:
 - A player's view holds their own two gauges. It depends on other supports only through the load on the player's own and the creaks and cracks that everybody hears, and not at all on strokes that haven't been applied yet.
-- When a command is carried out or somebody hangs up, all that goes into a player's outbox is worded from their own view and their crew's news. That's who came, went, was cut off, came back, stopped the job, signaled or is ready, and the round's number, creaks, cracks and outcome. Nobody outside the crew gets any of it. The only key that goes into an outbox is a newcomer's own.
-- Whether a command is refused, and why, depends only on who is in which crew, whether it has a job, who has moved, whether a key fits, and whether the connection was replaced. No other command is refused.
+- When a command is carried out or somebody hangs up, all that goes into a player's outbox is worded from their own view and their crew's news. That's who came, went, was cut off, came back, stopped the job, propped which wall, signaled or is ready, the weather and the props left, and the round's number, creaks, cracks and outcome. Nobody outside the crew gets any of it. The only key that goes into an outbox is a newcomer's own.
+- Whether a command is refused, and why, depends only on who is in which crew, whether it has a job and in what weather, who has moved, which walls are propped, whether a key fits, and whether the connection was replaced. No other command is refused.
 - A connection carries out commands only for the player who arrived on it, tells only them of a typo or a refusal, and sends only their outbox.
 - For each job, the dealer is given a generator that's seeded with 64 fresh random bits.
 
@@ -65,16 +79,16 @@ Where the proofs stop:
 - They don't say that gauges can't be guessed. A load gives away the next jack's height to within about 2 mm, and the dealer's generator isn't a cryptographic one.
 
 ## What's only tested
-- The words. A referee, written from the rules and apart from the game's code, watches whole games of three to six over a simulated network, with and without lost connections, and expects every byte that each player is sent. narrator.tests has exact cases too.
+- The words. A referee, written from the rules and apart from the game's code, watches whole games of three to six over a simulated network, with and without weather, props and lost connections, and expects every byte that each player is sent. narrator.tests has exact cases too.
 - That deals vary as NOTES.md says, and don't repeat between jobs or after a restart.
 - That each connection gets an id of its own, that joining, leaving and rejoining put it in the right crew, that a hang-up removes or cuts off the right player, that those who are connected keep their seats when a job ends, and that a replaced connection stays marked until it closes.
 - That keys don't repeat, and use every letter and digit.
 - That news reaches a player at once, whatever they're in the middle of typing.
-- Reading commands, moves and rejoins that arrive together, the 30 minutes themselves, the limit on an outbox, and shutdown.
-- That the game is fair. At each crew size, bots that use only their own gauges and the signals win at least 90 games of 100, and bots that pump at random lose at least 95.
+- Reading commands and the walls that they name, moves and rejoins that arrive together, the 30 minutes themselves, the limit on an outbox, and shutdown.
+- That the game is fair. At each crew size, in a plain job, bots that use only their own gauges and the signals win at least 90 games of 100, and bots that pump at random lose at least 95. Without props, the first kind still win some storms, and fewer gales.
 - That the built server carries fifty full crews at once.
 
 That a mover has a seat in their crew, and that a newcomer has none yet, is checked at run time. If it were false, that change would be dropped and its connection ended.
 
 ## Where things are
-In src/, hotel.stet has the physics, deal.stet makes a hotel, game.stet has the turns, crew.stet seats the players, and key.stet makes their keys. lobby.stet holds the shared state, and secrecy.stet says what its claims let each player be sent. talk.stet handles a connection, command.stet reads lines, and narrator.stet has the game's words.
+In src/, hotel.stet has the physics, deal.stet makes a hotel, game.stet has the turns, the weather and the stock of props, crew.stet seats the players, and key.stet makes their keys. lobby.stet holds the shared state, and secrecy.stet says what its claims let each player be sent. talk.stet handles a connection, command.stet reads lines, and narrator.stet has the game's words.
