@@ -59,9 +59,17 @@ pub fn Hotel.cracks(self) -> List<Size> {
 }
 
 // Which walls are propped is no secret either.
-pub fn Hotel.is_propped(self, wall: Int) -> Bool { @walls[wall].is_propped }
+pub fn Hotel.is_propped(self, wall: Int) -> Bool {
+  claim result == @walls[wall].is_propped
 
-pub fn Hotel.props_in_use(self) -> Size { @walls.count(wall => wall.is_propped) }
+  @walls[wall].is_propped
+}
+
+pub fn Hotel.props_in_use(self) -> Size {
+  claim result == @walls.count(wall => wall.is_propped)
+
+  @walls.count(wall => wall.is_propped)
+}
 
 // The player in seat i has supports 2i and 2i + 1.
 pub fn Hotel.corner(self, seat: Int) -> Corner {
