@@ -1,7 +1,7 @@
 # Notes
 
 ## Open questions about the spec
-None.
+- Should a crew of the right size be able to `retry` after a player was swapped, or the seats have shifted? Somebody would get gauges that another player has read, which rule 3 forbids. So for now that's refused, as no hotel to try again.
 
 ## Rules that must always hold
 1. The loads on all the supports always add up to the building's weight, and none is below zero.
@@ -17,6 +17,8 @@ None.
 11. A wall is judged by just the limit that its players could see when the round's last signal was given.
 12. In weather, the props left and the walls propped always add up to the number of players.
 13. Whatever we do, no job in a storm or a gale lasts more than 40 rounds.
+14. A retry begins with the hotel exactly as it was dealt, whatever was done to it since.
+15. On a retry, the same props and strokes give the same results, round for round.
 
 ## Other rules that a player would notice
 - Jacks only go up, and a game has no clock on its turns. Nothing cuts a job short at any round: one in weather ends because its walls wear out.
@@ -26,7 +28,10 @@ None.
 - The ground settles while the crew pumps, under the loads that the gauges showed, and then the walls are judged. So settling alone can crack a wall.
 - Working out a neighbor's height from your own load is the game, and isn't seeing their gauge.
 - A wall is dealt a limit of 10 to 12 mm, in any weather. It creaks past two thirds of its limit as it stands, and cracks again in each round that ends past it. A wall that gives way loses the job, even if the floor is level.
-- `start` with anything after it but `storm` or `gale` is refused for that, ahead of its other refusals. Neither weather nor props carry over to the next job.
+- `start` with anything after it but `storm` or `gale` is refused for that, ahead of its other refusals. Neither weather nor props carry over to the next `start`.
+- Between jobs, any member may `retry` the hotel of the crew's latest job, however that ended, and as often as they like. It has the same weather and a full stock of props, and rounds count from 1. The opening gives the try, where the `start` was try 1, and nothing else mentions it. When a crew is gone, so is its hotel.
+- `retry` is refused, in this order: for anything after it, with no crew, during a job, and if there's no hotel that this crew can try again. It can try one only with the players that it was dealt to, each in their own seat, and nobody else.
+- For a retry, a player is known by their connection, or the one that took their seat up by `rejoin`, and never by their name. So one who leaves and joins again on that connection still counts, if that puts everybody back in their own seat.
 - In weather, a round is judged first. Then, if the job goes on, every limit falls, never below 0, and the report's last line says so. Weakening cracks nothing by itself.
 - A propped wall keeps its cracks, and its limit goes on falling. A prop can't be taken back, moves no jack, carries no load and isn't a signal. The whole crew hears who propped which wall and how many props are left, but not the wall's limit.
 - `prop` is refused, in this order: for anything but one more word, with no crew or no job, in a plain job, after the player's own signal, if the word isn't one of their three walls just as the screen writes it, if that wall has had its prop, and if the stock is empty.
@@ -43,4 +48,4 @@ None.
 - However a job ends, those who are cut off then leave the crew, and are announced in seat order just before the crew list. The rest stay together.
 - Names are 1 to 16 letters, digits, `-` or `_`. Everything typed is read as lower case.
 - A mistyped line, or one over 256 bytes, is refused and the connection stays open. A connection that begins as HTTP is closed.
-- A player who sends nothing for 30 minutes, or falls 64 KB behind in reading, is disconnected. The 30 minutes also start again at each start, prop, signal or pump that's accepted in their crew, but at no other news.
+- A player who sends nothing for 30 minutes, or falls 64 KB behind in reading, is disconnected. The 30 minutes also start again at each start, retry, prop, signal or pump that's accepted in their crew, but at no other news.
