@@ -7,6 +7,7 @@ pub type Command =
   | join(crew: Name, name: Name)
   | rejoin(crew: Name, key: Text)  // Any word will do for a key, though it may fit no seat.
   | start(Weather?)
+  | retry
   | stop
   | prop(WallName?)  // A word that names no wall is refused only after other reasons.
   | signal(Signal)
@@ -23,6 +24,7 @@ pub type Typo =
   | bad_join
   | bad_rejoin
   | bad_start
+  | bad_retry
   | bad_prop
   | bad_signal
   | bad_pump
@@ -37,6 +39,8 @@ pub fn parse(line: [u8]) -> Command fails Typo {
     ["start"] => :start(none)
     ["start", word] => :start(parse_weather(word))
     ["start", ..] => fail Typo.bad_start
+    ["retry"] => :retry
+    ["retry", ..] => fail Typo.bad_retry
     ["stop"] => :stop
     ["prop", word] => :prop(parse_wall(word))
     ["prop", ..] => fail Typo.bad_prop
@@ -71,6 +75,8 @@ fn parse_stroke(word: Str) -> Stroke {
 expect parse("start") == :start(none)
 expect parse("START Gale") == :start(Weather.gale)
 expect parse("start {each("calm", "storm now", "storm gale", "none")}") fails :bad_start
+expect parse(" RETRY ") == :retry
+expect parse("retry {each("storm", "2", "retry", "a b")}") fails :bad_retry
 expect parse("PROP 12-1") == :prop(WallName { from: 12, to: 1 })
 expect parse("prop {each("01-2", "1-02", "+1-2", "1-", "12", "1-2-3", "left")}") == :prop(none)
 expect parse("prop {each("", "1 2", "1-2 (ann)")}") fails :bad_prop

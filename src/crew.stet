@@ -30,10 +30,21 @@ pub type Refusal =
   | too_few
   | job_under_way
   | no_job
+  | no_hotel
   | out_of_turn(OutOfTurn)
   | cant_prop(CantProp)
 
-pub type Crew { pub readonly members: List<Member> = [], job: Game? = none }
+// What everybody learns when a hotel is tried again.
+pub data Retry { attempt: Int, weather: Weather? }
+
+// The hotel of a crew's latest job, kept for another try.
+type Site {
+  as_dealt: Frozen<Game>,   // Each move copies the crew, and needn't copy this.
+  holders: List<PlayerId>,  // for each corner, the one connection that may read its gauges
+  attempts: Int = 1,
+}
+
+pub type Crew { pub readonly members: List<Member> = [], job: Game? = none, site: Site? = none }
   claim @members.size <= 6
 
   // No two seats have the same player or the same name.
@@ -177,7 +188,21 @@ pub fn Crew.start(edit self, weather: Weather?, edit rng: random.Rng) fails Refu
 
   if @is_working() { fail Refusal.job_under_way }
   corners = CornerCount.of(@members.size) else fail Refusal.too_few
-  @job = Game(deal.leaning_hotel(corners, edit rng), weather)
+  job = Game(deal.leaning_hotel(corners, edit rng), weather)
+  @site = Site { as_dealt: Frozen.of(job), holders: @ids() }
+  @job = job
+}
+
+pub fn Crew.retry(edit self) -> Retry fails Refusal {
+  if @is_working() { fail Refusal.job_under_way }
+  ids = @ids()
+  edit site = @site else fail Refusal.no_hotel
+
+  // In any other seating, somebody would get gauges that another player has read.
+  if ids != site.holders { fail Refusal.no_hotel }
+  site.attempts += 1
+  @job = site.as_dealt.value
+  Retry { attempt: site.attempts, weather: site.as_dealt.weather }
 }
 
 pub fn Crew.stop(edit self) fails Refusal {
@@ -274,6 +299,14 @@ pub spec fn Crew.bar_to_rejoin(self, guess: Str) -> Refusal? {
 
 pub spec fn Crew.bar_to_start(self) -> Refusal? {
   if @job is not none { :job_under_way } else if @members.size < 3 { :too_few } else { none }
+}
+
+pub spec fn Crew.bar_to_retry(self) -> Refusal? {
+  if @job is not none { return :job_under_way }
+  site = @site else return :no_hotel
+  is_same_seating = @members.size == site.holders.size
+    and every seat, member in @members { member.id == site.holders[seat] }
+  if is_same_seating { none } else { :no_hotel }
 }
 
 pub spec fn Crew.bar_to_stop(self) -> Refusal? {

@@ -6,7 +6,7 @@ import random
 import shared_state { SharedState, Table, Tx, Visitor }
 import tasks
 import ./command { Command }
-import ./crew { Crew, Member, Name, PlayerId, Refusal }
+import ./crew { Crew, Member, Name, PlayerId, Refusal, Retry }
 import ./game { Propping, Pump, Report, Signal, View, WallName, Weather }
 import ./key
 import ./narrator
@@ -124,6 +124,7 @@ pub fn Lobby.run(edit self, edit tx: Tx, id: PlayerId, order: Command) fails Ref
     :join(crew_name, name) => @join(edit tx, id, crew_name, name)
     :rejoin(crew_name, guess) => @rejoin(edit tx, id, crew_name, guess)
     :start(weather) => @start(edit tx, @crew_of(id), weather)
+    :retry => @retry(edit tx, @crew_of(id))
     :stop => @stop(edit tx, id, @crew_of(id))
     :prop(wall) => @prop(edit tx, id, @crew_of(id), wall)
     :signal(signal) => @signal(edit tx, id, @crew_of(id), signal)
@@ -289,6 +290,13 @@ fn Lobby.start(edit self, edit tx: Tx, crew_name: Name, weather: Weather?) {
   var rng = random.new(Random.bytes(8).load_le64(0))
   @crews.at_to_edit(crew_name).start(weather, edit rng)
   @tell_crew(edit tx, crew_name, narrator.opening(@crews.at(crew_name).names(), weather))
+  @show_everyone(edit tx, crew_name)
+  @restart_clocks(crew_name)
+}
+
+fn Lobby.retry(edit self, edit tx: Tx, crew_name: Name) {
+  Retry { attempt, weather } = @crews.at_to_edit(crew_name).retry()
+  @tell_crew(edit tx, crew_name, narrator.opening(@crews.at(crew_name).names(), weather, attempt))
   @show_everyone(edit tx, crew_name)
   @restart_clocks(crew_name)
 }

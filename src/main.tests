@@ -1126,3 +1126,180 @@ test "neither weather nor props carry over to the next job" with scenarios {
     expect send("di", "start storm\n").contains("with 4 props left")
   })
 }
+
+const no_hotel = "Sorry, there's no hotel to try again. Type start.\n"
+const mid_job = "Sorry, that crew is in the middle of a job.\n"
+
+// What a retry should send, given what the start sent.
+fn on_try(attempt: Int, screens: [Text]) -> List<Text> {
+  screens.map(screen => {
+    rest = screen.cut_text("across the ballroom.\n").1 else panic("that wasn't a start")
+    "\nYou crawl back under the same hotel, for try {attempt}.\n{rest}"
+  })
+}
+
+// Only ann pumps, until the hotel is lost. Returns all that each was sent, move by move.
+fn wreck() -> List<List<Text>> {
+  var story = List<List<Text>>()
+  for _ in 0..40 {
+    story.push(play(["signal quiet", "signal quiet", "signal quiet"]))
+    heard = play(["pump 9 0", "pump 0 0", "pump 0 0"])
+    story.push(heard)
+    if heard[0].contains("THE HOTEL IS LOST") { return story }
+  }
+
+  panic("it stands")
+}
+
+test "a retry gives each player the first screen that they had at the start" with scenarios {
+  with_server(() => {
+    (_, screens) = start_with_keys()
+    _ = level_up(screens)
+    _ = play(["", "stop", ""])
+    again = play(["", "", "RETRY"])
+    expect again == on_try(2, screens)
+    for heard in again {
+      expect not heard.contains("sank")
+        and heard.lines()[..4] == [
+          "",
+          "You crawl back under the same hotel, for try 2.",
+          "The jacks stand in a ring: ann 1-2, bob 3-4, cy 5-6.",
+          "Bring them all within 3 mm of each other before a wall gives way.",
+        ]
+    }
+  })
+}
+
+test "a lost gale is retried with every prop, and the same moves lose it the same way"
+    with scenarios {
+  with_server(() => {
+    gather("ritz", trio)
+    screens = play(["start gale", "", ""])
+    story = [play(["prop 1-2", "", ""])] + wreck()
+    again = play(["", "retry", ""])
+    expect again == on_try(2, screens)
+    for heard in again {
+      expect heard.contains(
+        "limit falls by 2 mm.\n\nRound 1, in a gale, with 3 props left. Your corner:\n"
+      )
+      expect not heard.contains("crack") and not heard.contains("propped")
+    }
+
+    expect [play(["prop 1-2", "", ""])] + wreck() == story
+  })
+}
+
+test "each retry adds a try, and a start deals the next hotel to retry" with scenarios {
+  with_server(() => {
+    (_, plain) = start_with_keys()
+    var screens = copy plain
+    while not readings(screens, "height").is_empty() { screens = level_up(screens) }
+    expect screens[0].contains("THE FLOOR IS LEVEL!")
+    for attempt in 2..=3 {
+      expect play(["retry", "", ""]) == on_try(attempt, plain)
+      _ = play(["stop", "", ""])
+    }
+
+    storm = play(["start storm", "", ""])
+    expect storm[0] == Referee(trio, storm, "storm").first_screen(0)
+    expect readings(storm, "height") != readings(plain, "height")
+    _ = play(["stop", "", ""])
+    expect play(["retry", "", ""]) == on_try(2, storm)
+    _ = play(["stop", "", ""])
+    calm = play(["start", "", ""])
+    expect calm[0] == Referee(trio, calm).first_screen(0)
+  })
+}
+
+test "a refused retry is told to that player alone, and changes nothing" with scenarios {
+  with_server(() => {
+    usage = "Sorry, type retry by itself.\n"
+    gather("ritz", trio)
+    expect play(["retry", "", ""]) == [no_hotel, "", ""]
+    expect play(["retry storm", "", ""]) == [usage, "", ""]
+
+    screens = play(["start", "", ""])
+    _ = play(["signal low", "", ""])
+    before = play(["look", "look", "look"])
+    expect play(["retry", "", ""]) == [mid_job, "", ""]
+    expect play(["retry storm", "", ""]) == [usage, "", ""]
+    expect call_in("di", "retry") == "Sorry, you aren't in a crew. Type join CREW NAME.\n"
+    expect send("di", "retry storm\n") == usage
+    expect play(["look", "look", "look"]) == before
+    _ = play(["stop", "", ""])
+    expect play(["retry", "", ""]) == on_try(2, screens)
+  })
+}
+
+test "a retry takes just as many players as the hotel has corners" with scenarios {
+  with_server(() => {
+    (_, screens) = start_with_keys()
+    _ = wreck()
+    gather("ritz", ["di"])
+    _ = play(["", "", ""])
+    expect play(["retry", "", ""]) == [no_hotel, "", ""]
+    expect send("di", "leave\n") == "You left the crew.\n"
+    _ = play(["", "", ""])
+    expect play(["retry", "", ""]) == on_try(2, screens)
+
+    _ = play(["", "stop", "leave"])
+    expect play(["retry", "", ""]) == [no_hotel, "", ""]
+  })
+}
+
+test "a newcomer can't retry in a leaver's seat, even under their name" with scenarios {
+  with_server(() => {
+    start_trio()
+    _ = play(["", "", each("leave", "stop\nleave")])
+    _ = call_in("di", "join ritz {each("di", "cy")}")
+    _ = play(["", "", ""])
+    expect send("di", "retry\n") == no_hotel
+    expect play(["retry", "", ""]) == [no_hotel, "", ""]
+  })
+}
+
+test "the same players can retry only when each is back in their own seat" with scenarios {
+  with_server(() => {
+    (_, screens) = start_with_keys()
+    for name in trio[..2] {
+      _ = send(name, "leave\njoin ritz {name}\n")
+      _ = play(["", "", ""])
+      expect play(["retry", "", ""]) == [no_hotel, "", ""]
+    }
+
+    _ = play(["", "", "leave\njoin ritz cy"])
+    expect play(["retry", "", ""]) == on_try(2, screens)
+  })
+}
+
+test "a hotel is its own crew's, and goes when the crew does" with scenarios {
+  with_server(() => {
+    (_, screens) = start_with_keys()
+    _ = play(["stop", "", ""])
+    gather("savoy", ["di", "ed", "flo"])
+    expect send("di", "retry\n") == no_hotel
+    expect send("di", "start\n").contains("You crawl in")
+    expect play(["retry", "", ""]) == on_try(2, screens)
+
+    _ = play(["leave", "leave", "leave"])
+    gather("ritz", trio)
+    expect play(["retry", "", ""]) == [no_hotel, "", ""]
+  })
+}
+
+test "an accepted retry restarts the crew's clocks, and a refused one doesn't" with scenarios {
+  with_server(() => {
+    start_trio()
+    _ = play(["stop", "", ""])
+    wait(20m, jumps: 5)
+    expect send("bob", "retry\n").contains("for try 2.")
+    wait(20m, jumps: 5)
+    expect send("bob", "retry\n") == mid_job
+    _ = send("cy", "look\n")
+    wait(9m, jumps: 5)
+    for name in trio { expect not write_bytes(name, "", 1s).is_closed() }
+    wait(1m, jumps: 5)
+    expect receive("ann") == timed_out
+    for name in trio[1..] { expect receive(name) == cut_off("ann") }
+  })
+}

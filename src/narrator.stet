@@ -62,6 +62,7 @@ pub fn typo(mistake: Typo) -> Text {
     :bad_join => "type join CREW NAME. Each is 1 to 16 letters, digits, - or _."
     :bad_rejoin => "type rejoin CREW KEY."
     :bad_start => "type start, start storm or start gale."
+    :bad_retry => "type retry by itself."
     :bad_prop => "type prop WALL, as in: prop 1-2."
     :bad_signal => "the signals are: {signal_names()}."
     :bad_pump => "{pump_usage}"
@@ -81,6 +82,7 @@ pub fn refusal(why: Refusal) -> Text {
     :too_few => "it takes at least {crew.min_size} to work the jacks."
     :job_under_way => "that crew is in the middle of a job."
     :no_job => "the job hasn't started. Type start."
+    :no_hotel => "there's no hotel to try again. Type start."
     :out_of_turn(:already_signaled) => "you have had your signal for this round."
     :out_of_turn(:signals_come_first) => "everybody signals before anybody pumps."
     :out_of_turn(:already_pumped) => "you have chosen your strokes for this round."
@@ -119,11 +121,17 @@ pub fn roster(names: [Name]) -> Text {
   "Crew: {names.join(", ")}. {advice}"
 }
 
-pub fn opening(names: [Name], weather: Weather?) -> Text {
+pub fn opening(names: [Name], weather: Weather?, attempt: Int = 1) -> Text {
   places = List.filled_by(names.size, seat => "{names[seat]} {2 * seat + 1}-{2 * seat + 2}")
+  entrance: Text = if attempt == 1 {
+    "You crawl in under the old hotel. Somewhere overhead, a piano rolls across the ballroom."
+  } else {
+    "You crawl back under the same hotel, for try {attempt}."
+  }
+
   briefing = """
 
-    You crawl in under the old hotel. Somewhere overhead, a piano rolls across the ballroom.
+    {entrance}
     The jacks stand in a ring: {places.join(", ")}.
     Bring them all within {hotel.level_tolerance} mm of each other before a wall gives way.
     """

@@ -13,6 +13,7 @@ type News =
   | came_back(Name)
   | left(name: Name, was_working: Bool, cut_off: List<Name>)
   | started(Weather?)
+  | retried(Retry?)
   | stopped(name: Name, cut_off: List<Name>)
   | propped(name: Name, propping: Propping?, names: List<Name>)
   | signaled(Name, Signal)
@@ -31,6 +32,9 @@ spec fn Outbox.hear(self, news: News, sight: Sight) -> Outbox {
     }
     :started(weather) =>
       @plus(narrator.opening(sight.names, weather)).plus(screen(sight)).restarted()
+    :retried(none) => self
+    :retried(some(Retry { attempt, weather })) =>
+      @plus(narrator.opening(sight.names, weather, attempt)).plus(screen(sight)).restarted()
     :stopped(name, cut_off) => @plus(narrator.stopped(name))
       .plus(narrator.called_off)
       .plus_leavers(cut_off)
@@ -88,6 +92,12 @@ spec fn departure(team: Crew, id: PlayerId) -> News {
 
 spec fn stopping(team: Crew, id: PlayerId) -> News {
   :stopped(team.name_of(id), team.cut_off_names())
+}
+
+// This retries on a copy of the crew, to learn which try it is and in what weather.
+fn retrying(team: Crew) -> News {
+  var trial = copy team
+  :retried(some(trial.retry()) catch _ { none })
 }
 
 // This props on a copy of the crew, to learn which wall it is and what's left.
@@ -180,6 +190,7 @@ spec fn Lobby.due(
     :leave if viewer == actor => return was.plus(narrator.you_left)
     :leave | :quit => departure(team, actor)
     :start(weather) => :started(weather)
+    :retry => retrying(team)
     :stop => stopping(team, actor)
     :prop(wall) => propping(team, actor, wall)
     :signal(signal) => :signaled(team.name_of(actor), signal)
@@ -215,6 +226,7 @@ spec fn Lobby.bar_to(self, actor: PlayerId, order: Command) -> Refusal? {
   team = try @crews.get(crew_name)
   match order {
     :start(_) => team.bar_to_start()
+    :retry => team.bar_to_retry()
     :stop => team.bar_to_stop()
     :prop(wall) => team.bar_to_prop(actor, wall)
     :signal(_) => team.bar_to_signal(actor)
@@ -237,7 +249,7 @@ spec fn Lobby.bar_to_rejoin(self, actor: PlayerId, wanted: Name, guess: Str) -> 
 spec fn Lobby.may_change(self, actor: PlayerId, order: Command, crew_name: Name) -> Bool {
   match order {
     :join(wanted, _) | :rejoin(wanted, _) => wanted == crew_name
-    :start(_) | :stop | :prop(_) | :signal(_) | :pump(_) | :leave | :quit =>
+    :start(_) | :retry | :stop | :prop(_) | :signal(_) | :pump(_) | :leave | :quit =>
       @is_own_crew(actor, crew_name)
     :look | :help => false
   }
