@@ -138,6 +138,18 @@ pub fn Crew.rejoin(edit self, id: PlayerId, guess: Str) -> Member fails Refusal 
   }
 
   seat = @members.find_where(member => key.matches(member.key, guess)) else fail Refusal.no_such_key
+
+  // The player's corner goes with them. Between jobs, it needn't be that of their seat.
+  if edit @site is some(site) {
+    corner = if @job is none {
+      site.holders.find_where(holder => @members[seat].id == holder)
+    } else {
+      some(seat)
+    }
+
+    if corner is some(at) { site.holders[at] = id }
+  }
+
   replace(edit @members[seat], Member { ..@members[seat], id })
 }
 

@@ -1303,3 +1303,56 @@ test "an accepted retry restarts the crew's clocks, and a refused one doesn't" w
     for name in trio[1..] { expect receive(name) == cut_off("ann") }
   })
 }
+
+test "after a rejoin, two who retry at once start one job, which has no report yet" with scenarios {
+  with_server(() => {
+    (keys, screens) = start_with_keys()
+    _ = level_up(screens)
+    close("ann")
+    expect receive("bob") == cut_off("ann")
+    _ = call_in("ann", "rejoin ritz {keys[0]}")
+    _ = play(["", "stop", ""])
+
+    lines: List<Text> = ["", "retry\n", "retry\n"]
+    heard = simulate(
+      only: [],
+      () => tasks.map_index(3, seat => send(trio[seat], lines[seat]) + receive(trio[seat])),
+    )
+
+    loser = if heard[1].ends_with(mid_job) { 1 } else { 2 }
+    for seat, opening in on_try(2, screens) {
+      expect heard[seat] == opening + if seat == loser { mid_job } else { "" }
+    }
+
+    close("ann")
+    expect receive("bob") == cut_off("ann")
+    expect call_in("ann", "rejoin ritz {keys[0]}")
+      == "ann is back.\n{Referee(trio, screens).corner(0)}{signal_prompt}"
+  })
+}
+
+test "a player's corner follows a rejoin between jobs, and a newcomer's rejoin gets none"
+    with scenarios {
+  with_server(() => {
+    (_, screens) = start_with_keys()
+    _ = play(["", "stop", "leave"])
+    newcomer = key_in(call_in("di", "join ritz di"))
+    own = key_in(send("cy", "join ritz cy\n"))
+    _ = call_in("di 2", "rejoin ritz {newcomer}") + call_in("cy 2", "rejoin ritz {own}")
+    _ = send("cy 2", "leave\n")
+    expect send("di 2", "retry\n").ends_with(no_hotel)
+
+    _ = send("di 2", "leave\n") + send("cy 2", "join ritz cy\n")
+    expect send("cy 2", "retry\n") == on_try(2, screens)[2]
+  })
+}
+
+test "a player who was cut off when the job ended can't claim their corner by name" with scenarios {
+  with_server(() => {
+    start_trio()
+    close("cy")
+    expect receive("bob") == cut_off("cy")
+    _ = send("bob", "stop\n") + call_in("cy", "join ritz cy")
+    expect send("cy", "retry\n") == no_hotel
+  })
+}
