@@ -62,11 +62,25 @@ type Step =
   | leave(Client)
   | quit(Client)
   | start(Client)
+  | retry(Client)
   | stop(Client)
   | reconnect(Client)
 
 data Seat { client: Int?, name: Name, key: Text }  // It has no client while its player is cut off.
-data Team { name: Name, seats: List<Seat> = [], is_working: Bool = false }
+
+data Team {
+  name: Name,
+  seats: List<Seat> = [],
+  is_working: Bool = false,
+  first_screens: List<Text> = [],                    // of its latest hotel
+  has_read: List<Set<Int>> = List.filled(8, Set()),  // the corners of it that each client knows
+}
+
+// It has a player for each corner, and each knows their own and no other.
+fn Team.may_retry(self) -> Bool {
+  corners = @seats.map(seat => seat.client.map(client => @has_read[client]))
+  not @is_working and corners == List.filled_by(@first_screens.size, at => some(Set.of([at])))
+}
 
 fn Team.has(self, client: Client) -> Bool { @seats.any(seat => seat.client == client) }
 
@@ -105,6 +119,14 @@ fn Lobby.reconnect(edit self, id: PlayerId) -> PlayerId {
   @arrive(edit tx)
 }
 
+// The gauges that each seat has been sent.
+fn Lobby.gauges_sent(self, ids: [PlayerId], team: Team) -> List<Text> {
+  team.seats.map(seat => {
+    sent = @players.at(ids[seat.client else panic("it's cut off")]).outbox.text
+    sent.lines().filter(line => line.starts_with("  JACK ")).join("\n")
+  })
+}
+
 // The proofs send a crew's news to its members. This checks who those are.
 test "crews agree with a plain list of who joined, left, was cut off and came back" (
   steps: List<Step>,
@@ -116,8 +138,15 @@ test "crews agree with a plain list of who joined, left, was cut off and came ba
 
   // Generated steps would seldom fill a crew from nothing.
   five = List.filled_by(5, client => Step.join(Client(client), true))
-  opening = each(List<Step>(), five, five + [Step.start(0), Step.reconnect(1)])
+  opening = each(
+    List<Step>(),
+    five,
+    five + [Step.start(0), Step.reconnect(1)],
+    five + [Step.start(0), Step.stop(0)],
+    five + [Step.start(0), Step.leave(4)],
+  )
   for step in opening + steps {
+    earlier_ids = copy ids
     match step {
       :join(client, is_ritz) => {
         is_free = not teams.any(team => team.has(client))
@@ -142,7 +171,9 @@ test "crews agree with a plain list of who joined, left, was cut off and came ba
         edit team = teams[Int(is_ritz)]
         found = if is_free { team.seats.find_where(seat => seat.key == key) } else { none }
         expect state.accepts(ids[client], :rejoin(team.name, key)) == (found is not none)
+        if found is some(at) and team.is_working { team.has_read[client].add(at) }
         if found is some(at) and replace(edit team.seats[at].client, client) is some(former) {
+          team.has_read[client] = team.has_read[client].union(team.has_read[former])
           expect state.take_outbox(ids[former]).is_last
           ids[former] = state.reconnect(ids[former])
         }
@@ -161,7 +192,23 @@ test "crews agree with a plain list of who joined, left, was cut off and came ba
           team => team.has(client) and team.seats.size >= 3 and not team.is_working
         )
         expect state.accepts(ids[client], :start(none)) == (ready is not none)
-        if ready is some(at) { teams[at].is_working = true }
+        if ready is some(at) {
+          edit team = teams[at]
+          team.is_working = true
+          team.first_screens = state.gauges_sent(ids, team)
+          for reader, edit known in team.has_read {
+            known = Set()
+            if team.seats.find_where(seat => seat.client == reader) is some(own) { known.add(own) }
+          }
+        }
+      }
+      :retry(client) => {
+        ready = teams.find_where(team => team.has(client) and team.may_retry())
+        expect state.accepts(ids[client], :retry) == (ready is not none)
+        if ready is some(at) {
+          teams[at].is_working = true
+          expect state.gauges_sent(ids, teams[at]) == teams[at].first_screens
+        }
       }
       :stop(client) => {
         busy = teams.find_where(team => team.has(client) and team.is_working)
@@ -171,6 +218,15 @@ test "crews agree with a plain list of who joined, left, was cut off and came ba
       :reconnect(client) => {
         ids[client] = state.reconnect(ids[client])
         lose_client(edit teams, client)
+      }
+    }
+
+    for edit team in teams {
+      if team.seats.is_empty() { team.first_screens.clear() }
+
+      // Whoever opens a new connection may be a stranger.
+      for client, id in ids {
+        if id != earlier_ids[client] { team.has_read[client] = Set() }
       }
     }
 

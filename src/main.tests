@@ -1356,3 +1356,41 @@ test "a player who was cut off when the job ended can't claim their corner by na
     expect send("cy", "retry\n") == no_hotel
   })
 }
+
+// Plays up to that many rounds, with moves that come from the seed alone. Returns how each ended.
+fn play_by_seed(names: [Text], take referee: Referee, rounds: Int, seed: u32) -> List<Referee> {
+  var rng = random.new(seed), story = List<Referee>()
+  is_careful = rng.chance(0.5)
+  for _ in 0..rounds {
+    strokes = choose_strokes(referee.heights(), is_careful, edit rng)
+    play_refereed_round(names, strokes, edit referee, edit rng)
+    story.push(referee)
+    if referee.is_over() { return story }
+  }
+
+  _ = move(names, 0, "stop")
+  story
+}
+
+test "retries are refereed like any job, and the same moves end the same way whatever came between" (
+  size: CornerCount,
+  seed: u32,
+  other_seed: u32,
+) with scenarios {
+  weather = each("", "storm", "gale")
+  names = List.filled_by(size, seat => "p{seat}")
+  with_server(() => {
+    gather("ritz", names)
+    as_dealt = Referee(names, move(names, 0, "start {weather}"), weather)
+    story = play_by_seed(names, as_dealt, 8, seed)
+    for attempt in 2..=3 {
+      screens = move(names, attempt - 1, "retry")
+      for seat, screen in screens { expect screen == as_dealt.retry_screen(seat, attempt) }
+      if attempt == 2 {
+        _ = play_by_seed(names, as_dealt, 2, other_seed)
+      } else {
+        expect play_by_seed(names, as_dealt, 8, seed) == story
+      }
+    }
+  })
+}

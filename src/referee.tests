@@ -230,13 +230,21 @@ pub fn Referee.cut_off_line(self) -> Text {
 
 // All that a player is sent when the job starts.
 pub fn Referee.first_screen(self, seat: Int) -> Text {
+  "\nYou crawl in under the old hotel. Somewhere overhead, a piano rolls across the ballroom.\n"
+    + @briefing(seat)
+}
+
+// The same for a retry, from a referee who has seen no move yet.
+pub fn Referee.retry_screen(self, seat: Int, attempt: Int) -> Text {
+  "\nYou crawl back under the same hotel, for try {attempt}.\n{@briefing(seat)}"
+}
+
+fn Referee.briefing(self, seat: Int) -> Text {
   ring = List.filled_by(@names.size, at => "{@names[at]} {2 * at + 1}-{2 * at + 2}")
   warning = @in_weather(
     "A {@weather} is blowing. After each round, every wall's limit falls by {@loss()} mm.\n"
   )
   """
-
-    You crawl in under the old hotel. Somewhere overhead, a piano rolls across the ballroom.
     The jacks stand in a ring: {ring.join(", ")}.
     Bring them all within 3 mm of each other before a wall gives way.
     {warning}{@corner(seat)}{signal_prompt}
