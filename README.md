@@ -18,6 +18,7 @@ Anybody who knows a crew's name can join it between jobs. Nothing lists the crew
 | `join ritz ann` | join the crew `ritz` as `ann`. Many crews can play at once |
 | `start` | start the job, once three to six have joined |
 | `start storm`, `start gale` | start a harder job, in that weather |
+| `retry` | between jobs, try your latest hotel again |
 | `prop 2-3` | in weather, prop one of your three walls, before your signal |
 | `signal low` | pass your signal: `low`, `high`, `even`, `lift`, `easy`, `sinking` or `quiet` |
 | `pump 5 2` | raise your left jack by 5 mm and your right by 2. Each stroke is 0 to 9 |
@@ -34,12 +35,17 @@ Anybody who knows a crew's name can join it between jobs. Nothing lists the crew
 
 A jack carries about 100 t on a flat floor, and takes 4 t from a neighbor for each millimeter that it stands above it. So jack 1 is well below di's jack 8, too. But di may be pumping as well.
 
-Keep the `rejoin` line that you get on joining, and show it to nobody. If your connection ends during a job, your seat and your moves are kept until the job ends, so long as somebody in the crew is still connected. The others can wait for you, or `stop`. `leave` and `quit` call the job off for everybody. You're disconnected after 30 minutes in which you type nothing and nobody in your crew starts, props, signals or pumps.
+Keep the `rejoin` line that you get on joining, and show it to nobody. If your connection ends during a job, your seat and your moves are kept until the job ends, so long as somebody in the crew is still connected. The others can wait for you, or `stop`. `leave` and `quit` call the job off for everybody. You're disconnected after 30 minutes in which you type nothing and nobody in your crew starts, retries, props, signals or pumps.
 
 ### Weather and props
 After each round of a storm, every wall's limit falls by 1 mm, down to 0. In a gale it falls by 2 mm. A round is judged first, by the limits as they stood at its last signal. At a limit of 0 any difference cracks a wall, so you can't creep on for ever.
 
-The crew shares one prop for each player, and anybody may use any number of them. Type `prop` and one of your three walls, just as your screen writes it, in any round but before your own signal. The wall's limit rises by 4 mm at once, and goes on falling like the others. Its cracks stay. A wall takes one prop in a job, and you can't take it back. Neither weather nor props carry over to the next job.
+The crew shares one prop for each player, and anybody may use any number of them. Type `prop` and one of your three walls, just as your screen writes it, in any round but before your own signal. The wall's limit rises by 4 mm at once, and goes on falling like the others. Its cracks stay. A wall takes one prop in a job, and you can't take it back. Neither weather nor props carry over to the next `start`.
+
+### Trying again
+Between jobs, anybody may type `retry` for another go at the hotel of the crew's latest job, whether that was won, lost or stopped. It's just as it was dealt, in the same weather and with a full stock of props, so you can find out whether a better plan works. Retry as often as you like. `start` deals a new hotel, which is then the one to retry, and when a crew is gone, so is its hotel.
+
+A retry takes the same players in the same seats, since otherwise somebody would get gauges that another player has read. A visitor may come and go in between, and you keep your corner if you `rejoin`. But a newcomer can't stand in for a player who left, even under the same name, and a new connection that uses `join` is a newcomer.
 
 ## What's proved
 The hotel and the turns:

@@ -27,12 +27,15 @@ pub fn help() -> Text {
       - After each round, every wall's limit falls: by {Weather.storm.loss} mm in a storm, and {Weather.gale.loss} mm in a gale.
       - The crew shares one prop for each player. A prop adds {hotel.prop_strength} mm to a wall's limit.
         A wall takes one prop in a job, and you can't take it back.
+    Between jobs, retry gives you another go at your latest hotel, just as it was dealt and in
+    the same weather. It takes the same players, each in the same seat.
     Commands:
       join CREW NAME    join a crew, or found it
       rejoin CREW KEY   get your seat back, with the key that you were given on joining
       start             start the job, once your crew has three to six
       start storm       start it in a storm
       start gale        start it in a gale
+      retry             try your latest hotel again
       prop WALL         prop one of your three walls before you signal, as in: prop 1-2
       signal WORD       pass your one signal of the round
       pump LEFT RIGHT   raise your two jacks, by 0 to {hotel.max_stroke} mm each

@@ -184,6 +184,10 @@ test "help explains weather and props" {
   )
 }
 
+test "help explains retry" {
+  expect help().contains(each("\n  retry ", "just as it was dealt", "the same players"))
+}
+
 test "help gives the game's real numbers" {
   expect help().contains(each("within 3 mm", "takes 4 t", "at 3 cracks", "by 0 to 9 mm"))
 }
