@@ -1,6 +1,7 @@
 // Runs the built server on real sockets. Fifty full crews play at once until their walls give way,
 // after each crew's last seat is taken up from a new connection. Two crews in three work in
-// weather, and use all their props. One player sends a line of 10 MB.
+// weather, and use all their props. Then each retries its hotel with the same moves. One player
+// sends a line of 10 MB.
 import exec
 import net
 import settings
@@ -27,18 +28,31 @@ fn loads_in(screen: Str, seat: Int) -> List<Int> {
 }
 
 // Plays a round in which only the first player pumps. Returns false if the job was over.
-fn play_round(players: [net.Conn], edit weight: Int?) -> Bool {
+fn play_round(players: [net.Conn], edit story: List<List<Int>>) -> Bool {
   screens = players.map(player => read_until(player, ["Type signal", "IS LOST"]))
   if screens.all(screen => screen.contains("IS LOST")) { return false }
 
-  total = List.filled_by(crew_size, seat => loads_in(screens[seat], seat).sum()).sum()
-  if weight is some(known) and known != total { panic("the loads don't add up") }
-  weight = total
+  loads = List.filled_by(crew_size, seat => loads_in(screens[seat], seat)).flat_map(own => own)
+  if story.first() is some(known) and known.sum() != loads.sum() { panic("the loads don't add up") }
+  story.push(loads)
 
   for player in players { player.add("signal quiet\n".bytes) }
   for player in players { _ = read_until(player, ["The signals are in."]) }
   for seat, player in players { player.add("pump {if seat == 0 { 9 } else { 0 }} 0\n".bytes) }
   true
+}
+
+// Returns the loads that each crew read in each round.
+fn play_until_lost(teams: [List<net.Conn>]) -> List<List<List<Int>>> {
+  var stories = List.filled(crews, List<List<Int>>()), is_playing = List.filled(crews, true)
+  for _ in 0..40 {
+    for team, players in teams {
+      if is_playing[team] { is_playing[team] = play_round(players, edit stories[team]) }
+    }
+  }
+
+  if is_playing.has(true) { panic("a wall never gave way") }
+  stories
 }
 
 // The first three seats prop two walls each, all at once.
@@ -89,13 +103,16 @@ fn main() {
   rambler.add("{"x".repeat(10 << 20)}\nquit\n".bytes)
   if not read_until(rambler, ["Goodbye."]).contains("too long") { panic("a long line got through") }
 
-  var weights: List<Int?> = List.filled(crews, none), is_playing = List.filled(crews, true)
-  for _ in 0..40 {
-    for team, players in teams {
-      if is_playing[team] { is_playing[team] = play_round(players, edit weights[team]) }
-    }
+  first_try = play_until_lost(teams)
+  for players in teams {
+    witness = players[crew_size - 1]
+    witness.add("retry\n".bytes)
+    opening = read_until(witness, ["Type signal"])
+    if not opening.contains("for try 2.") { panic("that wasn't a retry") }
+    if opening.contains("is blowing") { use_all_props(players, witness) }
+    witness.add("look\n".bytes)
   }
 
-  if is_playing.has(true) { panic("a wall never gave way") }
+  if play_until_lost(teams) != first_try { panic("the same moves gave other results") }
   if exec.stop(server, :term, 10s) is not :exited(0) { panic("the server didn't stop cleanly") }
 }
