@@ -43,6 +43,8 @@ type Site {
   holders: List<PlayerId>,  // for each corner, the one connection that may read its gauges
   attempts: Int = 1,
 }
+  claim @as_dealt.is_fresh() and @as_dealt.is_wearing_out() and @attempts >= 1
+  claim @as_dealt.seats() == @holders.size and @holders.size >= 3
 
 pub type Crew { pub readonly members: List<Member> = [], job: Game? = none, site: Site? = none }
   claim @members.size <= 6
@@ -62,6 +64,19 @@ pub type Crew { pub readonly members: List<Member> = [], job: Game? = none, site
 
   // No job in weather goes past round 40.
   claim if @job is some(job) { job.is_wearing_out() and job.is_on_time() }
+
+  // In any try, whoever is in a seat is the holder of that corner.
+  claim @job is none
+    or @site is some(site)
+      and site.holders.size == @members.size
+      and every seat, member in @members { member.id is none or member.id == site.holders[seat] }
+
+  // Nothing that's done in a job or between jobs touches the hotel as it was dealt.
+  claim every method except [start] { @has_same_deal(old self) }
+
+  // A corner changes hands only by a key, and only a retry counts as a try.
+  claim every method except [start, rejoin] { @site?.holders == (old @site)?.holders }
+  claim every method except [start, retry] { @site?.attempts == (old @site)?.attempts }
 
 pub fn Crew.new() -> Crew { Crew {} }
 
@@ -137,6 +152,16 @@ pub fn Crew.rejoin(edit self, id: PlayerId, guess: Str) -> Member fails Refusal 
       })
   }
 
+  // The only corner that the new connection gets is the one that was that player's.
+  claim if succeeds and old @site is some(was) and @site is some(site) {
+    site.holders.size == was.holders.size and every at, holder in was.holders {
+      is_theirs = if @job is none { result.id == holder } else { @is_seated(id, at) }
+      site.holders[at] == holder or is_theirs and site.holders[at] == id
+    }
+  }
+
+  claim if (old self).bar_to_retry() is none { @bar_to_retry() is none }
+
   seat = @members.find_where(member => key.matches(member.key, guess)) else fail Refusal.no_such_key
 
   // The player's corner goes with them. Between jobs, it needn't be that of their seat.
@@ -195,6 +220,9 @@ pub fn Crew.start(edit self, weather: Weather?, edit rng: random.Rng) fails Refu
     @job is some(job) and job.is_fresh() and job.weather == weather
   }
 
+  // That job is try 1 of the hotel to retry.
+  claim if succeeds { @is_as_dealt() and @site?.attempts == 1 }
+
   // The hotel is dealt by the caller's generator, and not by one that's easier to guess.
   claim before deal.leaning_hotel(_, dealer) { identical(dealer, old rng) }
 
@@ -206,6 +234,18 @@ pub fn Crew.start(edit self, weather: Weather?, edit rng: random.Rng) fails Refu
 }
 
 pub fn Crew.retry(edit self) -> Retry fails Refusal {
+  claim (old self).bar_to_retry() == if fails why { some(why) } else { none }
+  claim @members == old @members
+  claim if fails { identical(self, old self) } else { @is_as_dealt() }
+  claim if succeeds {
+    old @site is some(was)
+      and result.attempt == was.attempts + 1
+      and @site?.attempts == result.attempt
+      and @job is some(job)
+      and job.is_fresh()
+      and job.weather == result.weather
+  }
+
   if @is_working() { fail Refusal.job_under_way }
   ids = @ids()
   edit site = @site else fail Refusal.no_hotel
@@ -344,6 +384,16 @@ pub spec fn Crew.bar_to_pump(self, id: PlayerId) -> Refusal? {
 }
 
 pub spec fn Crew.has_same_job(self, before: Crew) -> Bool { identical(@job, before.job) }
+
+pub spec fn Crew.has_same_deal(self, before: Crew) -> Bool {
+  identical(@site?.as_dealt, before.site?.as_dealt)
+}
+
+pub spec fn Crew.has_no_deal(self) -> Bool { @site is none }
+
+spec fn Crew.is_as_dealt(self) -> Bool {
+  @job is some(job) and @site is some(site) and identical(job, site.as_dealt.value)
+}
 
 spec fn Crew.connected(self) -> [Member] { @members.filter(member => member.id is not none) }
 

@@ -315,11 +315,12 @@ pub spec fn Game.is_wearing_out(self) -> Bool {
 
 pub spec fn Game.is_on_time(self) -> Bool { @weather is none or @round <= 40 }
 
-// Nobody has moved yet, and the hotel is neither cracking nor level.
+// Nobody has moved yet, no wall is propped, and the hotel is neither cracking nor level.
 pub spec fn Game.is_fresh(self) -> Bool {
   @round == 1
     and @latest_report is none
     and every signal in @signals { signal is none }
+    and @building.props_in_use() == 0
     and @building.is_intact()
     and not @building.is_level()
 }

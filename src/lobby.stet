@@ -69,6 +69,8 @@ pub fn Lobby.depart(edit self, edit tx: Tx, id: PlayerId) {
     (old self).is_own_crew(id, name) or @has_same_crew(old self, name)
   }
 
+  claim every name: Name { @keeps_deal(old self, name) }
+
   // A job goes on just as it was, so long as anybody else is connected to it.
   claim if (old @players).get(id)?.crew is some(name)
       and (old @crews).get(name) is some(was)
@@ -99,6 +101,7 @@ pub fn Lobby.run(edit self, edit tx: Tx, id: PlayerId, order: Command) fails Ref
 
   // A player moves only for themselves, and just as they asked.
   claim before Crew.start(_, weather, _) { order == :start(weather) }
+  claim before Crew.retry(_) { order == :retry }
   claim before Crew.prop(_, mover, wall) { mover == id and order == :prop(wall) }
   claim before Crew.signal(_, mover, signal) { mover == id and order == :signal(signal) }
   claim before Crew.pump(_, mover, pump) { mover == id and order == :pump(pump) }
@@ -110,6 +113,11 @@ pub fn Lobby.run(edit self, edit tx: Tx, id: PlayerId, order: Command) fails Ref
   // Coming back changes nothing in the job.
   claim if succeeds and order is :rejoin(name, _) {
     (old @crews).get(name) is some(was) and @keeps_job(name, was)
+  }
+
+  // Only a start replaces the hotel that a crew can retry.
+  claim if succeeds and order is not :start(_) {
+    every name: Name { @keeps_deal(old self, name) }
   }
 
   // An order changes no crew but the one that it's for, and looking or asking changes none.
@@ -295,6 +303,21 @@ fn Lobby.start(edit self, edit tx: Tx, crew_name: Name, weather: Weather?) {
 }
 
 fn Lobby.retry(edit self, edit tx: Tx, crew_name: Name) {
+  claim (old @crews).at(crew_name).bar_to_retry() == if fails why { some(why) } else { none }
+  claim if succeeds {
+    every anyone: PlayerId {
+      @outbox_of(anyone)
+        == @after_news(old self, crew_name, retrying((old @crews).at(crew_name)), anyone)
+    }
+  }
+
+  // The move is made once, on the stored crew, which is kept as the move left it.
+  claim Crew.retry.calls.size == 1
+  claim before Crew.retry(team) { identical(team, (old @crews).at(crew_name)) }
+  claim if succeeds {
+    every Crew.retry(team) returned _ { identical(team, @crews.at(crew_name)) }
+  }
+
   Retry { attempt, weather } = @crews.at_to_edit(crew_name).retry()
   @tell_crew(edit tx, crew_name, narrator.opening(@crews.at(crew_name).names(), weather, attempt))
   @show_everyone(edit tx, crew_name)

@@ -269,6 +269,16 @@ spec fn Lobby.keeps_job(self, crew_name: Name, before: Crew) -> Bool {
   @crews.get(crew_name) is some(team) and team.has_same_job(before)
 }
 
+// A crew that's still there has the hotel that it had, and a new crew has none.
+spec fn Lobby.keeps_deal(self, before: Lobby, crew_name: Name) -> Bool {
+  team = @crews.get(crew_name) else return true
+  if before.crews.get(crew_name) is some(was) {
+    team.has_same_deal(was)
+  } else {
+    team.has_no_deal()
+  }
+}
+
 spec fn Lobby.is_member(self, id: PlayerId, crew_name: Name) -> Bool {
   @crews.get(crew_name) is some(team) and any member in team.members { member.id == id }
 }
