@@ -333,3 +333,59 @@ pub proof fn secrets_are_hidden(a: Game, b: Game, seat: Int) {
   require every at in 0..a.pumps.size { (a.pumps[at] is none) == (b.pumps[at] is none) }
   claim a.view(seat) == b.view(seat)
 }
+
+// Two tries stand alike if they differ at most in who has moved in this round, and how.
+spec fn Game.stands_like(self, other: Game) -> Bool {
+  identical(self, Game { ..other, signals: @signals, pumps: @pumps })
+}
+
+// These make a move on a copy, so that a lemma can compare two tries. They're none if it's refused.
+fn Game.after_prop(self, seat: Int, name: WallName?) -> Game? {
+  var next = copy self
+  _ = next.prop(seat, name) catch _ { return none }
+  next
+}
+
+fn Game.after_pump(self, seat: Int, pump: Pump) -> Game? {
+  var next = copy self
+  _ = next.pump(seat, pump) catch _ { return none }
+  next
+}
+
+// Tries that stand alike still do after the same prop, from either side of the wall. Signals and
+// all but a round's last pump keep them alike too, as their own claims say.
+pub proof fn props_repeat(a: Game, b: Game, seat_a: Int, seat_b: Int, name: WallName) {
+  require a.stands_like(b) and 0 <= seat_a < a.seats() and 0 <= seat_b < b.seats()
+  claim if a.after_prop(seat_a, name) is some(next_a)
+      and b.after_prop(seat_b, name) is some(next_b) {
+    next_a.stands_like(next_b)
+  }
+}
+
+// It doesn't matter which of two props goes in first.
+pub proof fn props_commute(game: Game, seat_a: Int, a: WallName, seat_b: Int, b: WallName) {
+  require 0 <= seat_a < game.seats() and 0 <= seat_b < game.seats()
+  claim if game.after_prop(seat_a, a)?.after_prop(seat_b, b) is some(one)
+      and game.after_prop(seat_b, b)?.after_prop(seat_a, a) is some(other) {
+    identical(one, other)
+  }
+}
+
+// The same strokes then end the round with the same hotel and report, whoever pumps last.
+pub proof fn rounds_repeat(a: Game, b: Game, last_a: Int, last_b: Int, pumps: [Pump]) {
+  require a.stands_like(b) and a.awaits_only(last_a, pumps) and b.awaits_only(last_b, pumps)
+  claim if a.after_pump(last_a, pumps[last_a]) is some(next_a)
+      and b.after_pump(last_b, pumps[last_b]) is some(next_b) {
+    next_a.stands_like(next_b)
+  }
+}
+
+// Everybody else has chosen their strokes from `pumps`.
+spec fn Game.awaits_only(self, last: Int, pumps: [Pump]) -> Bool {
+  @has_all_signals()
+    and pumps.size == @pumps.size
+    and 0 <= last < pumps.size
+    and every at, pump in pumps {
+      @pumps[at] == if at == last { none } else { some(pump) }
+    }
+}
