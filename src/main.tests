@@ -400,7 +400,7 @@ test "a reckless crew brings a wall down, and can start again" with scenarios {
   })
 }
 
-test "a crew never gets the same hotel again, even after a restart" with scenarios {
+test "start never deals a crew the same hotel again, even after a restart" with scenarios {
   with_server(() => {
     var deals = Set<List<Int>>()
     for _ in 0..2 {
