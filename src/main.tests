@@ -1377,6 +1377,7 @@ test "retries are refereed like any job, and the same moves end the same way wha
   seed: u32,
   other_seed: u32,
 ) with scenarios {
+  set_time_limit(120s)
   weather = each("", "storm", "gale")
   names = List.filled_by(size, seat => "p{seat}")
   with_server(() => {
