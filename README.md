@@ -49,53 +49,57 @@ A retry takes the same players in the same seats, since otherwise somebody would
 
 ## What's proved
 The hotel and the turns:
-- The loads in the players' views add up to the building's weight, which never changes during a game, and no load is negative.
+- The loads on the players' gauges add up to the building's weight, which never changes during a game, and no load is negative.
 - Nothing moves until everybody has chosen. Then each jack rises by its own player's stroke, less what its ground settled. Ground settles 1 mm for each 20 t of overload or part of that.
-- A wall cracks in a round exactly when its supports differ by more than its limit after all of that. Short of that, it creaks exactly when it's past two thirds of its limit. The round's report says just that, and a view has the walls' limits as they stand.
+- A wall cracks in a round exactly when its supports differ by more than its limit after all of that. Short of that, it creaks exactly when it's past two thirds of its limit. The round's report says just that, and players see their walls' limits as they stand.
 - A player gets one signal and one pump a round, for their own seat, and nobody pumps until everybody has signaled.
 - A game is lost exactly when a round leaves a wall with three cracks, and otherwise won exactly when it leaves the floor level.
 - A game has three to six players, and starts with no wall past its limit and a floor that isn't level.
-- Each start, retry, prop, signal and pump that's accepted is made once, in the player's own crew, and is kept. No command or hang-up changes another crew, and `look` and `help` change none.
+- Each start, retry, prop, signal and pump that's accepted is made once, in the player's own crew, and is kept. No command or lost connection changes another crew, and `look` and `help` change none.
 
 Weather and props:
 - A job has the weather that was asked for, and keeps it. After a round that doesn't end the job, every limit falls by 1 mm in a storm or 2 mm in a gale, but not below 0, and that cracks nothing. In a plain job no limit ever changes.
-- From a round's last signal until its walls are judged, no limit changes. So they're judged by the limits that the players' views had at that signal.
+- From a round's last signal until its walls are judged, no limit changes. So they're judged by the limits that the players could see at that signal.
 - A prop is accepted exactly when there's weather, its player hasn't signaled, the wall is one of their three and has no prop, and the stock isn't empty. It adds 4 mm to that wall's limit, takes one from the stock, and changes nothing else in the job.
 - In weather, the props left and the walls propped always add up to the number of players. A plain job has none.
 - Whatever the crew does, no job in weather goes past round 40. Nothing counts the rounds to stop it: the walls wear out.
 
 Trying again:
-- A retry begins with the job exactly as `start` dealt it, in the same weather: round 1, no report, no crack, no wall propped and a full stock. No order but `start`, and no hang-up, changes the hotel that a crew keeps for that, and a new crew has none.
-- If two tries stand alike, they still do after the same props, in either order. The same strokes then end the round with the same hotel and the same report, whatever was signaled and whoever pumped last.
-- A member's `retry` is accepted exactly when there's no job, the crew has a hotel, and its seats have just the connections that hold that hotel's corners, in order. In every try, whoever is in a seat holds that corner. After the start, a corner changes hands only by a `rejoin` with its player's key.
+- A retry begins with the job exactly as `start` dealt it, in the same weather: round 1, no report, no crack, no wall propped and a full stock.
+- While a crew lasts, only `start` changes the hotel that it can retry. A new crew has none.
+- The same props and strokes give the same hotel and the same report, round for round, whatever was signaled and whoever moved first.
+- Between jobs, a member's `retry` is accepted exactly when the crew has a hotel and just the players it was dealt to, each in their own seat.
+- In every try, each corner goes to the connection that it was dealt to, or to one that took it over by `rejoin` with that player's key.
 - A start is try 1, and each retry adds one.
 
 Keys and seats:
-- Each join draws its seat's key afresh from the system's random numbers. A `rejoin` gets a seat only with that seat's key, and changes no other seat.
-- A seat has one connection at most. The one that was replaced is taken out of the crew, gets a goodbye as the last thing in its outbox, and is marked. Every order from a marked connection is refused.
-- A hang-up during a job leaves the job just as it was, unless nobody else is connected, and then the job is gone. A `rejoin` leaves it just as it was too. So neither gives anybody a second signal or pump.
+- Each join makes its key from a fresh random number. A `rejoin` gets a seat only with that seat's key, and changes no other seat.
+- A seat has one connection at most. One that's replaced is taken out of the crew, is told goodbye, and has its commands refused.
+- Losing your connection leaves the job just as it was, unless nobody else is connected, and then the job is gone. A `rejoin` leaves it just as it was too. So neither gives anybody a second signal or pump.
 - However a job ends, nobody who is cut off still has a seat.
-- A start, a retry, a prop, a signal or a pump that's accepted tells each connection in that crew to restart its clock. No other order or hang-up does.
+- Each start, retry, prop, signal or pump that's accepted tells the whole crew's connections to restart their 30 minutes. No other news does.
 
 The secrets:
-- A player's view holds their own two gauges. It depends on other supports only through the load on the player's own and the creaks and cracks that everybody hears, and not at all on strokes that haven't been applied yet.
-- When a command is carried out or somebody hangs up, all that goes into a player's outbox is worded from their own view and their crew's news. That's who came, went, was cut off, came back, stopped the job, propped which wall, signaled or is ready, the weather and the props left, which try a retry is, and the round's number, creaks, cracks and outcome. Nobody outside the crew gets any of it. The only key that goes into an outbox is a newcomer's own.
-- Whether a command is refused, and why, depends only on who is in which crew, whether it has a job and in what weather, who holds the corners of its latest hotel, who has moved, which walls are propped, whether a key fits, and whether the connection was replaced. No other command is refused.
-- A connection carries out commands only for the player who arrived on it, tells only them of a typo or a refusal, and sends only their outbox.
-- For each `start`, the dealer is given a generator that's seeded with 64 fresh random bits.
+- You're shown your own two gauges. Other jacks affect what you see only by the load that they put on yours, the creaks and cracks that everybody hears, and whether the job ends. Strokes that haven't been applied yet don't affect it at all.
+- All that you're told of a job comes from your own corner and your crew's news, and nobody outside the crew is told any of it. The news is who came, went, was cut off, came back, stopped the job, propped which wall, signaled or is ready, the weather and the props left, which try it is, and the round's number, creaks, cracks and outcome.
+- You're sent your own key when you join, and it's no part of the news.
+- A refusal gives away no gauge or stroke. It depends only on who is in which crew, whether it has a job and in what weather, who its latest hotel was dealt to, who has moved, which walls are propped, whether a key fits, and whether the connection was replaced.
+- A connection acts only for its own player, and carries only that player's messages. Nobody else hears of their typos or refusals.
+- Each `start` seeds the dealer with 64 fresh random bits.
 
 Where the proofs stop:
-- They say what the wording in narrator.stet is given, and not what it makes of it. They also take on trust the few lines that add text to an outbox.
-- They start from a command that has been read, and leave out the greeting, the words of a typo or a refusal, and the goodbye at a timeout or a shutdown.
-- They cover calls that return, so they say nothing of a panic, as at heights near 2^61 mm, or of how long a reply takes.
+- They cover the facts that a message is made from, but not its wording, or the few lines that add it to a player's outbox (the text that's waiting to be sent).
+- They take the list of who is cut off on trust. It's only tested that it holds just those players' names, and so gives away no key or gauge.
+- They start from a command that has been read, and leave out the greeting and the goodbye at a timeout or a shutdown.
+- They say nothing of how long a reply takes, or of a panic, as at heights near 2^61 mm.
 - They know a player only by their connection and their key. So sharing a key shares that corner, in every try.
-- They don't say that gauges can't be guessed. A load gives away the next jack's height to within about 2 mm, and the dealer's generator isn't a cryptographic one.
+- They don't say that keys or gauges can't be guessed. A load gives away the next jack's height to within about 2 mm, and the dealer's generator isn't a cryptographic one.
 
 ## What's only tested
 - The words. A referee, written from the rules and apart from the game's code, watches whole games of three to six over a simulated network, with and without weather, props, retries and lost connections, and expects every byte that each player is sent. narrator.tests has exact cases too.
 - That deals vary as NOTES.md says, and don't repeat between starts or after a restart.
-- That each connection gets an id of its own, that joining, leaving and rejoining put it in the right crew, that a hang-up removes or cuts off the right player, that those who are connected keep their seats when a job ends, and that a replaced connection stays marked until it closes.
-- That a player keeps their corner through a `rejoin` between jobs while the seats are out of order, and that a crew's hotel goes when its last member does.
+- That each connection gets an id of its own, that joining, leaving and rejoining put it in the right crew, that a lost connection removes or cuts off the right player, that those who are connected keep their seats when a job ends, and that a replaced connection goes on being refused until it closes.
+- That a player keeps their corner through a `rejoin` between jobs while the seats are out of order, and that a crew and its hotel last until its last member goes, and no longer.
 - That keys don't repeat, and use every letter and digit.
 - That news reaches a player at once, whatever they're in the middle of typing.
 - Reading commands and the walls that they name, moves, retries and rejoins that arrive together, the 30 minutes themselves, the limit on an outbox, and shutdown.
