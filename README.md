@@ -82,14 +82,13 @@ Keys and seats:
 The secrets:
 - You're shown your own two gauges. Other jacks affect what you see only by the load that they put on yours, the creaks and cracks that everybody hears, and whether the job ends. Strokes that haven't been applied yet don't affect it at all.
 - All that you're told of a job comes from your own corner and your crew's news, and nobody outside the crew is told any of it. The news is who came, went, was cut off, came back, stopped the job, propped which wall, signaled or is ready, the weather and the props left, which try it is, and the round's number, creaks, cracks and outcome.
-- You're sent your own key when you join, and it's no part of the news.
+- You're sent your own key when you join, and it's no part of the news. The lists of who is in the crew and who is cut off hold just the names that those players joined with, in seat order.
 - A refusal gives away no gauge or stroke. It depends only on who is in which crew, whether it has a job and in what weather, who its latest hotel was dealt to, who has moved, which walls are propped, whether a key fits, and whether the connection was replaced.
 - A connection acts only for its own player, and carries only that player's messages. Nobody else hears of their typos or refusals.
 - Each `start` seeds the dealer with 64 fresh random bits.
 
 Where the proofs stop:
 - They cover the facts that a message is made from, but not its wording, or the few lines that add it to a player's outbox (the text that's waiting to be sent).
-- They take the list of who is cut off on trust. It's only tested that it holds just those players' names, and so gives away no key or gauge.
 - They start from a command that has been read, and leave out the greeting and the goodbye at a timeout or a shutdown.
 - They say nothing of how long a reply takes, or of a panic, as at heights near 2^61 mm.
 - They know a player only by their connection and their key. So sharing a key shares that corner, in every try.

@@ -160,8 +160,10 @@ fn Lobby.join(edit self, edit tx: Tx, id: PlayerId, crew_name: Name, name: Name)
     }
   }
 
-  // The seat's key is drawn afresh.
-  claim before Crew.join(_, newcomer) { last key.draw returned fresh and newcomer.key == fresh }
+  // The seat has the name that was asked for, and a key that's drawn afresh.
+  claim before Crew.join(_, newcomer) {
+    last key.draw returned fresh and newcomer == Member { id, name, key: fresh }
+  }
 
   if @players.at(id).crew is not none { fail Refusal.has_crew }
   member = Member { id, name, key: key.draw() }

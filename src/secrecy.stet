@@ -79,20 +79,25 @@ spec fn Lobby.sight(self, viewer: PlayerId, crew_name: Name) -> Sight {
   team = @crews.get(crew_name)
     else return Sight { names: [], cut_off: [], has_all_signals: false, view: none }
   Sight {
-    names: team.members.map(member => member.name),
-    cut_off: team.cut_off_names(),
+    names: names_in(team),
+    cut_off: cut_off_in(team),
     has_all_signals: team.has_all_signals(),
     view: team.view(viewer),
   }
 }
 
-spec fn departure(team: Crew, id: PlayerId) -> News {
-  :left(team.name_of(id), team.is_working(), team.cut_off_names())
+// The crew has its own versions of these two. With those, a key in a list would count as due.
+fn names_in(team: Crew) -> List<Name> { team.members.map(member => member.name) }
+
+fn cut_off_in(team: Crew) -> List<Name> {
+  team.members.filter(member => member.id is none).map(member => member.name)
 }
 
-spec fn stopping(team: Crew, id: PlayerId) -> News {
-  :stopped(team.name_of(id), team.cut_off_names())
+spec fn departure(team: Crew, id: PlayerId) -> News {
+  :left(team.name_of(id), team.is_working(), cut_off_in(team))
 }
+
+spec fn stopping(team: Crew, id: PlayerId) -> News { :stopped(team.name_of(id), cut_off_in(team)) }
 
 // This retries on a copy of the crew, to learn which try it is and in what weather.
 fn retrying(team: Crew) -> News {
@@ -104,14 +109,14 @@ fn retrying(team: Crew) -> News {
 fn propping(team: Crew, id: PlayerId, wall: WallName?) -> News {
   var trial = copy team
   done = some(trial.prop(id, wall)) catch _ { none }
-  :propped(team.name_of(id), done, team.names())
+  :propped(team.name_of(id), done, names_in(team))
 }
 
 // This pumps on a copy of the crew, to learn the report.
 fn pumping(team: Crew, id: PlayerId, pump: Pump) -> News {
   var trial = copy team
   report = trial.pump(id, pump) catch _ { none }
-  :pumped(team.name_of(id), report, team.names(), team.cut_off_names())
+  :pumped(team.name_of(id), report, names_in(team), cut_off_in(team))
 }
 
 // A crew's news reaches its members, and nobody else.
