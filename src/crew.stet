@@ -144,7 +144,7 @@ pub fn Crew.rejoin(edit self, id: PlayerId, guess: Str) -> Member fails Refusal 
   claim identical(@job, old @job)
   claim if succeeds {
     (old self).holder_of(guess) == result
-      and result.key.bytes == guess.bytes
+      and Str(result.key).bytes == guess.bytes
       and @members == (old @members).map(member => if member == result {
         Member { ..member, id }
       } else {
@@ -398,7 +398,7 @@ spec fn Crew.is_as_dealt(self) -> Bool {
 spec fn Crew.connected(self) -> [Member] { @members.filter(member => member.id is not none) }
 
 pub spec fn Crew.holder_of(self, guess: Str) -> Member? {
-  @members[try @members.find_where(member => member.key.bytes == guess.bytes)]
+  @members[try @members.find_where(member => Str(member.key).bytes == guess.bytes)]
 }
 
 pub spec fn Crew.has_all_signals(self) -> Bool { @job is some(job) and job.has_all_signals() }

@@ -25,7 +25,7 @@ test "a line that was on its way from a replaced connection does nothing" {
   }
 
   state.run(edit tx, ids[0], :start(none))
-  rejoin = Command.rejoin("ritz", state.crews.at("ritz").members[0].key)
+  rejoin = Command.rejoin("ritz", Text(state.crews.at("ritz").members[0].key))
   state.run(edit tx, ids[3], rejoin)
   late = each(rejoin, :signal(:low), :join("savoy", "p0"), :look, :stop, :leave, :quit)
   expect state.run(edit tx, ids[0], late) fails :was_replaced
