@@ -834,6 +834,29 @@ test "part of a line restarts a player's clock too" with scenarios {
   })
 }
 
+fn wait_until(time: MonotonicTime) { wait(time - Clock.monotonic(), jumps: 5) }
+
+// The connection is open and quiet a second before that time, and is told and closed at it.
+fn expect_timeout_at(connection: Str, time: MonotonicTime) {
+  wait_until(time - 1s)
+  early = write_bytes(connection, "", 500ms)
+  expect early.bytes() == "" and not early.is_closed()
+  late = write_bytes(connection, "", 1s)
+  expect late.bytes().utf8_lossy() == timed_out and late.is_closed()
+}
+
+test "a connection has two minutes for its first byte, and half an hour from then" with scenarios {
+  with_server(() => {
+    gather("ritz", trio)
+    opened = Clock.monotonic()
+    _ = receive("mute") + receive("slow")
+    wait_until(opened + 1m)
+    expect send("slow", "jo") == ""
+    expect_timeout_at("mute", opened + 2m)
+    expect_timeout_at("slow", opened + 31m)
+  })
+}
+
 // Sends a line from one seat, and returns what each was sent, which is nothing if it's cut off.
 fn move_among(names: [Text], referee: Referee, seat: Int, line: Str) -> List<Text> {
   own = send(names[seat], "{line}\n")
