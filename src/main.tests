@@ -857,6 +857,25 @@ test "a connection has two minutes for its first byte, and half an hour from the
   })
 }
 
+type EarlySecond = Int where 1 <= it <= 118
+
+test "any byte earns a connection its half hour, and nothing that others do does" (
+  first: u8?,
+  second: EarlySecond,
+) with scenarios {
+  with_server(() => {
+    gather("ritz", trio)
+    opened = Clock.monotonic()
+    _ = receive("di")
+    _ = send("ann", "start\n")
+    typed = opened + Duration.from_seconds(second)
+    wait_until(typed)
+    byte = first else return expect_timeout_at("di", opened + 2m)
+    _ = write_bytes("di", [byte], 1s)
+    expect_timeout_at("di", typed + 30m)
+  })
+}
+
 // Sends a line from one seat, and returns what each was sent, which is nothing if it's cut off.
 fn move_among(names: [Text], referee: Referee, seat: Int, line: Str) -> List<Text> {
   own = send(names[seat], "{line}\n")
