@@ -48,4 +48,5 @@
 - However a job ends, those who are cut off then leave the crew, and are announced in seat order just before the crew list. The rest stay together.
 - Names are 1 to 16 letters, digits, `-` or `_`. Everything typed is read as lower case.
 - A mistyped line, or one over 256 bytes, is refused and the connection stays open. A connection that begins as HTTP is closed.
-- A player who sends nothing for 30 minutes, or falls 64 KB behind in reading, is disconnected. The 30 minutes also start again at each start, retry, prop, signal or pump that's accepted in their crew, but at no other news.
+- A connection that has sent no byte at all gets the goodbye for silence after 2 minutes.
+- From their first byte, a player who sends nothing for 30 minutes, or falls 64 KB behind in reading, is disconnected. The 30 minutes also start again at each start, retry, prop, signal or pump that's accepted in their crew, but at no other news.

@@ -7,7 +7,7 @@ A cooperative game for three to six players, served over TCP. The hotel leans on
     stet build
     tmp/main --listen 127.0.0.1:7000
 
-Each player connects with a line-by-line client, as in `nc 127.0.0.1 7000`. To let other machines in, listen on `0.0.0.0:7000`. There's no sign-in or encryption, and nothing is saved.
+Each player connects with a line-by-line client, as in `nc 127.0.0.1 7000`. To let other machines in, listen on `0.0.0.0:7000`. There's no sign-in or encryption, and nothing is saved. Connections that never type are closed after 2 minutes, but a determined stranger can still fill the server.
 
 Anybody who knows a crew's name can join it between jobs. Nothing lists the crews, so choose a name that's hard to guess.
 
@@ -35,7 +35,7 @@ Anybody who knows a crew's name can join it between jobs. Nothing lists the crew
 
 A jack carries about 100 t on a flat floor, and takes 4 t from a neighbor for each millimeter that it stands above it. So jack 1 is well below di's jack 8, too. But di may be pumping as well.
 
-Keep the `rejoin` line that you get on joining, and show it to nobody. If your connection ends during a job, your seat and your moves are kept until the job ends, so long as somebody in the crew is still connected. The others can wait for you, or `stop`. `leave` and `quit` call the job off for everybody. You're disconnected after 30 minutes in which you type nothing and nobody in your crew starts, retries, props, signals or pumps.
+Keep the `rejoin` line that you get on joining, and show it to nobody. If your connection ends during a job, your seat and your moves are kept until the job ends, so long as somebody in the crew is still connected. The others can wait for you, or `stop`. `leave` and `quit` call the job off for everybody. You're disconnected after 30 minutes in which you type nothing and nobody in your crew starts, retries, props, signals or pumps. A connection that has sent nothing at all gets just 2 minutes.
 
 ### Weather and props
 After each round of a storm, every wall's limit falls by 1 mm, down to 0. In a gale it falls by 2 mm. A round is judged first, by the limits as they stood at its last signal. At a limit of 0 any difference cracks a wall, so you can't creep on for ever.
@@ -101,7 +101,7 @@ Where the proofs stop:
 - That a player keeps their corner through a `rejoin` between jobs while the seats are out of order, and that a crew and its hotel last until its last member goes, and no longer.
 - That keys don't repeat, and use every letter and digit.
 - That news reaches a player at once, whatever they're in the middle of typing.
-- Reading commands and the walls that they name, moves, retries and rejoins that arrive together, the 30 minutes themselves, the limit on an outbox, and shutdown.
+- Reading commands and the walls that they name, moves, retries and rejoins that arrive together, the 2 and the 30 minutes themselves, the limit on an outbox, and shutdown.
 - That the game is fair. At each crew size, in a plain job, bots that use only their own gauges and the signals win at least 90 games of 100, and bots that pump at random lose at least 95. Without props, the first kind still win some storms, and fewer gales.
 - That the built server carries fifty full crews at once, through a job and its retry.
 

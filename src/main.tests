@@ -56,7 +56,7 @@ test "a web page's request is hung up on" with scenarios {
 
 test "a player may be silent for half an hour" with scenarios {
   with_server(() => {
-    _ = receive("ann")
+    _ = send("ann", "\n")
     wait(29m, jumps: 5)
     expect receive("ann") == ""
     wait(2m, jumps: 5)
@@ -506,7 +506,7 @@ test "in a whole game, each player is sent just what a referee would tell them" 
     var rng = random.new(seed)
     gather("savoy", trio)
     _ = play(["start", "", ""])
-    _ = receive("stranger")
+    _ = send("stranger", "\n")
     gather("ritz", names)
     screens = move(names, rng.below(size), "start")
     var referee = Referee(names, screens)
@@ -823,7 +823,7 @@ test "a start, a signal or a pump restarts the clocks of its own crew, and nothi
 
 test "part of a line restarts a player's clock too" with scenarios {
   with_server(() => {
-    _ = receive("ann")
+    _ = send("ann", "\n")
     for keys in ["he", "l", "x".repeat(300), "x"] {
       wait(29m, jumps: 5)
       expect send("ann", keys) == ""

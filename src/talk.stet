@@ -9,7 +9,8 @@ import ./lobby { Lobby, Shared }
 import ./narrator
 
 const max_line_size = 256
-const max_silence = 30m  // People think, and wait for their friends.
+const max_silence = 30m             // People think, and wait for their friends.
+const max_wait_for_first_byte = 2m  // Connections that never type would fill the server.
 
 pub const options: listener.Options = listener.Options {
   // The listener's clock can't be restarted, so each connection keeps its own.
@@ -57,7 +58,7 @@ pub fn handle_connection(edit connection: listener.Connection) {
 
   player = Presence { id: shared_state.change(Shared, (state, tx) => state.arrive(edit tx)) }
   var is_too_long = false  // Whether the line that's being typed has passed the limit.
-  var deadline = Clock.monotonic() + max_silence
+  var deadline = Clock.monotonic() + max_wait_for_first_byte
   loop {
     outbox = shared_state.change(Shared, (state, _) => state.take_outbox(player.id))
     if outbox.restarts_clock { deadline = Clock.monotonic() + max_silence }
