@@ -1437,3 +1437,24 @@ test "retries are refereed like any job, and the same moves end the same way wha
     }
   })
 }
+
+// The trio start a job and stop it. Returns their keys, and their first screens.
+fn after_a_job() -> (List<Text>, List<Text>) {
+  dealt = start_with_keys()
+  _ = play(["stop", "", ""])
+  dealt
+}
+
+test "however a player left, their key brings them back for a retry" with scenarios {
+  last_line = each("", "leave\n", "quit\n")
+  is_mid_job = each(true, false)
+  with_server(() => {
+    (keys, screens) = if is_mid_job { start_with_keys() } else { after_a_job() }
+    _ = send("cy", last_line)
+    close("cy")
+    _ = receive("bob") + send("bob", "stop\n") + receive("ann") + receive("cy")
+    expect play(["", "", "rejoin ritz {keys[2]}"])
+      == to_all("cy is back.\nCrew: ann, bob, cy. Type start when all are here.")
+    expect play(["retry", "", ""]) == on_try(2, screens)
+  })
+}
