@@ -66,40 +66,81 @@ type Step =
   | stop(Client)
   | reconnect(Client)
 
-data Seat { client: Int?, name: Name, key: Text }  // It has no client while its player is cut off.
+data Seat {
+  client: Int?,  // none while its player is cut off
+  name: Name,
+  key: Text,
+  corner: Int? = none,  // its player's, in the latest hotel
+}
 
 data Team {
   name: Name,
   seats: List<Seat> = [],
+  away: List<Seat> = [],  // those who left with a corner, with their clients if still open
   is_working: Bool = false,
-  first_screens: List<Text> = [],                    // of its latest hotel
-  has_read: List<Set<Int>> = List.filled(8, Set()),  // the corners of it that each client knows
+  first_screens: List<Text> = [],  // of its latest hotel
 }
 
-// It has a player for each corner, and each knows their own and no other.
 fn Team.may_retry(self) -> Bool {
-  corners = @seats.map(seat => seat.client.map(client => @has_read[client]))
-  not @is_working and corners == List.filled_by(@first_screens.size, at => some(Set.of([at])))
+  corners = @seats.map(seat => seat.corner)
+  not @is_working and corners == List.filled_by(@first_screens.size, at => some(at))
+}
+
+fn Team.bar_to_join(self, name: Name) -> Refusal? {
+  if @is_working { return :job_under_way }
+  if @seats.size == 6 { return :crew_is_full }
+  if @seats.any(seat => seat.name == name) { :name_is_taken } else { none }
+}
+
+fn Team.bar_to_rejoin(self, key: Str) -> Refusal? {
+  if @seats.any(seat => seat.key == key) { return none }
+  absent = @away.first_where(seat => seat.key == key) else return :no_such_key
+  @bar_to_join(absent.name)
 }
 
 fn Team.has(self, client: Client) -> Bool { @seats.any(seat => seat.client == client) }
 
+fn Team.unseat(edit self, is_leaving: fn(Seat) -> Bool) {
+  @away.append(@seats.filter(seat => is_leaving(seat) and seat.corner is not none))
+  @seats.retain(seat => not is_leaving(seat))
+}
+
 fn Team.end_job(edit self) {
   @is_working = false
-  @seats.retain(seat => seat.client is not none)
+  @unseat(seat => seat.client is none)
+}
+
+// From now on, only its key gets the corner that this client left.
+fn Team.forget(edit self, client: Int) {
+  for edit seat in @away {
+    if seat.client == client { seat.client = none }
+  }
+}
+
+// Returns the client that had the seat, if there was one.
+fn Team.take_seat(edit self, client: Client, key: Str) -> Int? {
+  if @away.find_where(seat => seat.key == key) is some(at) {
+    @seats.push(Seat { ..@away.remove(at), client: none })
+  }
+
+  at = @seats.find_where(seat => seat.key == key) else panic("the key fits")
+  if @seats[at].corner is not none { @forget(client) }
+  replace(edit @seats[at].client, client)
 }
 
 // Runs an order as the server does, on a draft that's dropped if the order is refused.
-fn Lobby.accepts(edit self, id: PlayerId, order: Command) -> Bool {
+fn Lobby.refusal(edit self, id: PlayerId, order: Command) -> Refusal? {
   var draft = copy self, tx = Tx.for_test()
-  draft.run(edit tx, id, order) catch _ { return false }
+  draft.run(edit tx, id, order) catch why { return why }
   self = draft
-  true
+  none
 }
+
+fn Lobby.accepts(edit self, id: PlayerId, order: Command) -> Bool { @refusal(id, order) is none }
 
 fn remove_client(edit teams: [Team], client: Client) {
   edit team = teams.first_where(team => team.has(client)) else return
-  team.seats.retain(seat => seat.client != client)
+  team.unseat(seat => seat.client == client)
   team.end_job()
 }
 
@@ -144,6 +185,8 @@ test "crews agree with a plain list of who joined, left, was cut off and came ba
     five + [Step.start(0), Step.reconnect(1)],
     five + [Step.start(0), Step.stop(0)],
     five + [Step.start(0), Step.leave(4)],
+    five + [Step.start(0), Step.reconnect(1), Step.leave(0)],
+    five + [Step.start(0), Step.quit(1), Step.join(5, true), Step.join(6, true)],
   )
   for step in opening + steps {
     earlier_ids = copy ids
@@ -152,28 +195,25 @@ test "crews agree with a plain list of who joined, left, was cut off and came ba
         is_free = not teams.any(team => team.has(client))
         name = Name("p{client}")
         edit team = teams[Int(is_ritz)]
-        may_join = is_free
-          and not team.is_working
-          and team.seats.size < 6
-          and team.seats.all(seat => seat.name != name)
+        may_join = is_free and team.bar_to_join(name) is none
         expect state.accepts(ids[client], :join(team.name, name)) == may_join
         if may_join {
           told = state.take_outbox(ids[client]).text.cut_text("type: rejoin {team.name} ").1
           key = told?.cut('\n').0 else panic("no key was sent")
           expect not keys.has(key)
           keys.push(key)
-          team.seats.push(Seat { client, name, key })
+          corner = team.away.first_where(seat => seat.client == client)?.corner
+          team.away.retain(seat => seat.client != client)
+          team.seats.push(Seat { client, name, key, corner })
         }
       }
       :rejoin(client, is_ritz, choice) => {
         is_free = not teams.any(team => team.has(client))
         key: Text = if keys.is_empty() { "0" } else { keys[choice % keys.size] }
         edit team = teams[Int(is_ritz)]
-        found = if is_free { team.seats.find_where(seat => seat.key == key) } else { none }
-        expect state.accepts(ids[client], :rejoin(team.name, key)) == (found is not none)
-        if found is some(at) and team.is_working { team.has_read[client].add(at) }
-        if found is some(at) and replace(edit team.seats[at].client, client) is some(former) {
-          team.has_read[client] = team.has_read[client].union(team.has_read[former])
+        bar = if is_free { team.bar_to_rejoin(key) } else { some(Refusal.has_crew) }
+        expect state.refusal(ids[client], :rejoin(team.name, key)) == bar
+        if bar is none and team.take_seat(client, key) is some(former) {
           expect state.take_outbox(ids[former]).is_last
           ids[former] = state.reconnect(ids[former])
         }
@@ -196,10 +236,8 @@ test "crews agree with a plain list of who joined, left, was cut off and came ba
           edit team = teams[at]
           team.is_working = true
           team.first_screens = state.gauges_sent(ids, team)
-          for reader, edit known in team.has_read {
-            known = Set()
-            if team.seats.find_where(seat => seat.client == reader) is some(own) { known.add(own) }
-          }
+          team.away.clear()
+          for corner, edit seat in team.seats { seat.corner = corner }
         }
       }
       :retry(client) => {
@@ -222,11 +260,11 @@ test "crews agree with a plain list of who joined, left, was cut off and came ba
     }
 
     for edit team in teams {
-      if team.seats.is_empty() { team.first_screens.clear() }
+      if team.seats.is_empty() { team = Team { name: team.name } }
 
       // Whoever opens a new connection may be a stranger.
       for client, id in ids {
-        if id != earlier_ids[client] { team.has_read[client] = Set() }
+        if id != earlier_ids[client] { team.forget(client) }
       }
     }
 
