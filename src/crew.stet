@@ -39,20 +39,32 @@ pub data Retry { attempt: Int, weather: Weather? }
 
 // The hotel of a crew's latest job, kept for another try.
 type Site {
-  as_dealt: Frozen<Game>,   // Each move copies the crew, and needn't copy this.
-  holders: List<PlayerId>,  // for each corner, the one connection that may read its gauges
+  as_dealt: Frozen<Game>,  // Each move copies the crew, and needn't copy this.
+
+  // Each corner's player, in the crew or away, with the connection, name and key that they last
+  // had.
+  players: List<Member>,
   attempts: Int = 1,
 }
   claim @as_dealt.is_fresh() and @as_dealt.is_wearing_out() and @attempts >= 1
-  claim @as_dealt.seats() == @holders.size and @holders.size >= 3
+  claim @as_dealt.seats() == @players.size and 3 <= @players.size <= 6
+
+  // No connection or key has two corners.
+  claim every corner, player in @players {
+    every other in @players[..corner] {
+      (other.id is none or other.id != player.id) and other.key != player.key
+    }
+  }
 
 pub type Crew { pub readonly members: List<Member> = [], job: Game? = none, site: Site? = none }
   claim @members.size <= 6
 
-  // No two seats have the same player or the same name.
+  // No two seats have the same connection, name or key.
   claim every seat, member in @members {
     every other in @members[..seat] {
-      (other.id is none or other.id != member.id) and other.name != member.name
+      (other.id is none or other.id != member.id)
+        and other.name != member.name
+        and other.key != member.key
     }
   }
 
@@ -65,17 +77,25 @@ pub type Crew { pub readonly members: List<Member> = [], job: Game? = none, site
   // No job in weather goes past round 40.
   claim if @job is some(job) { job.is_wearing_out() and job.is_on_time() }
 
-  // In any try, whoever is in a seat is the holder of that corner.
+  // The hotel's players are known by their keys. In any try, each is in the seat of their corner.
   claim @job is none
-    or @site is some(site)
-      and site.holders.size == @members.size
-      and every seat, member in @members { member.id is none or member.id == site.holders[seat] }
+    or @players().size == @members.size
+      and every seat, member in @members { member.key == @players()[seat].key }
+
+  // The hotel has the name and the connection of each of its players who is in the crew.
+  claim every member in @members {
+    every player in @players() {
+      if player.key == member.key {
+        player.name == member.name and (member.id is none or player.id == member.id)
+      }
+    }
+  }
 
   // Nothing that's done in a job or between jobs touches the hotel as it was dealt.
   claim every method except [start] { @has_same_deal(old self) }
 
-  // A corner changes hands only by a key, and only a retry counts as a try.
-  claim every method except [start, rejoin] { @site?.holders == (old @site)?.holders }
+  // No way of leaving costs a player their corner, and only a retry counts as a try.
+  claim every method except [start, join, rejoin] { @has_same_players(old self) }
   claim every method except [start, retry] { @site?.attempts == (old @site)?.attempts }
 
 pub fn Crew.new() -> Crew { Crew {} }
@@ -119,8 +139,10 @@ pub fn Crew.view(self, id: PlayerId) -> View? {
   @job.map(job => job.view(@seat_of(id)))
 }
 
-pub fn Crew.join(edit self, take newcomer: Member) fails Refusal {
-  require newcomer.id is not none and @members.all(member => member.id != newcomer.id)
+pub fn Crew.join(edit self, newcomer: Member) fails Refusal {
+  require newcomer.id is not none
+  require @members.all(member => member.id != newcomer.id and member.key != newcomer.key)
+  require if @site is some(site) { site.players.all(player => player.key != newcomer.key) }
   claim (old self).bar_to_join(newcomer.name) == if fails why { some(why) } else { none }
   claim if fails {
     identical(self, old self)
@@ -128,54 +150,81 @@ pub fn Crew.join(edit self, take newcomer: Member) fails Refusal {
     @members == old @members + [newcomer] and @job is none
   }
 
+  // The only corner that they get is the one that their connection had, and its old key is gone.
+  claim if succeeds {
+    @players().size == (old self).players().size and every corner, was in (old self).players() {
+      @players()[corner] == if was.id == newcomer.id { newcomer } else { was }
+    }
+  }
+
   if @is_working() { fail Refusal.job_under_way }
-  if @members.size >= max_size { fail Refusal.crew_is_full }
-  if @members.any(member => member.name == newcomer.name) { fail Refusal.name_is_taken }
-  @members.push(newcomer)
+  seat_last(edit @members, newcomer)
+  edit site = @site else return
+  if edit site.players.first_where(player => player.id == newcomer.id) is some(own) {
+    own = newcomer
+  }
 }
 
-// Gives the connection that key's seat, and returns the seat as it was.
-pub fn Crew.rejoin(edit self, id: PlayerId, guess: Str) -> Member fails Refusal {
+fn seat_last(edit members: List<Member>, take newcomer: Member) {
+  if members.size >= max_size { fail Refusal.crew_is_full }
+  if members.any(member => member.name == newcomer.name) { fail Refusal.name_is_taken }
+  members.push(newcomer)
+}
+
+// Gives the connection that key's seat. Returns the seat as it was, or none if its player was away.
+pub fn Crew.rejoin(edit self, id: PlayerId, guess: Str) -> Member? fails Refusal {
   require @members.all(member => member.id != id)
   claim (old self).bar_to_rejoin(guess) == if fails why { some(why) } else { none }
-  claim if fails { identical(self, old self) }
-
-  // The job is untouched, and all that changes is the connection of the seat that has that key.
+  claim if fails { identical(self, old self) } else { result == (old self).holder_of(guess) }
   claim identical(@job, old @job)
-  claim if succeeds {
-    (old self).holder_of(guess) == result
-      and Str(result.key).bytes == guess.bytes
-      and @members == (old @members).map(member => if member == result {
-        Member { ..member, id }
-      } else {
-        member
-      })
-  }
 
-  // The only corner that the new connection gets is the one that was that player's.
-  claim if succeeds and old @site is some(was) and @site is some(site) {
-    site.holders.size == was.holders.size and every at, holder in was.holders {
-      is_theirs = if @job is none { result.id == holder } else { @is_seated(id, at) }
-      site.holders[at] == holder or is_theirs and site.holders[at] == id
-    }
-  }
-
-  claim if (old self).bar_to_retry() is none { @bar_to_retry() is none }
-
-  seat = @members.find_where(member => key.matches(member.key, guess)) else fail Refusal.no_such_key
-
-  // The player's corner goes with them. Between jobs, it needn't be that of their seat.
-  if edit @site is some(site) {
-    corner = if @job is none {
-      site.holders.find_where(holder => @members[seat].id == holder)
+  // A seat that's still in the crew changes only its connection.
+  claim if succeeds and result is some(former) {
+    @members == (old @members).map(member => if member == former {
+      Member { ..member, id }
     } else {
-      some(seat)
-    }
-
-    if corner is some(at) { site.holders[at] = id }
+      member
+    })
   }
 
-  replace(edit @members[seat], Member { ..@members[seat], id })
+  // A player who was away comes last, with the name and key that they had.
+  claim if succeeds and result is none {
+    @job is none
+      and (old self).player_with(guess) is some(player)
+      and @members == old @members + [Member { ..player, id }]
+  }
+
+  // That key's corner is now this connection's alone, and it has no other.
+  claim if succeeds and (old self).player_with(guess) is some(own) {
+    @players().size == (old self).players().size and every corner, was in (old self).players() {
+      @players()[corner] == Member {
+        ..was,
+        id: if was == own { some(id) } else if was.id == id { none } else { was.id },
+      }
+    }
+  } else {
+    @has_same_players(old self)
+  }
+
+  var former: Member? = none
+  if edit @members.first_where(member => key.matches(member.key, guess)) is some(seat) {
+    former = seat
+    seat.id = id
+  } else {
+    absent = @site?.players.first_where(player => key.matches(player.key, guess))
+      else fail Refusal.no_such_key
+    seat_last(edit @members, Member { ..absent, id })
+  }
+
+  if edit @site is some(site) { site.hand_over(id, guess) }
+  former
+}
+
+// Gives the connection that key's corner, if it has one, in place of any that the connection had.
+fn Site.hand_over(edit self, id: PlayerId, guess: Str) {
+  corner = @players.find_where(player => key.matches(player.key, guess)) else return
+  if edit @players.first_where(player => player.id == id) is some(earlier) { earlier.id = none }
+  @players[corner].id = id
 }
 
 // Keeps the seat of a player whose connection has ended, and returns their name.
@@ -220,8 +269,10 @@ pub fn Crew.start(edit self, weather: Weather?, edit rng: random.Rng) fails Refu
     @job is some(job) and job.is_fresh() and job.weather == weather
   }
 
-  // That job is try 1 of the hotel to retry.
-  claim if succeeds { @is_as_dealt() and @site?.attempts == 1 }
+  // That job is try 1 of the hotel to retry, and nobody who is away has a corner of it.
+  claim if succeeds {
+    @is_as_dealt() and @site?.attempts == 1 and @players() == @members
+  }
 
   // The hotel is dealt by the caller's generator, and not by one that's easier to guess.
   claim before deal.leaning_hotel(_, dealer) { identical(dealer, old rng) }
@@ -229,7 +280,7 @@ pub fn Crew.start(edit self, weather: Weather?, edit rng: random.Rng) fails Refu
   if @is_working() { fail Refusal.job_under_way }
   corners = CornerCount.of(@members.size) else fail Refusal.too_few
   job = Game(deal.leaning_hotel(corners, edit rng), weather)
-  @site = Site { as_dealt: Frozen.of(job), holders: @ids() }
+  @site = Site { as_dealt: Frozen.of(job), players: @members }
   @job = job
 }
 
@@ -247,11 +298,10 @@ pub fn Crew.retry(edit self) -> Retry fails Refusal {
   }
 
   if @is_working() { fail Refusal.job_under_way }
-  ids = @ids()
   edit site = @site else fail Refusal.no_hotel
 
   // In any other seating, somebody would get gauges that another player has read.
-  if ids != site.holders { fail Refusal.no_hotel }
+  if @members != site.players { fail Refusal.no_hotel }
   site.attempts += 1
   @job = site.as_dealt.value
   Retry { attempt: site.attempts, weather: site.as_dealt.weather }
@@ -346,7 +396,9 @@ pub spec fn Crew.bar_to_join(self, name: Name) -> Refusal? {
 }
 
 pub spec fn Crew.bar_to_rejoin(self, guess: Str) -> Refusal? {
-  if @holder_of(guess) is none { :no_such_key } else { none }
+  if @holder_of(guess) is not none { return none }
+  absent = @player_with(guess) else return :no_such_key
+  @bar_to_join(absent.name)
 }
 
 pub spec fn Crew.bar_to_start(self) -> Refusal? {
@@ -356,9 +408,7 @@ pub spec fn Crew.bar_to_start(self) -> Refusal? {
 pub spec fn Crew.bar_to_retry(self) -> Refusal? {
   if @job is not none { return :job_under_way }
   site = @site else return :no_hotel
-  is_same_seating = @members.size == site.holders.size
-    and every seat, member in @members { member.id == site.holders[seat] }
-  if is_same_seating { none } else { :no_hotel }
+  if @members == site.players { none } else { :no_hotel }
 }
 
 pub spec fn Crew.bar_to_stop(self) -> Refusal? {
@@ -389,6 +439,14 @@ pub spec fn Crew.has_same_deal(self, before: Crew) -> Bool {
   identical(@site?.as_dealt, before.site?.as_dealt)
 }
 
+pub spec fn Crew.has_same_players(self, before: Crew) -> Bool {
+  @site?.players == before.site?.players
+}
+
+spec fn Crew.players(self) -> [Member] {
+  if @site is some(site) { site.players } else { [] }
+}
+
 pub spec fn Crew.has_no_deal(self) -> Bool { @site is none }
 
 spec fn Crew.is_as_dealt(self) -> Bool {
@@ -399,6 +457,10 @@ spec fn Crew.connected(self) -> [Member] { @members.filter(member => member.id i
 
 pub spec fn Crew.holder_of(self, guess: Str) -> Member? {
   @members[try @members.find_where(member => Str(member.key).bytes == guess.bytes)]
+}
+
+pub spec fn Crew.player_with(self, guess: Str) -> Member? {
+  @players()[try @players().find_where(player => Str(player.key).bytes == guess.bytes)]
 }
 
 pub spec fn Crew.has_all_signals(self) -> Bool { @job is some(job) and job.has_all_signals() }

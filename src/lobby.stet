@@ -202,9 +202,10 @@ fn Lobby.rejoin(edit self, edit tx: Tx, id: PlayerId, crew_name: Name, guess: St
   // allow(slow-guard): a crew has six seats at most.
   former = @crews.at_to_edit(crew_name).rejoin(id, guess)
   @players.at_to_edit(id).crew = crew_name
-  @tell_crew(edit tx, crew_name, narrator.back(former.name))
+  @tell_crew(edit tx, crew_name, narrator.back(@crews.at(crew_name).name_of(id)))
+  seat = former else return @show_everyone(edit tx, crew_name)
   @catch_up(edit tx, id, crew_name)
-  if former.id is some(old_connection) { @dismiss(edit tx, old_connection) }
+  if seat.id is some(old_connection) { @dismiss(edit tx, old_connection) }
 }
 
 fn Lobby.catch_up(edit self, edit tx: Tx, id: PlayerId, crew_name: Name) {

@@ -564,6 +564,7 @@ test "in a whole game in weather, each player is sent just what a referee would 
 
 const replaced = "Your seat was taken up from another connection. Goodbye.\n"
 const no_such_key = "Sorry, no seat there has that key.\n"
+const name_is_taken = "Sorry, somebody in that crew has that name.\n"
 
 // Has each player join ritz, and returns their keys.
 fn gather_keys(names: [Text]) -> List<Text> {
@@ -626,7 +627,7 @@ test "a player who comes back gets the latest report of this job, and of no othe
   })
 }
 
-test "a key is no good once its player has left the crew" with scenarios {
+test "a key is no good once its player has left a crew that has had no job" with scenarios {
   how = each("leave", "quit", "hang up")
   with_server(() => {
     keys = gather_keys(trio)
@@ -634,6 +635,7 @@ test "a key is no good once its player has left the crew" with scenarios {
     expect receive("bob") == "ann leaves the crew.\nCrew: bob, cy. You need 1 more.\n"
     expect receive("cy") == "ann leaves the crew.\nCrew: bob, cy. You need 1 more.\n"
     expect call_in("ann 2", "rejoin ritz {keys[0]}") == no_such_key
+    expect send("bob", "retry\n") == no_hotel
   })
 }
 
@@ -724,7 +726,7 @@ test "a cut-off player's seat is kept from all who come without its key" with sc
   })
 }
 
-test "when the job is stopped, a cut-off player leaves and their key is no good" with scenarios {
+test "when the job is stopped, a cut-off player leaves and their name is free" with scenarios {
   with_server(() => {
     (keys, _) = start_with_keys()
     close("ann")
@@ -732,9 +734,8 @@ test "when the job is stopped, a cut-off player leaves and their key is no good"
     news = "{stopped}ann leaves the crew.\nCrew: bob, cy. You need 1 more.\n"
     expect send("bob", "stop\n") == news and receive("cy") == news
     expect send("bob", "stop\n") == "Sorry, the job hasn't started. Type start.\n"
-    expect call_in("di", "rejoin ritz {keys[0]}") == no_such_key
     expect key_in(call_in("ann", "join ritz ann")) != keys[0]
-    expect send("di", "rejoin ritz {keys[0]}\n") == no_such_key
+    expect call_in("di", "rejoin ritz {keys[0]}") == name_is_taken
   })
 }
 
@@ -956,9 +957,11 @@ test "in a whole game on bad links, each player is sent just what a referee woul
     }
 
     expect referee.is_over()
+    var returned = List<Text>()
     for seat, key in keys {
-      expect (call_in("late {seat}", "rejoin ritz {key}") == no_such_key)
-        == referee.is_cut_off(seat)
+      if referee.is_cut_off(seat) { returned.push(names[seat]) }
+      expect call_in("late {seat}", "rejoin ritz {key}")
+        == "{names[seat]} is back.\n{referee.roster(returned)}"
     }
   })
 }
@@ -1456,5 +1459,27 @@ test "however a player left, their key brings them back for a retry" with scenar
     expect play(["", "", "rejoin ritz {keys[2]}"])
       == to_all("cy is back.\nCrew: ann, bob, cy. Type start when all are here.")
     expect play(["retry", "", ""]) == on_try(2, screens)
+  })
+}
+
+test "an absent player's key is no good once a new hotel is dealt" with scenarios {
+  with_server(() => {
+    (keys, _) = after_a_job()
+    close("ann")
+    gather("ritz", ["di"])
+    for line in ["start", "stop"] {
+      expect not send("di", "{line}\n").contains("Sorry")
+      expect call_in("ann", "rejoin ritz {keys[0]}") == no_such_key
+    }
+  })
+}
+
+test "an absent player's key is no good in a new crew of the same name" with scenarios {
+  with_server(() => {
+    (keys, _) = after_a_job()
+    for name in trio { close(name) }
+    wait(1s)
+    gather("ritz", ["di"])
+    for key in keys { expect call_in("ann", "rejoin ritz {key}") == no_such_key }
   })
 }

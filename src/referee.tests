@@ -202,8 +202,9 @@ fn Referee.in_weather(self, words: Str) -> Text {
 
 pub const signal_prompt = "Type signal and one of: low, high, even, lift, easy, sinking, quiet.\n"
 
-pub fn Referee.roster(self) -> Text {
-  names = @names_where(cut_off: false)
+// `returned` has those who left as the job ended, in the order that they came back.
+pub fn Referee.roster(self, returned: List<Text> = []) -> Text {
+  names = @names_where(cut_off: false) + returned
   advice = if names.size < 3 {
     "You need {3 - names.size} more."
   } else {

@@ -11,6 +11,7 @@ type News =
   | joined(Name)
   | was_cut_off(Name)
   | came_back(Name)
+  | came_back_to_crew(Name)
   | left(name: Name, was_working: Bool, cut_off: List<Name>)
   | started(Weather?)
   | retried(Retry?)
@@ -25,6 +26,7 @@ spec fn Outbox.hear(self, news: News, sight: Sight) -> Outbox {
     :joined(name) => @plus(narrator.joined(name)).plus(screen(sight))
     :was_cut_off(name) => @plus(narrator.is_cut_off(name))
     :came_back(name) => @plus(narrator.back(name))
+    :came_back_to_crew(name) => @plus(narrator.back(name)).plus(screen(sight))
     :left(name, was_working, cut_off) => {
       heard = @plus(narrator.left(name))
       ended = if was_working { heard.plus(narrator.called_off) } else { heard }
@@ -150,7 +152,8 @@ spec fn Lobby.after_joining(
   @after_news(before, crew_name, :joined(name), viewer)
 }
 
-// The seat's old connection is only told goodbye, and its new one catches up.
+// The seat's old connection is only told goodbye, and its new one catches up. If the player was
+// away, it's just news.
 spec fn Lobby.after_rejoining(
   self,
   before: Lobby,
@@ -160,7 +163,12 @@ spec fn Lobby.after_rejoining(
   viewer: PlayerId,
 ) -> Outbox {
   was = before.outbox_of(viewer)
-  former = before.crews.get(crew_name)?.holder_of(guess) else return was
+  team = before.crews.get(crew_name) else return was
+  former = team.holder_of(guess) else {
+    absent = team.player_with(guess) else return was
+    return @after_news(before, crew_name, :came_back_to_crew(absent.name), viewer)
+  }
+
   if former.id == viewer {
     return Outbox { ..was.plus(narrator.replaced), is_last: true }
   }
