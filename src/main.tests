@@ -1303,17 +1303,15 @@ test "a newcomer can't retry in a leaver's seat, even under their name" with sce
   })
 }
 
-test "the same players can retry only when each is back in their own seat" with scenarios {
+test "the same players can retry in any order, and each is put back in their own seat"
+    with scenarios {
   with_server(() => {
     (_, screens) = start_with_keys()
-    for name in trio[..2] {
+    for earlier, name in trio {
       _ = send(name, "leave\njoin ritz {name}\n")
       _ = play(["", "", ""])
-      expect play(["retry", "", ""]) == [no_hotel, "", ""]
+      expect play(["retry", "", ""]) == on_try(2 + earlier, screens)
     }
-
-    _ = play(["", "", "leave\njoin ritz cy"])
-    expect play(["retry", "", ""]) == on_try(2, screens)
   })
 }
 
@@ -1481,5 +1479,111 @@ test "an absent player's key is no good in a new crew of the same name" with sce
     wait(1s)
     gather("ritz", ["di"])
     for key in keys { expect call_in("ann", "rejoin ritz {key}") == no_such_key }
+  })
+}
+
+fn waits_for(what: Str) -> Text { "Sorry, a retry has to wait for {what}.\n" }
+
+test "a retry waits for a player who dropped out, and then puts them back in their seat"
+    with scenarios {
+  with_server(() => {
+    (keys, screens) = after_a_job()
+    close("ann")
+    for name in trio[1..] {
+      expect receive(name) == "ann leaves the crew.\nCrew: bob, cy. You need 1 more.\n"
+    }
+
+    expect send("bob", "retry\n") == waits_for("ann to rejoin")
+    expect receive("cy") == ""
+    _ = receive("ann")
+    expect play(["rejoin ritz {keys[0]}", "", ""])
+      == to_all("ann is back.\nCrew: bob, cy, ann. Type start when all are here.")
+    expect play(["", "retry", ""]) == on_try(2, screens)
+    expect play(["", "stop", ""])
+      == to_all("{stopped}Crew: ann, bob, cy. Type start when all are here.")
+  })
+}
+
+test "a player who was cut off as a gale was lost, and one who quit, come back for a retry"
+    with scenarios {
+  with_server(() => {
+    keys = gather_keys(trio)
+    screens = play(["start gale", "", ""])
+    var heard = ""
+    loop {
+      _ = play(["signal quiet", "signal quiet", "signal quiet"])
+      _ = play(["pump 9 0", "", ""])
+      close("ann")
+      expect receive("bob") == cut_off("ann")
+      _ = send("bob", "pump 0 0\n") + receive("cy")
+      heard = send("cy", "pump 0 0\n")
+      if not heard.ends_with(signal_prompt) { break }
+      _ = call_in("ann", "rejoin ritz {keys[0]}")
+    }
+
+    expect heard.contains("THE HOTEL IS LOST") and receive("bob") == heard
+    expect heard.ends_with("ann leaves the crew.\nCrew: bob, cy. You need 1 more.\n")
+    _ = send("cy", "quit\n") + receive("bob")
+    close("cy")
+    expect send("bob", "retry\n") == waits_for("ann, cy to rejoin")
+    expect call_in("cy", "rejoin ritz {keys[2]}")
+      == "cy is back.\nCrew: bob, cy. You need 1 more.\n"
+    expect call_in("ann", "rejoin ritz {keys[0]}")
+      == "ann is back.\nCrew: bob, cy, ann. Type start when all are here.\n"
+    _ = play(["", "", ""])
+    expect play(["retry", "", ""]) == on_try(2, screens)
+  })
+}
+
+test "a player who joins again keeps their corner, under their new name and key" with scenarios {
+  with_server(() => {
+    (keys, screens) = after_a_job()
+    new_key = key_in(send("ann", "leave\njoin ritz anna\n"))
+    expect call_in("di", "rejoin ritz {keys[0]}") == no_such_key
+    close("ann")
+    _ = receive("bob")
+    expect send("di", "rejoin ritz {keys[0]}\n") == no_such_key
+    expect send("bob", "retry\n") == waits_for("anna to rejoin")
+    _ = play(["rejoin ritz {new_key}", "", ""])
+    expect play(["retry", "", ""])
+      == on_try(2, screens).map(screen => screen.replace("ann", "anna"))
+  })
+}
+
+test "an absent player needs room and their name, and a retry waits for visitors to go"
+    with scenarios {
+  with_server(() => {
+    (keys, screens) = after_a_job()
+    close("ann")
+    wait(1s)
+    for name in ["zed", "ann", "di"] { _ = call_in("new {name}", "join ritz {name}") }
+    expect send("new di", "retry\n") == waits_for("ann to rejoin")
+
+    rejoin = "rejoin ritz {keys[0]}"
+    expect call_in("ann", rejoin) == "Sorry, that crew is full.\n"
+    _ = send("new zed", "leave\n")
+    expect send("ann", "{rejoin}\n") == name_is_taken
+    _ = send("new ann", "leave\n")
+    expect send("ann", "{rejoin}\n")
+      == "ann is back.\nCrew: bob, cy, di, ann. Type start when all are here.\n"
+
+    _ = send("new zed", "join ritz zed\n")
+    expect send("new zed", "retry\n") == waits_for("di, zed to leave")
+    _ = send("new di", "leave\n") + send("new zed", "leave\n")
+    _ = play(["", "", ""])
+    expect play(["retry", "", ""]) == on_try(2, screens)
+  })
+}
+
+test "once its key is used elsewhere, the connection that a player left on is a newcomer"
+    with scenarios {
+  with_server(() => {
+    (keys, _) = after_a_job()
+    _ = send("ann", "leave\n")
+    expect call_in("ann 2", "rejoin ritz {keys[0]}").starts_with("ann is back.\n")
+    heard = write_bytes("ann", "", 1s)
+    expect heard.bytes() == "" and not heard.is_closed()
+    _ = send("ann", "join ritz al\n")
+    expect send("ann", "retry\n") == waits_for("al to leave")
   })
 }
