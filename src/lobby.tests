@@ -81,9 +81,21 @@ data Team {
   first_screens: List<Text> = [],  // of its latest hotel
 }
 
-fn Team.may_retry(self) -> Bool {
-  corners = @seats.map(seat => seat.corner)
-  not @is_working and corners == List.filled_by(@first_screens.size, at => some(at))
+// What a member is told if their retry is refused.
+fn Team.bar_to_retry(self) -> Text? {
+  absent = @away.sorted_by(seat => seat.corner else panic("they had one")).map(seat => seat.name)
+  visitors = @seats.filter(seat => seat.corner is none).map(seat => seat.name)
+  if @is_working { return "Sorry, that crew is in the middle of a job." }
+  if @first_screens.is_empty() { return "Sorry, there's no hotel to try again. Type start." }
+  if not absent.is_empty() {
+    return "Sorry, a retry has to wait for {absent.join(", ")} to rejoin."
+  }
+
+  if not visitors.is_empty() {
+    return "Sorry, a retry has to wait for {visitors.join(", ")} to leave."
+  }
+
+  none
 }
 
 fn Team.bar_to_join(self, name: Name) -> Refusal? {
@@ -185,6 +197,7 @@ test "crews agree with a plain list of who joined, left, was cut off and came ba
     five + [Step.start(0), Step.reconnect(1)],
     five + [Step.start(0), Step.stop(0)],
     five + [Step.start(0), Step.leave(4)],
+    five + [Step.start(0), Step.leave(0), Step.join(0, true)],
     five + [Step.start(0), Step.reconnect(1), Step.leave(0)],
     five + [Step.start(0), Step.quit(1), Step.join(5, true), Step.join(6, true)],
   )
@@ -241,11 +254,17 @@ test "crews agree with a plain list of who joined, left, was cut off and came ba
         }
       }
       :retry(client) => {
-        ready = teams.find_where(team => team.has(client) and team.may_retry())
-        expect state.accepts(ids[client], :retry) == (ready is not none)
-        if ready is some(at) {
-          teams[at].is_working = true
-          expect state.gauges_sent(ids, teams[at]) == teams[at].first_screens
+        refusal = state.refusal(ids[client], :retry)
+        edit team = teams.first_where(team => team.has(client)) else {
+          expect refusal == :no_crew
+          continue
+        }
+
+        expect refusal.map(why => narrator.refusal(why)) == team.bar_to_retry()
+        if refusal is none {
+          team.is_working = true
+          team.seats.sort_by(seat => seat.corner else panic("they all have one"))
+          expect state.gauges_sent(ids, team) == team.first_screens
         }
       }
       :stop(client) => {
