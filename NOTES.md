@@ -1,7 +1,7 @@
 # Notes
 
 ## Open questions about the spec
-- Should a crew of the right size be able to `retry` after a player was swapped, or the seats have shifted? Somebody would get gauges that another player has read, which rule 3 forbids. So for now that's refused, as no hotel to try again.
+- Is a crew of five ever full? Case 4 of the ticket "Don't lose our hotel when somebody drops out" has `rejoin` told so when the crew is bob, cy, zed, ann and di. But its rule says "as `join` is", which takes six, and at five a crew of six could never get a player back (rule 16). So a crew is full at six, and that `rejoin` is told that the name is taken.
 
 ## Rules that must always hold
 1. The loads on all the supports always add up to the building's weight, and none is below zero.
@@ -32,7 +32,7 @@
 - A wall is dealt a limit of 10 to 12 mm, in any weather. It creaks past two thirds of its limit as it stands, and cracks again in each round that ends past it. A wall that gives way loses the job, even if the floor is level.
 - `start` with anything after it but `storm` or `gale` is refused for that, ahead of its other refusals. Neither weather nor props carry over to the next `start`.
 - Between jobs, any member may `retry` the hotel of the crew's latest job, however that ended, and as often as they like. It has the same weather and a full stock of props, and rounds count from 1. The opening gives the try, where the `start` was try 1, and nothing else mentions it. When a crew is gone, so is its hotel.
-- `retry` is refused, in this order: for anything after it, with no crew, during a job, and if there's no hotel that this crew can try again. It can try one only with the players that it was dealt to, each in their own seat, and nobody else.
+- `retry` is refused, in this order: for anything after it, with no crew, during a job, if the crew has had no job, if some of the hotel's players are away, and if there are others in the crew. Those who are away are named in the order of their corners, by the names that they last had in this crew, and the others in seat order.
 - For a retry, a player is known by their key, and never by their name. One who leaves and joins that crew again on the same connection keeps their corner, and then only their new key is good.
 - In weather, a round is judged first. Then, if the job goes on, every limit falls, never below 0, and the report's last line says so. Weakening cracks nothing by itself.
 - A propped wall keeps its cracks, and its limit goes on falling. A prop can't be taken back, moves no jack, carries no load and isn't a signal. The whole crew hears who propped which wall and how many props are left, but not the wall's limit.
@@ -40,7 +40,7 @@
 - In weather, each corner screen gives the weather and the props left, and marks a propped wall. A win says how many props were to spare.
 - Signals are heard as they're sent. A signal or a pump can't be taken back.
 - The whole crew hears creaks and cracks, but only a jack's own player hears that it settled. Gauges stay secret after the game too.
-- Anybody who knows a crew's name may join it between jobs, with no password, and any member may start one. Seats go in order of joining.
+- Anybody who knows a crew's name may join it between jobs, with no password, and any member may start one. Seats go in order of joining, until `retry` puts each player back in their own. The crew then keeps that order.
 - The reply to a `join` begins with that player's key, which is 12 lower-case letters and digits and can't be guessed. It's new at each join, and good while its player is in the crew. If they have a corner of the crew's latest hotel, it stays good however they left, until `start` deals a new hotel or the crew is gone.
 - A player whose connection ends during a job, in any way but `quit`, is cut off and keeps their seat. Their moves stand and nobody moves for them. The others are told, and each corner screen names those who are cut off, in seat order, just before its last line.
 - Between jobs, a lost connection leaves the crew. When no member is still connected, the crew and its job are gone.

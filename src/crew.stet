@@ -31,6 +31,8 @@ pub type Refusal =
   | job_under_way
   | no_job
   | no_hotel
+  | players_away(List<Name>)
+  | has_visitors(List<Name>)
   | out_of_turn(OutOfTurn)
   | cant_prop(CantProp)
 
@@ -286,8 +288,11 @@ pub fn Crew.start(edit self, weather: Weather?, edit rng: random.Rng) fails Refu
 
 pub fn Crew.retry(edit self) -> Retry fails Refusal {
   claim (old self).bar_to_retry() == if fails why { some(why) } else { none }
-  claim @members == old @members
-  claim if fails { identical(self, old self) } else { @is_as_dealt() }
+  claim if fails { identical(self, old self) } else { @is_as_dealt() and @members == @players() }
+
+  // Only the order changes, so nobody is dropped, and nobody who is away is sent a gauge.
+  claim every member: Member { @members.has(member) == (old @members).has(member) }
+
   claim if succeeds {
     old @site is some(was)
       and result.attempt == was.attempts + 1
@@ -300,11 +305,20 @@ pub fn Crew.retry(edit self) -> Retry fails Refusal {
   if @is_working() { fail Refusal.job_under_way }
   edit site = @site else fail Refusal.no_hotel
 
+  away = names_missing(site.players, from: @members)
+  if not away.is_empty() { fail Refusal.players_away(away) }
+  visitors = names_missing(@members, from: site.players)
+  if not visitors.is_empty() { fail Refusal.has_visitors(visitors) }
+
   // In any other seating, somebody would get gauges that another player has read.
-  if @members != site.players { fail Refusal.no_hotel }
+  @members = site.players
   site.attempts += 1
   @job = site.as_dealt.value
   Retry { attempt: site.attempts, weather: site.as_dealt.weather }
+}
+
+fn names_missing(people: [Member], from: [Member]) -> List<Name> {
+  people.filter(person => from.all(other => other.key != person.key)).map(person => person.name)
 }
 
 pub fn Crew.stop(edit self) fails Refusal {
@@ -408,7 +422,10 @@ pub spec fn Crew.bar_to_start(self) -> Refusal? {
 pub spec fn Crew.bar_to_retry(self) -> Refusal? {
   if @job is not none { return :job_under_way }
   site = @site else return :no_hotel
-  if @members == site.players { none } else { :no_hotel }
+  away = site.players.filter(player => not any member in @members { member.key == player.key })
+  if away.size > 0 { return :players_away(away.map(player => player.name)) }
+  visitors = @members.filter(member => not any player in site.players { player.key == member.key })
+  if visitors.size > 0 { :has_visitors(visitors.map(member => member.name)) } else { none }
 }
 
 pub spec fn Crew.bar_to_stop(self) -> Refusal? {

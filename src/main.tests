@@ -1282,13 +1282,13 @@ test "a retry takes just as many players as the hotel has corners" with scenario
     _ = wreck()
     gather("ritz", ["di"])
     _ = play(["", "", ""])
-    expect play(["retry", "", ""]) == [no_hotel, "", ""]
+    expect play(["retry", "", ""]) == [waits_for("di to leave"), "", ""]
     expect send("di", "leave\n") == "You left the crew.\n"
     _ = play(["", "", ""])
     expect play(["retry", "", ""]) == on_try(2, screens)
 
     _ = play(["", "stop", "leave"])
-    expect play(["retry", "", ""]) == [no_hotel, "", ""]
+    expect play(["retry", "", ""]) == [waits_for("cy to rejoin"), "", ""]
   })
 }
 
@@ -1298,8 +1298,8 @@ test "a newcomer can't retry in a leaver's seat, even under their name" with sce
     _ = play(["", "", each("leave", "stop\nleave")])
     _ = call_in("di", "join ritz {each("di", "cy")}")
     _ = play(["", "", ""])
-    expect send("di", "retry\n") == no_hotel
-    expect play(["retry", "", ""]) == [no_hotel, "", ""]
+    expect send("di", "retry\n") == waits_for("cy to rejoin")
+    expect play(["retry", "", ""]) == [waits_for("cy to rejoin"), "", ""]
   })
 }
 
@@ -1383,7 +1383,7 @@ test "a player's corner follows a rejoin between jobs, and a newcomer's rejoin g
     own = key_in(send("cy", "join ritz cy\n"))
     _ = call_in("di 2", "rejoin ritz {newcomer}") + call_in("cy 2", "rejoin ritz {own}")
     _ = send("cy 2", "leave\n")
-    expect send("di 2", "retry\n").ends_with(no_hotel)
+    expect send("di 2", "retry\n").ends_with(waits_for("cy to rejoin"))
 
     _ = send("di 2", "leave\n") + send("cy 2", "join ritz cy\n")
     expect send("cy 2", "retry\n") == on_try(2, screens)[2]
@@ -1396,7 +1396,7 @@ test "a player who was cut off when the job ended can't claim their corner by na
     close("cy")
     expect receive("bob") == cut_off("cy")
     _ = send("bob", "stop\n") + call_in("cy", "join ritz cy")
-    expect send("cy", "retry\n") == no_hotel
+    expect send("cy", "retry\n") == waits_for("cy to rejoin")
   })
 }
 
@@ -1560,8 +1560,10 @@ test "an absent player needs room and their name, and a retry waits for visitors
     expect send("new di", "retry\n") == waits_for("ann to rejoin")
 
     rejoin = "rejoin ritz {keys[0]}"
-    expect call_in("ann", rejoin) == "Sorry, that crew is full.\n"
-    _ = send("new zed", "leave\n")
+    expect call_in("ann", rejoin) == name_is_taken  // Five don't fill a crew.
+    _ = call_in("ed", "join ritz ed")
+    expect send("ann", "{rejoin}\n") == "Sorry, that crew is full.\n"
+    _ = send("ed", "leave\n") + send("new zed", "leave\n")
     expect send("ann", "{rejoin}\n") == name_is_taken
     _ = send("new ann", "leave\n")
     expect send("ann", "{rejoin}\n")

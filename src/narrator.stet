@@ -86,6 +86,8 @@ pub fn refusal(why: Refusal) -> Text {
     :job_under_way => "that crew is in the middle of a job."
     :no_job => "the job hasn't started. Type start."
     :no_hotel => "there's no hotel to try again. Type start."
+    :players_away(names) => "a retry has to wait for {names.join(", ")} to rejoin."
+    :has_visitors(names) => "a retry has to wait for {names.join(", ")} to leave."
     :out_of_turn(:already_signaled) => "you have had your signal for this round."
     :out_of_turn(:signals_come_first) => "everybody signals before anybody pumps."
     :out_of_turn(:already_pumped) => "you have chosen your strokes for this round."
