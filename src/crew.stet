@@ -208,6 +208,8 @@ pub fn Crew.rejoin(edit self, id: PlayerId, guess: Str) -> Member? fails Refusal
     @has_same_players(old self)
   }
 
+  claim if (old self).bar_to_retry() is none { @bar_to_retry() is none }
+
   var former: Member? = none
   if edit @members.first_where(member => key.matches(member.key, guess)) is some(seat) {
     former = seat
@@ -219,6 +221,12 @@ pub fn Crew.rejoin(edit self, id: PlayerId, guess: Str) -> Member? fails Refusal
   }
 
   if edit @site is some(site) { site.hand_over(id, guess) }
+  prove every at, was in old @members { @members[at].key == was.key }
+  prove every at, was in (old self).players() { @players()[at].key == was.key }
+  prove has_keys_of(@members, old @members)
+  prove if former is not none { has_keys_of(old @members, @members) }
+  prove has_keys_of(@players(), (old self).players())
+  prove has_keys_of((old self).players(), @players())
   former
 }
 
@@ -257,6 +265,13 @@ fn end_job(edit job: Game?, edit members: List<Member>) {
 pub fn Crew.leave(edit self, id: PlayerId) -> Member {
   claim @job is none and result.id == id and result.name == (old self).name_of(id)
   claim @members == (old self).connected().filter(member => member.id != id)
+  claim (@members.size > 0)
+    == any member in old @members { member.id is not none and member.id != id }
+
+  // A leaver who has a corner can come straight back with their key, whatever the crew's size.
+  claim if any player in (old self).players() { player.key == result.key } {
+    @bar_to_rejoin(Str(result.key)) is none
+  }
 
   end_job(edit @job, edit @members)
   @members.remove(@seat_of(id))
@@ -420,12 +435,24 @@ pub spec fn Crew.bar_to_start(self) -> Refusal? {
 }
 
 pub spec fn Crew.bar_to_retry(self) -> Refusal? {
+  claim (result is none)
+    == (@job is none
+      and @site is not none
+      and has_keys_of(@members, @players())
+      and has_keys_of(@players(), @members))
+
   if @job is not none { return :job_under_way }
   site = @site else return :no_hotel
   away = site.players.filter(player => not any member in @members { member.key == player.key })
   if away.size > 0 { return :players_away(away.map(player => player.name)) }
   visitors = @members.filter(member => not any player in site.players { player.key == member.key })
   if visitors.size > 0 { :has_visitors(visitors.map(member => member.name)) } else { none }
+}
+
+spec fn has_keys_of(people: [Member], others: [Member]) -> Bool {
+  every other in others {
+    any person in people { person.key == other.key }
+  }
 }
 
 pub spec fn Crew.bar_to_stop(self) -> Refusal? {

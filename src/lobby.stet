@@ -69,7 +69,12 @@ pub fn Lobby.depart(edit self, edit tx: Tx, id: PlayerId) {
     (old self).is_own_crew(id, name) or @has_same_crew(old self, name)
   }
 
+  // It costs nobody a corner, and the crew keeps its hotel so long as anybody else is connected.
   claim every name: Name { @keeps_deal(old self, name) }
+  claim every name: Name { @keeps_players(old self, name) }
+  claim if (old @players).get(id)?.crew is some(name) and (old @crews).get(name) is some(was) {
+    @crews.has(name) == any member in was.members { member.id is not none and member.id != id }
+  }
 
   // A job goes on just as it was, so long as anybody else is connected to it.
   claim if (old @players).get(id)?.crew is some(name)
@@ -120,6 +125,11 @@ pub fn Lobby.run(edit self, edit tx: Tx, id: PlayerId, order: Command) fails Ref
     every name: Name { @keeps_deal(old self, name) }
   }
 
+  // No way of leaving, or of ending a job, costs anybody a corner.
+  claim if succeeds and order is not :start(_) | :join(_, _) | :rejoin(_, _) {
+    every name: Name { @keeps_players(old self, name) }
+  }
+
   // An order changes no crew but the one that it's for, and looking or asking changes none.
   claim if succeeds {
     every name: Name {
@@ -163,6 +173,16 @@ fn Lobby.join(edit self, edit tx: Tx, id: PlayerId, crew_name: Name, name: Name)
   // The seat has the name that was asked for, and a key that's drawn afresh.
   claim before Crew.join(_, newcomer) {
     last key.draw returned fresh and newcomer == Member { id, name, key: fresh }
+  }
+
+  // The seat is taken once, in the stored crew if there is one, which is kept as that left it.
+  claim if succeeds { Crew.join.calls.size == 1 }
+  claim before Crew.join(team, _) {
+    if (old @crews).get(crew_name) is some(was) { identical(team, was) }
+  }
+
+  claim if succeeds {
+    every Crew.join(team, _) returned _ { identical(team, @crews.at(crew_name)) }
   }
 
   if @players.at(id).crew is not none { fail Refusal.has_crew }

@@ -292,6 +292,11 @@ spec fn Lobby.keeps_deal(self, before: Lobby, crew_name: Name) -> Bool {
   }
 }
 
+spec fn Lobby.keeps_players(self, before: Lobby, crew_name: Name) -> Bool {
+  team = @crews.get(crew_name) else return true
+  before.crews.get(crew_name) is some(was) and team.has_same_players(was)
+}
+
 spec fn Lobby.is_member(self, id: PlayerId, crew_name: Name) -> Bool {
   @crews.get(crew_name) is some(team) and any member in team.members { member.id == id }
 }
