@@ -2,6 +2,7 @@
 
 ## Open questions about the spec
 - Is a crew of five ever full? Case 4 of the ticket "Don't lose our hotel when somebody drops out" has `rejoin` told so when the crew is bob, cy, zed, ann and di. But its rule says "as `join` is", which takes six, and at five a crew of six could never get a player back (rule 16). So a crew is full at six, and that `rejoin` is told that the name is taken.
+- Who is a player that leaves, and then uses somebody else's key on the same connection? For now they're that key's player, and their own is still away, with their key still good. Otherwise a visitor's key would get a player's corner. If they leave and `join` again, they have the corner that the connection had last, unless it was taken up elsewhere.
 
 ## Rules that must always hold
 1. The loads on all the supports always add up to the building's weight, and none is below zero.

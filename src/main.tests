@@ -1589,3 +1589,60 @@ test "once its key is used elsewhere, the connection that a player left on is a 
     expect send("ann", "retry\n") == waits_for("al to leave")
   })
 }
+
+test "if a leaver joins as two others use their key, just one of the three has the corner"
+    with scenarios {
+  with_server(() => {
+    (keys, screens) = after_a_job()
+    _ = send("ann", "leave\n")
+    rivals: List<Text> = ["ann", "p1", "p2"]
+    _ = simulate(only: [], () => tasks.map(rivals, name => {
+      send(name, if name == "ann" { "join ritz ann\n" } else { "rejoin ritz {keys[0]}\n" })
+    }))
+
+    _ = receive("bob")
+    expect send("bob", "retry\n") == on_try(2, screens)[1]
+    expect rivals.flat_map(name => jacks_in(receive(name))) == [1, 2]
+  })
+}
+
+test "a leaver who takes up a visitor's seat is that visitor, and their own key stays good"
+    with scenarios {
+  with_server(() => {
+    (keys, screens) = after_a_job()
+    visitor = key_in(call_in("zed", "join ritz zed"))
+    _ = send("cy", "leave\nrejoin ritz {visitor}\n")
+    expect send("cy", "retry\n") == waits_for("cy to rejoin")
+    _ = call_in("zed 2", "rejoin ritz {visitor}")
+    expect send("zed 2", "retry\n") == waits_for("cy to rejoin")
+
+    _ = send("zed 2", "leave\n") + call_in("cy 2", "rejoin ritz {keys[2]}")
+    expect send("cy 2", "retry\n") == on_try(2, screens)[2]
+  })
+}
+
+test "a connection that has been two players keeps only the later one's corner" with scenarios {
+  with_server(() => {
+    (keys, screens) = after_a_job()
+    _ = send("bob", each("", "leave\n"))
+    _ = send("ann", "leave\nrejoin ritz {keys[1]}\nleave\njoin ritz bob\n")
+    expect send("ann", "retry\n") == waits_for("ann to rejoin")
+    _ = call_in("ann 2", "rejoin ritz {keys[0]}") + receive("ann")
+    expect send("ann", "retry\n") == on_try(2, screens)[1]
+    expect receive("ann 2") == on_try(2, screens)[0]
+  })
+}
+
+test "a leaver's key is good while they play in another crew, and leaves that job alone"
+    with scenarios {
+  with_server(() => {
+    (keys, screens) = after_a_job()
+    gather("savoy", ["di", "ed"])
+    _ = send("ann", "leave\njoin savoy ann\nstart\n")
+    before = send("ann", "look\n")
+    expect call_in("ann 2", "rejoin savoy {keys[0]}") == no_such_key
+    _ = send("ann 2", "rejoin ritz {keys[0]}\n")
+    expect send("ann 2", "retry\n") == on_try(2, screens)[0]
+    expect send("ann", "look\n") == before
+  })
+}
