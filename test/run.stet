@@ -1,7 +1,7 @@
 // Runs the built server on real sockets. Fifty full crews play at once until their walls give way,
 // after each crew's last seat is taken up from a new connection. Two crews in three work in
-// weather, and use all their props. Then each retries its hotel with the same moves. One player
-// sends a line of 10 MB.
+// weather, and use all their props. Then five of each crew drop out and come back, and it retries
+// its hotel with the same moves. One player sends a line of 10 MB.
 import exec
 import net
 import settings
@@ -66,6 +66,26 @@ fn use_all_props(players: [net.Conn], witness: net.Conn) {
   if heard.count(" props wall ") != crew_size { panic("the props don't add up") }
 }
 
+// All but the last seat hang up, and come back in reverse order.
+fn drop_out_and_return(edit players: List<net.Conn>, rejoins: [Text], port: net.Port) {
+  witness = players.pop() else panic("the crew is empty")
+  players.clear()
+  _ = read_until(witness, ["Crew: p5. You need 2 more.\n"])
+  witness.add("retry\n".bytes)
+  if read_until(witness, ["\n"])
+      != "Sorry, a retry has to wait for p0, p1, p2, p3, p4 to rejoin.\n" {
+    panic("the retry didn't wait for those who are away")
+  }
+
+  players.push(witness)
+  for seat in reverse 0..crew_size - 1 {
+    player = net.connect("127.0.0.1", port)
+    player.add("{rejoins[seat]}\n".bytes)
+    _ = read_until(player, ["p{seat} is back."])
+    players.insert(0, player)
+  }
+}
+
 fn main() {
   program = Env.get("PROGRAM") else panic("PROGRAM isn't set")
   port = settings.port("PORT") else panic("PORT isn't set")
@@ -74,14 +94,14 @@ fn main() {
     else panic("the server didn't start")
   if Exec.stream(server, :output)?.next() is none { panic("the server didn't start") }
 
-  var teams = List<List<net.Conn>>()
+  var teams = List<List<net.Conn>>(), rejoins = List.filled(crews, List<Text>())
   for team in 0..crews {
-    var players = List<net.Conn>(), rejoin = ""
+    var players = List<net.Conn>()
     for seat in 0..crew_size {
       player = net.connect("127.0.0.1", port)
       player.add("join crew-{team} p{seat}\n".bytes)
       reply = read_until(player, ["p{seat} joins"])
-      rejoin = reply.cut_text("and type: ").1?.cut('\n').0 else panic("no key was sent")
+      rejoins[team].push(reply.cut_text("and type: ").1?.cut('\n').0 else panic("no key was sent"))
       players.push(player)
     }
 
@@ -92,7 +112,7 @@ fn main() {
     if weather != "" { use_all_props(players, former) }
 
     successor = net.connect("127.0.0.1", port)
-    successor.add("{rejoin}\n".bytes)
+    successor.add("{rejoins[team][crew_size - 1]}\n".bytes)
     _ = read_until(former, ["taken up from another connection. Goodbye.\n"])
     if former.next() is not none { panic("a replaced connection was sent more") }
     players.push(successor)
@@ -104,7 +124,8 @@ fn main() {
   if not read_until(rambler, ["Goodbye."]).contains("too long") { panic("a long line got through") }
 
   first_try = play_until_lost(teams)
-  for players in teams {
+  for team, edit players in teams {
+    drop_out_and_return(edit players, rejoins[team], port)
     witness = players[crew_size - 1]
     witness.add("retry\n".bytes)
     opening = read_until(witness, ["Type signal"])
