@@ -9,7 +9,7 @@ A cooperative game for three to six players, served over TCP. The hotel leans on
 
 Each player connects with a line-by-line client, as in `nc 127.0.0.1 7000`. To let other machines in, listen on `0.0.0.0:7000`. There's no sign-in or encryption, and nothing is saved. Connections that never type are closed after 2 minutes, but a determined stranger can still fill the server.
 
-Anybody who knows a crew's name can join it between jobs. Nothing lists the crews, so choose a name that's hard to guess.
+Anybody who knows a crew's name can join it between jobs. Nothing lists the crews, so choose a name that's hard to guess. A visitor can block a retry, `start` a new hotel in place of yours, or flood the crew with news until a slow reader is disconnected. And a crew that wants to cheat can pass a code by rejoining, since everybody hears each `rejoin`.
 
 ## Playing
 
@@ -45,7 +45,9 @@ The crew shares one prop for each player, and anybody may use any number of them
 ### Trying again
 Between jobs, anybody may type `retry` for another go at the hotel of the crew's latest job, whether that was won, lost or stopped. It's just as it was dealt, in the same weather and with a full stock of props, so you can find out whether a better plan works. Retry as often as you like. `start` deals a new hotel, which is then the one to retry, and when a crew is gone, so is its hotel.
 
-A retry takes the same players in the same seats, since otherwise somebody would get gauges that another player has read. A visitor may come and go in between, and you keep your corner if you `rejoin`. But a newcomer can't stand in for a player who left, even under the same name, and a new connection that uses `join` is a newcomer.
+A retry takes the same players and nobody else. It puts each back in their own seat, since otherwise somebody would get gauges that another player has read, and the crew keeps that order. If it's refused, it says who has to rejoin or leave.
+
+If you have a corner of that hotel, your key stays good however you left, even by `leave` or `quit`, until `start` deals a new hotel or the crew is gone. A crew is gone when none of it is connected. `rejoin` puts you last in the crew, once there's room and your name is free. If you `join` again on the same connection you keep your corner too, and then only your new key is good. But a newcomer can't stand in for a player who left, even under the same name, and a new connection that uses `join` is a newcomer.
 
 ## What's proved
 The hotel and the turns:
@@ -68,12 +70,16 @@ Trying again:
 - A retry begins with the job exactly as `start` dealt it, in the same weather: round 1, no report, no crack, no wall propped and a full stock.
 - While a crew lasts, only `start` changes the hotel that it can retry. A new crew has none.
 - The same props and strokes give the same hotel and the same report, round for round, whatever was signaled and whoever moved first.
-- Between jobs, a member's `retry` is accepted exactly when the crew has a hotel and just the players it was dealt to, each in their own seat.
-- In every try, each corner goes to the connection that it was dealt to, or to one that took it over by `rejoin` with that player's key.
+- Between jobs, a member's `retry` is accepted exactly when the crew has a hotel and just that hotel's players, in any order. Each is then in the seat of their own corner.
+- If it has a hotel and is refused, the refusal names just the players who are away, in the order of their corners and by the names that they last had in the crew. If none is away, it names just the others in the crew, in seat order.
+- In every try, each corner goes to the connection that it was dealt to, or else to the one that last took it over by `rejoin` with that player's key. No connection has two.
+- No lost connection, `leave`, `quit` or end of a job changes whose a corner is. A lost connection ends a crew only if nobody else in it is connected.
 - A start is try 1, and each retry adds one.
 
 Keys and seats:
-- Each join makes its key from a fresh random number. A `rejoin` gets a seat only with that seat's key, and changes no other seat.
+- Each join makes its key from a fresh random number. A `rejoin` gets a seat only with its player's key, and changes no other seat.
+- While a crew keeps a hotel, the key of one of its players who is away is accepted exactly when there's room and their name is free, from any connection that could `join`. They come last, with the name and key that they had.
+- A `join` gets a corner only if it's that connection's already, and the new key then replaces the old one.
 - A seat has one connection at most. One that's replaced is taken out of the crew, is told goodbye, and has its commands refused.
 - Losing your connection leaves the job just as it was, unless nobody else is connected, and then the job is gone. A `rejoin` leaves it just as it was too. So neither gives anybody a second signal or pump.
 - However a job ends, nobody who is cut off still has a seat.
@@ -83,7 +89,7 @@ The secrets:
 - You're shown your own two gauges. Other jacks affect what you see only by the load that they put on yours, the creaks and cracks that everybody hears, and whether the job ends. Strokes that haven't been applied yet don't affect it at all.
 - All that you're told of a job comes from your own corner and your crew's news, and nobody outside the crew is told any of it. The news is who came, went, was cut off, came back, stopped the job, propped which wall, signaled or is ready, the weather and the props left, which try it is, and the round's number, creaks, cracks and outcome.
 - You're sent your own key when you join, and it's no part of the news. The lists of who is in the crew and who is cut off hold just the names that those players joined with, in seat order.
-- A refusal gives away no gauge or stroke. It depends only on who is in which crew, whether it has a job and in what weather, who its latest hotel was dealt to, who has moved, which walls are propped, whether a key fits, and whether the connection was replaced.
+- A refusal gives away no gauge, stroke or key. It depends only on who is in which crew, whether it has a job and in what weather, who its latest hotel's players are, who has moved, which walls are propped, whether a key fits, and whether the connection was replaced.
 - A connection acts only for its own player, and carries only that player's messages. Nobody else hears of their typos or refusals.
 - Each `start` seeds the dealer with 64 fresh random bits.
 
@@ -98,14 +104,14 @@ Where the proofs stop:
 - The words. A referee, written from the rules and apart from the game's code, watches whole games of three to six over a simulated network, with and without weather, props, retries and lost connections, and expects every byte that each player is sent. narrator.tests has exact cases too.
 - That deals vary as NOTES.md says, and don't repeat between starts or after a restart.
 - That each connection gets an id of its own, that joining, leaving and rejoining put it in the right crew, that a lost connection removes or cuts off the right player, that those who are connected keep their seats when a job ends, and that a replaced connection goes on being refused until it closes.
-- That a player keeps their corner through a `rejoin` between jobs while the seats are out of order, and that a crew and its hotel last until its last member goes, and no longer.
+- That `leave` and `quit` end a crew and its hotel when its last connected member goes, and no sooner.
 - That keys don't repeat, and use every letter and digit.
 - That news reaches a player at once, whatever they're in the middle of typing.
 - Reading commands and the walls that they name, moves, retries and rejoins that arrive together, the 2 and the 30 minutes themselves, the limit on an outbox, and shutdown.
 - That the game is fair. At each crew size, in a plain job, bots that use only their own gauges and the signals win at least 90 games of 100, and bots that pump at random lose at least 95. Without props, the first kind still win some storms, and fewer gales.
 - That the built server carries fifty full crews at once, through a job and its retry.
 
-That a mover has a seat in their crew, and that a newcomer has none yet, is checked at run time. If it were false, that change would be dropped and its connection ended.
+That a mover has a seat in their crew, that a newcomer has none yet, and that a new key isn't in use there already, is checked at run time. If it were false, that change would be dropped and its connection ended.
 
 ## Where things are
 In src/, hotel.stet has the physics, deal.stet makes a hotel, game.stet has the turns, the weather and the stock of props, crew.stet seats the players and keeps their hotel for a retry, and key.stet makes their keys. lobby.stet holds the shared state, and secrecy.stet says what its claims let each player be sent. talk.stet handles a connection, command.stet reads lines, and narrator.stet has the game's words.

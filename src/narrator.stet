@@ -28,7 +28,9 @@ pub fn help() -> Text {
       - The crew shares one prop for each player. A prop adds {hotel.prop_strength} mm to a wall's limit.
         A wall takes one prop in a job, and you can't take it back.
     Between jobs, retry gives you another go at your latest hotel, just as it was dealt and in
-    the same weather. It takes the same players, each in the same seat.
+    the same weather. It takes the same players and nobody else, and puts each back in their seat.
+    If you drop out, leave or quit, rejoin with your key. It's good until your crew starts a new
+    hotel or is gone.
     Commands:
       join CREW NAME    join a crew, or found it
       rejoin CREW KEY   get your seat back, with the key that you were given on joining

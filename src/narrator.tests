@@ -185,7 +185,15 @@ test "help explains weather and props" {
 }
 
 test "help explains retry" {
-  expect help().contains(each("\n  retry ", "just as it was dealt", "the same players"))
+  expect help().contains(
+    each(
+      "\n  retry ",
+      "just as it was dealt",
+      "the same players",
+      "back in their seat",
+      "rejoin with your key",
+    )
+  )
 }
 
 test "help gives the game's real numbers" {
