@@ -99,6 +99,8 @@ pub fn Lobby.run(edit self, edit tx: Tx, id: PlayerId, order: Command) fails Ref
   // Each player is sent just what they're due, which is worked out from what they may know.
   claim if succeeds {
     every anyone: PlayerId { @outbox_of(anyone) == @due(old self, id, order, anyone) }
+  } by {
+    cases order  // Without this, the proof takes the longer search.
   }
 
   // It's refused only for a reason that's no secret, and otherwise it's carried out.
