@@ -1646,3 +1646,96 @@ test "a leaver's key is good while they play in another crew, and leaves that jo
     expect send("ann", "look\n") == before
   })
 }
+
+test "a refused start leaves the hotel to retry as it was" with scenarios {
+  with_server(() => {
+    (keys, screens) = after_a_job()
+    close("ann")
+    _ = receive("bob") + receive("cy")
+    expect send("bob", "start gale\n") == "Sorry, it takes at least 3 to work the jacks.\n"
+    expect receive("cy") == ""
+    expect call_in("ann", "rejoin ritz {keys[0]}")
+      == "ann is back.\nCrew: bob, cy, ann. Type start when all are here.\n"
+    _ = play(["", "", ""])
+    expect play(["retry", "", ""]) == on_try(2, screens)
+  })
+}
+
+test "a visitor keeps the crew and its hotel while all of its players are away" with scenarios {
+  with_server(() => {
+    (keys, screens) = after_a_job()
+    gather("ritz", ["zed"])
+    for name in trio.reversed() {
+      close(name)
+      expect receive("zed").starts_with("{name} leaves the crew.\n")
+    }
+
+    expect send("zed", "retry\n") == waits_for("ann, bob, cy to rejoin")
+    for seat in [2, 1] { _ = call_in(trio[seat], "rejoin ritz {keys[seat]}") }
+    expect call_in("ann", "rejoin ritz {keys[0]}")
+      == "ann is back.\nCrew: zed, cy, bob, ann. Type start when all are here.\n"
+    _ = send("zed", "leave\n")
+    _ = play(["", "", ""])
+    expect play(["retry", "", ""]) == on_try(2, screens)
+  })
+}
+
+test "a visitor's key is no good once they have left" with scenarios {
+  with_server(() => {
+    _ = after_a_job()
+    key = key_in(send("zed", "join ritz zed\nleave\n"))
+    _ = play(["", "", ""])
+    expect send("zed", "rejoin ritz {key}\n") == no_such_key
+    expect call_in("zed 2", "rejoin ritz {key}") == no_such_key
+    for name in trio { expect receive(name) == "" }
+  })
+}
+
+test "a crew of six gets its player back once a visitor makes room" with scenarios {
+  names = trio + ["di", "ed", "flo"]
+  with_server(() => {
+    keys = gather_keys(names)
+    screens = move(names, 0, "start")
+    _ = move(names, 0, "stop")
+    close("ann")
+    wait(1s)
+    gather("ritz", ["zed"])
+    for name in names[1..] { _ = receive(name) }
+    expect call_in("ann", "rejoin ritz {keys[0]}") == "Sorry, that crew is full.\n"
+    for name in names[1..] { expect receive(name) == "" }
+    expect send("zed", "leave\n") == "You left the crew.\n"
+
+    expect send("ann", "rejoin ritz {keys[0]}\n")
+      == "ann is back.\nCrew: bob, cy, di, ed, flo, ann. Type start when all are here.\n"
+    for name in names[1..] { _ = receive(name) }
+    expect move(names, 0, "retry") == on_try(2, screens)
+  })
+}
+
+test "stop, leave, look and quit do nothing with a word after them" with scenarios {
+  with_server(() => {
+    start_trio()
+    before = send("ann", "look\n")
+    for line in ["stop now", "leave ritz", "look around", "quit now"] {
+      expect play([line, "", ""])
+        == ["Sorry, that isn't a command. Type help for the list.\n", "", ""]
+      expect send("ann", "look\n") == before
+    }
+  })
+}
+
+test "a stroke may have leading zeros and any spacing, but no sign" with scenarios {
+  with_server(() => {
+    start_trio()
+    _ = play(["signal low", "signal low", "signal low"])
+    expect send("ann", "pump +5 0\n") == "Sorry, type pump LEFT RIGHT, each from 0 to 9 mm.\n"
+    expect send("ann", "pump\t05   00\n") == "ann is ready.\n"
+    heard = play(["", "pump 0 0", "pump 0 0"])
+    expect heard.all(text => text.contains("Heave!") and text.contains("Round 2."))
+
+    _ = play(["stop", "retry", ""])
+    _ = play(["signal low", "signal low", "signal low"])
+    expect send("ann", "pump 5 0\n") == "ann is ready.\n"
+    expect play(["", "pump 0 0", "pump 0 0"]) == heard
+  })
+}
