@@ -5,6 +5,12 @@ import server/scenarios { checkpoint, close, send_sigterm, start, wait, write_by
 import ./deal { CornerCount }
 import ./game { Signal }
 import ./referee { Referee, readings, signal_prompt }
+import ./scenes/replies {
+  already_propped, already_pumped, already_signaled, crew_is_full, cut_off, has_crew, key_line,
+  mid_job, name_is_taken, no_crew, no_hotel, no_job, no_such_key, on_try, pump_prompt, replaced,
+  signals_come_first, stopped_by, timed_out, too_few, too_long, unknown_command, waits_for,
+  you_left,
+}
 
 fn with_server(scenario: fn()) {
   scenarios.run(main, settings: ["--listen", "127.0.0.1:8090"], scenario)
@@ -33,8 +39,8 @@ test "a typo doesn't cost a player the connection" with scenarios {
   with_server(() => {
     _ = receive("ann")
     expect send("ann", "\n \n") == ""
-    expect send("ann", "hlep\n") == "Sorry, that isn't a command. Type help for the list.\n"
-    expect send("ann", "{"x".repeat(5000)}\nquit\n") == "Sorry, that line is too long.\nGoodbye.\n"
+    expect send("ann", "hlep\n") == unknown_command
+    expect send("ann", "{"x".repeat(5000)}\nquit\n") == "{too_long}Goodbye.\n"
   })
 }
 
@@ -42,7 +48,7 @@ test "a line may have 256 bytes, and no more" with scenarios {
   with_server(() => {
     _ = receive("ann")
     expect send("ann", "{"help".pad_end(256)}\n").contains("Commands:\n")
-    expect send("ann", "{"help".pad_end(257)}\n") == "Sorry, that line is too long.\n"
+    expect send("ann", "{"help".pad_end(257)}\n") == too_long
   })
 }
 
@@ -60,7 +66,7 @@ test "a player may be silent for half an hour" with scenarios {
     wait(29m, jumps: 5)
     expect receive("ann") == ""
     wait(2m, jumps: 5)
-    expect receive("ann") == "You have been silent for too long. Goodbye.\n"
+    expect receive("ann") == timed_out
   })
 }
 
@@ -87,7 +93,7 @@ test "a crew hears who comes and goes, and another crew doesn't" with scenarios 
     expect send("cy", "join ritz cy\n").contains("cy joins the crew.\nCrew: ann, bob, cy.")
     expect receive("ann").starts_with("cy joins the crew.\n")
 
-    expect send("bob", "leave\n").ends_with("You left the crew.\n")
+    expect send("bob", "leave\n").ends_with(you_left)
     expect receive("ann").starts_with("bob leaves the crew.\nCrew: ann, cy.")
     close("cy")
     expect receive("ann").starts_with("cy leaves the crew.\nCrew: ann.")
@@ -100,9 +106,9 @@ test "a crew hears who comes and goes, and another crew doesn't" with scenarios 
 test "a player has one crew, and a name of their own in it" with scenarios {
   with_server(() => {
     gather("ritz", ["ann"])
-    expect send("ann", "join savoy ann\n").starts_with("Sorry, you're in a crew already.")
-    expect send("bob", "join ritz ANN\n").ends_with("somebody in that crew has that name.\n")
-    expect send("bob", each("leave\n", "look\n")).starts_with("Sorry, you aren't in a crew.")
+    expect send("ann", "join savoy ann\n") == has_crew
+    expect send("bob", "join ritz ANN\n").ends_with(name_is_taken)
+    expect send("bob", each("leave\n", "look\n")) == no_crew
     expect receive("ann") == ""
 
     close("ann")
@@ -110,10 +116,6 @@ test "a player has one crew, and a name of their own in it" with scenarios {
     reply = send("bob", "join ritz ann\n")
     expect reply == key_line(key_in(reply)) + "ann joins the crew.\nCrew: ann. You need 2 more.\n"
   })
-}
-
-fn key_line(key: Str) -> Text {
-  "If you're cut off, connect again and type: rejoin ritz {key}\n"
 }
 
 fn key_in(reply: Str) -> Text {
@@ -133,8 +135,7 @@ test "each join gives a new key, to that player alone" with scenarios {
       expect reply == key_line(key_in(reply)) + news
       expect keys.add(key_in(reply))
       expect receive("ann") == news
-      expect send("bob", "join ritz bob\n")
-        == "Sorry, you're in a crew already. Type leave first.\n"
+      expect send("bob", "join ritz bob\n") == has_crew
       _ = send("bob", "leave\n") + receive("ann")
     }
   })
@@ -145,7 +146,7 @@ test "of three who want the last place at once, one gets it" with scenarios {
     gather("ritz", ["a", "b", "c", "d", "e"])
     replies = simulate(only: [], () => tasks.map_index(3, i => send("p{i}", "join ritz p{i}\n")))
     expect replies.count(reply => reply.contains("joins the crew")) == 1
-    expect replies.count(reply => reply.contains("that crew is full")) == 2
+    expect replies.count(reply => reply.contains(crew_is_full)) == 2
   })
 }
 
@@ -171,18 +172,14 @@ test "a job starts with three to six, and each sees only their own jacks" with s
 test "two can't start, and a job under way can't be joined or restarted" with scenarios {
   with_server(() => {
     gather("ritz", ["ann", "bob"])
-    expect send("ann", "start\n") == "Sorry, it takes at least 3 to work the jacks.\n"
+    expect send("ann", "start\n") == too_few
     gather("ritz", ["cy"])
-    expect send("cy", "pump 1 1\n") == "Sorry, the job hasn't started. Type start.\n"
+    expect send("cy", "pump 1 1\n") == no_job
     _ = send("ann", "start\n")
-    expect send("ann", "start\n") == "Sorry, that crew is in the middle of a job.\n"
-    expect send("di", "join ritz di\n").ends_with("Sorry, that crew is in the middle of a job.\n")
+    expect send("ann", "start\n") == mid_job
+    expect send("di", "join ritz di\n").ends_with(mid_job)
   })
 }
-
-fn cut_off(name: Str) -> Text { "{name} is cut off. Wait for them, or type stop.\n" }
-
-const stopped = "bob stops the job.\nThe job is called off.\n"
 
 test "nobody inherits the gauges of a dropped connection" with scenarios {
   with_server(() => {
@@ -192,7 +189,7 @@ test "nobody inherits the gauges of a dropped connection" with scenarios {
     roster = "Crew: bob, cy, di. Type start when all are here.\n"
     expect receive("bob") == cut_off("ann")
     expect jacks_in(send("bob", "look\n")) == [3, 4]
-    expect send("bob", "stop\n") == "{stopped}ann leaves the crew.\n{roster}"
+    expect send("bob", "stop\n") == "{stopped_by("bob")}ann leaves the crew.\n{roster}"
     expect send("bob", "look\n") == roster
     expect jacks_in(send("bob", "start\n")) == [1, 2]
   })
@@ -215,19 +212,17 @@ fn start_trio() {
 test "a round is a signal each, and then strokes that nobody else hears" with scenarios {
   with_server(() => {
     start_trio()
-    expect send("ann", "pump 1 1\n") == "Sorry, everybody signals before anybody pumps.\n"
+    expect send("ann", "pump 1 1\n") == signals_come_first
     expect send("ann", "signal 412\n").starts_with("Sorry, the signals are: low, high,")
     expect send("ann", "signal easy\n") == "ann signals easy: \"Go easy, everybody.\"\n"
-    expect send("ann", "signal low\n") == "Sorry, you have had your signal for this round.\n"
+    expect send("ann", "signal low\n") == already_signaled
     expect send("ann", "look\n").ends_with("Waiting for bob, cy.\n")
     expect receive("bob") == "ann signals easy: \"Go easy, everybody.\"\n"
-    for heard in play(["", "signal quiet", "signal low"]) {
-      expect heard.ends_with("The signals are in. Now type pump LEFT RIGHT, each from 0 to 9 mm.\n")
-    }
+    for heard in play(["", "signal quiet", "signal low"]) { expect heard.ends_with(pump_prompt) }
 
     before = send("bob", "look\n")
     expect play(["pump 2 1", "", ""]) == List.filled(3, Text("ann is ready.\n"))
-    expect send("ann", "pump 0 0\n") == "Sorry, you have chosen your strokes for this round.\n"
+    expect send("ann", "pump 0 0\n") == already_pumped
     expect send("bob", "look\n") == before
     for seat, heard in play(["", "pump 0 0", "pump 0 0"]) {
       expect heard.contains("Heave!") and heard.contains("Round 2.")
@@ -253,7 +248,7 @@ test "news reaches a player who is halfway through a line that's too long" with 
     expect send("ann", "x".repeat(300)) == ""
     news = send("bob", "signal quiet\n")
     expect receive("ann") == news
-    expect send("ann", "quit\n") == "Sorry, that line is too long.\n"
+    expect send("ann", "quit\n") == too_long
   })
 }
 
@@ -264,11 +259,11 @@ type Typing = spaces(SpaceCount) | pad_to(NearLimit) | look | carriage_return | 
 // The reply to a line of those keys, from a player who is alone in a crew.
 fn reply_to(typed: Str) -> Text {
   line = typed.trim_suffix("\r")
-  if line.size > 256 { return "Sorry, that line is too long.\n" }
+  if line.size > 256 { return too_long }
   match line.trim() {
     "" => ""
     "look" => "Crew: ann. You need 2 more.\n"
-    else => "Sorry, that isn't a command. Type help for the list.\n"
+    else => unknown_command
   }
 }
 
@@ -305,22 +300,20 @@ test "a player who goes in mid-round calls the job off, and no stroke is applied
     _ = play(["", "pump 9 0", "pump 9 0"])
     _ = send("ann", each("leave\n", "quit\n"))
     expect receive("bob") == "ann leaves the crew.\n{called_off}"
-    expect send("bob", "pump 1 1\n") == "Sorry, the job hasn't started. Type start.\n"
+    expect send("bob", "pump 1 1\n") == no_job
   })
 }
 
 test "any member may stop the job, and the crew stays together" with scenarios {
   with_server(() => {
-    expect send("di", "stop\n").ends_with("Sorry, you aren't in a crew. Type join CREW NAME.\n")
+    expect send("di", "stop\n").ends_with(no_crew)
     start_trio()
     _ = play(["signal low", "signal low", "signal low"])
     _ = play(["pump 9 0", "", "pump 9 0"])
     roster = "Crew: ann, bob, cy. Type start when all are here.\n"
-    for heard in play(["", "stop", ""]) {
-      expect heard == "bob stops the job.\nThe job is called off.\n{roster}"
-    }
+    for heard in play(["", "stop", ""]) { expect heard == stopped_by("bob") + roster }
 
-    expect play(["", "stop", ""]) == ["", "Sorry, the job hasn't started. Type start.\n", ""]
+    expect play(["", "stop", ""]) == ["", no_job, ""]
     expect send("cy", "start\n").contains("Round 1.")
   })
 }
@@ -363,7 +356,7 @@ test "if a player leaves as another pumps last, the whole crew hears the same or
     }
 
     expect heard[1].ends_with(called_off)
-    expect heard[2].ends_with(if was_played { called_off } else { "Type start.\n" })
+    expect heard[2].ends_with(if was_played { called_off } else { no_job })
   })
 }
 
@@ -395,7 +388,7 @@ test "a reckless crew brings a wall down, and can start again" with scenarios {
     expect story.contains("CRACK! Wall 1-2 (ann) splits, and")
     expect story.contains("gives way!\n")
     expect jacks_in(story.cut_text("THE HOTEL IS LOST").1 else panic("it stands")).is_empty()
-    expect send("cy", "signal low\n") == "Sorry, the job hasn't started. Type start.\n"
+    expect send("cy", "signal low\n") == no_job
     expect send("cy", "start\n").contains("Round 1.")
   })
 }
@@ -463,14 +456,12 @@ fn pass_signals(names: [Text], edit referee: Referee, edit rng: random.Rng) -> T
     heard[seat] = "{names[seat]} signals {signal.name}: \"{signal.meaning}\"\n"
     news = heard[seat] + if turn == names.size - 1 { pump_prompt } else { "" }
     expect move(names, seat, "signal {signal.name}") == names.map(_ => news)
-    expect send(names[seat], "signal low\n") == "Sorry, you have had your signal for this round.\n"
+    expect send(names[seat], "signal low\n") == already_signaled
   }
 
   try_prop(names, heard, edit referee, edit rng)
   heard.join("")
 }
-
-const pump_prompt = "The signals are in. Now type pump LEFT RIGHT, each from 0 to 9 mm.\n"
 
 fn play_refereed_round(names: [Text], strokes: [Int], edit referee: Referee, edit rng: random.Rng) {
   signals = pass_signals(names, edit referee, edit rng)
@@ -480,8 +471,7 @@ fn play_refereed_round(names: [Text], strokes: [Int], edit referee: Referee, edi
     ready = "{names[seat]} is ready.\n"
     if turn < names.size - 1 {
       expect heard == names.map(_ => ready)
-      expect send(names[seat], "pump 9 9\n")
-        == "Sorry, you have chosen your strokes for this round.\n"
+      expect send(names[seat], "pump 9 9\n") == already_pumped
     } else {
       expect heard.all(text => text.starts_with(ready))
       screens = heard.map(text => Text(text.trim_prefix(ready)))
@@ -562,10 +552,6 @@ test "in a whole game in weather, each player is sent just what a referee would 
   })
 }
 
-const replaced = "Your seat was taken up from another connection. Goodbye.\n"
-const no_such_key = "Sorry, no seat there has that key.\n"
-const name_is_taken = "Sorry, somebody in that crew has that name.\n"
-
 // Has each player join ritz, and returns their keys.
 fn gather_keys(names: [Text]) -> List<Text> {
   keys = names.map(name => key_in(send(name, "join ritz {name}\n")))
@@ -597,11 +583,11 @@ test "a key takes the seat from a connection that's still open, with no second m
     expect farewell.bytes() == replaced and farewell.is_closed()
     wait(10s)
     expect receive("bob") == "ann is back.\n"
-    expect send("ann 2", "signal high\n") == "Sorry, you have had your signal for this round.\n"
+    expect send("ann 2", "signal high\n") == already_signaled
 
     _ = send("bob", "signal low\n") + send("cy", "signal low\n") + send("ann 2", "pump 1 1\n")
     expect call_in("ann 3", "rejoin ritz {keys[0]}").ends_with("Waiting for bob, cy.\n")
-    expect send("ann 3", "pump 9 9\n") == "Sorry, you have chosen your strokes for this round.\n"
+    expect send("ann 3", "pump 9 9\n") == already_pumped
   })
 }
 
@@ -688,7 +674,7 @@ test "the game waits for a cut-off player's move" with scenarios {
     close("ann")
     _ = send("bob", "signal low\n") + send("cy", "signal low\n")
     expect send("cy", "look\n").ends_with("Cut off: ann.\nWaiting for ann.\n")
-    expect send("cy", "pump 1 1\n") == "Sorry, everybody signals before anybody pumps.\n"
+    expect send("cy", "pump 1 1\n") == signals_come_first
     expect call_in("ann 2", "rejoin ritz {keys[0]}").ends_with(signal_prompt)
     expect send("ann 2", "signal low\n").ends_with(pump_prompt)
   })
@@ -700,7 +686,7 @@ test "a cut-off player's seat is kept from all who come without its key" with sc
     gather("plaza", ["zed"])
     close("ann")
     _ = receive("bob") + receive("cy")
-    expect call_in("di", "join ritz ann") == "Sorry, that crew is in the middle of a job.\n"
+    expect call_in("di", "join ritz ann") == mid_job
     key = keys[0]
     for words in [
       "ritz ann",
@@ -717,10 +703,7 @@ test "a cut-off player's seat is kept from all who come without its key" with sc
       expect send(name, "rejoin ritz\n") == "Sorry, type rejoin CREW KEY.\n"
     }
 
-    for words in ["ritz {key}", "savoy x"] {
-      expect send("bob", "rejoin {words}\n")
-        == "Sorry, you're in a crew already. Type leave first.\n"
-    }
+    for words in ["ritz {key}", "savoy x"] { expect send("bob", "rejoin {words}\n") == has_crew }
 
     for name in ["bob", "cy", "zed"] { expect receive(name) == "" }
   })
@@ -731,9 +714,9 @@ test "when the job is stopped, a cut-off player leaves and their name is free" w
     (keys, _) = start_with_keys()
     close("ann")
     _ = receive("bob") + receive("cy")
-    news = "{stopped}ann leaves the crew.\nCrew: bob, cy. You need 1 more.\n"
+    news = "{stopped_by("bob")}ann leaves the crew.\nCrew: bob, cy. You need 1 more.\n"
     expect send("bob", "stop\n") == news and receive("cy") == news
-    expect send("bob", "stop\n") == "Sorry, the job hasn't started. Type start.\n"
+    expect send("bob", "stop\n") == no_job
     expect key_in(call_in("ann", "join ritz ann")) != keys[0]
     expect call_in("di", "rejoin ritz {keys[0]}") == name_is_taken
   })
@@ -772,8 +755,6 @@ test "when no member is still connected, the crew and its job are gone" with sce
     expect reply == key_line(key_in(reply)) + "di joins the crew.\nCrew: di. You need 2 more.\n"
   })
 }
-
-const timed_out = "You have been silent for too long. Goodbye.\n"
 
 test "a player who waits for the others has half an hour from the crew's last move" with scenarios {
   with_server(() => {
@@ -971,7 +952,7 @@ const bad_start = "Sorry, type start, start storm or start gale.\n"
 test "start takes a storm or a gale, and is refused first for anything else" with scenarios {
   with_server(() => {
     expect call_in("di", "start calm") == bad_start
-    expect send("di", "start storm\n") == "Sorry, you aren't in a crew. Type join CREW NAME.\n"
+    expect send("di", "start storm\n") == no_crew
     gather("ritz", trio)
     for line in ["start calm", "start storm now"] {
       expect play([line, "", ""]) == [bad_start, "", ""]
@@ -979,7 +960,7 @@ test "start takes a storm or a gale, and is refused first for anything else" wit
 
     _ = play(["start storm", "", ""])
     expect play(["start calm", "", ""]) == [bad_start, "", ""]
-    expect play(["start gale", "", ""]) == ["Sorry, that crew is in the middle of a job.\n", "", ""]
+    expect play(["start gale", "", ""]) == [mid_job, "", ""]
   })
 }
 
@@ -1041,9 +1022,9 @@ test "a refused prop is told to that player alone, and changes nothing" with sce
   with_server(() => {
     usage = "Sorry, type prop WALL, as in: prop 1-2.\n"
     expect call_in("di", "prop") == usage
-    expect send("di", "prop left\n") == "Sorry, you aren't in a crew. Type join CREW NAME.\n"
+    expect send("di", "prop left\n") == no_crew
     gather("ritz", trio)
-    expect play(["prop 1-2", "", ""]) == ["Sorry, the job hasn't started. Type start.\n", "", ""]
+    expect play(["prop 1-2", "", ""]) == [no_job, "", ""]
 
     _ = play(["start storm", "", ""])
     before = play(["look", "look", "look"])
@@ -1080,7 +1061,7 @@ test "of two who want the last prop at once, one gets it" with scenarios {
       expect text == news + if seat == loser { "Sorry, the crew has no props left.\n" } else { "" }
     }
 
-    expect send("cy", "prop 6-1\n") == "Sorry, that wall is propped already.\n"
+    expect send("cy", "prop 6-1\n") == already_propped
   })
 }
 
@@ -1090,7 +1071,7 @@ test "an accepted prop restarts the crew's clocks, and a refused one doesn't" wi
     wait(20m, jumps: 5)
     _ = send("bob", "prop 3-4\n")
     wait(20m, jumps: 5)
-    expect send("bob", "prop 3-4\n") == "Sorry, that wall is propped already.\n"
+    expect send("bob", "prop 3-4\n") == already_propped
     _ = send("cy", "look\n")
     wait(9m, jumps: 5)
     for name in trio { expect not write_bytes(name, "", 1s).is_closed() }
@@ -1169,17 +1150,6 @@ test "neither weather nor props carry over to the next job" with scenarios {
     _ = send("bob", "stop\n")
     gather("ritz", ["di"])
     expect send("di", "start storm\n").contains("with 4 props left")
-  })
-}
-
-const no_hotel = "Sorry, there's no hotel to try again. Type start.\n"
-const mid_job = "Sorry, that crew is in the middle of a job.\n"
-
-// What a retry should send, given what the start sent.
-fn on_try(attempt: Int, screens: [Text]) -> List<Text> {
-  screens.map(screen => {
-    rest = screen.cut_text("across the ballroom.\n").1 else panic("that wasn't a start")
-    "\nYou crawl back under the same hotel, for try {attempt}.\n{rest}"
   })
 }
 
@@ -1268,7 +1238,7 @@ test "a refused retry is told to that player alone, and changes nothing" with sc
     before = play(["look", "look", "look"])
     expect play(["retry", "", ""]) == [mid_job, "", ""]
     expect play(["retry storm", "", ""]) == [usage, "", ""]
-    expect call_in("di", "retry") == "Sorry, you aren't in a crew. Type join CREW NAME.\n"
+    expect call_in("di", "retry") == no_crew
     expect send("di", "retry storm\n") == usage
     expect play(["look", "look", "look"]) == before
     _ = play(["stop", "", ""])
@@ -1283,7 +1253,7 @@ test "a retry takes just as many players as the hotel has corners" with scenario
     gather("ritz", ["di"])
     _ = play(["", "", ""])
     expect play(["retry", "", ""]) == [waits_for("di to leave"), "", ""]
-    expect send("di", "leave\n") == "You left the crew.\n"
+    expect send("di", "leave\n") == you_left
     _ = play(["", "", ""])
     expect play(["retry", "", ""]) == on_try(2, screens)
 
@@ -1482,8 +1452,6 @@ test "an absent player's key is no good in a new crew of the same name" with sce
   })
 }
 
-fn waits_for(what: Str) -> Text { "Sorry, a retry has to wait for {what}.\n" }
-
 test "a retry waits for a player who dropped out, and then puts them back in their seat"
     with scenarios {
   with_server(() => {
@@ -1500,7 +1468,7 @@ test "a retry waits for a player who dropped out, and then puts them back in the
       == to_all("ann is back.\nCrew: bob, cy, ann. Type start when all are here.")
     expect play(["", "retry", ""]) == on_try(2, screens)
     expect play(["", "stop", ""])
-      == to_all("{stopped}Crew: ann, bob, cy. Type start when all are here.")
+      == to_all("{stopped_by("bob")}Crew: ann, bob, cy. Type start when all are here.")
   })
 }
 
@@ -1562,7 +1530,7 @@ test "an absent player needs room and their name, and a retry waits for visitors
     rejoin = "rejoin ritz {keys[0]}"
     expect call_in("ann", rejoin) == name_is_taken  // Five don't fill a crew.
     _ = call_in("ed", "join ritz ed")
-    expect send("ann", "{rejoin}\n") == "Sorry, that crew is full.\n"
+    expect send("ann", "{rejoin}\n") == crew_is_full
     _ = send("ed", "leave\n") + send("new zed", "leave\n")
     expect send("ann", "{rejoin}\n") == name_is_taken
     _ = send("new ann", "leave\n")
@@ -1652,7 +1620,7 @@ test "a refused start leaves the hotel to retry as it was" with scenarios {
     (keys, screens) = after_a_job()
     close("ann")
     _ = receive("bob") + receive("cy")
-    expect send("bob", "start gale\n") == "Sorry, it takes at least 3 to work the jacks.\n"
+    expect send("bob", "start gale\n") == too_few
     expect receive("cy") == ""
     expect call_in("ann", "rejoin ritz {keys[0]}")
       == "ann is back.\nCrew: bob, cy, ann. Type start when all are here.\n"
@@ -1701,9 +1669,9 @@ test "a crew of six gets its player back once a visitor makes room" with scenari
     wait(1s)
     gather("ritz", ["zed"])
     for name in names[1..] { _ = receive(name) }
-    expect call_in("ann", "rejoin ritz {keys[0]}") == "Sorry, that crew is full.\n"
+    expect call_in("ann", "rejoin ritz {keys[0]}") == crew_is_full
     for name in names[1..] { expect receive(name) == "" }
-    expect send("zed", "leave\n") == "You left the crew.\n"
+    expect send("zed", "leave\n") == you_left
 
     expect send("ann", "rejoin ritz {keys[0]}\n")
       == "ann is back.\nCrew: bob, cy, di, ed, flo, ann. Type start when all are here.\n"
@@ -1717,8 +1685,7 @@ test "stop, leave, look and quit do nothing with a word after them" with scenari
     start_trio()
     before = send("ann", "look\n")
     for line in ["stop now", "leave ritz", "look around", "quit now"] {
-      expect play([line, "", ""])
-        == ["Sorry, that isn't a command. Type help for the list.\n", "", ""]
+      expect play([line, "", ""]) == [unknown_command, "", ""]
       expect send("ann", "look\n") == before
     }
   })
