@@ -80,16 +80,18 @@ test "a shutdown tells idle players, and doesn't wait for them" with scenarios {
   })
 }
 
-// Connects each player in turn, has them join the crew, and reads all that they were sent.
-fn gather(crew_name: Str, names: [Text]) {
-  for name in names { _ = send(name, "join {crew_name} {name}\n") }
+// Has each player join the crew, on a connection of their name, and discards all that they were
+// sent. Returns their keys.
+fn gather(names: [Text], crew_name: Str = "ritz") -> List<Text> {
+  keys = names.map(name => key_in(send(name, "join {crew_name} {name}\n"), crew_name))
   for name in names { _ = receive(name) }
+  keys
 }
 
 test "a crew hears who comes and goes, and another crew doesn't" with scenarios {
   with_server(() => {
-    gather("ritz", ["ann", "bob"])
-    gather("savoy", ["zed"])
+    _ = gather(["ann", "bob"])
+    _ = gather(["zed"], crew_name: "savoy")
     expect send("cy", "join ritz cy\n").contains("cy joins the crew.\nCrew: ann, bob, cy.")
     expect receive("ann").starts_with("cy joins the crew.\n")
 
@@ -105,7 +107,7 @@ test "a crew hears who comes and goes, and another crew doesn't" with scenarios 
 
 test "a player has one crew, and a name of their own in it" with scenarios {
   with_server(() => {
-    gather("ritz", ["ann"])
+    _ = gather(["ann"])
     expect send("ann", "join savoy ann\n") == has_crew
     expect send("bob", "join ritz ANN\n").ends_with(name_is_taken)
     expect send("bob", each("leave\n", "look\n")) == no_crew
@@ -118,15 +120,15 @@ test "a player has one crew, and a name of their own in it" with scenarios {
   })
 }
 
-fn key_in(reply: Str) -> Text {
-  key = reply.cut_text("type: rejoin ritz ").1?.cut('\n').0 else panic("no key was sent")
+fn key_in(reply: Str, crew_name: Str = "ritz") -> Text {
+  key = reply.cut_text("type: rejoin {crew_name} ").1?.cut('\n').0 else panic("no key was sent")
   expect key.size == 12 and key.bytes.all(byte => byte is 'a'..='z' | '0'..='9')
   key
 }
 
 test "each join gives a new key, to that player alone" with scenarios {
   with_server(() => {
-    gather("ritz", ["ann"])
+    _ = gather(["ann"])
     _ = receive("bob")
     news = "bob joins the crew.\nCrew: ann, bob. You need 1 more.\n"
     var keys = Set<Text>()
@@ -143,7 +145,7 @@ test "each join gives a new key, to that player alone" with scenarios {
 
 test "of three who want the last place at once, one gets it" with scenarios {
   with_server(() => {
-    gather("ritz", ["a", "b", "c", "d", "e"])
+    _ = gather(["a", "b", "c", "d", "e"])
     replies = simulate(only: [], () => tasks.map_index(3, i => send("p{i}", "join ritz p{i}\n")))
     expect replies.count(reply => reply.contains("joins the crew")) == 1
     expect replies.count(reply => reply.contains(crew_is_full)) == 2
@@ -158,7 +160,7 @@ fn jacks_in(text: Str) -> List<Int> {
 test "a job starts with three to six, and each sees only their own jacks" with scenarios {
   names = List.filled_by(each(3..=6), i => "p{i}")
   with_server(() => {
-    gather("ritz", names)
+    _ = gather(names)
     expect jacks_in(send("p0", "start\n")) == [1, 2]
     for seat in 1..names.size {
       expect jacks_in(receive(names[seat])) == [2 * seat + 1, 2 * seat + 2]
@@ -171,9 +173,9 @@ test "a job starts with three to six, and each sees only their own jacks" with s
 
 test "two can't start, and a job under way can't be joined or restarted" with scenarios {
   with_server(() => {
-    gather("ritz", ["ann", "bob"])
+    _ = gather(["ann", "bob"])
     expect send("ann", "start\n") == too_few
-    gather("ritz", ["cy"])
+    _ = gather(["cy"])
     expect send("cy", "pump 1 1\n") == no_job
     _ = send("ann", "start\n")
     expect send("ann", "start\n") == mid_job
@@ -183,7 +185,7 @@ test "two can't start, and a job under way can't be joined or restarted" with sc
 
 test "nobody inherits the gauges of a dropped connection" with scenarios {
   with_server(() => {
-    gather("ritz", ["ann", "bob", "cy", "di"])
+    _ = gather(["ann", "bob", "cy", "di"])
     _ = send("bob", "start\n")
     close("ann")
     roster = "Crew: bob, cy, di. Type start when all are here.\n"
@@ -204,14 +206,16 @@ fn play(lines: [Text]) -> List<Text> {
   heard
 }
 
-fn start_trio() {
-  gather("ritz", trio)
-  _ = play(["start", "", ""])
+// The trio join ritz, and ann starts a job by that line. Returns their keys, and their first
+// screens.
+fn start_trio(line: Str = "start") -> (List<Text>, List<Text>) {
+  keys = gather(trio)
+  (keys, play([line, "", ""]))
 }
 
 test "a round is a signal each, and then strokes that nobody else hears" with scenarios {
   with_server(() => {
-    start_trio()
+    _ = start_trio()
     expect send("ann", "pump 1 1\n") == signals_come_first
     expect send("ann", "signal 412\n").starts_with("Sorry, the signals are: low, high,")
     expect send("ann", "signal easy\n") == "ann signals easy: \"Go easy, everybody.\"\n"
@@ -234,7 +238,7 @@ test "a round is a signal each, and then strokes that nobody else hears" with sc
 test "news reaches a player who is halfway through a line, and the line still counts"
     with scenarios {
   with_server(() => {
-    start_trio()
+    _ = start_trio()
     expect send("ann", "signal ea") == ""
     news = send("bob", "signal quiet\n")
     expect receive("ann") == news
@@ -244,7 +248,7 @@ test "news reaches a player who is halfway through a line, and the line still co
 
 test "news reaches a player who is halfway through a line that's too long" with scenarios {
   with_server(() => {
-    start_trio()
+    _ = start_trio()
     expect send("ann", "x".repeat(300)) == ""
     news = send("bob", "signal quiet\n")
     expect receive("ann") == news
@@ -271,7 +275,7 @@ test "whatever a player is typing, news reaches them at once, and a line counts 
   steps: [Typing; 12],
 ) with scenarios {
   with_server(() => {
-    gather("ritz", ["ann"])
+    _ = gather(["ann"])
     var line = ""
     for step in steps {
       keys: Text = match step {
@@ -295,7 +299,7 @@ const called_off = "The job is called off.\nCrew: bob, cy. You need 1 more.\n"
 
 test "a player who goes in mid-round calls the job off, and no stroke is applied" with scenarios {
   with_server(() => {
-    start_trio()
+    _ = start_trio()
     _ = play(["signal low", "signal low", "signal low"])
     _ = play(["", "pump 9 0", "pump 9 0"])
     _ = send("ann", each("leave\n", "quit\n"))
@@ -307,7 +311,7 @@ test "a player who goes in mid-round calls the job off, and no stroke is applied
 test "any member may stop the job, and the crew stays together" with scenarios {
   with_server(() => {
     expect send("di", "stop\n").ends_with(no_crew)
-    start_trio()
+    _ = start_trio()
     _ = play(["signal low", "signal low", "signal low"])
     _ = play(["pump 9 0", "", "pump 9 0"])
     roster = "Crew: ann, bob, cy. Type start when all are here.\n"
@@ -321,7 +325,7 @@ test "any member may stop the job, and the crew stays together" with scenarios {
 test "a silent player is dropped after half an hour, however much other news they get"
     with scenarios {
   with_server(() => {
-    (keys, _) = start_with_keys()
+    (keys, _) = start_trio()
     _ = send("ann", each("", "signal lo", "signal low\n", "x".repeat(300)))
     wait(20m, jumps: 5)
 
@@ -340,7 +344,7 @@ test "a silent player is dropped after half an hour, however much other news the
 test "if a player leaves as another pumps last, the whole crew hears the same order"
     with scenarios {
   with_server(() => {
-    start_trio()
+    _ = start_trio()
     _ = play(["signal low", "signal low", "signal low"])
     _ = play(["pump 0 0", "pump 0 0", ""])
     lines: List<Text> = ["leave\n", "", "pump 0 0\n"]
@@ -362,7 +366,7 @@ test "if a player leaves as another pumps last, the whole crew hears the same or
 
 test "players who all move at once play exactly one round" with scenarios {
   with_server(() => {
-    start_trio()
+    _ = start_trio()
     heard = simulate(only: [], () => {
       _ = tasks.map(trio, name => send(name, "signal quiet\n"))
       tasks.map(trio, name => send(name, "pump 1 1\n") + receive(name))
@@ -377,7 +381,7 @@ test "players who all move at once play exactly one round" with scenarios {
 
 test "a reckless crew brings a wall down, and can start again" with scenarios {
   with_server(() => {
-    start_trio()
+    _ = start_trio()
     var story = ""
     for _ in 0..6 {
       _ = play(["signal lift", "signal easy", "signal easy"])
@@ -397,7 +401,7 @@ test "start never deals a crew the same hotel again, even after a restart" with 
   with_server(() => {
     var deals = Set<List<Int>>()
     for _ in 0..2 {
-      gather("ritz", trio)
+      _ = gather(trio)
       for _ in 0..10 {
         expect deals.add(readings(play(["start", "", ""]), "height"))
         _ = play(["", "", "leave\njoin ritz cy"])
@@ -412,7 +416,7 @@ test "start never deals a crew the same hotel again, even after a restart" with 
 
 test "a crew that compares gauges levels the floor, and its loads always add up" with scenarios {
   with_server(() => {
-    start_trio()
+    _ = start_trio()
     var screens = play(["look", "look", "look"])
     weight = readings(screens, "load").sum()
     for _ in 0..20 {
@@ -421,7 +425,7 @@ test "a crew that compares gauges levels the floor, and its loads always add up"
       top = heights.max() else panic("no gauges")
       strokes = heights.map(height => min(top - height, 9))
       _ = play(["signal low", "signal low", "signal low"])
-      screens = play(List.filled_by(3, seat => "pump {strokes[2 * seat]} {strokes[2 * seat + 1]}"))
+      screens = play(List.filled_by(3, seat => pump_line(strokes, seat)))
       if screens[0].contains("THE FLOOR IS LEVEL!") { break }
     }
 
@@ -431,10 +435,18 @@ test "a crew that compares gauges levels the floor, and its loads always add up"
   })
 }
 
-// Sends one player's line, and returns what each of the crew was sent for it.
-fn move(names: [Text], seat: Int, line: Str) -> List<Text> {
+// Sends one player's line, and returns what each of the crew was sent for it. Those who are cut off
+// get nothing, since reading for them would open a new connection.
+fn move(names: [Text], seat: Int, line: Str, cut_off_names: [Text] = []) -> List<Text> {
   own = send(names[seat], "{line}\n")
-  names.map(name => if name == names[seat] { own } else { receive(name) })
+  names.map(name => {
+    if name == names[seat] { own } else if cut_off_names.has(name) { "" } else { receive(name) }
+  })
+}
+
+// `strokes` has an item for each jack.
+fn pump_line(strokes: [Int], seat: Int) -> Text {
+  "pump {strokes[2 * seat]} {strokes[2 * seat + 1]}"
 }
 
 // Anybody asks for a prop, on a wall that's theirs or just beyond.
@@ -467,7 +479,7 @@ fn play_refereed_round(names: [Text], strokes: [Int], edit referee: Referee, edi
   signals = pass_signals(names, edit referee, edit rng)
   for turn, seat in rng.sample(List.filled_by(names.size, at => at), names.size) {
     expect send(names[seat], "look\n") == referee.corner(seat) + signals + pump_prompt
-    heard = move(names, seat, "pump {strokes[2 * seat]} {strokes[2 * seat + 1]}")
+    heard = move(names, seat, pump_line(strokes, seat))
     ready = "{names[seat]} is ready.\n"
     if turn < names.size - 1 {
       expect heard == names.map(_ => ready)
@@ -494,10 +506,10 @@ test "in a whole game, each player is sent just what a referee would tell them" 
   names = List.filled_by(size, seat => "p{seat}")
   with_server(() => {
     var rng = random.new(seed)
-    gather("savoy", trio)
+    _ = gather(trio, crew_name: "savoy")
     _ = play(["start", "", ""])
     _ = send("stranger", "\n")
-    gather("ritz", names)
+    _ = gather(names)
     screens = move(names, rng.below(size), "start")
     var referee = Referee(names, screens)
     for seat, screen in screens { expect screen == referee.first_screen(seat) }
@@ -532,7 +544,7 @@ test "in a whole game in weather, each player is sent just what a referee would 
   names = List.filled_by(size, seat => "p{seat}")
   with_server(() => {
     var rng = random.new(seed)
-    gather("ritz", names)
+    _ = gather(names)
     screens = move(names, rng.below(size), "start {weather}")
     var referee = Referee(names, screens, weather)
     for seat, screen in screens { expect screen == referee.first_screen(seat) }
@@ -552,19 +564,6 @@ test "in a whole game in weather, each player is sent just what a referee would 
   })
 }
 
-// Has each player join ritz, and returns their keys.
-fn gather_keys(names: [Text]) -> List<Text> {
-  keys = names.map(name => key_in(send(name, "join ritz {name}\n")))
-  for name in names { _ = receive(name) }
-  keys
-}
-
-// Returns the trio's keys, and their first screens.
-fn start_with_keys() -> (List<Text>, List<Text>) {
-  keys = gather_keys(trio)
-  (keys, play(["start", "", ""]))
-}
-
 // Opens a new connection, and returns the reply to its first line.
 fn call_in(connection: Str, line: Str) -> Text {
   _ = receive(connection)
@@ -574,7 +573,7 @@ fn call_in(connection: Str, line: Str) -> Text {
 test "a key takes the seat from a connection that's still open, with no second move"
     with scenarios {
   with_server(() => {
-    (keys, screens) = start_with_keys()
+    (keys, screens) = start_trio()
     signal = play(["signal low", "", ""])[0]
     expect call_in("ann 2", "REJOIN Ritz {keys[0].upper_ascii()}")
       == "ann is back.\n{Referee(trio, screens).corner(0)}{signal}Waiting for bob, cy.\n"
@@ -593,7 +592,7 @@ test "a key takes the seat from a connection that's still open, with no second m
 
 test "a player who comes back gets the latest report of this job, and of no other" with scenarios {
   with_server(() => {
-    (keys, _) = start_with_keys()
+    (keys, _) = start_trio()
     var heard = ""
     for _ in 0..2 {
       _ = play(["signal low", "signal low", "signal low"])
@@ -616,7 +615,7 @@ test "a player who comes back gets the latest report of this job, and of no othe
 test "a key is no good once its player has left a crew that has had no job" with scenarios {
   how = each("leave", "quit", "hang up")
   with_server(() => {
-    keys = gather_keys(trio)
+    keys = gather(trio)
     if how == "hang up" { close("ann") } else { _ = send("ann", "{how}\n") }
     expect receive("bob") == "ann leaves the crew.\nCrew: bob, cy. You need 1 more.\n"
     expect receive("cy") == "ann leaves the crew.\nCrew: bob, cy. You need 1 more.\n"
@@ -627,7 +626,7 @@ test "a key is no good once its player has left a crew that has had no job" with
 
 test "of three who use one key at once, just one is left in the seat" with scenarios {
   with_server(() => {
-    (keys, _) = start_with_keys()
+    (keys, _) = start_trio()
     line = "rejoin ritz {keys[0]}\nsignal low\n"
     heard = simulate(only: [], () => tasks.map_index(3, i => send("p{i}", line)))
     stories = List.filled_by(3, i => if heard[i].ends_with(replaced) {
@@ -648,7 +647,7 @@ test "of three who use one key at once, just one is left in the seat" with scena
 test "a cut-off player's strokes stand, and they come back to the round that followed"
     with scenarios {
   with_server(() => {
-    (keys, screens) = start_with_keys()
+    (keys, screens) = start_trio()
     var referee = Referee(trio, screens)
     _ = play(["signal low", "signal low", "signal low"])
     _ = play(["pump 3 0", "", ""])
@@ -670,7 +669,7 @@ test "a cut-off player's strokes stand, and they come back to the round that fol
 
 test "the game waits for a cut-off player's move" with scenarios {
   with_server(() => {
-    (keys, _) = start_with_keys()
+    (keys, _) = start_trio()
     close("ann")
     _ = send("bob", "signal low\n") + send("cy", "signal low\n")
     expect send("cy", "look\n").ends_with("Cut off: ann.\nWaiting for ann.\n")
@@ -682,8 +681,8 @@ test "the game waits for a cut-off player's move" with scenarios {
 
 test "a cut-off player's seat is kept from all who come without its key" with scenarios {
   with_server(() => {
-    (keys, _) = start_with_keys()
-    gather("plaza", ["zed"])
+    (keys, _) = start_trio()
+    _ = gather(["zed"], crew_name: "plaza")
     close("ann")
     _ = receive("bob") + receive("cy")
     expect call_in("di", "join ritz ann") == mid_job
@@ -711,7 +710,7 @@ test "a cut-off player's seat is kept from all who come without its key" with sc
 
 test "when the job is stopped, a cut-off player leaves and their name is free" with scenarios {
   with_server(() => {
-    (keys, _) = start_with_keys()
+    (keys, _) = start_trio()
     close("ann")
     _ = receive("bob") + receive("cy")
     news = "{stopped_by("bob")}ann leaves the crew.\nCrew: bob, cy. You need 1 more.\n"
@@ -724,7 +723,7 @@ test "when the job is stopped, a cut-off player leaves and their name is free" w
 
 test "when a player leaves a job, those who are cut off follow in seat order" with scenarios {
   with_server(() => {
-    gather("ritz", ["ann", "bob", "cy", "di"])
+    _ = gather(["ann", "bob", "cy", "di"])
     _ = send("bob", "start\n")
     close("cy")
     expect receive("bob") == cut_off("cy")
@@ -746,7 +745,7 @@ test "when a player leaves a job, those who are cut off follow in seat order" wi
 test "when no member is still connected, the crew and its job are gone" with scenarios {
   last_line = each("", "leave\n", "quit\n")
   with_server(() => {
-    (keys, _) = start_with_keys()
+    (keys, _) = start_trio()
     for name in trio[..2] { close(name) }
     _ = receive("cy") + send("cy", last_line)
     close("cy")
@@ -758,7 +757,7 @@ test "when no member is still connected, the crew and its job are gone" with sce
 
 test "a player who waits for the others has half an hour from the crew's last move" with scenarios {
   with_server(() => {
-    start_trio()
+    _ = start_trio()
     _ = send("ann", each("signal low\n", "signal low\npum", "signal low\n{"x".repeat(300)}"))
     wait(20m, jumps: 5)
     _ = send("bob", "signal low\n")
@@ -785,8 +784,8 @@ test "a start, a signal or a pump restarts the clocks of its own crew, and nothi
     (0, "leave\njoin ritz bob", false),
   )
   with_server(() => {
-    gather("savoy", ["zed"])
-    gather("ritz", trio)
+    _ = gather(["zed"], crew_name: "savoy")
+    _ = gather(trio)
     if earlier >= 1 { _ = play(["start", "", ""]) }
     if earlier >= 2 { _ = play(["signal low", "signal low", "signal low"]) }
     wait(20m, jumps: 5)
@@ -829,7 +828,7 @@ fn expect_timeout_at(connection: Str, time: MonotonicTime) {
 
 test "a connection has two minutes for its first byte, and half an hour from then" with scenarios {
   with_server(() => {
-    gather("ritz", trio)
+    _ = gather(trio)
     opened = Clock.monotonic()
     _ = receive("mute") + receive("slow")
     wait_until(opened + 1m)
@@ -846,7 +845,7 @@ test "any byte earns a connection its half hour, and nothing that others do does
   second: EarlySecond,
 ) with scenarios {
   with_server(() => {
-    gather("ritz", trio)
+    _ = gather(trio)
     opened = Clock.monotonic()
     _ = receive("di")
     _ = send("ann", "start\n")
@@ -855,14 +854,6 @@ test "any byte earns a connection its half hour, and nothing that others do does
     byte = first else return expect_timeout_at("di", opened + 2m)
     _ = write_bytes("di", [byte], 1s)
     expect_timeout_at("di", typed + 30m)
-  })
-}
-
-// Sends a line from one seat, and returns what each was sent, which is nothing if it's cut off.
-fn move_among(names: [Text], referee: Referee, seat: Int, line: Str) -> List<Text> {
-  own = send(names[seat], "{line}\n")
-  List.filled_by(names.size, at => {
-    if at == seat { own } else if referee.is_cut_off(at) { "" } else { receive(names[at]) }
   })
 }
 
@@ -875,7 +866,7 @@ fn pump_and_drop(
   edit rng: random.Rng,
 ) -> List<Text> {
   for turn, seat in rng.sample(List.filled_by(names.size, at => at), names.size) {
-    heard = move_among(names, referee, seat, "pump {strokes[2 * seat]} {strokes[2 * seat + 1]}")
+    heard = move(names, seat, pump_line(strokes, seat), referee.cut_off_names())
     rest = heard.map(text => Text(text.trim_prefix("{names[seat]} is ready.\n")))
     if turn == names.size - 1 { return rest }
     expect rest.all(text => text == "")
@@ -898,7 +889,7 @@ fn bring_back(names: [Text], keys: [Text], take referee: Referee) -> List<Text> 
     if not referee.is_cut_off(seat) { return "" }
     referee.set_cut_off(seat, false)
     _ = receive(names[seat])
-    heard = move_among(names, referee, seat, "rejoin ritz {keys[seat]}")
+    heard = move(names, seat, "rejoin ritz {keys[seat]}", referee.cut_off_names())
     for at, text in heard {
       if at != seat and not referee.is_cut_off(at) { expect text == "{names[seat]} is back.\n" }
     }
@@ -916,7 +907,7 @@ test "in a whole game on bad links, each player is sent just what a referee woul
   names = List.filled_by(size, seat => "p{seat}")
   with_server(() => {
     var rng = random.new(seed)
-    keys = gather_keys(names)
+    keys = gather(names)
     var referee = Referee(names, move(names, 0, "start {weather}"), weather)
     for _ in 0..40 {
       _ = pass_signals(names, edit referee, edit rng)
@@ -953,7 +944,7 @@ test "start takes a storm or a gale, and is refused first for anything else" wit
   with_server(() => {
     expect call_in("di", "start calm") == bad_start
     expect send("di", "start storm\n") == no_crew
-    gather("ritz", trio)
+    _ = gather(trio)
     for line in ["start calm", "start storm now"] {
       expect play([line, "", ""]) == [bad_start, "", ""]
     }
@@ -975,7 +966,7 @@ fn level_up(screens: [Text]) -> List<Text> {
   top = heights.max() else panic("no gauges")
   strokes = heights.map(height => min(top - height, 9))
   _ = play(["signal low", "signal low", "signal low"])
-  heard = play(List.filled_by(3, seat => "pump {strokes[2 * seat]} {strokes[2 * seat + 1]}"))
+  heard = play(List.filled_by(3, seat => pump_line(strokes, seat)))
   heard.map(text => Text(text.cut_text("cy is ready.\n").1 else panic("cy didn't pump")))
 }
 
@@ -994,7 +985,7 @@ fn start_quietly(line: Str) -> (List<Text>, List<Text>) {
 
 test "a gale is announced, and takes 2 mm from every limit after a round" with scenarios {
   with_server(() => {
-    gather("ritz", trio)
+    _ = gather(trio)
     (screens, reports) = start_quietly("START Gale")
     for seat, heard in reports {
       expect screens[seat].contains(
@@ -1013,17 +1004,12 @@ test "a gale is announced, and takes 2 mm from every limit after a round" with s
 
 fn to_all(line: Str) -> List<Text> { List.filled(3, Text("{line}\n")) }
 
-fn start_storm() -> List<Text> {
-  gather("ritz", trio)
-  play(["start storm", "", ""])
-}
-
 test "a refused prop is told to that player alone, and changes nothing" with scenarios {
   with_server(() => {
     usage = "Sorry, type prop WALL, as in: prop 1-2.\n"
     expect call_in("di", "prop") == usage
     expect send("di", "prop left\n") == no_crew
-    gather("ritz", trio)
+    _ = gather(trio)
     expect play(["prop 1-2", "", ""]) == [no_job, "", ""]
 
     _ = play(["start storm", "", ""])
@@ -1043,7 +1029,7 @@ test "a refused prop is told to that player alone, and changes nothing" with sce
 
 test "of two who want the last prop at once, one gets it" with scenarios {
   with_server(() => {
-    _ = start_storm()
+    _ = start_trio("start storm")
     expect play(["prop 6-1", "", ""])
       == to_all("ann props wall 6-1 (cy to ann). The crew has 2 props left.")
     expect play(["prop 1-2", "", ""])
@@ -1067,7 +1053,7 @@ test "of two who want the last prop at once, one gets it" with scenarios {
 
 test "an accepted prop restarts the crew's clocks, and a refused one doesn't" with scenarios {
   with_server(() => {
-    _ = start_storm()
+    _ = start_trio("start storm")
     wait(20m, jumps: 5)
     _ = send("bob", "prop 3-4\n")
     wait(20m, jumps: 5)
@@ -1084,7 +1070,7 @@ test "an accepted prop restarts the crew's clocks, and a refused one doesn't" wi
 test "a prop after another's signal shows on both sides of the wall, and moves nothing"
     with scenarios {
   with_server(() => {
-    gather("ritz", trio)
+    _ = gather(trio)
     (_, before) = start_quietly("start storm")
     _ = play(["signal low", "", ""])
     expect play(["", "prop 2-3", ""])
@@ -1101,7 +1087,7 @@ test "a prop after another's signal shows on both sides of the wall, and moves n
 
 test "a crew that has used every prop beats the storm with none to spare" with scenarios {
   with_server(() => {
-    var screens = start_storm()
+    var screens = start_trio("start storm").1
     _ = play(["prop 6-1\nprop 1-2", "prop 3-4", ""])
     while not readings(screens, "height").is_empty() { screens = level_up(screens) }
 
@@ -1120,7 +1106,7 @@ test "a crew that has used every prop beats the storm with none to spare" with s
 test "a player who comes back finds the props as they stand, and the report as it was told"
     with scenarios {
   with_server(() => {
-    keys = gather_keys(trio)
+    keys = gather(trio)
     (_, heard) = start_quietly("start storm")
     report = heard[1].cut_text("\nRound 2").0
     expect report.ends_with("The storm weakens the walls.\n")
@@ -1135,7 +1121,7 @@ test "a player who comes back finds the props as they stand, and the report as i
 
 test "neither weather nor props carry over to the next job" with scenarios {
   with_server(() => {
-    _ = start_storm()
+    _ = start_trio("start storm")
     _ = play(["prop 1-2", "stop", ""])
     (screens, heard) = start_quietly("start")
     for seat, screen in screens {
@@ -1148,7 +1134,7 @@ test "neither weather nor props carry over to the next job" with scenarios {
       == ["Sorry, there are props only in a storm or a gale.\n", "", ""]
     expect send("bob", "stop\nstart storm\n").contains("with 3 props left")
     _ = send("bob", "stop\n")
-    gather("ritz", ["di"])
+    _ = gather(["di"])
     expect send("di", "start storm\n").contains("with 4 props left")
   })
 }
@@ -1168,7 +1154,7 @@ fn wreck() -> List<List<Text>> {
 
 test "a retry gives each player the first screen that they had at the start" with scenarios {
   with_server(() => {
-    (_, screens) = start_with_keys()
+    (_, screens) = start_trio()
     _ = level_up(screens)
     _ = play(["", "stop", ""])
     again = play(["", "", "RETRY"])
@@ -1188,8 +1174,7 @@ test "a retry gives each player the first screen that they had at the start" wit
 test "a lost gale is retried with every prop, and the same moves lose it the same way"
     with scenarios {
   with_server(() => {
-    gather("ritz", trio)
-    screens = play(["start gale", "", ""])
+    (_, screens) = start_trio("start gale")
     story = [play(["prop 1-2", "", ""])] + wreck()
     again = play(["", "retry", ""])
     expect again == on_try(2, screens)
@@ -1206,7 +1191,7 @@ test "a lost gale is retried with every prop, and the same moves lose it the sam
 
 test "each retry adds a try, and a start deals the next hotel to retry" with scenarios {
   with_server(() => {
-    (_, plain) = start_with_keys()
+    (_, plain) = start_trio()
     var screens = copy plain
     while not readings(screens, "height").is_empty() { screens = level_up(screens) }
     expect screens[0].contains("THE FLOOR IS LEVEL!")
@@ -1229,7 +1214,7 @@ test "each retry adds a try, and a start deals the next hotel to retry" with sce
 test "a refused retry is told to that player alone, and changes nothing" with scenarios {
   with_server(() => {
     usage = "Sorry, type retry by itself.\n"
-    gather("ritz", trio)
+    _ = gather(trio)
     expect play(["retry", "", ""]) == [no_hotel, "", ""]
     expect play(["retry storm", "", ""]) == [usage, "", ""]
 
@@ -1248,9 +1233,9 @@ test "a refused retry is told to that player alone, and changes nothing" with sc
 
 test "a retry takes just as many players as the hotel has corners" with scenarios {
   with_server(() => {
-    (_, screens) = start_with_keys()
+    (_, screens) = start_trio()
     _ = wreck()
-    gather("ritz", ["di"])
+    _ = gather(["di"])
     _ = play(["", "", ""])
     expect play(["retry", "", ""]) == [waits_for("di to leave"), "", ""]
     expect send("di", "leave\n") == you_left
@@ -1264,7 +1249,7 @@ test "a retry takes just as many players as the hotel has corners" with scenario
 
 test "a newcomer can't retry in a leaver's seat, even under their name" with scenarios {
   with_server(() => {
-    start_trio()
+    _ = start_trio()
     _ = play(["", "", each("leave", "stop\nleave")])
     _ = call_in("di", "join ritz {each("di", "cy")}")
     _ = play(["", "", ""])
@@ -1276,7 +1261,7 @@ test "a newcomer can't retry in a leaver's seat, even under their name" with sce
 test "the same players can retry in any order, and each is put back in their own seat"
     with scenarios {
   with_server(() => {
-    (_, screens) = start_with_keys()
+    (_, screens) = start_trio()
     for earlier, name in trio {
       _ = send(name, "leave\njoin ritz {name}\n")
       _ = play(["", "", ""])
@@ -1287,22 +1272,22 @@ test "the same players can retry in any order, and each is put back in their own
 
 test "a hotel is its own crew's, and goes when the crew does" with scenarios {
   with_server(() => {
-    (_, screens) = start_with_keys()
+    (_, screens) = start_trio()
     _ = play(["stop", "", ""])
-    gather("savoy", ["di", "ed", "flo"])
+    _ = gather(["di", "ed", "flo"], crew_name: "savoy")
     expect send("di", "retry\n") == no_hotel
     expect send("di", "start\n").contains("You crawl in")
     expect play(["retry", "", ""]) == on_try(2, screens)
 
     _ = play(["leave", "leave", "leave"])
-    gather("ritz", trio)
+    _ = gather(trio)
     expect play(["retry", "", ""]) == [no_hotel, "", ""]
   })
 }
 
 test "an accepted retry restarts the crew's clocks, and a refused one doesn't" with scenarios {
   with_server(() => {
-    start_trio()
+    _ = start_trio()
     _ = play(["stop", "", ""])
     wait(20m, jumps: 5)
     expect send("bob", "retry\n").contains("for try 2.")
@@ -1319,7 +1304,7 @@ test "an accepted retry restarts the crew's clocks, and a refused one doesn't" w
 
 test "after a rejoin, two who retry at once start one job, which has no report yet" with scenarios {
   with_server(() => {
-    (keys, screens) = start_with_keys()
+    (keys, screens) = start_trio()
     _ = level_up(screens)
     close("ann")
     expect receive("bob") == cut_off("ann")
@@ -1347,7 +1332,7 @@ test "after a rejoin, two who retry at once start one job, which has no report y
 test "a player's corner follows a rejoin between jobs, and a newcomer's rejoin gets none"
     with scenarios {
   with_server(() => {
-    (_, screens) = start_with_keys()
+    (_, screens) = start_trio()
     _ = play(["", "stop", "leave"])
     newcomer = key_in(call_in("di", "join ritz di"))
     own = key_in(send("cy", "join ritz cy\n"))
@@ -1362,7 +1347,7 @@ test "a player's corner follows a rejoin between jobs, and a newcomer's rejoin g
 
 test "a player who was cut off when the job ended can't claim their corner by name" with scenarios {
   with_server(() => {
-    start_trio()
+    _ = start_trio()
     close("cy")
     expect receive("bob") == cut_off("cy")
     _ = send("bob", "stop\n") + call_in("cy", "join ritz cy")
@@ -1394,7 +1379,7 @@ test "retries are refereed like any job, and the same moves end the same way wha
   weather = each("", "storm", "gale")
   names = List.filled_by(size, seat => "p{seat}")
   with_server(() => {
-    gather("ritz", names)
+    _ = gather(names)
     as_dealt = Referee(names, move(names, 0, "start {weather}"), weather)
     story = play_by_seed(names, as_dealt, 8, seed)
     for attempt in 2..=3 {
@@ -1411,7 +1396,7 @@ test "retries are refereed like any job, and the same moves end the same way wha
 
 // The trio start a job and stop it. Returns their keys, and their first screens.
 fn after_a_job() -> (List<Text>, List<Text>) {
-  dealt = start_with_keys()
+  dealt = start_trio()
   _ = play(["stop", "", ""])
   dealt
 }
@@ -1420,7 +1405,7 @@ test "however a player left, their key brings them back for a retry" with scenar
   last_line = each("", "leave\n", "quit\n")
   is_mid_job = each(true, false)
   with_server(() => {
-    (keys, screens) = if is_mid_job { start_with_keys() } else { after_a_job() }
+    (keys, screens) = if is_mid_job { start_trio() } else { after_a_job() }
     _ = send("cy", last_line)
     close("cy")
     _ = receive("bob") + send("bob", "stop\n") + receive("ann") + receive("cy")
@@ -1434,7 +1419,7 @@ test "an absent player's key is no good once a new hotel is dealt" with scenario
   with_server(() => {
     (keys, _) = after_a_job()
     close("ann")
-    gather("ritz", ["di"])
+    _ = gather(["di"])
     for line in ["start", "stop"] {
       expect not send("di", "{line}\n").contains("Sorry")
       expect call_in("ann", "rejoin ritz {keys[0]}") == no_such_key
@@ -1447,7 +1432,7 @@ test "an absent player's key is no good in a new crew of the same name" with sce
     (keys, _) = after_a_job()
     for name in trio { close(name) }
     wait(1s)
-    gather("ritz", ["di"])
+    _ = gather(["di"])
     for key in keys { expect call_in("ann", "rejoin ritz {key}") == no_such_key }
   })
 }
@@ -1475,8 +1460,7 @@ test "a retry waits for a player who dropped out, and then puts them back in the
 test "a player who was cut off as a gale was lost, and one who quit, come back for a retry"
     with scenarios {
   with_server(() => {
-    keys = gather_keys(trio)
-    screens = play(["start gale", "", ""])
+    (keys, screens) = start_trio("start gale")
     var heard = ""
     loop {
       _ = play(["signal quiet", "signal quiet", "signal quiet"])
@@ -1605,7 +1589,7 @@ test "a leaver's key is good while they play in another crew, and leaves that jo
     with scenarios {
   with_server(() => {
     (keys, screens) = after_a_job()
-    gather("savoy", ["di", "ed"])
+    _ = gather(["di", "ed"], crew_name: "savoy")
     _ = send("ann", "leave\njoin savoy ann\nstart\n")
     before = send("ann", "look\n")
     expect call_in("ann 2", "rejoin savoy {keys[0]}") == no_such_key
@@ -1632,7 +1616,7 @@ test "a refused start leaves the hotel to retry as it was" with scenarios {
 test "a visitor keeps the crew and its hotel while all of its players are away" with scenarios {
   with_server(() => {
     (keys, screens) = after_a_job()
-    gather("ritz", ["zed"])
+    _ = gather(["zed"])
     for name in trio.reversed() {
       close(name)
       expect receive("zed").starts_with("{name} leaves the crew.\n")
@@ -1662,12 +1646,12 @@ test "a visitor's key is no good once they have left" with scenarios {
 test "a crew of six gets its player back once a visitor makes room" with scenarios {
   names = trio + ["di", "ed", "flo"]
   with_server(() => {
-    keys = gather_keys(names)
+    keys = gather(names)
     screens = move(names, 0, "start")
     _ = move(names, 0, "stop")
     close("ann")
     wait(1s)
-    gather("ritz", ["zed"])
+    _ = gather(["zed"])
     for name in names[1..] { _ = receive(name) }
     expect call_in("ann", "rejoin ritz {keys[0]}") == crew_is_full
     for name in names[1..] { expect receive(name) == "" }
@@ -1682,7 +1666,7 @@ test "a crew of six gets its player back once a visitor makes room" with scenari
 
 test "stop, leave, look and quit do nothing with a word after them" with scenarios {
   with_server(() => {
-    start_trio()
+    _ = start_trio()
     before = send("ann", "look\n")
     for line in ["stop now", "leave ritz", "look around", "quit now"] {
       expect play([line, "", ""]) == [unknown_command, "", ""]
@@ -1693,7 +1677,7 @@ test "stop, leave, look and quit do nothing with a word after them" with scenari
 
 test "a stroke may have leading zeros and any spacing, but no sign" with scenarios {
   with_server(() => {
-    start_trio()
+    _ = start_trio()
     _ = play(["signal low", "signal low", "signal low"])
     expect send("ann", "pump +5 0\n") == "Sorry, type pump LEFT RIGHT, each from 0 to 9 mm.\n"
     expect send("ann", "pump\t05   00\n") == "ann is ready.\n"

@@ -172,7 +172,7 @@ fn Referee.round_screen(self, seat: Int) -> Text {
     return @report() + @corner(seat) + @cut_off_line() + signal_prompt
   }
 
-  leavers = @names_where(cut_off: true).map(name => "{name} leaves the crew.\n")
+  leavers = @cut_off_names().map(name => "{name} leaves the crew.\n")
   @report() + leavers.join("") + @roster()
 }
 
@@ -220,13 +220,15 @@ pub fn Referee.set_cut_off(edit self, seat: Int, is_cut_off: Bool) {
 
 pub fn Referee.is_cut_off(self, seat: Int) -> Bool { @cut_off.has(seat) }
 
+pub fn Referee.cut_off_names(self) -> List<Text> { @names_where(cut_off: true) }
+
 fn Referee.names_where(self, cut_off: Bool) -> List<Text> {
   seats = List.filled_by(@names.size, seat => seat)
   seats.filter(seat => @is_cut_off(seat) == cut_off).map(seat => @names[seat])
 }
 
 pub fn Referee.cut_off_line(self) -> Text {
-  if @cut_off.is_empty() { "" } else { "Cut off: {@names_where(cut_off: true).join(", ")}.\n" }
+  if @cut_off.is_empty() { "" } else { "Cut off: {@cut_off_names().join(", ")}.\n" }
 }
 
 // All that a player is sent when the job starts.
