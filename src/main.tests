@@ -80,11 +80,16 @@ test "a shutdown tells idle players, and doesn't wait for them" with scenarios {
   })
 }
 
+// Throws away whatever those connections have been sent and haven't read.
+fn discard_news(names: [Text]) {
+  for name in names { _ = receive(name) }
+}
+
 // Has each player join the crew, on a connection of their name, and discards all that they were
 // sent. Returns their keys.
 fn gather(names: [Text], crew_name: Str = "ritz") -> List<Text> {
   keys = names.map(name => key_in(send(name, "join {crew_name} {name}\n"), crew_name))
-  for name in names { _ = receive(name) }
+  discard_news(names)
   keys
 }
 
@@ -199,11 +204,22 @@ test "nobody inherits the gauges of a dropped connection" with scenarios {
 
 const trio: List<Text> = ["ann", "bob", "cy"]
 
-// Sends each of the trio's lines in turn, and returns all that each then has been sent.
+// Sends each of the trio's lines in turn, where an empty one is no move. Returns all that each has
+// been sent since they last read, so it includes any earlier news.
 fn play(lines: [Text]) -> List<Text> {
   var heard = List.filled_by(3, seat => send(trio[seat], "{lines[seat]}\n"))
   for seat, edit text in heard { text.add(receive(trio[seat])) }
   heard
+}
+
+fn all_type(line: Str) -> List<Text> { play([line, line, line]) }
+
+// Like `play`, but the lines are sent at once, and the test is run with them in many orders.
+fn race(lines: [Text]) -> List<Text> {
+  simulate(only: [], () => tasks.map_index(3, seat => {
+    line: Text = if lines[seat] == "" { "" } else { "{lines[seat]}\n" }
+    send(trio[seat], line) + receive(trio[seat])
+  }))
 }
 
 // The trio join ritz, and ann starts a job by that line. Returns their keys, and their first
@@ -300,7 +316,7 @@ const called_off = "The job is called off.\nCrew: bob, cy. You need 1 more.\n"
 test "a player who goes in mid-round calls the job off, and no stroke is applied" with scenarios {
   with_server(() => {
     _ = start_trio()
-    _ = play(["signal low", "signal low", "signal low"])
+    _ = all_type("signal low")
     _ = play(["", "pump 9 0", "pump 9 0"])
     _ = send("ann", each("leave\n", "quit\n"))
     expect receive("bob") == "ann leaves the crew.\n{called_off}"
@@ -312,7 +328,7 @@ test "any member may stop the job, and the crew stays together" with scenarios {
   with_server(() => {
     expect send("di", "stop\n").ends_with(no_crew)
     _ = start_trio()
-    _ = play(["signal low", "signal low", "signal low"])
+    _ = all_type("signal low")
     _ = play(["pump 9 0", "", "pump 9 0"])
     roster = "Crew: ann, bob, cy. Type start when all are here.\n"
     for heard in play(["", "stop", ""]) { expect heard == stopped_by("bob") + roster }
@@ -345,14 +361,9 @@ test "if a player leaves as another pumps last, the whole crew hears the same or
     with scenarios {
   with_server(() => {
     _ = start_trio()
-    _ = play(["signal low", "signal low", "signal low"])
+    _ = all_type("signal low")
     _ = play(["pump 0 0", "pump 0 0", ""])
-    lines: List<Text> = ["leave\n", "", "pump 0 0\n"]
-    heard = simulate(
-      only: [],
-      () => tasks.map_index(3, seat => send(trio[seat], lines[seat]) + receive(trio[seat])),
-    )
-
+    heard = race(["leave", "", "pump 0 0"])
     was_played = heard[0].contains("Heave!")
     for seat, text in heard {
       expect text.count("Heave!") == Int(was_played)
@@ -417,15 +428,11 @@ test "start never deals a crew the same hotel again, even after a restart" with 
 test "a crew that compares gauges levels the floor, and its loads always add up" with scenarios {
   with_server(() => {
     _ = start_trio()
-    var screens = play(["look", "look", "look"])
+    var screens = all_type("look")
     weight = readings(screens, "load").sum()
     for _ in 0..20 {
       expect readings(screens, "load").sum() == weight
-      heights = readings(screens, "height")
-      top = heights.max() else panic("no gauges")
-      strokes = heights.map(height => min(top - height, 9))
-      _ = play(["signal low", "signal low", "signal low"])
-      screens = play(List.filled_by(3, seat => pump_line(strokes, seat)))
+      screens = level_up(screens)
       if screens[0].contains("THE FLOOR IS LEVEL!") { break }
     }
 
@@ -493,8 +500,7 @@ fn play_refereed_round(names: [Text], strokes: [Int], edit referee: Referee, edi
 }
 
 fn choose_strokes(heights: [Int], is_careful: Bool, edit rng: random.Rng) -> List<Int> {
-  top = heights.max() else panic("no gauges")
-  heights.map(height => if is_careful { min(top - height, 9) } else { rng.below(10) })
+  if is_careful { toward_top(heights) } else { heights.map(_ => rng.below(10)) }
 }
 
 // Every byte is compared, so a line that gave away a gauge or a stroke would fail, however worded.
@@ -595,7 +601,7 @@ test "a player who comes back gets the latest report of this job, and of no othe
     (keys, _) = start_trio()
     var heard = ""
     for _ in 0..2 {
-      _ = play(["signal low", "signal low", "signal low"])
+      _ = all_type("signal low")
       heard = play(["pump 9 0", "pump 0 0", "pump 0 0"])[1]
     }
 
@@ -649,7 +655,7 @@ test "a cut-off player's strokes stand, and they come back to the round that fol
   with_server(() => {
     (keys, screens) = start_trio()
     var referee = Referee(trio, screens)
-    _ = play(["signal low", "signal low", "signal low"])
+    _ = all_type("signal low")
     _ = play(["pump 3 0", "", ""])
     close("ann")
     for name in trio[1..] { expect receive(name) == cut_off("ann") }
@@ -684,7 +690,7 @@ test "a cut-off player's seat is kept from all who come without its key" with sc
     (keys, _) = start_trio()
     _ = gather(["zed"], crew_name: "plaza")
     close("ann")
-    _ = receive("bob") + receive("cy")
+    discard_news(["bob", "cy"])
     expect call_in("di", "join ritz ann") == mid_job
     key = keys[0]
     for words in [
@@ -712,7 +718,7 @@ test "when the job is stopped, a cut-off player leaves and their name is free" w
   with_server(() => {
     (keys, _) = start_trio()
     close("ann")
-    _ = receive("bob") + receive("cy")
+    discard_news(["bob", "cy"])
     news = "{stopped_by("bob")}ann leaves the crew.\nCrew: bob, cy. You need 1 more.\n"
     expect send("bob", "stop\n") == news and receive("cy") == news
     expect send("bob", "stop\n") == no_job
@@ -755,6 +761,15 @@ test "when no member is still connected, the crew and its job are gone" with sce
   })
 }
 
+// The trio are all still connected a minute before that. Then ann alone is dropped from their job.
+fn expect_ann_to_time_out_in(time: Duration) {
+  wait(time - 1m, jumps: 5)
+  for name in trio { expect not write_bytes(name, "", 1s).is_closed() }
+  wait(1m, jumps: 5)
+  expect receive("ann") == timed_out
+  for name in trio[1..] { expect receive(name) == cut_off("ann") }
+}
+
 test "a player who waits for the others has half an hour from the crew's last move" with scenarios {
   with_server(() => {
     _ = start_trio()
@@ -765,11 +780,7 @@ test "a player who waits for the others has half an hour from the crew's last mo
     _ = send("cy", "signal low\n")
     wait(15m, jumps: 5)
     _ = send("bob", "look\n") + send("cy", "look\n")
-    wait(14m, jumps: 5)
-    for name in trio { expect not write_bytes(name, "", 1s).is_closed() }
-    wait(1m, jumps: 5)
-    expect receive("ann") == timed_out
-    for name in trio[1..] { expect receive(name) == cut_off("ann") }
+    expect_ann_to_time_out_in(15m)
   })
 }
 
@@ -787,7 +798,7 @@ test "a start, a signal or a pump restarts the clocks of its own crew, and nothi
     _ = gather(["zed"], crew_name: "savoy")
     _ = gather(trio)
     if earlier >= 1 { _ = play(["start", "", ""]) }
-    if earlier >= 2 { _ = play(["signal low", "signal low", "signal low"]) }
+    if earlier >= 2 { _ = all_type("signal low") }
     wait(20m, jumps: 5)
     _ = send("bob", "{line}\n")
     wait(11m, jumps: 5)
@@ -960,14 +971,20 @@ fn limits_in(screen: Str) -> List<Int> {
   screen.lines().filter_map(line => (try line.cut_text(": limit ").1).cut(' ').0.to_int())
 }
 
-// Plays a round that pumps each jack toward the highest, and returns what the last pump set off.
-fn level_up(screens: [Text]) -> List<Text> {
-  heights = readings(screens, "height")
+// The strokes that bring each jack as near to the highest as they can.
+fn toward_top(heights: [Int]) -> List<Int> {
   top = heights.max() else panic("no gauges")
-  strokes = heights.map(height => min(top - height, 9))
-  _ = play(["signal low", "signal low", "signal low"])
+  heights.map(height => min(top - height, 9))
+}
+
+// The trio play a round that pumps each jack toward the highest. Returns what the last pump set
+// off.
+fn level_up(screens: [Text]) -> List<Text> {
+  strokes = toward_top(readings(screens, "height"))
+  _ = all_type("signal low")
   heard = play(List.filled_by(3, seat => pump_line(strokes, seat)))
-  heard.map(text => Text(text.cut_text("cy is ready.\n").1 else panic("cy didn't pump")))
+  all_ready = "ann is ready.\nbob is ready.\ncy is ready.\n"
+  heard.map(text => Text(text.strip_prefix(all_ready) else panic("they didn't all pump")))
 }
 
 // Starts jobs by that line until one has a silent first round. Returns the first screens, and what
@@ -1013,13 +1030,13 @@ test "a refused prop is told to that player alone, and changes nothing" with sce
     expect play(["prop 1-2", "", ""]) == [no_job, "", ""]
 
     _ = play(["start storm", "", ""])
-    before = play(["look", "look", "look"])
+    before = all_type("look")
     for line in ["prop", "prop 1 2"] { expect play([line, "", ""]) == [usage, "", ""] }
     for word in ["3-4", "2-1", "01-2", "left"] {
       expect play(["prop {word}", "", ""]) == ["Sorry, that isn't one of your walls.\n", "", ""]
     }
 
-    expect play(["look", "look", "look"]) == before
+    expect all_type("look") == before
     _ = play(["signal low", "", ""])
     for line in ["prop 1-2", "prop 3-4"] {
       expect play([line, "", ""]) == ["Sorry, props go in before your signal.\n", "", ""]
@@ -1035,12 +1052,7 @@ test "of two who want the last prop at once, one gets it" with scenarios {
     expect play(["prop 1-2", "", ""])
       == to_all("ann props wall 1-2 (ann). The crew has 1 prop left.")
 
-    lines: List<Text> = ["", "prop 3-4\n", "prop 5-6\n"]
-    heard = simulate(
-      only: [],
-      () => tasks.map_index(3, seat => send(trio[seat], lines[seat]) + receive(trio[seat])),
-    )
-
+    heard = race(["", "prop 3-4", "prop 5-6"])
     (loser, wall) = if heard[0].starts_with("bob") { (2, "3-4 (bob)") } else { (1, "5-6 (cy)") }
     news = "{trio[3 - loser]} props wall {wall}. The crew has 0 props left.\n"
     for seat, text in heard {
@@ -1059,11 +1071,7 @@ test "an accepted prop restarts the crew's clocks, and a refused one doesn't" wi
     wait(20m, jumps: 5)
     expect send("bob", "prop 3-4\n") == already_propped
     _ = send("cy", "look\n")
-    wait(9m, jumps: 5)
-    for name in trio { expect not write_bytes(name, "", 1s).is_closed() }
-    wait(1m, jumps: 5)
-    expect receive("ann") == timed_out
-    for name in trio[1..] { expect receive(name) == cut_off("ann") }
+    expect_ann_to_time_out_in(10m)
   })
 }
 
@@ -1076,7 +1084,7 @@ test "a prop after another's signal shows on both sides of the wall, and moves n
     expect play(["", "prop 2-3", ""])
       == to_all("bob props wall 2-3 (ann to bob). The crew has 2 props left.")
 
-    after = play(["look", "look", "look"])
+    after = all_type("look")
     wall = "    | wall 2-3 (ann to bob): limit {limits_in(before[0])[2] + 4} mm, propped\n"
     expect after.map(screen => screen.contains(wall)) == [true, true, false]
     expect after[0].starts_with("\nRound 2, in a storm, with 2 props left. Your corner:\n")
@@ -1143,7 +1151,7 @@ test "neither weather nor props carry over to the next job" with scenarios {
 fn wreck() -> List<List<Text>> {
   var story = List<List<Text>>()
   for _ in 0..40 {
-    story.push(play(["signal quiet", "signal quiet", "signal quiet"]))
+    story.push(all_type("signal quiet"))
     heard = play(["pump 9 0", "pump 0 0", "pump 0 0"])
     story.push(heard)
     if heard[0].contains("THE HOTEL IS LOST") { return story }
@@ -1220,12 +1228,12 @@ test "a refused retry is told to that player alone, and changes nothing" with sc
 
     screens = play(["start", "", ""])
     _ = play(["signal low", "", ""])
-    before = play(["look", "look", "look"])
+    before = all_type("look")
     expect play(["retry", "", ""]) == [mid_job, "", ""]
     expect play(["retry storm", "", ""]) == [usage, "", ""]
     expect call_in("di", "retry") == no_crew
     expect send("di", "retry storm\n") == usage
-    expect play(["look", "look", "look"]) == before
+    expect all_type("look") == before
     _ = play(["stop", "", ""])
     expect play(["retry", "", ""]) == on_try(2, screens)
   })
@@ -1236,10 +1244,10 @@ test "a retry takes just as many players as the hotel has corners" with scenario
     (_, screens) = start_trio()
     _ = wreck()
     _ = gather(["di"])
-    _ = play(["", "", ""])
+    discard_news(trio)
     expect play(["retry", "", ""]) == [waits_for("di to leave"), "", ""]
     expect send("di", "leave\n") == you_left
-    _ = play(["", "", ""])
+    discard_news(trio)
     expect play(["retry", "", ""]) == on_try(2, screens)
 
     _ = play(["", "stop", "leave"])
@@ -1252,7 +1260,7 @@ test "a newcomer can't retry in a leaver's seat, even under their name" with sce
     _ = start_trio()
     _ = play(["", "", each("leave", "stop\nleave")])
     _ = call_in("di", "join ritz {each("di", "cy")}")
-    _ = play(["", "", ""])
+    discard_news(trio)
     expect send("di", "retry\n") == waits_for("cy to rejoin")
     expect play(["retry", "", ""]) == [waits_for("cy to rejoin"), "", ""]
   })
@@ -1264,7 +1272,7 @@ test "the same players can retry in any order, and each is put back in their own
     (_, screens) = start_trio()
     for earlier, name in trio {
       _ = send(name, "leave\njoin ritz {name}\n")
-      _ = play(["", "", ""])
+      discard_news(trio)
       expect play(["retry", "", ""]) == on_try(2 + earlier, screens)
     }
   })
@@ -1279,7 +1287,7 @@ test "a hotel is its own crew's, and goes when the crew does" with scenarios {
     expect send("di", "start\n").contains("You crawl in")
     expect play(["retry", "", ""]) == on_try(2, screens)
 
-    _ = play(["leave", "leave", "leave"])
+    _ = all_type("leave")
     _ = gather(trio)
     expect play(["retry", "", ""]) == [no_hotel, "", ""]
   })
@@ -1294,11 +1302,7 @@ test "an accepted retry restarts the crew's clocks, and a refused one doesn't" w
     wait(20m, jumps: 5)
     expect send("bob", "retry\n") == mid_job
     _ = send("cy", "look\n")
-    wait(9m, jumps: 5)
-    for name in trio { expect not write_bytes(name, "", 1s).is_closed() }
-    wait(1m, jumps: 5)
-    expect receive("ann") == timed_out
-    for name in trio[1..] { expect receive(name) == cut_off("ann") }
+    expect_ann_to_time_out_in(10m)
   })
 }
 
@@ -1311,12 +1315,7 @@ test "after a rejoin, two who retry at once start one job, which has no report y
     _ = call_in("ann", "rejoin ritz {keys[0]}")
     _ = play(["", "stop", ""])
 
-    lines: List<Text> = ["", "retry\n", "retry\n"]
-    heard = simulate(
-      only: [],
-      () => tasks.map_index(3, seat => send(trio[seat], lines[seat]) + receive(trio[seat])),
-    )
-
+    heard = race(["", "retry", "retry"])
     loser = if heard[1].ends_with(mid_job) { 1 } else { 2 }
     for seat, opening in on_try(2, screens) {
       expect heard[seat] == opening + if seat == loser { mid_job } else { "" }
@@ -1463,7 +1462,7 @@ test "a player who was cut off as a gale was lost, and one who quit, come back f
     (keys, screens) = start_trio("start gale")
     var heard = ""
     loop {
-      _ = play(["signal quiet", "signal quiet", "signal quiet"])
+      _ = all_type("signal quiet")
       _ = play(["pump 9 0", "", ""])
       close("ann")
       expect receive("bob") == cut_off("ann")
@@ -1482,7 +1481,7 @@ test "a player who was cut off as a gale was lost, and one who quit, come back f
       == "cy is back.\nCrew: bob, cy. You need 1 more.\n"
     expect call_in("ann", "rejoin ritz {keys[0]}")
       == "ann is back.\nCrew: bob, cy, ann. Type start when all are here.\n"
-    _ = play(["", "", ""])
+    discard_news(trio)
     expect play(["retry", "", ""]) == on_try(2, screens)
   })
 }
@@ -1524,7 +1523,7 @@ test "an absent player needs room and their name, and a retry waits for visitors
     _ = send("new zed", "join ritz zed\n")
     expect send("new zed", "retry\n") == waits_for("di, zed to leave")
     _ = send("new di", "leave\n") + send("new zed", "leave\n")
-    _ = play(["", "", ""])
+    discard_news(trio)
     expect play(["retry", "", ""]) == on_try(2, screens)
   })
 }
@@ -1603,12 +1602,12 @@ test "a refused start leaves the hotel to retry as it was" with scenarios {
   with_server(() => {
     (keys, screens) = after_a_job()
     close("ann")
-    _ = receive("bob") + receive("cy")
+    discard_news(["bob", "cy"])
     expect send("bob", "start gale\n") == too_few
     expect receive("cy") == ""
     expect call_in("ann", "rejoin ritz {keys[0]}")
       == "ann is back.\nCrew: bob, cy, ann. Type start when all are here.\n"
-    _ = play(["", "", ""])
+    discard_news(trio)
     expect play(["retry", "", ""]) == on_try(2, screens)
   })
 }
@@ -1627,7 +1626,7 @@ test "a visitor keeps the crew and its hotel while all of its players are away" 
     expect call_in("ann", "rejoin ritz {keys[0]}")
       == "ann is back.\nCrew: zed, cy, bob, ann. Type start when all are here.\n"
     _ = send("zed", "leave\n")
-    _ = play(["", "", ""])
+    discard_news(trio)
     expect play(["retry", "", ""]) == on_try(2, screens)
   })
 }
@@ -1636,7 +1635,7 @@ test "a visitor's key is no good once they have left" with scenarios {
   with_server(() => {
     _ = after_a_job()
     key = key_in(send("zed", "join ritz zed\nleave\n"))
-    _ = play(["", "", ""])
+    discard_news(trio)
     expect send("zed", "rejoin ritz {key}\n") == no_such_key
     expect call_in("zed 2", "rejoin ritz {key}") == no_such_key
     for name in trio { expect receive(name) == "" }
@@ -1652,14 +1651,14 @@ test "a crew of six gets its player back once a visitor makes room" with scenari
     close("ann")
     wait(1s)
     _ = gather(["zed"])
-    for name in names[1..] { _ = receive(name) }
+    discard_news(names[1..])
     expect call_in("ann", "rejoin ritz {keys[0]}") == crew_is_full
     for name in names[1..] { expect receive(name) == "" }
     expect send("zed", "leave\n") == you_left
 
     expect send("ann", "rejoin ritz {keys[0]}\n")
       == "ann is back.\nCrew: bob, cy, di, ed, flo, ann. Type start when all are here.\n"
-    for name in names[1..] { _ = receive(name) }
+    discard_news(names[1..])
     expect move(names, 0, "retry") == on_try(2, screens)
   })
 }
@@ -1678,14 +1677,14 @@ test "stop, leave, look and quit do nothing with a word after them" with scenari
 test "a stroke may have leading zeros and any spacing, but no sign" with scenarios {
   with_server(() => {
     _ = start_trio()
-    _ = play(["signal low", "signal low", "signal low"])
+    _ = all_type("signal low")
     expect send("ann", "pump +5 0\n") == "Sorry, type pump LEFT RIGHT, each from 0 to 9 mm.\n"
     expect send("ann", "pump\t05   00\n") == "ann is ready.\n"
     heard = play(["", "pump 0 0", "pump 0 0"])
     expect heard.all(text => text.contains("Heave!") and text.contains("Round 2."))
 
     _ = play(["stop", "retry", ""])
-    _ = play(["signal low", "signal low", "signal low"])
+    _ = all_type("signal low")
     expect send("ann", "pump 5 0\n") == "ann is ready.\n"
     expect play(["", "pump 0 0", "pump 0 0"]) == heard
   })
