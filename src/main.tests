@@ -5,6 +5,10 @@ import server/scenarios { checkpoint, close, send_sigterm, start, wait, write_by
 import ./deal { CornerCount }
 import ./game { Signal }
 import ./referee { Referee, readings, signal_prompt }
+import ./scenes/players {
+  after_a_job, all_type, call_in, discard_news, gather, jacks_in, key_in, level_up, move, play,
+  pump_line, race, receive, send, start_trio, to_all, toward_top, trio,
+}
 import ./scenes/replies {
   already_propped, already_pumped, already_signaled, crew_is_full, cut_off, has_crew, key_line,
   mid_job, name_is_taken, no_crew, no_hotel, no_job, no_such_key, on_try, pump_prompt, replaced,
@@ -12,16 +16,9 @@ import ./scenes/replies {
   you_left,
 }
 
-fn with_server(scenario: fn()) {
+pub fn with_server(scenario: fn()) {
   scenarios.run(main, settings: ["--listen", "127.0.0.1:8090"], scenario)
 }
-
-// Sends text on the named connection, which stays open, and returns what arrives within a second.
-fn send(connection: Str, text: Str) -> Text {
-  write_bytes(connection, text, 1s).bytes().utf8_lossy()
-}
-
-fn receive(connection: Str) -> Text { send(connection, "") }
 
 test "a player is greeted, gets help and quits" with scenarios {
   with_server(() => {
@@ -80,19 +77,6 @@ test "a shutdown tells idle players, and doesn't wait for them" with scenarios {
   })
 }
 
-// Throws away whatever those connections have been sent and haven't read.
-fn discard_news(names: [Text]) {
-  for name in names { _ = receive(name) }
-}
-
-// Has each player join the crew, on a connection of their name, and discards all that they were
-// sent. Returns their keys.
-fn gather(names: [Text], crew_name: Str = "ritz") -> List<Text> {
-  keys = names.map(name => key_in(send(name, "join {crew_name} {name}\n"), crew_name))
-  discard_news(names)
-  keys
-}
-
 test "a crew hears who comes and goes, and another crew doesn't" with scenarios {
   with_server(() => {
     _ = gather(["ann", "bob"])
@@ -125,12 +109,6 @@ test "a player has one crew, and a name of their own in it" with scenarios {
   })
 }
 
-fn key_in(reply: Str, crew_name: Str = "ritz") -> Text {
-  key = reply.cut_text("type: rejoin {crew_name} ").1?.cut('\n').0 else panic("no key was sent")
-  expect key.size == 12 and key.bytes.all(byte => byte is 'a'..='z' | '0'..='9')
-  key
-}
-
 test "each join gives a new key, to that player alone" with scenarios {
   with_server(() => {
     _ = gather(["ann"])
@@ -155,11 +133,6 @@ test "of three who want the last place at once, one gets it" with scenarios {
     expect replies.count(reply => reply.contains("joins the crew")) == 1
     expect replies.count(reply => reply.contains(crew_is_full)) == 2
   })
-}
-
-// The numbers of the jacks whose gauges are in the text.
-fn jacks_in(text: Str) -> List<Int> {
-  text.lines().filter_map(line => (try line.strip_prefix("  JACK ")).cut(' ').0.to_int())
 }
 
 test "a job starts with three to six, and each sees only their own jacks" with scenarios {
@@ -200,33 +173,6 @@ test "nobody inherits the gauges of a dropped connection" with scenarios {
     expect send("bob", "look\n") == roster
     expect jacks_in(send("bob", "start\n")) == [1, 2]
   })
-}
-
-const trio: List<Text> = ["ann", "bob", "cy"]
-
-// Sends each of the trio's lines in turn, where an empty one is no move. Returns all that each has
-// been sent since they last read, so it includes any earlier news.
-fn play(lines: [Text]) -> List<Text> {
-  var heard = List.filled_by(3, seat => send(trio[seat], "{lines[seat]}\n"))
-  for seat, edit text in heard { text.add(receive(trio[seat])) }
-  heard
-}
-
-fn all_type(line: Str) -> List<Text> { play([line, line, line]) }
-
-// Like `play`, but the lines are sent at once, and the test is run with them in many orders.
-fn race(lines: [Text]) -> List<Text> {
-  simulate(only: [], () => tasks.map_index(3, seat => {
-    line: Text = if lines[seat] == "" { "" } else { "{lines[seat]}\n" }
-    send(trio[seat], line) + receive(trio[seat])
-  }))
-}
-
-// The trio join ritz, and ann starts a job by that line. Returns their keys, and their first
-// screens.
-fn start_trio(line: Str = "start") -> (List<Text>, List<Text>) {
-  keys = gather(trio)
-  (keys, play([line, "", ""]))
 }
 
 test "a round is a signal each, and then strokes that nobody else hears" with scenarios {
@@ -442,20 +388,6 @@ test "a crew that compares gauges levels the floor, and its loads always add up"
   })
 }
 
-// Sends one player's line, and returns what each of the crew was sent for it. Those who are cut off
-// get nothing, since reading for them would open a new connection.
-fn move(names: [Text], seat: Int, line: Str, cut_off_names: [Text] = []) -> List<Text> {
-  own = send(names[seat], "{line}\n")
-  names.map(name => {
-    if name == names[seat] { own } else if cut_off_names.has(name) { "" } else { receive(name) }
-  })
-}
-
-// `strokes` has an item for each jack.
-fn pump_line(strokes: [Int], seat: Int) -> Text {
-  "pump {strokes[2 * seat]} {strokes[2 * seat + 1]}"
-}
-
 // Anybody asks for a prop, on a wall that's theirs or just beyond.
 fn try_prop(names: [Text], signals: [Text], edit referee: Referee, edit rng: random.Rng) {
   seat = rng.below(names.size)
@@ -568,12 +500,6 @@ test "in a whole game in weather, each player is sent just what a referee would 
 
     expect referee.is_over()
   })
-}
-
-// Opens a new connection, and returns the reply to its first line.
-fn call_in(connection: Str, line: Str) -> Text {
-  _ = receive(connection)
-  send(connection, "{line}\n")
 }
 
 test "a key takes the seat from a connection that's still open, with no second move"
@@ -971,22 +897,6 @@ fn limits_in(screen: Str) -> List<Int> {
   screen.lines().filter_map(line => (try line.cut_text(": limit ").1).cut(' ').0.to_int())
 }
 
-// The strokes that bring each jack as near to the highest as they can.
-fn toward_top(heights: [Int]) -> List<Int> {
-  top = heights.max() else panic("no gauges")
-  heights.map(height => min(top - height, 9))
-}
-
-// The trio play a round that pumps each jack toward the highest. Returns what the last pump set
-// off.
-fn level_up(screens: [Text]) -> List<Text> {
-  strokes = toward_top(readings(screens, "height"))
-  _ = all_type("signal low")
-  heard = play(List.filled_by(3, seat => pump_line(strokes, seat)))
-  all_ready = "ann is ready.\nbob is ready.\ncy is ready.\n"
-  heard.map(text => Text(text.strip_prefix(all_ready) else panic("they didn't all pump")))
-}
-
 // Starts jobs by that line until one has a silent first round. Returns the first screens, and what
 // that round set off.
 fn start_quietly(line: Str) -> (List<Text>, List<Text>) {
@@ -1018,8 +928,6 @@ test "a gale is announced, and takes 2 mm from every limit after a round" with s
     }
   })
 }
-
-fn to_all(line: Str) -> List<Text> { List.filled(3, Text("{line}\n")) }
 
 test "a refused prop is told to that player alone, and changes nothing" with scenarios {
   with_server(() => {
@@ -1391,13 +1299,6 @@ test "retries are refereed like any job, and the same moves end the same way wha
       }
     }
   })
-}
-
-// The trio start a job and stop it. Returns their keys, and their first screens.
-fn after_a_job() -> (List<Text>, List<Text>) {
-  dealt = start_trio()
-  _ = play(["stop", "", ""])
-  dealt
 }
 
 test "however a player left, their key brings them back for a retry" with scenarios {
