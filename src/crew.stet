@@ -12,10 +12,12 @@ pub type Name = Text where 1 <= it.size <= 16 and it.bytes.all(is_name_byte)
 
 fn is_name_byte(byte: u8) -> Bool { byte is 'a'..='z' | '0'..='9' | '-' | '_' }
 
-pub type PlayerId = distinct Int
+// A player who comes back may do so on another connection, so it's their key that says who they
+// are.
+pub type ConnectionId = distinct Int
 
 pub data Member {
-  id: PlayerId?,  // the seat's connection, or none while its player is cut off
+  connection: ConnectionId?,  // none while the seat's player is cut off
   name: Name,
   key: Key,
 }
@@ -54,7 +56,8 @@ type Site {
   // No connection or key has two corners.
   claim every corner, player in @players {
     every other in @players[..corner] {
-      (other.id is none or other.id != player.id) and other.key != player.key
+      (other.connection is none or other.connection != player.connection)
+        and other.key != player.key
     }
   }
 
@@ -64,14 +67,14 @@ pub type Crew { pub readonly members: List<Member> = [], job: Game? = none, site
   // No two seats have the same connection, name or key.
   claim every seat, member in @members {
     every other in @members[..seat] {
-      (other.id is none or other.id != member.id)
+      (other.connection is none or other.connection != member.connection)
         and other.name != member.name
         and other.key != member.key
     }
   }
 
   // A seat is kept for a player who is cut off only while the job lasts.
-  claim @job is not none or every member in @members { member.id is not none }
+  claim @job is not none or every member in @members { member.connection is not none }
 
   // A job has three to six players, with a corner each.
   claim if @job is some(job) { job.seats() == @members.size and @members.size >= 3 }
@@ -88,7 +91,8 @@ pub type Crew { pub readonly members: List<Member> = [], job: Game? = none, site
   claim every member in @members {
     every player in @players() {
       if player.key == member.key {
-        player.name == member.name and (member.id is none or player.id == member.id)
+        player.name == member.name
+          and (member.connection is none or player.connection == member.connection)
       }
     }
   }
@@ -105,34 +109,34 @@ pub fn Crew.new() -> Crew { Crew {} }
 pub fn Crew.names(self) -> List<Name> { @members.map(member => member.name) }
 
 pub fn Crew.cut_off_names(self) -> List<Name> {
-  @members.filter(member => member.id is none).map(member => member.name)
+  @members.filter(member => member.connection is none).map(member => member.name)
 }
 
 // The connections of those who aren't cut off.
-pub fn Crew.ids(self) -> List<PlayerId> {
-  claim every id: PlayerId {
-    result.has(id) == any member in @members { member.id == id }
+pub fn Crew.ids(self) -> List<ConnectionId> {
+  claim every id: ConnectionId {
+    result.has(id) == any member in @members { member.connection == id }
   }
 
   claim every at, id in result { not result[..at].has(id) }
 
-  @members.filter_map(member => member.id)
+  @members.filter_map(member => member.connection)
 }
 
-pub fn Crew.name_of(self, id: PlayerId) -> Name {
-  claim any member in @members { member.id == id and member.name == result }
+pub fn Crew.name_of(self, id: ConnectionId) -> Name {
+  claim any member in @members { member.connection == id and member.name == result }
 
   @members[@seat_of(id)].name
 }
 
-fn Crew.seat_of(self, id: PlayerId) -> Int {
-  @members.find_where(member => member.id == id) else panic("the player is in this crew")
+fn Crew.seat_of(self, id: ConnectionId) -> Int {
+  @members.find_where(member => member.connection == id) else panic("the player is in this crew")
 }
 
 pub fn Crew.is_working(self) -> Bool { @job is not none }
 
 // What that member may know of the job, if there is one.
-pub fn Crew.view(self, id: PlayerId) -> View? {
+pub fn Crew.view(self, id: ConnectionId) -> View? {
   claim (result is none) == (@job is none)
   claim if result is some(view) and @job is some(job) {
     @is_seated(id, view.seat) and view == job.view(view.seat)
@@ -142,8 +146,10 @@ pub fn Crew.view(self, id: PlayerId) -> View? {
 }
 
 pub fn Crew.join(edit self, newcomer: Member) fails Refusal {
-  require newcomer.id is not none
-  require @members.all(member => member.id != newcomer.id and member.key != newcomer.key)
+  require newcomer.connection is not none
+  require @members.all(
+    member => member.connection != newcomer.connection and member.key != newcomer.key
+  )
   require if @site is some(site) { site.players.all(player => player.key != newcomer.key) }
   claim (old self).bar_to_join(newcomer.name) == if fails why { some(why) } else { none }
   claim if fails {
@@ -155,14 +161,15 @@ pub fn Crew.join(edit self, newcomer: Member) fails Refusal {
   // The only corner that they get is the one that their connection had, and its old key is gone.
   claim if succeeds {
     @players().size == (old self).players().size and every corner, was in (old self).players() {
-      @players()[corner] == if was.id == newcomer.id { newcomer } else { was }
+      @players()[corner] == if was.connection == newcomer.connection { newcomer } else { was }
     }
   }
 
   if @is_working() { fail Refusal.job_under_way }
   seat_last(edit @members, newcomer)
   edit site = @site else return
-  if edit site.players.first_where(player => player.id == newcomer.id) is some(own) {
+  if edit site.players.first_where(player => player.connection == newcomer.connection)
+      is some(own) {
     own = newcomer
   }
 }
@@ -174,8 +181,8 @@ fn seat_last(edit members: List<Member>, take newcomer: Member) {
 }
 
 // Gives the connection that key's seat. Returns the seat as it was, or none if its player was away.
-pub fn Crew.rejoin(edit self, id: PlayerId, guess: Str) -> Member? fails Refusal {
-  require @members.all(member => member.id != id)
+pub fn Crew.rejoin(edit self, id: ConnectionId, guess: Str) -> Member? fails Refusal {
+  require @members.all(member => member.connection != id)
   claim (old self).bar_to_rejoin(guess) == if fails why { some(why) } else { none }
   claim if fails { identical(self, old self) } else { result == (old self).holder_of(guess) }
   claim identical(@job, old @job)
@@ -183,7 +190,7 @@ pub fn Crew.rejoin(edit self, id: PlayerId, guess: Str) -> Member? fails Refusal
   // A seat that's still in the crew changes only its connection.
   claim if succeeds and result is some(former) {
     @members == (old @members).map(member => if member == former {
-      Member { ..member, id }
+      Member { ..member, connection: id }
     } else {
       member
     })
@@ -193,7 +200,7 @@ pub fn Crew.rejoin(edit self, id: PlayerId, guess: Str) -> Member? fails Refusal
   claim if succeeds and result is none {
     @job is none
       and (old self).player_with(guess) is some(player)
-      and @members == old @members + [Member { ..player, id }]
+      and @members == old @members + [Member { ..player, connection: id }]
   }
 
   // That key's corner is now this connection's alone, and it has no other.
@@ -201,7 +208,13 @@ pub fn Crew.rejoin(edit self, id: PlayerId, guess: Str) -> Member? fails Refusal
     @players().size == (old self).players().size and every corner, was in (old self).players() {
       @players()[corner] == Member {
         ..was,
-        id: if was == own { some(id) } else if was.id == id { none } else { was.id },
+        connection: if was == own {
+          some(id)
+        } else if was.connection == id {
+          none
+        } else {
+          was.connection
+        },
       }
     }
   } else {
@@ -213,11 +226,11 @@ pub fn Crew.rejoin(edit self, id: PlayerId, guess: Str) -> Member? fails Refusal
   var former: Member? = none
   if edit @members.first_where(member => key.matches(member.key, guess)) is some(seat) {
     former = seat
-    seat.id = id
+    seat.connection = id
   } else {
     absent = @site?.players.first_where(player => key.matches(player.key, guess))
       else fail Refusal.no_such_key
-    seat_last(edit @members, Member { ..absent, id })
+    seat_last(edit @members, Member { ..absent, connection: id })
   }
 
   if edit @site is some(site) { site.hand_over(id, guess) }
@@ -231,42 +244,45 @@ pub fn Crew.rejoin(edit self, id: PlayerId, guess: Str) -> Member? fails Refusal
 }
 
 // Gives the connection that key's corner, if it has one, in place of any that the connection had.
-fn Site.hand_over(edit self, id: PlayerId, guess: Str) {
+fn Site.hand_over(edit self, id: ConnectionId, guess: Str) {
   corner = @players.find_where(player => key.matches(player.key, guess)) else return
-  if edit @players.first_where(player => player.id == id) is some(earlier) { earlier.id = none }
-  @players[corner].id = id
+  if edit @players.first_where(player => player.connection == id) is some(earlier) {
+    earlier.connection = none
+  }
+
+  @players[corner].connection = id
 }
 
 // Keeps the seat of a player whose connection has ended, and returns their name.
-pub fn Crew.cut_off(edit self, id: PlayerId) -> Name {
+pub fn Crew.cut_off(edit self, id: ConnectionId) -> Name {
   require @is_working()
   claim identical(@job, old @job) and result == (old self).name_of(id)
-  claim @members == (old @members).map(member => if member.id == id {
-    Member { ..member, id: none }
+  claim @members == (old @members).map(member => if member.connection == id {
+    Member { ..member, connection: none }
   } else {
     member
   })
 
   edit member = @members[@seat_of(id)]
-  member.id = none
+  member.connection = none
   member.name
 }
 
 // However a job ends, those who are cut off then leave. It takes fields and not the crew, since
 // a crew's claims needn't hold of a game that's over.
 fn end_job(edit job: Game?, edit members: List<Member>) {
-  claim job is none and members == (old members).filter(member => member.id is not none)
+  claim job is none and members == (old members).filter(member => member.connection is not none)
 
   job = none
-  members.retain(member => member.id is not none)
+  members.retain(member => member.connection is not none)
 }
 
 // Leaving calls the job off. The seats shift, and nobody may inherit another's gauges.
-pub fn Crew.leave(edit self, id: PlayerId) -> Member {
-  claim @job is none and result.id == id and result.name == (old self).name_of(id)
-  claim @members == (old self).connected().filter(member => member.id != id)
+pub fn Crew.leave(edit self, id: ConnectionId) -> Member {
+  claim @job is none and result.connection == id and result.name == (old self).name_of(id)
+  claim @members == (old self).connected().filter(member => member.connection != id)
   claim (@members.size > 0)
-    == any member in old @members { member.id is not none and member.id != id }
+    == any member in old @members { member.connection is not none and member.connection != id }
 
   // A leaver who has a corner can come straight back with their key, whatever the crew's size.
   claim if any player in (old self).players() { player.key == result.key } {
@@ -348,7 +364,7 @@ pub fn Crew.stop(edit self) fails Refusal {
   end_job(edit @job, edit @members)
 }
 
-pub fn Crew.prop(edit self, id: PlayerId, wall: WallName?) -> Propping fails Refusal {
+pub fn Crew.prop(edit self, id: ConnectionId, wall: WallName?) -> Propping fails Refusal {
   claim @members == old @members
 
   // A player props the wall that they named, from their own seat, and the news is the game's.
@@ -369,7 +385,7 @@ pub fn Crew.prop(edit self, id: PlayerId, wall: WallName?) -> Propping fails Ref
 }
 
 // Returns true if that was the round's last signal.
-pub fn Crew.signal(edit self, id: PlayerId, signal: Signal) -> Bool fails Refusal {
+pub fn Crew.signal(edit self, id: ConnectionId, signal: Signal) -> Bool fails Refusal {
   claim @members == old @members
 
   // A player passes their own signal, for their own seat.
@@ -390,7 +406,7 @@ pub fn Crew.signal(edit self, id: PlayerId, signal: Signal) -> Bool fails Refusa
 }
 
 // Returns a report if that was the round's last pump.
-pub fn Crew.pump(edit self, id: PlayerId, pump: Pump) -> Report? fails Refusal {
+pub fn Crew.pump(edit self, id: ConnectionId, pump: Pump) -> Report? fails Refusal {
   claim @members == if succeeds and @job is none { (old self).connected() } else { old @members }
 
   // A player works their own jacks, and the report is the game's.
@@ -459,21 +475,21 @@ pub spec fn Crew.bar_to_stop(self) -> Refusal? {
   if @job is none { :no_job } else { none }
 }
 
-pub spec fn Crew.bar_to_prop(self, id: PlayerId, wall: WallName?) -> Refusal? {
+pub spec fn Crew.bar_to_prop(self, id: ConnectionId, wall: WallName?) -> Refusal? {
   job = @job else return :no_job
-  seat = try @members.find_where(member => member.id == id)
+  seat = try @members.find_where(member => member.connection == id)
   :cant_prop(try job.bar_to_prop(seat, wall))
 }
 
-pub spec fn Crew.bar_to_signal(self, id: PlayerId) -> Refusal? {
+pub spec fn Crew.bar_to_signal(self, id: ConnectionId) -> Refusal? {
   job = @job else return :no_job
-  seat = try @members.find_where(member => member.id == id)
+  seat = try @members.find_where(member => member.connection == id)
   :out_of_turn(try job.bar_to_signal(seat))
 }
 
-pub spec fn Crew.bar_to_pump(self, id: PlayerId) -> Refusal? {
+pub spec fn Crew.bar_to_pump(self, id: ConnectionId) -> Refusal? {
   job = @job else return :no_job
-  seat = try @members.find_where(member => member.id == id)
+  seat = try @members.find_where(member => member.connection == id)
   :out_of_turn(try job.bar_to_pump(seat))
 }
 
@@ -497,7 +513,9 @@ spec fn Crew.is_as_dealt(self) -> Bool {
   @job is some(job) and @site is some(site) and identical(job, site.as_dealt.value)
 }
 
-spec fn Crew.connected(self) -> [Member] { @members.filter(member => member.id is not none) }
+spec fn Crew.connected(self) -> [Member] {
+  @members.filter(member => member.connection is not none)
+}
 
 pub spec fn Crew.holder_of(self, guess: Str) -> Member? {
   @members[try @members.find_where(member => Str(member.key).bytes == guess.bytes)]
@@ -509,6 +527,6 @@ pub spec fn Crew.player_with(self, guess: Str) -> Member? {
 
 pub spec fn Crew.has_all_signals(self) -> Bool { @job is some(job) and job.has_all_signals() }
 
-spec fn Crew.is_seated(self, id: PlayerId, seat: Int) -> Bool {
-  0 <= seat < @members.size and @members[seat].id == id
+spec fn Crew.is_seated(self, id: ConnectionId, seat: Int) -> Bool {
+  0 <= seat < @members.size and @members[seat].connection == id
 }

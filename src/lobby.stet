@@ -1,4 +1,4 @@
-// The state that all connections share: the players, their outboxes and their crews. A change
+// The state that all connections share: their outboxes and their crews. A change
 // runs on a draft, so if it fails or panics, the state stays as it was.
 part secrecy
 
@@ -6,7 +6,7 @@ import random
 import shared_state { SharedState, Table, Tx, Visitor }
 import tasks
 import ./command { Command }
-import ./crew { Crew, Member, Name, PlayerId, Refusal, Retry }
+import ./crew { Crew, Member, Name, ConnectionId, Refusal, Retry }
 import ./game { Propping, Pump, Report, Signal, View, WallName, Weather }
 import ./key
 import ./narrator
@@ -14,7 +14,7 @@ import ./narrator
 pub const max_outbox_size = 64 << 10  // A player who falls further behind is disconnected.
 const output_added = tasks.Notify.new()
 
-// What a player has yet to be sent. If `is_last` is set, the connection ends after that.
+// What a connection has yet to be sent. If `is_last` is set, it ends after that.
 pub data Outbox {
   text: Text = "",
   is_last: Bool = false,
@@ -27,7 +27,7 @@ fn Outbox.add(edit self, lines: Str) {
   @text.add("{if @is_last { narrator.fell_behind } else { lines }}\n")
 }
 
-type Player {
+type Connection {
   outbox: Outbox = Outbox {},
   crew: Name? = none,
   was_replaced: Bool = false,  // Its lines may still arrive before the connection has closed.
@@ -36,32 +36,32 @@ type Player {
 pub shared port Shared = SharedState<Lobby>
 
 pub type Lobby {
-  players: Table<PlayerId, Player> = Table(),
+  connections: Table<ConnectionId, Connection> = Table(),
   crews: Table<Name, Crew> = Table(),  // A crew goes when no member is still connected.
   arrivals: Int = 0,
 }
 
 fn Lobby.visit_tables(edit self, edit visitor: Visitor) {
-  @players.visit(edit visitor)
+  @connections.visit(edit visitor)
   @crews.visit(edit visitor)
 }
 
 pub fn new() -> SharedState<Lobby> { shared_state.new(Lobby {}, Lobby.visit_tables) }
 
 // What a connection waits on for its outbox to fill.
-pub fn output_for(id: PlayerId) -> tasks.Notify { output_added.derive(Int(id)) }
+pub fn output_for(id: ConnectionId) -> tasks.Notify { output_added.derive(Int(id)) }
 
-pub fn Lobby.arrive(edit self, edit tx: Tx) -> PlayerId {
+pub fn Lobby.arrive(edit self, edit tx: Tx) -> ConnectionId {
   @arrivals += 1
-  id = PlayerId(@arrivals)
-  @players.put(id, Player {})
+  id = ConnectionId(@arrivals)
+  @connections.put(id, Connection {})
   @tell(edit tx, id, narrator.welcome)
   id
 }
 
 // This runs as a cleanup, so it has to be safe to repeat.
-pub fn Lobby.depart(edit self, edit tx: Tx, id: PlayerId) {
-  claim every other: PlayerId {
+pub fn Lobby.depart(edit self, edit tx: Tx, id: ConnectionId) {
+  claim every other: ConnectionId {
     other == id or @outbox_of(other) == @due_at_hang_up(old self, id, other)
   }
 
@@ -72,19 +72,21 @@ pub fn Lobby.depart(edit self, edit tx: Tx, id: PlayerId) {
   // It costs nobody a corner, and the crew keeps its hotel so long as anybody else is connected.
   claim every name: Name { @keeps_deal(old self, name) }
   claim every name: Name { @keeps_players(old self, name) }
-  claim if (old @players).get(id)?.crew is some(name) and (old @crews).get(name) is some(was) {
-    @crews.has(name) == any member in was.members { member.id is not none and member.id != id }
+  claim if (old @connections).get(id)?.crew is some(name) and (old @crews).get(name) is some(was) {
+    @crews.has(name)
+      == any member in was.members { member.connection is not none and member.connection != id }
   }
 
   // A job goes on just as it was, so long as anybody else is connected to it.
-  claim if (old @players).get(id)?.crew is some(name)
+  claim if (old @connections).get(id)?.crew is some(name)
       and (old @crews).get(name) is some(was)
       and was.is_working() {
-    @keeps_job(name, was) == any member in was.members { member.id is not none and member.id != id }
+    @keeps_job(name, was)
+      == any member in was.members { member.connection is not none and member.connection != id }
   }
 
-  player = @players.get(id) else return
-  if player.crew is some(crew_name) {
+  connection = @connections.get(id) else return
+  if connection.crew is some(crew_name) {
     if @crews.at(crew_name).is_working() {
       @cut_off(edit tx, id, crew_name)
     } else {
@@ -92,13 +94,13 @@ pub fn Lobby.depart(edit self, edit tx: Tx, id: PlayerId) {
     }
   }
 
-  @players.remove(id)
+  @connections.remove(id)
 }
 
-pub fn Lobby.run(edit self, edit tx: Tx, id: PlayerId, order: Command) fails Refusal {
+pub fn Lobby.run(edit self, edit tx: Tx, id: ConnectionId, order: Command) fails Refusal {
   // Each player is sent just what they're due, which is worked out from what they may know.
   claim if succeeds {
-    every anyone: PlayerId { @outbox_of(anyone) == @due(old self, id, order, anyone) }
+    every anyone: ConnectionId { @outbox_of(anyone) == @due(old self, id, order, anyone) }
   } by {
     cases order  // Without this, the proof takes the longer search.
   }
@@ -139,7 +141,7 @@ pub fn Lobby.run(edit self, edit tx: Tx, id: PlayerId, order: Command) fails Ref
     }
   }
 
-  if @players.at(id).was_replaced { fail Refusal.was_replaced }
+  if @connections.at(id).was_replaced { fail Refusal.was_replaced }
   match order {
     :join(crew_name, name) => @join(edit tx, id, crew_name, name)
     :rejoin(crew_name, guess) => @rejoin(edit tx, id, crew_name, guess)
@@ -156,25 +158,27 @@ pub fn Lobby.run(edit self, edit tx: Tx, id: PlayerId, order: Command) fails Ref
     :look => @show_situation(edit tx, id, @crew_of(id))
     :help => @tell(edit tx, id, narrator.help())
     :quit => {
-      if @players.at(id).crew is some(crew_name) { @leave(edit tx, id, crew_name) }
+      if @connections.at(id).crew is some(crew_name) { @leave(edit tx, id, crew_name) }
       @hang_up(edit tx, id, narrator.goodbye)
     }
   }
 }
 
-fn Lobby.crew_of(self, id: PlayerId) -> Name { @players.at(id).crew else fail Refusal.no_crew }
+fn Lobby.crew_of(self, id: ConnectionId) -> Name {
+  @connections.at(id).crew else fail Refusal.no_crew
+}
 
-fn Lobby.join(edit self, edit tx: Tx, id: PlayerId, crew_name: Name, name: Name) {
+fn Lobby.join(edit self, edit tx: Tx, id: ConnectionId, crew_name: Name, name: Name) {
   claim (old self).bar_to_join(id, crew_name, name) == if fails why { some(why) } else { none }
   claim if succeeds {
-    every anyone: PlayerId {
+    every anyone: ConnectionId {
       @outbox_of(anyone) == @after_joining(old self, crew_name, id, name, anyone)
     }
   }
 
   // The seat has the name that was asked for, and a key that's drawn afresh.
   claim before Crew.join(_, newcomer) {
-    last key.draw returned fresh and newcomer == Member { id, name, key: fresh }
+    last key.draw returned fresh and newcomer == Member { connection: id, name, key: fresh }
   }
 
   // The seat is taken once, in the stored crew if there is one, which is kept as that left it.
@@ -187,27 +191,27 @@ fn Lobby.join(edit self, edit tx: Tx, id: PlayerId, crew_name: Name, name: Name)
     every Crew.join(team, _) returned _ { identical(team, @crews.at(crew_name)) }
   }
 
-  if @players.at(id).crew is not none { fail Refusal.has_crew }
-  member = Member { id, name, key: key.draw() }
+  if @connections.at(id).crew is not none { fail Refusal.has_crew }
+  member = Member { connection: id, name, key: key.draw() }
 
   // allow(slow-guard): a crew has six seats at most.
   @crews.get_or_insert(crew_name, Crew()).join(member)
-  @players.at_to_edit(id).crew = crew_name
+  @connections.at_to_edit(id).crew = crew_name
   @tell(edit tx, id, narrator.your_key(crew_name, member.key))
   @tell_crew(edit tx, crew_name, narrator.joined(name))
   @show_everyone(edit tx, crew_name)
 }
 
-fn Lobby.rejoin(edit self, edit tx: Tx, id: PlayerId, crew_name: Name, guess: Str) {
+fn Lobby.rejoin(edit self, edit tx: Tx, id: ConnectionId, crew_name: Name, guess: Str) {
   claim (old self).bar_to_rejoin(id, crew_name, guess) == if fails why { some(why) } else { none }
   claim if succeeds {
-    every anyone: PlayerId {
+    every anyone: ConnectionId {
       @outbox_of(anyone) == @after_rejoining(old self, crew_name, id, guess, anyone)
     }
   }
 
   // The seat's old connection is out of the crew, and marked so that it can give no more orders.
-  claim if succeeds and (old @crews).at(crew_name).holder_of(guess)?.id is some(former) {
+  claim if succeeds and (old @crews).at(crew_name).holder_of(guess)?.connection is some(former) {
     @was_replaced(former) and not @is_member(former, crew_name)
   }
 
@@ -218,22 +222,22 @@ fn Lobby.rejoin(edit self, edit tx: Tx, id: PlayerId, crew_name: Name, guess: St
     every Crew.rejoin(team, _, _) returned _ { identical(team, @crews.at(crew_name)) }
   }
 
-  if @players.at(id).crew is not none { fail Refusal.has_crew }
+  if @connections.at(id).crew is not none { fail Refusal.has_crew }
   if not @crews.has(crew_name) { fail Refusal.no_such_key }
 
   // allow(slow-guard): a crew has six seats at most.
   former = @crews.at_to_edit(crew_name).rejoin(id, guess)
-  @players.at_to_edit(id).crew = crew_name
+  @connections.at_to_edit(id).crew = crew_name
   @tell_crew(edit tx, crew_name, narrator.back(@crews.at(crew_name).name_of(id)))
   seat = former else return @show_everyone(edit tx, crew_name)
   @catch_up(edit tx, id, crew_name)
-  if seat.id is some(old_connection) { @dismiss(edit tx, old_connection) }
+  if seat.connection is some(old_connection) { @dismiss(edit tx, old_connection) }
 }
 
-fn Lobby.catch_up(edit self, edit tx: Tx, id: PlayerId, crew_name: Name) {
+fn Lobby.catch_up(edit self, edit tx: Tx, id: ConnectionId, crew_name: Name) {
   claim identical(@crews, old @crews)
   claim @outbox_of(id) == (old self).outbox_of(id).caught_up((old self).sight(id, crew_name))
-  claim every other: PlayerId {
+  claim every other: ConnectionId {
     other == id or @outbox_of(other) == (old self).outbox_of(other)
   }
 
@@ -245,27 +249,27 @@ fn Lobby.catch_up(edit self, edit tx: Tx, id: PlayerId, crew_name: Name) {
 }
 
 // Ends a connection whose seat was taken up from another.
-fn Lobby.dismiss(edit self, edit tx: Tx, id: PlayerId) {
+fn Lobby.dismiss(edit self, edit tx: Tx, id: ConnectionId) {
   claim identical(@crews, old @crews) and @was_replaced(id)
   claim @outbox_of(id)
     == Outbox { ..(old self).outbox_of(id).plus(narrator.replaced), is_last: true }
-  claim every other: PlayerId {
+  claim every other: ConnectionId {
     other == id or @outbox_of(other) == (old self).outbox_of(other)
   }
 
   @hang_up(edit tx, id, narrator.replaced)
-  edit player = @players.at_to_edit(id)
-  player.crew = none
-  player.was_replaced = true
+  edit connection = @connections.at_to_edit(id)
+  connection.crew = none
+  connection.was_replaced = true
 }
 
-fn Lobby.hang_up(edit self, edit tx: Tx, id: PlayerId, last_words: Str) {
+fn Lobby.hang_up(edit self, edit tx: Tx, id: ConnectionId, last_words: Str) {
   @tell(edit tx, id, last_words)
-  @players.at_to_edit(id).outbox.is_last = true
+  @connections.at_to_edit(id).outbox.is_last = true
 }
 
-fn Lobby.cut_off(edit self, edit tx: Tx, id: PlayerId, crew_name: Name) {
-  claim every anyone: PlayerId {
+fn Lobby.cut_off(edit self, edit tx: Tx, id: ConnectionId, crew_name: Name) {
+  claim every anyone: ConnectionId {
     @outbox_of(anyone) == @after_news(
       old self,
       crew_name,
@@ -279,8 +283,8 @@ fn Lobby.cut_off(edit self, edit tx: Tx, id: PlayerId, crew_name: Name) {
   @tell_crew(edit tx, crew_name, narrator.is_cut_off(name))
 }
 
-fn Lobby.leave(edit self, edit tx: Tx, id: PlayerId, crew_name: Name) {
-  claim every anyone: PlayerId {
+fn Lobby.leave(edit self, edit tx: Tx, id: ConnectionId, crew_name: Name) {
+  claim every anyone: ConnectionId {
     @outbox_of(anyone)
       == @after_news(old self, crew_name, departure((old @crews).at(crew_name), id), anyone)
   }
@@ -288,7 +292,7 @@ fn Lobby.leave(edit self, edit tx: Tx, id: PlayerId, crew_name: Name) {
   was_working = @crews.at(crew_name).is_working()
   cut_off = @crews.at(crew_name).cut_off_names()
   member = @crews.at_to_edit(crew_name).leave(id)
-  @players.at_to_edit(id).crew = none
+  @connections.at_to_edit(id).crew = none
   if @crews.at(crew_name).members.is_empty() { return @crews.remove(crew_name) }
   @tell_crew(edit tx, crew_name, narrator.left(member.name))
   if was_working { @tell_crew(edit tx, crew_name, narrator.called_off) }
@@ -299,7 +303,7 @@ fn Lobby.leave(edit self, edit tx: Tx, id: PlayerId, crew_name: Name) {
 fn Lobby.start(edit self, edit tx: Tx, crew_name: Name, weather: Weather?) {
   claim (old @crews).at(crew_name).bar_to_start() == if fails why { some(why) } else { none }
   claim if succeeds {
-    every anyone: PlayerId {
+    every anyone: ConnectionId {
       @outbox_of(anyone) == @after_news(old self, crew_name, :started(weather), anyone)
     }
   }
@@ -330,7 +334,7 @@ fn Lobby.start(edit self, edit tx: Tx, crew_name: Name, weather: Weather?) {
 fn Lobby.retry(edit self, edit tx: Tx, crew_name: Name) {
   claim (old @crews).at(crew_name).bar_to_retry() == if fails why { some(why) } else { none }
   claim if succeeds {
-    every anyone: PlayerId {
+    every anyone: ConnectionId {
       @outbox_of(anyone)
         == @after_news(old self, crew_name, retrying((old @crews).at(crew_name)), anyone)
     }
@@ -349,10 +353,10 @@ fn Lobby.retry(edit self, edit tx: Tx, crew_name: Name) {
   @restart_clocks(crew_name)
 }
 
-fn Lobby.stop(edit self, edit tx: Tx, id: PlayerId, crew_name: Name) {
+fn Lobby.stop(edit self, edit tx: Tx, id: ConnectionId, crew_name: Name) {
   claim (old @crews).at(crew_name).bar_to_stop() == if fails why { some(why) } else { none }
   claim if succeeds {
-    every anyone: PlayerId {
+    every anyone: ConnectionId {
       @outbox_of(anyone)
         == @after_news(old self, crew_name, stopping((old @crews).at(crew_name), id), anyone)
     }
@@ -369,10 +373,10 @@ fn Lobby.stop(edit self, edit tx: Tx, id: PlayerId, crew_name: Name) {
   @show_everyone(edit tx, crew_name)
 }
 
-fn Lobby.prop(edit self, edit tx: Tx, id: PlayerId, crew_name: Name, wall: WallName?) {
+fn Lobby.prop(edit self, edit tx: Tx, id: ConnectionId, crew_name: Name, wall: WallName?) {
   claim (old @crews).at(crew_name).bar_to_prop(id, wall) == if fails why { some(why) } else { none }
   claim if succeeds {
-    every anyone: PlayerId {
+    every anyone: ConnectionId {
       @outbox_of(anyone)
         == @after_news(old self, crew_name, propping((old @crews).at(crew_name), id, wall), anyone)
     }
@@ -392,10 +396,10 @@ fn Lobby.prop(edit self, edit tx: Tx, id: PlayerId, crew_name: Name, wall: WallN
   @restart_clocks(crew_name)
 }
 
-fn Lobby.signal(edit self, edit tx: Tx, id: PlayerId, crew_name: Name, signal: Signal) {
+fn Lobby.signal(edit self, edit tx: Tx, id: ConnectionId, crew_name: Name, signal: Signal) {
   claim (old @crews).at(crew_name).bar_to_signal(id) == if fails why { some(why) } else { none }
   claim if succeeds {
-    every anyone: PlayerId {
+    every anyone: ConnectionId {
       @outbox_of(anyone) == @after_news(
         old self,
         crew_name,
@@ -418,10 +422,10 @@ fn Lobby.signal(edit self, edit tx: Tx, id: PlayerId, crew_name: Name, signal: S
   @restart_clocks(crew_name)
 }
 
-fn Lobby.pump(edit self, edit tx: Tx, id: PlayerId, crew_name: Name, pump: Pump) {
+fn Lobby.pump(edit self, edit tx: Tx, id: ConnectionId, crew_name: Name, pump: Pump) {
   claim (old @crews).at(crew_name).bar_to_pump(id) == if fails why { some(why) } else { none }
   claim if succeeds {
-    every anyone: PlayerId {
+    every anyone: ConnectionId {
       @outbox_of(anyone)
         == @after_news(old self, crew_name, pumping((old @crews).at(crew_name), id, pump), anyone)
     }
@@ -449,7 +453,7 @@ fn Lobby.pump(edit self, edit tx: Tx, id: PlayerId, crew_name: Name, pump: Pump)
 
 fn Lobby.announce_leavers(edit self, edit tx: Tx, crew_name: Name, names: List<Name>) {
   claim identical(@crews, old @crews)
-  claim every id: PlayerId {
+  claim every id: ConnectionId {
     was = (old self).outbox_of(id)
     @outbox_of(id) == if @is_member(id, crew_name) { was.plus_leavers(names) } else { was }
   }
@@ -460,25 +464,25 @@ fn Lobby.announce_leavers(edit self, edit tx: Tx, crew_name: Name, names: List<N
 // Each connection learns of this along with the news of the move, which wakes it.
 fn Lobby.restart_clocks(edit self, crew_name: Name) {
   claim identical(@crews, old @crews)
-  claim every id: PlayerId {
+  claim every id: ConnectionId {
     was = (old self).outbox_of(id)
     @outbox_of(id) == if @is_member(id, crew_name) { was.restarted() } else { was }
   }
 
   ids = @crews.at(crew_name).ids()
   for done, id in ids {
-    invariant every other: PlayerId {
+    invariant every other: ConnectionId {
       was = (old self).outbox_of(other)
       @outbox_of(other) == if ids[..done].has(other) { was.restarted() } else { was }
     }
 
-    @players.at_to_edit(id).outbox.restarts_clock = true
+    @connections.at_to_edit(id).outbox.restarts_clock = true
   }
 }
 
 fn Lobby.show_everyone(edit self, edit tx: Tx, crew_name: Name) {
   claim identical(@crews, old @crews)
-  claim every id: PlayerId {
+  claim every id: ConnectionId {
     was = (old self).outbox_of(id)
     @outbox_of(id)
       == if @is_member(id, crew_name) { was.plus(screen(@sight(id, crew_name))) } else { was }
@@ -486,7 +490,7 @@ fn Lobby.show_everyone(edit self, edit tx: Tx, crew_name: Name) {
 
   ids = @crews.at(crew_name).ids()
   for done, id in ids {
-    invariant every other: PlayerId {
+    invariant every other: ConnectionId {
       was = (old self).outbox_of(other)
       @outbox_of(other)
         == if ids[..done].has(other) {
@@ -501,10 +505,10 @@ fn Lobby.show_everyone(edit self, edit tx: Tx, crew_name: Name) {
 }
 
 // Gauges are sent only from here, and the id that picks the view also picks the outbox.
-fn Lobby.show_situation(edit self, edit tx: Tx, id: PlayerId, crew_name: Name) {
+fn Lobby.show_situation(edit self, edit tx: Tx, id: ConnectionId, crew_name: Name) {
   claim identical(@crews, old @crews)
   claim @outbox_of(id) == (old self).outbox_of(id).plus(screen((old self).sight(id, crew_name)))
-  claim every other: PlayerId {
+  claim every other: ConnectionId {
     other == id or @outbox_of(other) == (old self).outbox_of(other)
   }
 
@@ -519,14 +523,14 @@ fn Lobby.show_situation(edit self, edit tx: Tx, id: PlayerId, crew_name: Name) {
 
 fn Lobby.tell_crew(edit self, edit tx: Tx, crew_name: Name, lines: Str) {
   claim identical(@crews, old @crews)
-  claim every id: PlayerId {
+  claim every id: ConnectionId {
     was = (old self).outbox_of(id)
     @outbox_of(id) == if @is_member(id, crew_name) { was.plus(lines) } else { was }
   }
 
   ids = @crews.at(crew_name).ids()
   for done, id in ids {
-    invariant every other: PlayerId {
+    invariant every other: ConnectionId {
       was = (old self).outbox_of(other)
       @outbox_of(other) == if ids[..done].has(other) { was.plus(lines) } else { was }
     }
@@ -535,24 +539,24 @@ fn Lobby.tell_crew(edit self, edit tx: Tx, crew_name: Name, lines: Str) {
   }
 }
 
-pub fn Lobby.tell(edit self, edit tx: Tx, id: PlayerId, lines: Str) {
+pub fn Lobby.tell(edit self, edit tx: Tx, id: ConnectionId, lines: Str) {
   claim identical(@crews, old @crews)
   claim @outbox_of(id) == (old self).outbox_of(id).plus(lines)
-  claim every other: PlayerId {
+  claim every other: ConnectionId {
     other == id or @outbox_of(other) == (old self).outbox_of(other)
   }
 
-  @players.at_to_edit(id).outbox.add(lines)
+  @connections.at_to_edit(id).outbox.add(lines)
   tx.wake_all(output_for(id))
 }
 
-pub fn Lobby.has_output(self, id: PlayerId) -> Bool { @players.at(id).outbox.text != "" }
+pub fn Lobby.has_output(self, id: ConnectionId) -> Bool { @connections.at(id).outbox.text != "" }
 
-pub fn Lobby.take_outbox(edit self, id: PlayerId) -> Outbox {
+pub fn Lobby.take_outbox(edit self, id: ConnectionId) -> Outbox {
   claim result == (old self).outbox_of(id) and @outbox_of(id) == Outbox {}
-  claim every other: PlayerId {
+  claim every other: ConnectionId {
     other == id or @outbox_of(other) == (old self).outbox_of(other)
   }
 
-  replace(edit @players.at_to_edit(id).outbox, Outbox {})
+  replace(edit @connections.at_to_edit(id).outbox, Outbox {})
 }

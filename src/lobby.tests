@@ -5,7 +5,7 @@ test "nothing is kept of players who have gone" {
   id = state.arrive(edit tx)
   state.run(edit tx, id, :join("ritz", "ann"))
   for _ in 0..2 { state.depart(edit tx, id) }
-  expect state.players.is_empty() and state.crews.is_empty()
+  expect state.connections.is_empty() and state.crews.is_empty()
 }
 
 test "the outbox of a player who doesn't read stops growing" {
@@ -141,14 +141,16 @@ fn Team.take_seat(edit self, client: Client, key: Str) -> Int? {
 }
 
 // Runs an order as the server does, on a draft that's dropped if the order is refused.
-fn Lobby.refusal(edit self, id: PlayerId, order: Command) -> Refusal? {
+fn Lobby.refusal(edit self, id: ConnectionId, order: Command) -> Refusal? {
   var draft = copy self, tx = Tx.for_test()
   draft.run(edit tx, id, order) catch why { return why }
   self = draft
   none
 }
 
-fn Lobby.accepts(edit self, id: PlayerId, order: Command) -> Bool { @refusal(id, order) is none }
+fn Lobby.accepts(edit self, id: ConnectionId, order: Command) -> Bool {
+  @refusal(id, order) is none
+}
 
 fn remove_client(edit teams: [Team], client: Client) {
   edit team = teams.first_where(team => team.has(client)) else return
@@ -166,16 +168,16 @@ fn lose_client(edit teams: [Team], client: Client) {
 }
 
 // Ends a connection, and returns the one that the same client opens next.
-fn Lobby.reconnect(edit self, id: PlayerId) -> PlayerId {
+fn Lobby.reconnect(edit self, id: ConnectionId) -> ConnectionId {
   var tx = Tx.for_test()
   @depart(edit tx, id)
   @arrive(edit tx)
 }
 
 // The gauges that each seat has been sent.
-fn Lobby.gauges_sent(self, ids: [PlayerId], team: Team) -> List<Text> {
+fn Lobby.gauges_sent(self, ids: [ConnectionId], team: Team) -> List<Text> {
   team.seats.map(seat => {
-    sent = @players.at(ids[seat.client else panic("it's cut off")]).outbox.text
+    sent = @connections.at(ids[seat.client else panic("it's cut off")]).outbox.text
     sent.lines().filter(line => line.starts_with("  JACK ")).join("\n")
   })
 }
@@ -287,9 +289,10 @@ test "crews agree with a plain list of who joined, left, was cut off and came ba
       }
     }
 
-    expect Set.of(ids).size == 8 and state.players.size() == 8
+    expect Set.of(ids).size == 8 and state.connections.size() == 8
     for client, id in ids {
-      expect state.players.at(id).crew == teams.first_where(team => team.has(Client(client)))?.name
+      expect state.connections.at(id).crew
+        == teams.first_where(team => team.has(Client(client)))?.name
 
       // A joiner has read their own key by now, so any key here would be one too many.
       heard = state.take_outbox(id).text
@@ -299,7 +302,7 @@ test "crews agree with a plain list of who joined, left, was cut off and came ba
     for team in teams {
       expect state.crews.has(team.name) == not team.seats.is_empty()
       real = state.crews.get(team.name) else continue
-      expect real.members.map(member => member.id)
+      expect real.members.map(member => member.connection)
         == team.seats.map(seat => seat.client.map(client => ids[client]))
       expect real.names() == team.seats.map(seat => seat.name)
       expect real.is_working() == team.is_working

@@ -77,7 +77,7 @@ spec fn screen(sight: Sight) -> Text {
   }
 }
 
-spec fn Lobby.sight(self, viewer: PlayerId, crew_name: Name) -> Sight {
+spec fn Lobby.sight(self, viewer: ConnectionId, crew_name: Name) -> Sight {
   team = @crews.get(crew_name)
     else return Sight { names: [], cut_off: [], has_all_signals: false, view: none }
   Sight {
@@ -92,14 +92,16 @@ spec fn Lobby.sight(self, viewer: PlayerId, crew_name: Name) -> Sight {
 fn names_in(team: Crew) -> List<Name> { team.members.map(member => member.name) }
 
 fn cut_off_in(team: Crew) -> List<Name> {
-  team.members.filter(member => member.id is none).map(member => member.name)
+  team.members.filter(member => member.connection is none).map(member => member.name)
 }
 
-spec fn departure(team: Crew, id: PlayerId) -> News {
+spec fn departure(team: Crew, id: ConnectionId) -> News {
   :left(team.name_of(id), team.is_working(), cut_off_in(team))
 }
 
-spec fn stopping(team: Crew, id: PlayerId) -> News { :stopped(team.name_of(id), cut_off_in(team)) }
+spec fn stopping(team: Crew, id: ConnectionId) -> News {
+  :stopped(team.name_of(id), cut_off_in(team))
+}
 
 // This retries on a copy of the crew, to learn which try it is and in what weather.
 fn retrying(team: Crew) -> News {
@@ -108,14 +110,14 @@ fn retrying(team: Crew) -> News {
 }
 
 // This props on a copy of the crew, to learn which wall it is and what's left.
-fn propping(team: Crew, id: PlayerId, wall: WallName?) -> News {
+fn propping(team: Crew, id: ConnectionId, wall: WallName?) -> News {
   var trial = copy team
   done = some(trial.prop(id, wall)) catch _ { none }
   :propped(team.name_of(id), done, names_in(team))
 }
 
 // This pumps on a copy of the crew, to learn the report.
-fn pumping(team: Crew, id: PlayerId, pump: Pump) -> News {
+fn pumping(team: Crew, id: ConnectionId, pump: Pump) -> News {
   var trial = copy team
   report = trial.pump(id, pump) catch _ { none }
   :pumped(team.name_of(id), report, names_in(team), cut_off_in(team))
@@ -127,7 +129,7 @@ spec fn Lobby.after_news(
   before: Lobby,
   crew_name: Name,
   news: News,
-  viewer: PlayerId,
+  viewer: ConnectionId,
 ) -> Outbox {
   was = before.outbox_of(viewer)
   if @is_member(viewer, crew_name) { was.hear(news, @sight(viewer, crew_name)) } else { was }
@@ -138,13 +140,13 @@ spec fn Lobby.after_joining(
   self,
   before: Lobby,
   crew_name: Name,
-  newcomer: PlayerId,
+  newcomer: ConnectionId,
   name: Name,
-  viewer: PlayerId,
+  viewer: ConnectionId,
 ) -> Outbox {
   if viewer == newcomer
       and @crews.get(crew_name)?.members.last() is some(own)
-      and own.id == viewer {
+      and own.connection == viewer {
     keyed = before.outbox_of(viewer).plus(narrator.your_key(crew_name, own.key))
     return keyed.hear(:joined(name), @sight(viewer, crew_name))
   }
@@ -158,9 +160,9 @@ spec fn Lobby.after_rejoining(
   self,
   before: Lobby,
   crew_name: Name,
-  actor: PlayerId,
+  actor: ConnectionId,
   guess: Str,
-  viewer: PlayerId,
+  viewer: ConnectionId,
 ) -> Outbox {
   was = before.outbox_of(viewer)
   team = before.crews.get(crew_name) else return was
@@ -169,7 +171,7 @@ spec fn Lobby.after_rejoining(
     return @after_news(before, crew_name, :came_back_to_crew(absent.name), viewer)
   }
 
-  if former.id == viewer {
+  if former.connection == viewer {
     return Outbox { ..was.plus(narrator.replaced), is_last: true }
   }
 
@@ -181,9 +183,9 @@ spec fn Lobby.after_rejoining(
 spec fn Lobby.due(
   self,
   before: Lobby,
-  actor: PlayerId,
+  actor: ConnectionId,
   order: Command,
-  viewer: PlayerId,
+  viewer: ConnectionId,
 ) -> Outbox {
   was = before.outbox_of(viewer)
   if order is :join(wanted, name) { return @after_joining(before, wanted, actor, name, viewer) }
@@ -196,7 +198,7 @@ spec fn Lobby.due(
     return Outbox { ..was.plus(narrator.goodbye), is_last: true }
   }
 
-  crew_name = before.players.get(actor)?.crew else return was
+  crew_name = before.connections.get(actor)?.crew else return was
   team = before.crews.get(crew_name) else return was
   news: News = match order {
     :look if viewer == actor => return was.plus(screen(before.sight(viewer, crew_name)))
@@ -215,9 +217,14 @@ spec fn Lobby.due(
 }
 
 // The same, now that the actor's connection has ended.
-spec fn Lobby.due_at_hang_up(self, before: Lobby, actor: PlayerId, viewer: PlayerId) -> Outbox {
+spec fn Lobby.due_at_hang_up(
+  self,
+  before: Lobby,
+  actor: ConnectionId,
+  viewer: ConnectionId,
+) -> Outbox {
   was = before.outbox_of(viewer)
-  crew_name = before.players.get(actor)?.crew else return was
+  crew_name = before.connections.get(actor)?.crew else return was
   team = before.crews.get(crew_name) else return was
   news: News = if team.is_working() {
     :was_cut_off(team.name_of(actor))
@@ -229,13 +236,13 @@ spec fn Lobby.due_at_hang_up(self, before: Lobby, actor: PlayerId, viewer: Playe
 }
 
 // Why an order is refused, if it is. A refusal could tell a secret too.
-spec fn Lobby.bar_to(self, actor: PlayerId, order: Command) -> Refusal? {
+spec fn Lobby.bar_to(self, actor: ConnectionId, order: Command) -> Refusal? {
   if @was_replaced(actor) { return :was_replaced }
   if order is :help | :quit { return none }
   if order is :join(wanted, name) { return @bar_to_join(actor, wanted, name) }
   if order is :rejoin(wanted, guess) { return @bar_to_rejoin(actor, wanted, guess) }
 
-  crew_name = @players.get(actor)?.crew else return :no_crew
+  crew_name = @connections.get(actor)?.crew else return :no_crew
   team = try @crews.get(crew_name)
   match order {
     :start(_) => team.bar_to_start()
@@ -248,18 +255,18 @@ spec fn Lobby.bar_to(self, actor: PlayerId, order: Command) -> Refusal? {
   }
 }
 
-spec fn Lobby.bar_to_join(self, actor: PlayerId, wanted: Name, name: Name) -> Refusal? {
-  if @players.get(actor)?.crew is not none { return :has_crew }
+spec fn Lobby.bar_to_join(self, actor: ConnectionId, wanted: Name, name: Name) -> Refusal? {
+  if @connections.get(actor)?.crew is not none { return :has_crew }
   (try @crews.get(wanted)).bar_to_join(name)
 }
 
-spec fn Lobby.bar_to_rejoin(self, actor: PlayerId, wanted: Name, guess: Str) -> Refusal? {
-  if @players.get(actor)?.crew is not none { return :has_crew }
+spec fn Lobby.bar_to_rejoin(self, actor: ConnectionId, wanted: Name, guess: Str) -> Refusal? {
+  if @connections.get(actor)?.crew is not none { return :has_crew }
   team = @crews.get(wanted) else return :no_such_key
   team.bar_to_rejoin(guess)
 }
 
-spec fn Lobby.may_change(self, actor: PlayerId, order: Command, crew_name: Name) -> Bool {
+spec fn Lobby.may_change(self, actor: ConnectionId, order: Command, crew_name: Name) -> Bool {
   match order {
     :join(wanted, _) | :rejoin(wanted, _) => wanted == crew_name
     :start(_) | :retry | :stop | :prop(_) | :signal(_) | :pump(_) | :leave | :quit =>
@@ -268,11 +275,13 @@ spec fn Lobby.may_change(self, actor: PlayerId, order: Command, crew_name: Name)
   }
 }
 
-spec fn Lobby.is_own_crew(self, id: PlayerId, crew_name: Name) -> Bool {
-  @players.get(id)?.crew == crew_name
+spec fn Lobby.is_own_crew(self, id: ConnectionId, crew_name: Name) -> Bool {
+  @connections.get(id)?.crew == crew_name
 }
 
-spec fn Lobby.was_replaced(self, id: PlayerId) -> Bool { @players.get(id)?.was_replaced else false }
+spec fn Lobby.was_replaced(self, id: ConnectionId) -> Bool {
+  @connections.get(id)?.was_replaced else false
+}
 
 spec fn Lobby.has_same_crew(self, before: Lobby, crew_name: Name) -> Bool {
   identical(@crews.get(crew_name), before.crews.get(crew_name))
@@ -297,11 +306,13 @@ spec fn Lobby.keeps_players(self, before: Lobby, crew_name: Name) -> Bool {
   before.crews.get(crew_name) is some(was) and team.has_same_players(was)
 }
 
-spec fn Lobby.is_member(self, id: PlayerId, crew_name: Name) -> Bool {
-  @crews.get(crew_name) is some(team) and any member in team.members { member.id == id }
+spec fn Lobby.is_member(self, id: ConnectionId, crew_name: Name) -> Bool {
+  @crews.get(crew_name) is some(team) and any member in team.members { member.connection == id }
 }
 
-spec fn Lobby.outbox_of(self, id: PlayerId) -> Outbox { @players.get(id)?.outbox else Outbox {} }
+spec fn Lobby.outbox_of(self, id: ConnectionId) -> Outbox {
+  @connections.get(id)?.outbox else Outbox {}
+}
 
 spec fn Outbox.plus(self, lines: Str) -> Outbox {
   opaque

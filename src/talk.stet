@@ -4,7 +4,7 @@ import shared_state
 import tasks
 import server/listener
 import ./command { Typo }
-import ./crew { PlayerId }
+import ./crew { ConnectionId }
 import ./lobby { Lobby, Shared }
 import ./narrator
 
@@ -22,15 +22,15 @@ pub const options: listener.Options = listener.Options {
 }
 
 // However the connection ends, even in a panic, its Presence is dropped and the player departs.
-unique type Presence { id: PlayerId } cleanup depart(id)
+unique type Presence { id: ConnectionId } cleanup depart(id)
 
-fn depart(id: PlayerId) {
+fn depart(id: ConnectionId) {
   claim before Lobby.depart(_, _, leaver) { leaver == id }
 
   shared_state.change(Shared, (state, tx) => state.depart(edit tx, id))
 }
 
-fn tell(id: PlayerId, lines: Str) {
+fn tell(id: ConnectionId, lines: Str) {
   claim before Lobby.tell(_, _, hearer, _) { hearer == id }
 
   shared_state.change(Shared, (state, tx) => state.tell(edit tx, id, lines))
@@ -56,11 +56,11 @@ pub fn handle_connection(edit connection: listener.Connection) {
     listener.Connection.send,
   ]
 
-  player = Presence { id: shared_state.change(Shared, (state, tx) => state.arrive(edit tx)) }
+  presence = Presence { id: shared_state.change(Shared, (state, tx) => state.arrive(edit tx)) }
   var is_too_long = false  // Whether the line that's being typed has passed the limit.
   var deadline = Clock.monotonic() + max_wait_for_first_byte
   loop {
-    outbox = shared_state.change(Shared, (state, _) => state.take_outbox(player.id))
+    outbox = shared_state.change(Shared, (state, _) => state.take_outbox(presence.id))
     if outbox.restarts_clock { deadline = Clock.monotonic() + max_silence }
     is_overdue = Clock.monotonic() >= deadline
     connection.send(outbox.text)
@@ -68,11 +68,11 @@ pub fn handle_connection(edit connection: listener.Connection) {
 
     connection.mark_idle()
     if is_overdue { fail listener.EndReason.idle }
-    if not await_input(edit connection, player.id, deadline) { continue }
+    if not await_input(edit connection, presence.id, deadline) { continue }
 
     deadline = Clock.monotonic() + max_silence
-    take_line(edit connection, player.id, edit is_too_long) catch Typo(mistake) {
-      tell(player.id, narrator.typo(mistake))
+    take_line(edit connection, presence.id, edit is_too_long) catch Typo(mistake) {
+      tell(presence.id, narrator.typo(mistake))
     }
   }
 }
@@ -81,7 +81,7 @@ pub fn handle_connection(edit connection: listener.Connection) {
 // as soon as there's something to send.
 fn await_input(
   edit connection: listener.Connection,
-  id: PlayerId,
+  id: ConnectionId,
   deadline: MonotonicTime,
 ) -> Bool {
   connection.wait_for_more_input_or(
@@ -92,7 +92,7 @@ fn await_input(
 }
 
 // Carries out a line if a whole one has arrived, and doesn't wait for one.
-fn take_line(edit connection: listener.Connection, id: PlayerId, edit is_too_long: Bool) {
+fn take_line(edit connection: listener.Connection, id: ConnectionId, edit is_too_long: Bool) {
   arrived = connection.read_line_or(
     max_line_size,
     lobby.output_for(id),
