@@ -42,7 +42,7 @@ pub type Refusal =
 pub data Retry { attempt: Int, weather: Weather? }
 
 // The hotel of a crew's latest job, kept for another try.
-type Site {
+type KeptHotel {
   as_dealt: Frozen<Game>,  // Each move copies the crew, and needn't copy this.
 
   // Each corner's player, in the crew or away, with the connection, name and key that they last
@@ -61,7 +61,11 @@ type Site {
     }
   }
 
-pub type Crew { pub readonly members: List<Member> = [], job: Game? = none, site: Site? = none }
+pub type Crew {
+  pub readonly members: List<Member> = [],
+  job: Game? = none,
+  kept_hotel: KeptHotel? = none,
+}
   claim @members.size <= 6
 
   // No two seats have the same connection, name or key.
@@ -98,11 +102,11 @@ pub type Crew { pub readonly members: List<Member> = [], job: Game? = none, site
   }
 
   // Nothing that's done in a job or between jobs touches the hotel as it was dealt.
-  claim every method except [start] { @has_same_deal(old self) }
+  claim every method except [start] { @has_same_hotel(old self) }
 
   // No way of leaving costs a player their corner, and only a retry counts as a try.
   claim every method except [start, join, rejoin] { @has_same_players(old self) }
-  claim every method except [start, retry] { @site?.attempts == (old @site)?.attempts }
+  claim every method except [start, retry] { @kept_hotel?.attempts == (old @kept_hotel)?.attempts }
 
 pub fn Crew.new() -> Crew { Crew {} }
 
@@ -150,7 +154,7 @@ pub fn Crew.join(edit self, newcomer: Member) fails Refusal {
   require @members.all(
     member => member.connection != newcomer.connection and member.key != newcomer.key
   )
-  require if @site is some(site) { site.players.all(player => player.key != newcomer.key) }
+  require if @kept_hotel is some(kept) { kept.players.all(player => player.key != newcomer.key) }
   claim (old self).bar_to_join(newcomer.name) == if fails why { some(why) } else { none }
   claim if fails {
     identical(self, old self)
@@ -167,8 +171,8 @@ pub fn Crew.join(edit self, newcomer: Member) fails Refusal {
 
   if @is_working() { fail Refusal.job_under_way }
   seat_last(edit @members, newcomer)
-  edit site = @site else return
-  if edit site.players.first_where(player => player.connection == newcomer.connection)
+  edit kept = @kept_hotel else return
+  if edit kept.players.first_where(player => player.connection == newcomer.connection)
       is some(own) {
     own = newcomer
   }
@@ -228,12 +232,12 @@ pub fn Crew.rejoin(edit self, id: ConnectionId, guess: Str) -> Member? fails Ref
     former = seat
     seat.connection = id
   } else {
-    absent = @site?.players.first_where(player => key.matches(player.key, guess))
+    absent = @kept_hotel?.players.first_where(player => key.matches(player.key, guess))
       else fail Refusal.no_such_key
     seat_last(edit @members, Member { ..absent, connection: id })
   }
 
-  if edit @site is some(site) { site.hand_over(id, guess) }
+  if edit @kept_hotel is some(kept) { kept.hand_over(id, guess) }
   prove every at, was in old @members { @members[at].key == was.key }
   prove every at, was in (old self).players() { @players()[at].key == was.key }
   prove has_keys_of(@members, old @members)
@@ -244,7 +248,7 @@ pub fn Crew.rejoin(edit self, id: ConnectionId, guess: Str) -> Member? fails Ref
 }
 
 // Gives the connection that key's corner, if it has one, in place of any that the connection had.
-fn Site.hand_over(edit self, id: ConnectionId, guess: Str) {
+fn KeptHotel.hand_over(edit self, id: ConnectionId, guess: Str) {
   corner = @players.find_where(player => key.matches(player.key, guess)) else return
   if edit @players.first_where(player => player.connection == id) is some(earlier) {
     earlier.connection = none
@@ -304,7 +308,7 @@ pub fn Crew.start(edit self, weather: Weather?, edit rng: random.Rng) fails Refu
 
   // That job is try 1 of the hotel to retry, and nobody who is away has a corner of it.
   claim if succeeds {
-    @is_as_dealt() and @site?.attempts == 1 and @players() == @members
+    @is_as_dealt() and @kept_hotel?.attempts == 1 and @players() == @members
   }
 
   // The hotel is dealt by the caller's generator, and not by one that's easier to guess.
@@ -313,7 +317,7 @@ pub fn Crew.start(edit self, weather: Weather?, edit rng: random.Rng) fails Refu
   if @is_working() { fail Refusal.job_under_way }
   corners = CornerCount.of(@members.size) else fail Refusal.too_few
   job = Game(deal.leaning_hotel(corners, edit rng), weather)
-  @site = Site { as_dealt: Frozen.of(job), players: @members }
+  @kept_hotel = KeptHotel { as_dealt: Frozen.of(job), players: @members }
   @job = job
 }
 
@@ -325,27 +329,27 @@ pub fn Crew.retry(edit self) -> Retry fails Refusal {
   claim every member: Member { @members.has(member) == (old @members).has(member) }
 
   claim if succeeds {
-    old @site is some(was)
+    old @kept_hotel is some(was)
       and result.attempt == was.attempts + 1
-      and @site?.attempts == result.attempt
+      and @kept_hotel?.attempts == result.attempt
       and @job is some(job)
       and job.is_fresh()
       and job.weather == result.weather
   }
 
   if @is_working() { fail Refusal.job_under_way }
-  edit site = @site else fail Refusal.no_hotel
+  edit kept = @kept_hotel else fail Refusal.no_hotel
 
-  away = names_missing(site.players, from: @members)
+  away = names_missing(kept.players, from: @members)
   if not away.is_empty() { fail Refusal.players_away(away) }
-  visitors = names_missing(@members, from: site.players)
+  visitors = names_missing(@members, from: kept.players)
   if not visitors.is_empty() { fail Refusal.has_visitors(visitors) }
 
   // In any other seating, somebody would get gauges that another player has read.
-  @members = site.players
-  site.attempts += 1
-  @job = site.as_dealt.value
-  Retry { attempt: site.attempts, weather: site.as_dealt.weather }
+  @members = kept.players
+  kept.attempts += 1
+  @job = kept.as_dealt.value
+  Retry { attempt: kept.attempts, weather: kept.as_dealt.weather }
 }
 
 fn names_missing(people: [Member], from: [Member]) -> List<Name> {
@@ -453,15 +457,15 @@ pub spec fn Crew.bar_to_start(self) -> Refusal? {
 pub spec fn Crew.bar_to_retry(self) -> Refusal? {
   claim (result is none)
     == (@job is none
-      and @site is not none
+      and @kept_hotel is not none
       and has_keys_of(@members, @players())
       and has_keys_of(@players(), @members))
 
   if @job is not none { return :job_under_way }
-  site = @site else return :no_hotel
-  away = site.players.filter(player => not any member in @members { member.key == player.key })
+  kept = @kept_hotel else return :no_hotel
+  away = kept.players.filter(player => not any member in @members { member.key == player.key })
   if away.size > 0 { return :players_away(away.map(player => player.name)) }
-  visitors = @members.filter(member => not any player in site.players { player.key == member.key })
+  visitors = @members.filter(member => not any player in kept.players { player.key == member.key })
   if visitors.size > 0 { :has_visitors(visitors.map(member => member.name)) } else { none }
 }
 
@@ -495,22 +499,22 @@ pub spec fn Crew.bar_to_pump(self, id: ConnectionId) -> Refusal? {
 
 pub spec fn Crew.has_same_job(self, before: Crew) -> Bool { identical(@job, before.job) }
 
-pub spec fn Crew.has_same_deal(self, before: Crew) -> Bool {
-  identical(@site?.as_dealt, before.site?.as_dealt)
+pub spec fn Crew.has_same_hotel(self, before: Crew) -> Bool {
+  identical(@kept_hotel?.as_dealt, before.kept_hotel?.as_dealt)
 }
 
 pub spec fn Crew.has_same_players(self, before: Crew) -> Bool {
-  @site?.players == before.site?.players
+  @kept_hotel?.players == before.kept_hotel?.players
 }
 
 spec fn Crew.players(self) -> [Member] {
-  if @site is some(site) { site.players } else { [] }
+  if @kept_hotel is some(kept) { kept.players } else { [] }
 }
 
-pub spec fn Crew.has_no_deal(self) -> Bool { @site is none }
+pub spec fn Crew.has_no_hotel(self) -> Bool { @kept_hotel is none }
 
 spec fn Crew.is_as_dealt(self) -> Bool {
-  @job is some(job) and @site is some(site) and identical(job, site.as_dealt.value)
+  @job is some(job) and @kept_hotel is some(kept) and identical(job, kept.as_dealt.value)
 }
 
 spec fn Crew.connected(self) -> [Member] {

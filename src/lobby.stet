@@ -70,7 +70,7 @@ pub fn Lobby.depart(edit self, edit tx: Tx, id: ConnectionId) {
   }
 
   // It costs nobody a corner, and the crew keeps its hotel so long as anybody else is connected.
-  claim every name: Name { @keeps_deal(old self, name) }
+  claim every name: Name { @keeps_hotel(old self, name) }
   claim every name: Name { @keeps_players(old self, name) }
   claim if (old @connections).get(id)?.crew is some(name) and (old @crews).get(name) is some(was) {
     @crews.has(name)
@@ -126,7 +126,7 @@ pub fn Lobby.run(edit self, edit tx: Tx, id: ConnectionId, order: Command) fails
 
   // Only a start replaces the hotel that a crew can retry.
   claim if succeeds and order is not :start(_) {
-    every name: Name { @keeps_deal(old self, name) }
+    every name: Name { @keeps_hotel(old self, name) }
   }
 
   // No way of leaving, or of ending a job, costs anybody a corner.

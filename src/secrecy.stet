@@ -292,12 +292,12 @@ spec fn Lobby.keeps_job(self, crew_name: Name, before: Crew) -> Bool {
 }
 
 // A crew that's still there has the hotel that it had, and a new crew has none.
-spec fn Lobby.keeps_deal(self, before: Lobby, crew_name: Name) -> Bool {
+spec fn Lobby.keeps_hotel(self, before: Lobby, crew_name: Name) -> Bool {
   team = @crews.get(crew_name) else return true
   if before.crews.get(crew_name) is some(was) {
-    team.has_same_deal(was)
+    team.has_same_hotel(was)
   } else {
-    team.has_no_deal()
+    team.has_no_hotel()
   }
 }
 
