@@ -16,6 +16,7 @@ fn is_name_byte(byte: u8) -> Bool { byte is 'a'..='z' | '0'..='9' | '-' | '_' }
 // are.
 pub type ConnectionId = distinct Int
 
+// A player who has a seat in the crew now.
 pub data Member {
   connection: ConnectionId?,  // none while the seat's player is cut off
   name: Name,
@@ -41,23 +42,37 @@ pub type Refusal =
 // What everybody learns when a hotel is tried again.
 pub data Retry { attempt: Int, weather: Weather? }
 
+// The player that a corner of the kept hotel belongs to, whether they're in the crew or away.
+pub data Owner {
+  // It stays when they leave or are cut off, so that a `join` on it gets the corner back. It's
+  // none only once that connection has taken up another corner.
+  last_connection: ConnectionId?,
+  name: Name,
+  key: Key,
+}
+
+fn Member.to_owner(self) -> Owner {
+  Owner { last_connection: @connection, name: @name, key: @key }
+}
+
+fn Owner.to_member(self, connection: ConnectionId?) -> Member {
+  Member { connection, name: @name, key: @key }
+}
+
 // The hotel of a crew's latest job, kept for another try.
 type KeptHotel {
   as_dealt: Frozen<Game>,  // Each move copies the crew, and needn't copy this.
-
-  // Each corner's player, in the crew or away, with the connection, name and key that they last
-  // had.
-  players: List<Member>,
+  owners: List<Owner>,     // in the order of their corners
   attempts: Int = 1,
 }
   claim @as_dealt.is_fresh() and @as_dealt.is_wearing_out() and @attempts >= 1
-  claim @as_dealt.seats() == @players.size and 3 <= @players.size <= 6
+  claim @as_dealt.seats() == @owners.size and 3 <= @owners.size <= 6
 
   // No connection or key has two corners.
-  claim every corner, player in @players {
-    every other in @players[..corner] {
-      (other.connection is none or other.connection != player.connection)
-        and other.key != player.key
+  claim every corner, owner in @owners {
+    every other in @owners[..corner] {
+      (other.last_connection is none or other.last_connection != owner.last_connection)
+        and other.key != owner.key
     }
   }
 
@@ -86,17 +101,17 @@ pub type Crew {
   // No job in weather goes past round 40.
   claim if @job is some(job) { job.is_wearing_out() and job.is_on_time() }
 
-  // The hotel's players are known by their keys. In any try, each is in the seat of their corner.
+  // In any try, each owner is in the seat of their own corner.
   claim @job is none
-    or @players().size == @members.size
-      and every seat, member in @members { member.key == @players()[seat].key }
+    or @owners().size == @members.size
+      and every seat, member in @members { member.key == @owners()[seat].key }
 
-  // The hotel has the name and the connection of each of its players who is in the crew.
+  // The hotel has the name and the connection of each owner who is in the crew.
   claim every member in @members {
-    every player in @players() {
-      if player.key == member.key {
-        player.name == member.name
-          and (member.connection is none or player.connection == member.connection)
+    every owner in @owners() {
+      if owner.key == member.key {
+        owner.name == member.name
+          and (member.connection is none or owner.last_connection == member.connection)
       }
     }
   }
@@ -105,7 +120,7 @@ pub type Crew {
   claim every method except [start] { @has_same_hotel(old self) }
 
   // No way of leaving costs a player their corner, and only a retry counts as a try.
-  claim every method except [start, join, rejoin] { @has_same_players(old self) }
+  claim every method except [start, join, rejoin] { @has_same_owners(old self) }
   claim every method except [start, retry] { @kept_hotel?.attempts == (old @kept_hotel)?.attempts }
 
 pub fn Crew.new() -> Crew { Crew {} }
@@ -154,7 +169,7 @@ pub fn Crew.join(edit self, newcomer: Member) fails Refusal {
   require @members.all(
     member => member.connection != newcomer.connection and member.key != newcomer.key
   )
-  require if @kept_hotel is some(kept) { kept.players.all(player => player.key != newcomer.key) }
+  require if @kept_hotel is some(kept) { kept.owners.all(owner => owner.key != newcomer.key) }
   claim (old self).bar_to_join(newcomer.name) == if fails why { some(why) } else { none }
   claim if fails {
     identical(self, old self)
@@ -164,17 +179,18 @@ pub fn Crew.join(edit self, newcomer: Member) fails Refusal {
 
   // The only corner that they get is the one that their connection had, and its old key is gone.
   claim if succeeds {
-    @players().size == (old self).players().size and every corner, was in (old self).players() {
-      @players()[corner] == if was.connection == newcomer.connection { newcomer } else { was }
+    @owners().size == (old self).owners().size and every corner, was in (old self).owners() {
+      @owners()[corner]
+        == if was.last_connection == newcomer.connection { owner_from(newcomer) } else { was }
     }
   }
 
   if @is_working() { fail Refusal.job_under_way }
   seat_last(edit @members, newcomer)
   edit kept = @kept_hotel else return
-  if edit kept.players.first_where(player => player.connection == newcomer.connection)
+  if edit kept.owners.first_where(owner => owner.last_connection == newcomer.connection)
       is some(own) {
-    own = newcomer
+    own = newcomer.to_owner()
   }
 }
 
@@ -188,7 +204,7 @@ fn seat_last(edit members: List<Member>, take newcomer: Member) {
 pub fn Crew.rejoin(edit self, id: ConnectionId, guess: Str) -> Member? fails Refusal {
   require @members.all(member => member.connection != id)
   claim (old self).bar_to_rejoin(guess) == if fails why { some(why) } else { none }
-  claim if fails { identical(self, old self) } else { result == (old self).holder_of(guess) }
+  claim if fails { identical(self, old self) } else { result == (old self).member_with_key(guess) }
   claim identical(@job, old @job)
 
   // A seat that's still in the crew changes only its connection.
@@ -203,26 +219,26 @@ pub fn Crew.rejoin(edit self, id: ConnectionId, guess: Str) -> Member? fails Ref
   // A player who was away comes last, with the name and key that they had.
   claim if succeeds and result is none {
     @job is none
-      and (old self).player_with(guess) is some(player)
-      and @members == old @members + [Member { ..player, connection: id }]
+      and (old self).owner_with_key(guess) is some(owner)
+      and @members == old @members + [Member { connection: id, name: owner.name, key: owner.key }]
   }
 
   // That key's corner is now this connection's alone, and it has no other.
-  claim if succeeds and (old self).player_with(guess) is some(own) {
-    @players().size == (old self).players().size and every corner, was in (old self).players() {
-      @players()[corner] == Member {
+  claim if succeeds and (old self).owner_with_key(guess) is some(own) {
+    @owners().size == (old self).owners().size and every corner, was in (old self).owners() {
+      @owners()[corner] == Owner {
         ..was,
-        connection: if was == own {
+        last_connection: if was == own {
           some(id)
-        } else if was.connection == id {
+        } else if was.last_connection == id {
           none
         } else {
-          was.connection
+          was.last_connection
         },
       }
     }
   } else {
-    @has_same_players(old self)
+    @has_same_owners(old self)
   }
 
   claim if (old self).bar_to_retry() is none { @bar_to_retry() is none }
@@ -232,29 +248,23 @@ pub fn Crew.rejoin(edit self, id: ConnectionId, guess: Str) -> Member? fails Ref
     former = seat
     seat.connection = id
   } else {
-    absent = @kept_hotel?.players.first_where(player => key.matches(player.key, guess))
+    absent = @kept_hotel?.owners.first_where(owner => key.matches(owner.key, guess))
       else fail Refusal.no_such_key
-    seat_last(edit @members, Member { ..absent, connection: id })
+    seat_last(edit @members, absent.to_member(id))
   }
 
   if edit @kept_hotel is some(kept) { kept.hand_over(id, guess) }
-  prove every at, was in old @members { @members[at].key == was.key }
-  prove every at, was in (old self).players() { @players()[at].key == was.key }
-  prove has_keys_of(@members, old @members)
-  prove if former is not none { has_keys_of(old @members, @members) }
-  prove has_keys_of(@players(), (old self).players())
-  prove has_keys_of((old self).players(), @players())
   former
 }
 
 // Gives the connection that key's corner, if it has one, in place of any that the connection had.
 fn KeptHotel.hand_over(edit self, id: ConnectionId, guess: Str) {
-  corner = @players.find_where(player => key.matches(player.key, guess)) else return
-  if edit @players.first_where(player => player.connection == id) is some(earlier) {
-    earlier.connection = none
+  corner = @owners.find_where(owner => key.matches(owner.key, guess)) else return
+  if edit @owners.first_where(owner => owner.last_connection == id) is some(earlier) {
+    earlier.last_connection = none
   }
 
-  @players[corner].connection = id
+  @owners[corner].last_connection = id
 }
 
 // Keeps the seat of a player whose connection has ended, and returns their name.
@@ -289,7 +299,7 @@ pub fn Crew.leave(edit self, id: ConnectionId) -> Member {
     == any member in old @members { member.connection is not none and member.connection != id }
 
   // A leaver who has a corner can come straight back with their key, whatever the crew's size.
-  claim if any player in (old self).players() { player.key == result.key } {
+  claim if any owner in (old self).owners() { owner.key == result.key } {
     @bar_to_rejoin(Str(result.key)) is none
   }
 
@@ -308,7 +318,7 @@ pub fn Crew.start(edit self, weather: Weather?, edit rng: random.Rng) fails Refu
 
   // That job is try 1 of the hotel to retry, and nobody who is away has a corner of it.
   claim if succeeds {
-    @is_as_dealt() and @kept_hotel?.attempts == 1 and @players() == @members
+    @is_as_dealt() and @kept_hotel?.attempts == 1 and @is_seated_as_owners()
   }
 
   // The hotel is dealt by the caller's generator, and not by one that's easier to guess.
@@ -317,13 +327,17 @@ pub fn Crew.start(edit self, weather: Weather?, edit rng: random.Rng) fails Refu
   if @is_working() { fail Refusal.job_under_way }
   corners = CornerCount.of(@members.size) else fail Refusal.too_few
   job = Game(deal.leaning_hotel(corners, edit rng), weather)
-  @kept_hotel = KeptHotel { as_dealt: Frozen.of(job), players: @members }
+  @kept_hotel = KeptHotel {
+    as_dealt: Frozen.of(job),
+    owners: @members.map(member => member.to_owner()),
+  }
+
   @job = job
 }
 
 pub fn Crew.retry(edit self) -> Retry fails Refusal {
   claim (old self).bar_to_retry() == if fails why { some(why) } else { none }
-  claim if fails { identical(self, old self) } else { @is_as_dealt() and @members == @players() }
+  claim if fails { identical(self, old self) } else { @is_as_dealt() and @is_seated_as_owners() }
 
   // Only the order changes, so nobody is dropped, and nobody who is away is sent a gauge.
   claim every member: Member { @members.has(member) == (old @members).has(member) }
@@ -340,20 +354,18 @@ pub fn Crew.retry(edit self) -> Retry fails Refusal {
   if @is_working() { fail Refusal.job_under_way }
   edit kept = @kept_hotel else fail Refusal.no_hotel
 
-  away = names_missing(kept.players, from: @members)
-  if not away.is_empty() { fail Refusal.players_away(away) }
-  visitors = names_missing(@members, from: kept.players)
-  if not visitors.is_empty() { fail Refusal.has_visitors(visitors) }
+  away = kept.owners.filter(owner => @members.all(member => member.key != owner.key))
+  if not away.is_empty() { fail Refusal.players_away(away.map(owner => owner.name)) }
+  visitors = @members.filter(member => kept.owners.all(owner => owner.key != member.key))
+  if not visitors.is_empty() {
+    fail Refusal.has_visitors(visitors.map(member => member.name))
+  }
 
   // In any other seating, somebody would get gauges that another player has read.
-  @members = kept.players
+  @members = kept.owners.map(owner => owner.to_member(owner.last_connection))
   kept.attempts += 1
   @job = kept.as_dealt.value
   Retry { attempt: kept.attempts, weather: kept.as_dealt.weather }
-}
-
-fn names_missing(people: [Member], from: [Member]) -> List<Name> {
-  people.filter(person => from.all(other => other.key != person.key)).map(person => person.name)
 }
 
 pub fn Crew.stop(edit self) fails Refusal {
@@ -445,8 +457,8 @@ pub spec fn Crew.bar_to_join(self, name: Name) -> Refusal? {
 }
 
 pub spec fn Crew.bar_to_rejoin(self, guess: Str) -> Refusal? {
-  if @holder_of(guess) is not none { return none }
-  absent = @player_with(guess) else return :no_such_key
+  if @member_with_key(guess) is not none { return none }
+  absent = @owner_with_key(guess) else return :no_such_key
   @bar_to_join(absent.name)
 }
 
@@ -455,24 +467,24 @@ pub spec fn Crew.bar_to_start(self) -> Refusal? {
 }
 
 pub spec fn Crew.bar_to_retry(self) -> Refusal? {
-  claim (result is none)
-    == (@job is none
-      and @kept_hotel is not none
-      and has_keys_of(@members, @players())
-      and has_keys_of(@players(), @members))
+  claim (result is none) == (@job is none and @kept_hotel is not none and @has_just_the_owners())
 
   if @job is not none { return :job_under_way }
   kept = @kept_hotel else return :no_hotel
-  away = kept.players.filter(player => not any member in @members { member.key == player.key })
-  if away.size > 0 { return :players_away(away.map(player => player.name)) }
-  visitors = @members.filter(member => not any player in kept.players { player.key == member.key })
+  away = kept.owners.filter(owner => not any member in @members { member.key == owner.key })
+  if away.size > 0 { return :players_away(away.map(owner => owner.name)) }
+  visitors = @members.filter(member => not any owner in kept.owners { owner.key == member.key })
   if visitors.size > 0 { :has_visitors(visitors.map(member => member.name)) } else { none }
 }
 
-spec fn has_keys_of(people: [Member], others: [Member]) -> Bool {
-  every other in others {
-    any person in people { person.key == other.key }
+// Every owner is in the crew, in any order, and nobody else is.
+spec fn Crew.has_just_the_owners(self) -> Bool {
+  every owner in @owners() {
+    any member in @members { member.key == owner.key }
   }
+    and every member in @members {
+      any owner in @owners() { owner.key == member.key }
+    }
 }
 
 pub spec fn Crew.bar_to_stop(self) -> Refusal? {
@@ -503,12 +515,23 @@ pub spec fn Crew.has_same_hotel(self, before: Crew) -> Bool {
   identical(@kept_hotel?.as_dealt, before.kept_hotel?.as_dealt)
 }
 
-pub spec fn Crew.has_same_players(self, before: Crew) -> Bool {
-  @kept_hotel?.players == before.kept_hotel?.players
+pub spec fn Crew.has_same_owners(self, before: Crew) -> Bool {
+  @kept_hotel?.owners == before.kept_hotel?.owners
 }
 
-spec fn Crew.players(self) -> [Member] {
-  if @kept_hotel is some(kept) { kept.players } else { [] }
+spec fn Crew.owners(self) -> [Owner] {
+  if @kept_hotel is some(kept) { kept.owners } else { [] }
+}
+
+// Seat for seat, the members are the owners, with the same connections, names and keys.
+spec fn Crew.is_seated_as_owners(self) -> Bool {
+  @owners().size == @members.size
+    and every seat, member in @members { @owners()[seat] == owner_from(member) }
+}
+
+// The code has its own version of this, so that a slip in one can't change both.
+spec fn owner_from(member: Member) -> Owner {
+  Owner { last_connection: member.connection, name: member.name, key: member.key }
 }
 
 pub spec fn Crew.has_no_hotel(self) -> Bool { @kept_hotel is none }
@@ -521,12 +544,14 @@ spec fn Crew.connected(self) -> [Member] {
   @members.filter(member => member.connection is not none)
 }
 
-pub spec fn Crew.holder_of(self, guess: Str) -> Member? {
+// Who has that key among those with a seat now, even if they're cut off or have no corner.
+pub spec fn Crew.member_with_key(self, guess: Str) -> Member? {
   @members[try @members.find_where(member => Str(member.key).bytes == guess.bytes)]
 }
 
-pub spec fn Crew.player_with(self, guess: Str) -> Member? {
-  @players()[try @players().find_where(player => Str(player.key).bytes == guess.bytes)]
+// Who has that key among those with a corner of the kept hotel, even if they're away.
+pub spec fn Crew.owner_with_key(self, guess: Str) -> Owner? {
+  @owners()[try @owners().find_where(owner => Str(owner.key).bytes == guess.bytes)]
 }
 
 pub spec fn Crew.has_all_signals(self) -> Bool { @job is some(job) and job.has_all_signals() }

@@ -71,7 +71,7 @@ pub fn Lobby.depart(edit self, edit tx: Tx, id: ConnectionId) {
 
   // It costs nobody a corner, and the crew keeps its hotel so long as anybody else is connected.
   claim every name: Name { @keeps_hotel(old self, name) }
-  claim every name: Name { @keeps_players(old self, name) }
+  claim every name: Name { @keeps_owners(old self, name) }
   claim if (old @connections).get(id)?.crew is some(name) and (old @crews).get(name) is some(was) {
     @crews.has(name)
       == any member in was.members { member.connection is not none and member.connection != id }
@@ -131,7 +131,7 @@ pub fn Lobby.run(edit self, edit tx: Tx, id: ConnectionId, order: Command) fails
 
   // No way of leaving, or of ending a job, costs anybody a corner.
   claim if succeeds and order is not :start(_) | :join(_, _) | :rejoin(_, _) {
-    every name: Name { @keeps_players(old self, name) }
+    every name: Name { @keeps_owners(old self, name) }
   }
 
   // An order changes no crew but the one that it's for, and looking or asking changes none.
@@ -211,7 +211,8 @@ fn Lobby.rejoin(edit self, edit tx: Tx, id: ConnectionId, crew_name: Name, guess
   }
 
   // The seat's old connection is out of the crew, and marked so that it can give no more orders.
-  claim if succeeds and (old @crews).at(crew_name).holder_of(guess)?.connection is some(former) {
+  claim if succeeds
+      and (old @crews).at(crew_name).member_with_key(guess)?.connection is some(former) {
     @was_replaced(former) and not @is_member(former, crew_name)
   }
 

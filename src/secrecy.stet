@@ -166,8 +166,8 @@ spec fn Lobby.after_rejoining(
 ) -> Outbox {
   was = before.outbox_of(viewer)
   team = before.crews.get(crew_name) else return was
-  former = team.holder_of(guess) else {
-    absent = team.player_with(guess) else return was
+  former = team.member_with_key(guess) else {
+    absent = team.owner_with_key(guess) else return was
     return @after_news(before, crew_name, :came_back_to_crew(absent.name), viewer)
   }
 
@@ -301,9 +301,9 @@ spec fn Lobby.keeps_hotel(self, before: Lobby, crew_name: Name) -> Bool {
   }
 }
 
-spec fn Lobby.keeps_players(self, before: Lobby, crew_name: Name) -> Bool {
+spec fn Lobby.keeps_owners(self, before: Lobby, crew_name: Name) -> Bool {
   team = @crews.get(crew_name) else return true
-  before.crews.get(crew_name) is some(was) and team.has_same_players(was)
+  before.crews.get(crew_name) is some(was) and team.has_same_owners(was)
 }
 
 spec fn Lobby.is_member(self, id: ConnectionId, crew_name: Name) -> Bool {
