@@ -39,6 +39,12 @@ pub type Refusal =
   | out_of_turn(OutOfTurn)
   | cant_prop(CantProp)
 
+// The two ways that a `rejoin` succeeds.
+pub type Comeback =
+  // Their seat was still there, with this connection if any.
+  | reconnected(replaced: ConnectionId?)
+  | was_away  // They had left the crew, and now come last in it.
+
 // What everybody learns when a hotel is tried again.
 pub data Retry { attempt: Int, weather: Weather? }
 
@@ -200,25 +206,27 @@ fn seat_last(edit members: List<Member>, take newcomer: Member) {
   members.push(newcomer)
 }
 
-// Gives the connection that key's seat. Returns the seat as it was, or none if its player was away.
-pub fn Crew.rejoin(edit self, id: ConnectionId, guess: Str) -> Member? fails Refusal {
+// Makes the connection that key's player, who may have a seat in the crew or be away.
+pub fn Crew.rejoin(edit self, id: ConnectionId, guess: Str) -> Comeback fails Refusal {
   require @members.all(member => member.connection != id)
   claim (old self).bar_to_rejoin(guess) == if fails why { some(why) } else { none }
-  claim if fails { identical(self, old self) } else { result == (old self).member_with_key(guess) }
+  claim if fails { identical(self, old self) }
   claim identical(@job, old @job)
 
   // A seat that's still in the crew changes only its connection.
-  claim if succeeds and result is some(former) {
-    @members == (old @members).map(member => if member == former {
-      Member { ..member, connection: id }
-    } else {
-      member
-    })
+  claim if succeeds and (old self).member_with_key(guess) is some(former) {
+    result == :reconnected(former.connection)
+      and @members == (old @members).map(member => if member == former {
+        Member { ..member, connection: id }
+      } else {
+        member
+      })
   }
 
   // A player who was away comes last, with the name and key that they had.
-  claim if succeeds and result is none {
-    @job is none
+  claim if succeeds and (old self).member_with_key(guess) is none {
+    result == :was_away
+      and @job is none
       and (old self).owner_with_key(guess) is some(owner)
       and @members == old @members + [Member { connection: id, name: owner.name, key: owner.key }]
   }
@@ -241,20 +249,21 @@ pub fn Crew.rejoin(edit self, id: ConnectionId, guess: Str) -> Member? fails Ref
     @has_same_owners(old self)
   }
 
+  // It never stands in the way of a retry that would have been accepted.
   claim if (old self).bar_to_retry() is none { @bar_to_retry() is none }
 
-  var former: Member? = none
-  if edit @members.first_where(member => key.matches(member.key, guess)) is some(seat) {
-    former = seat
-    seat.connection = id
-  } else {
-    absent = @kept_hotel?.owners.first_where(owner => key.matches(owner.key, guess))
-      else fail Refusal.no_such_key
-    seat_last(edit @members, absent.to_member(id))
+  comeback: Comeback = match @members.find_where(member => key.matches(member.key, guess)) {
+    some(seat) => :reconnected(replace(edit @members[seat].connection, id))
+    none => {
+      absent = @kept_hotel?.owners.first_where(owner => key.matches(owner.key, guess))
+        else fail Refusal.no_such_key
+      seat_last(edit @members, absent.to_member(id))
+      :was_away
+    }
   }
 
   if edit @kept_hotel is some(kept) { kept.hand_over(id, guess) }
-  former
+  comeback
 }
 
 // Gives the connection that key's corner, if it has one, in place of any that the connection had.

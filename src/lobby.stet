@@ -1,5 +1,5 @@
-// The state that all connections share: their outboxes and their crews. A change
-// runs on a draft, so if it fails or panics, the state stays as it was.
+// The state that all connections share: their outboxes and their crews. A change runs on a draft,
+// so if it fails or panics, the state stays as it was.
 part secrecy
 
 import random
@@ -227,12 +227,16 @@ fn Lobby.rejoin(edit self, edit tx: Tx, id: ConnectionId, crew_name: Name, guess
   if not @crews.has(crew_name) { fail Refusal.no_such_key }
 
   // allow(slow-guard): a crew has six seats at most.
-  former = @crews.at_to_edit(crew_name).rejoin(id, guess)
+  comeback = @crews.at_to_edit(crew_name).rejoin(id, guess)
   @connections.at_to_edit(id).crew = crew_name
   @tell_crew(edit tx, crew_name, narrator.back(@crews.at(crew_name).name_of(id)))
-  seat = former else return @show_everyone(edit tx, crew_name)
-  @catch_up(edit tx, id, crew_name)
-  if seat.connection is some(old_connection) { @dismiss(edit tx, old_connection) }
+  match comeback {
+    :reconnected(replaced) => {
+      @catch_up(edit tx, id, crew_name)
+      if replaced is some(former) { @dismiss(edit tx, former) }
+    }
+    :was_away => @show_everyone(edit tx, crew_name)
+  }
 }
 
 fn Lobby.catch_up(edit self, edit tx: Tx, id: ConnectionId, crew_name: Name) {
