@@ -45,6 +45,13 @@ pub type Comeback =
   | reconnected(replaced: ConnectionId?)
   | was_away  // They had left the crew, and now come last in it.
 
+// What everybody learns when a job ends. The leavers are those who were cut off, in seat order.
+pub data JobEnd { was_called_off: Bool, leavers: List<Name> }
+
+// These two have a `job_end` if they ended a job.
+pub data Departure { member: Member, job_end: JobEnd? }
+pub data RoundEnd { report: Report, job_end: JobEnd? }
+
 // What everybody learns when a hotel is tried again.
 pub data Retry { attempt: Int, weather: Weather? }
 
@@ -133,8 +140,10 @@ pub fn Crew.new() -> Crew { Crew {} }
 
 pub fn Crew.names(self) -> List<Name> { @members.map(member => member.name) }
 
-pub fn Crew.cut_off_names(self) -> List<Name> {
-  @members.filter(member => member.connection is none).map(member => member.name)
+pub fn Crew.cut_off_names(self) -> List<Name> { names_cut_off(@members) }
+
+fn names_cut_off(members: [Member]) -> List<Name> {
+  members.filter(member => member.connection is none).map(member => member.name)
 }
 
 // The connections of those who aren't cut off.
@@ -293,27 +302,35 @@ pub fn Crew.cut_off(edit self, id: ConnectionId) -> Name {
 
 // However a job ends, those who are cut off then leave. It takes fields and not the crew, since
 // a crew's claims needn't hold of a game that's over.
-fn end_job(edit job: Game?, edit members: List<Member>) {
+fn end_job(edit job: Game?, edit members: List<Member>, was_called_off: Bool) -> JobEnd {
   claim job is none and members == (old members).filter(member => member.connection is not none)
 
+  leavers = names_cut_off(members)
   job = none
   members.retain(member => member.connection is not none)
+  JobEnd { was_called_off, leavers }
 }
 
 // Leaving calls the job off. The seats shift, and nobody may inherit another's gauges.
-pub fn Crew.leave(edit self, id: ConnectionId) -> Member {
-  claim @job is none and result.connection == id and result.name == (old self).name_of(id)
+pub fn Crew.leave(edit self, id: ConnectionId) -> Departure {
+  claim @job is none
+  claim result.member.connection == id and result.member.name == (old self).name_of(id)
   claim @members == (old self).connected().filter(member => member.connection != id)
   claim (@members.size > 0)
     == any member in old @members { member.connection is not none and member.connection != id }
 
   // A leaver who has a corner can come straight back with their key, whatever the crew's size.
-  claim if any owner in (old self).owners() { owner.key == result.key } {
-    @bar_to_rejoin(Str(result.key)) is none
+  claim if any owner in (old self).owners() { owner.key == result.member.key } {
+    @bar_to_rejoin(Str(result.member.key)) is none
   }
 
-  end_job(edit @job, edit @members)
-  @members.remove(@seat_of(id))
+  job_end = if @is_working() {
+    some(end_job(edit @job, edit @members, was_called_off: true))
+  } else {
+    none
+  }
+
+  Departure { member: @members.remove(@seat_of(id)), job_end }
 }
 
 pub fn Crew.start(edit self, weather: Weather?, edit rng: random.Rng) fails Refusal {
@@ -377,7 +394,7 @@ pub fn Crew.retry(edit self) -> Retry fails Refusal {
   Retry { attempt: kept.attempts, weather: kept.as_dealt.weather }
 }
 
-pub fn Crew.stop(edit self) fails Refusal {
+pub fn Crew.stop(edit self) -> JobEnd fails Refusal {
   claim (old self).bar_to_stop() == if fails why { some(why) } else { none }
   claim if fails {
     identical(self, old self)
@@ -386,7 +403,7 @@ pub fn Crew.stop(edit self) fails Refusal {
   }
 
   if not @is_working() { fail Refusal.no_job }
-  end_job(edit @job, edit @members)
+  end_job(edit @job, edit @members, was_called_off: true)
 }
 
 pub fn Crew.prop(edit self, id: ConnectionId, wall: WallName?) -> Propping fails Refusal {
@@ -430,15 +447,15 @@ pub fn Crew.signal(edit self, id: ConnectionId, signal: Signal) -> Bool fails Re
   job.signal(seat, signal) catch why { fail Refusal.out_of_turn(why) }
 }
 
-// Returns a report if that was the round's last pump.
-pub fn Crew.pump(edit self, id: ConnectionId, pump: Pump) -> Report? fails Refusal {
+// Returns none unless that was the round's last pump.
+pub fn Crew.pump(edit self, id: ConnectionId, pump: Pump) -> RoundEnd? fails Refusal {
   claim @members == if succeeds and @job is none { (old self).connected() } else { old @members }
 
   // A player works their own jacks, and the report is the game's.
   claim before Game.pump(_, seat, chosen) { (old self).is_seated(id, seat) and chosen == pump }
   claim Game.pump.calls.size == if old @job is none { 0 } else { 1 }
   claim (old self).bar_to_pump(id) == if fails why { some(why) } else { none }
-  claim if succeeds { last Game.pump returned ending and result == ending }
+  claim if succeeds { last Game.pump returned report and result?.report == report }
 
   // The move is made in the crew's own game, which is kept as the move left it, unless it's over.
   claim before Game.pump(game, _, _) { identical(old @job, some(game)) }
@@ -447,15 +464,13 @@ pub fn Crew.pump(edit self, id: ConnectionId, pump: Pump) -> Report? fails Refus
   }
 
   // The job ends exactly when a report says that it was won or lost.
-  claim if succeeds {
-    (@job is none) == (result is some(report) and report.outcome is not none)
-  }
+  claim if succeeds { (@job is none) == (result?.report.outcome is not none) }
 
   seat = @seat_of(id)
   edit job = @job else fail Refusal.no_job
-  ending = job.pump(seat, pump) catch why { fail Refusal.out_of_turn(why) }
-  if ending?.outcome is not none { end_job(edit @job, edit @members) }
-  ending
+  report = try (job.pump(seat, pump) catch why { fail Refusal.out_of_turn(why) })
+  if report.outcome is none { return RoundEnd { report, job_end: none } }
+  RoundEnd { report, job_end: end_job(edit @job, edit @members, was_called_off: false) }
 }
 
 // Why each move is refused, if it is. None of these looks at a gauge or a stroke.

@@ -6,7 +6,7 @@ import random
 import shared_state { SharedState, Table, Tx, Visitor }
 import tasks
 import ./command { Command }
-import ./crew { Crew, Member, Name, ConnectionId, Refusal, Retry }
+import ./crew { ConnectionId, Crew, Departure, JobEnd, Member, Name, Refusal, Retry, RoundEnd }
 import ./game { Propping, Pump, Report, Signal, View, WallName, Weather }
 import ./key
 import ./narrator
@@ -294,15 +294,11 @@ fn Lobby.leave(edit self, edit tx: Tx, id: ConnectionId, crew_name: Name) {
       == @after_news(old self, crew_name, departure((old @crews).at(crew_name), id), anyone)
   }
 
-  was_working = @crews.at(crew_name).is_working()
-  cut_off = @crews.at(crew_name).cut_off_names()
-  member = @crews.at_to_edit(crew_name).leave(id)
+  Departure { member, job_end } = @crews.at_to_edit(crew_name).leave(id)
   @connections.at_to_edit(id).crew = none
   if @crews.at(crew_name).members.is_empty() { return @crews.remove(crew_name) }
   @tell_crew(edit tx, crew_name, narrator.left(member.name))
-  if was_working { @tell_crew(edit tx, crew_name, narrator.called_off) }
-  @announce_leavers(edit tx, crew_name, cut_off)
-  @show_everyone(edit tx, crew_name)
+  @show_aftermath(edit tx, crew_name, job_end)
 }
 
 fn Lobby.start(edit self, edit tx: Tx, crew_name: Name, weather: Weather?) {
@@ -370,12 +366,9 @@ fn Lobby.stop(edit self, edit tx: Tx, id: ConnectionId, crew_name: Name) {
   claim if succeeds { not @crews.at(crew_name).is_working() }
 
   name = @crews.at(crew_name).name_of(id)
-  cut_off = @crews.at(crew_name).cut_off_names()
-  @crews.at_to_edit(crew_name).stop()
+  job_end = @crews.at_to_edit(crew_name).stop()
   @tell_crew(edit tx, crew_name, narrator.stopped(name))
-  @tell_crew(edit tx, crew_name, narrator.called_off)
-  @announce_leavers(edit tx, crew_name, cut_off)
-  @show_everyone(edit tx, crew_name)
+  @show_aftermath(edit tx, crew_name, job_end)
 }
 
 fn Lobby.prop(edit self, edit tx: Tx, id: ConnectionId, crew_name: Name, wall: WallName?) {
@@ -446,13 +439,21 @@ fn Lobby.pump(edit self, edit tx: Tx, id: ConnectionId, crew_name: Name, pump: P
   // If this ends the job the seats may shift, but the report names the walls as they were.
   names = @crews.at(crew_name).names()
   name = @crews.at(crew_name).name_of(id)
-  cut_off = @crews.at(crew_name).cut_off_names()
   ending = @crews.at_to_edit(crew_name).pump(id, pump)
   @tell_crew(edit tx, crew_name, narrator.ready(name))
   @restart_clocks(crew_name)
-  report = ending else return
+  RoundEnd { report, job_end } = ending else return
   @tell_crew(edit tx, crew_name, narrator.round_report(names, report))
-  if report.outcome is not none { @announce_leavers(edit tx, crew_name, cut_off) }
+  @show_aftermath(edit tx, crew_name, job_end)
+}
+
+// Tells the crew what follows from the end of its job, if it ended, and shows where things stand.
+fn Lobby.show_aftermath(edit self, edit tx: Tx, crew_name: Name, job_end: JobEnd?) {
+  if job_end is some(JobEnd { was_called_off, leavers }) {
+    if was_called_off { @tell_crew(edit tx, crew_name, narrator.called_off) }
+    @announce_leavers(edit tx, crew_name, leavers)
+  }
+
   @show_everyone(edit tx, crew_name)
 }
 

@@ -119,8 +119,8 @@ fn propping(team: Crew, id: ConnectionId, wall: WallName?) -> News {
 // This pumps on a copy of the crew, to learn the report.
 fn pumping(team: Crew, id: ConnectionId, pump: Pump) -> News {
   var trial = copy team
-  report = trial.pump(id, pump) catch _ { none }
-  :pumped(team.name_of(id), report, names_in(team), cut_off_in(team))
+  ending = trial.pump(id, pump) catch _ { none }
+  :pumped(team.name_of(id), ending?.report, names_in(team), cut_off_in(team))
 }
 
 // A crew's news reaches its members, and nobody else.
