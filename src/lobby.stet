@@ -327,9 +327,7 @@ fn Lobby.start(edit self, edit tx: Tx, crew_name: Name, weather: Weather?) {
 
   var rng = random.new(Random.bytes(8).load_le64(0))
   @crews.at_to_edit(crew_name).start(weather, edit rng)
-  @tell_crew(edit tx, crew_name, narrator.opening(@crews.at(crew_name).names(), weather))
-  @show_everyone(edit tx, crew_name)
-  @restart_clocks(crew_name)
+  @announce_job(edit tx, crew_name, weather, attempt: 1)
 }
 
 fn Lobby.retry(edit self, edit tx: Tx, crew_name: Name) {
@@ -349,6 +347,10 @@ fn Lobby.retry(edit self, edit tx: Tx, crew_name: Name) {
   }
 
   Retry { attempt, weather } = @crews.at_to_edit(crew_name).retry()
+  @announce_job(edit tx, crew_name, weather, attempt)
+}
+
+fn Lobby.announce_job(edit self, edit tx: Tx, crew_name: Name, weather: Weather?, attempt: Int) {
   @tell_crew(edit tx, crew_name, narrator.opening(@crews.at(crew_name).names(), weather, attempt))
   @show_everyone(edit tx, crew_name)
   @restart_clocks(crew_name)
