@@ -242,9 +242,7 @@ fn Lobby.rejoin(edit self, edit tx: Tx, id: ConnectionId, crew_name: Name, guess
 fn Lobby.catch_up(edit self, edit tx: Tx, id: ConnectionId, crew_name: Name) {
   claim identical(@crews, old @crews)
   claim @outbox_of(id) == (old self).outbox_of(id).caught_up((old self).sight(id, crew_name))
-  claim every other: ConnectionId {
-    other == id or @outbox_of(other) == (old self).outbox_of(other)
-  }
+  claim @keeps_other_outboxes(old self, id)
 
   if @crews.at(crew_name).view(id)?.latest_report is some(report) {
     @tell(edit tx, id, narrator.round_report(@crews.at(crew_name).names(), report))
@@ -258,9 +256,7 @@ fn Lobby.dismiss(edit self, edit tx: Tx, id: ConnectionId) {
   claim identical(@crews, old @crews) and @was_replaced(id)
   claim @outbox_of(id)
     == Outbox { ..(old self).outbox_of(id).plus(narrator.replaced), is_last: true }
-  claim every other: ConnectionId {
-    other == id or @outbox_of(other) == (old self).outbox_of(other)
-  }
+  claim @keeps_other_outboxes(old self, id)
 
   @hang_up(edit tx, id, narrator.replaced)
   edit connection = @connections.at_to_edit(id)
@@ -516,9 +512,7 @@ fn Lobby.show_everyone(edit self, edit tx: Tx, crew_name: Name) {
 fn Lobby.show_situation(edit self, edit tx: Tx, id: ConnectionId, crew_name: Name) {
   claim identical(@crews, old @crews)
   claim @outbox_of(id) == (old self).outbox_of(id).plus(screen((old self).sight(id, crew_name)))
-  claim every other: ConnectionId {
-    other == id or @outbox_of(other) == (old self).outbox_of(other)
-  }
+  claim @keeps_other_outboxes(old self, id)
 
   team = @crews.at(crew_name)
   lines = match team.view(id) {
@@ -550,9 +544,7 @@ fn Lobby.tell_crew(edit self, edit tx: Tx, crew_name: Name, lines: Str) {
 pub fn Lobby.tell(edit self, edit tx: Tx, id: ConnectionId, lines: Str) {
   claim identical(@crews, old @crews)
   claim @outbox_of(id) == (old self).outbox_of(id).plus(lines)
-  claim every other: ConnectionId {
-    other == id or @outbox_of(other) == (old self).outbox_of(other)
-  }
+  claim @keeps_other_outboxes(old self, id)
 
   @connections.at_to_edit(id).outbox.add(lines)
   tx.wake_all(output_for(id))
@@ -562,9 +554,7 @@ pub fn Lobby.has_output(self, id: ConnectionId) -> Bool { @connections.at(id).ou
 
 pub fn Lobby.take_outbox(edit self, id: ConnectionId) -> Outbox {
   claim result == (old self).outbox_of(id) and @outbox_of(id) == Outbox {}
-  claim every other: ConnectionId {
-    other == id or @outbox_of(other) == (old self).outbox_of(other)
-  }
+  claim @keeps_other_outboxes(old self, id)
 
   replace(edit @connections.at_to_edit(id).outbox, Outbox {})
 }

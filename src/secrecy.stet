@@ -287,6 +287,10 @@ spec fn Lobby.has_same_crew(self, before: Lobby, crew_name: Name) -> Bool {
   identical(@crews.get(crew_name), before.crews.get(crew_name))
 }
 
+spec fn Lobby.keeps_other_outboxes(self, before: Lobby, id: ConnectionId) -> Bool {
+  every other: ConnectionId { other == id or @outbox_of(other) == before.outbox_of(other) }
+}
+
 spec fn Lobby.keeps_job(self, crew_name: Name, before: Crew) -> Bool {
   @crews.get(crew_name) is some(team) and team.has_same_job(before)
 }
