@@ -1,6 +1,6 @@
 // The state that all connections share: their outboxes and their crews. A change runs on a draft,
 // so if it fails or panics, the state stays as it was.
-part secrecy
+part secrecy, refusals, unchanged
 
 import random
 import shared_state { SharedState, Table, Tx, Visitor }

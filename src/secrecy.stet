@@ -235,81 +235,6 @@ spec fn Lobby.due_at_hang_up(
   @after_news(before, crew_name, news, viewer)
 }
 
-// Why an order is refused, if it is. A refusal could tell a secret too.
-spec fn Lobby.bar_to(self, actor: ConnectionId, order: Command) -> Refusal? {
-  if @was_replaced(actor) { return :was_replaced }
-  if order is :help | :quit { return none }
-  if order is :join(wanted, name) { return @bar_to_join(actor, wanted, name) }
-  if order is :rejoin(wanted, guess) { return @bar_to_rejoin(actor, wanted, guess) }
-
-  crew_name = @connections.get(actor)?.crew else return :no_crew
-  team = try @crews.get(crew_name)
-  match order {
-    :start(_) => team.bar_to_start()
-    :retry => team.bar_to_retry()
-    :stop => team.bar_to_stop()
-    :prop(wall) => team.bar_to_prop(actor, wall)
-    :signal(_) => team.bar_to_signal(actor)
-    :pump(_) => team.bar_to_pump(actor)
-    :join(_, _) | :rejoin(_, _) | :leave | :look | :help | :quit => none
-  }
-}
-
-spec fn Lobby.bar_to_join(self, actor: ConnectionId, wanted: Name, name: Name) -> Refusal? {
-  if @connections.get(actor)?.crew is not none { return :has_crew }
-  (try @crews.get(wanted)).bar_to_join(name)
-}
-
-spec fn Lobby.bar_to_rejoin(self, actor: ConnectionId, wanted: Name, guess: Str) -> Refusal? {
-  if @connections.get(actor)?.crew is not none { return :has_crew }
-  team = @crews.get(wanted) else return :no_such_key
-  team.bar_to_rejoin(guess)
-}
-
-spec fn Lobby.may_change(self, actor: ConnectionId, order: Command, crew_name: Name) -> Bool {
-  match order {
-    :join(wanted, _) | :rejoin(wanted, _) => wanted == crew_name
-    :start(_) | :retry | :stop | :prop(_) | :signal(_) | :pump(_) | :leave | :quit =>
-      @is_own_crew(actor, crew_name)
-    :look | :help => false
-  }
-}
-
-spec fn Lobby.is_own_crew(self, id: ConnectionId, crew_name: Name) -> Bool {
-  @connections.get(id)?.crew == crew_name
-}
-
-spec fn Lobby.was_replaced(self, id: ConnectionId) -> Bool {
-  @connections.get(id)?.was_replaced else false
-}
-
-spec fn Lobby.has_same_crew(self, before: Lobby, crew_name: Name) -> Bool {
-  identical(@crews.get(crew_name), before.crews.get(crew_name))
-}
-
-spec fn Lobby.keeps_other_outboxes(self, before: Lobby, id: ConnectionId) -> Bool {
-  every other: ConnectionId { other == id or @outbox_of(other) == before.outbox_of(other) }
-}
-
-spec fn Lobby.keeps_job(self, crew_name: Name, before: Crew) -> Bool {
-  @crews.get(crew_name) is some(team) and team.has_same_job(before)
-}
-
-// A crew that's still there has the hotel that it had, and a new crew has none.
-spec fn Lobby.keeps_hotel(self, before: Lobby, crew_name: Name) -> Bool {
-  team = @crews.get(crew_name) else return true
-  if before.crews.get(crew_name) is some(was) {
-    team.has_same_hotel(was)
-  } else {
-    team.has_no_hotel()
-  }
-}
-
-spec fn Lobby.keeps_owners(self, before: Lobby, crew_name: Name) -> Bool {
-  team = @crews.get(crew_name) else return true
-  before.crews.get(crew_name) is some(was) and team.has_same_owners(was)
-}
-
 spec fn Lobby.is_member(self, id: ConnectionId, crew_name: Name) -> Bool {
   @crews.get(crew_name) is some(team) and any member in team.members { member.connection == id }
 }
