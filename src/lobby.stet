@@ -62,7 +62,7 @@ pub fn Lobby.arrive(edit self, edit tx: Tx) -> ConnectionId {
 // This runs as a cleanup, so it has to be safe to repeat.
 pub fn Lobby.depart(edit self, edit tx: Tx, id: ConnectionId) {
   claim every other: ConnectionId {
-    other == id or @outbox_of(other) == @due_at_hang_up(old self, id, other)
+    other == id or @outbox_of(other) == @due_after_depart(old self, id, other)
   }
 
   claim every name: Name {
@@ -100,7 +100,9 @@ pub fn Lobby.depart(edit self, edit tx: Tx, id: ConnectionId) {
 pub fn Lobby.run(edit self, edit tx: Tx, id: ConnectionId, order: Command) fails Refusal {
   // Each player is sent just what they're due, which is worked out from what they may know.
   claim if succeeds {
-    every anyone: ConnectionId { @outbox_of(anyone) == @due(old self, id, order, anyone) }
+    every anyone: ConnectionId {
+      @outbox_of(anyone) == @due_after_run(old self, id, order, anyone)
+    }
   } by {
     cases order  // Without this, the proof takes the longer search.
   }
@@ -287,7 +289,7 @@ fn Lobby.cut_off(edit self, edit tx: Tx, id: ConnectionId, crew_name: Name) {
 fn Lobby.leave(edit self, edit tx: Tx, id: ConnectionId, crew_name: Name) {
   claim every anyone: ConnectionId {
     @outbox_of(anyone)
-      == @after_news(old self, crew_name, departure((old @crews).at(crew_name), id), anyone)
+      == @after_news(old self, crew_name, leaving((old @crews).at(crew_name), id), anyone)
   }
 
   Departure { member, job_end } = @crews.at_to_edit(crew_name).leave(id)

@@ -10,23 +10,24 @@ data Sight { names: List<Name>, cut_off: List<Name>, has_all_signals: Bool, view
 type News =
   | joined(Name)
   | was_cut_off(Name)
-  | came_back(Name)
-  | came_back_to_crew(Name)
+  | reconnected(Name)  // Their seat was still in the crew, so there's no new crew list.
+  | returned_from_away(Name)
   | left(name: Name, was_working: Bool, cut_off: List<Name>)
   | started(Weather?)
-  | retried(Retry?)
+  | retried(Retry)
   | stopped(name: Name, cut_off: List<Name>)
-  | propped(name: Name, propping: Propping?, names: List<Name>)
+  | propped(name: Name, propping: Propping, names: List<Name>)
   | signaled(Name, Signal)
   | pumped(name: Name, report: Report?, names: List<Name>, cut_off: List<Name>)
+  | refused  // The move wasn't made, and the crew hears nothing.
 
 // What a member is sent for a move. This is never given the crew, so it can't tell a secret.
 spec fn Outbox.hear(self, news: News, sight: Sight) -> Outbox {
   match news {
     :joined(name) => @plus(narrator.joined(name)).plus(screen(sight))
     :was_cut_off(name) => @plus(narrator.is_cut_off(name))
-    :came_back(name) => @plus(narrator.back(name))
-    :came_back_to_crew(name) => @plus(narrator.back(name)).plus(screen(sight))
+    :reconnected(name) => @plus(narrator.back(name))
+    :returned_from_away(name) => @plus(narrator.back(name)).plus(screen(sight))
     :left(name, was_working, cut_off) => {
       heard = @plus(narrator.left(name))
       ended = if was_working { heard.plus(narrator.called_off) } else { heard }
@@ -34,26 +35,25 @@ spec fn Outbox.hear(self, news: News, sight: Sight) -> Outbox {
     }
     :started(weather) =>
       @plus(narrator.opening(sight.names, weather)).plus(screen(sight)).restarted()
-    :retried(none) => self
-    :retried(some(Retry { attempt, weather })) =>
+    :retried(Retry { attempt, weather }) =>
       @plus(narrator.opening(sight.names, weather, attempt)).plus(screen(sight)).restarted()
     :stopped(name, cut_off) => @plus(narrator.stopped(name))
       .plus(narrator.called_off)
       .plus_leavers(cut_off)
       .plus(screen(sight))
-    :propped(_, none, _) => self
-    :propped(name, some(propping), names) =>
-      @plus(narrator.propped(names, name, propping)).restarted()
+    :propped(name, propping, names) => @plus(narrator.propped(names, name, propping)).restarted()
     :signaled(name, signal) => {
       heard = @plus(narrator.signaled(name, signal))
       (if sight.has_all_signals { heard.plus(narrator.time_to_pump) } else { heard }).restarted()
     }
+    // There's no report until the round's last pump.
     :pumped(name, none, _, _) => @plus(narrator.ready(name)).restarted()
     :pumped(name, some(report), names, cut_off) => {
       heard = @plus(narrator.ready(name)).restarted().plus(narrator.round_report(names, report))
       ended = if report.outcome is none { heard } else { heard.plus_leavers(cut_off) }
       ended.plus(screen(sight))
     }
+    :refused => self
   }
 }
 
@@ -95,7 +95,7 @@ fn cut_off_in(team: Crew) -> List<Name> {
   team.members.filter(member => member.connection is none).map(member => member.name)
 }
 
-spec fn departure(team: Crew, id: ConnectionId) -> News {
+spec fn leaving(team: Crew, id: ConnectionId) -> News {
   :left(team.name_of(id), team.is_working(), cut_off_in(team))
 }
 
@@ -106,20 +106,21 @@ spec fn stopping(team: Crew, id: ConnectionId) -> News {
 // This retries on a copy of the crew, to learn which try it is and in what weather.
 fn retrying(team: Crew) -> News {
   var trial = copy team
-  :retried(some(trial.retry()) catch _ { none })
+  retry = trial.retry() catch _ { return :refused }
+  :retried(retry)
 }
 
 // This props on a copy of the crew, to learn which wall it is and what's left.
 fn propping(team: Crew, id: ConnectionId, wall: WallName?) -> News {
   var trial = copy team
-  done = some(trial.prop(id, wall)) catch _ { none }
+  done = trial.prop(id, wall) catch _ { return :refused }
   :propped(team.name_of(id), done, names_in(team))
 }
 
 // This pumps on a copy of the crew, to learn the report.
 fn pumping(team: Crew, id: ConnectionId, pump: Pump) -> News {
   var trial = copy team
-  ending = trial.pump(id, pump) catch _ { none }
+  ending = trial.pump(id, pump) catch _ { return :refused }
   :pumped(team.name_of(id), ending?.report, names_in(team), cut_off_in(team))
 }
 
@@ -168,19 +169,19 @@ spec fn Lobby.after_rejoining(
   team = before.crews.get(crew_name) else return was
   former = team.member_with_key(guess) else {
     absent = team.owner_with_key(guess) else return was
-    return @after_news(before, crew_name, :came_back_to_crew(absent.name), viewer)
+    return @after_news(before, crew_name, :returned_from_away(absent.name), viewer)
   }
 
   if former.connection == viewer {
     return Outbox { ..was.plus(narrator.replaced), is_last: true }
   }
 
-  heard = @after_news(before, crew_name, :came_back(former.name), viewer)
+  heard = @after_news(before, crew_name, :reconnected(former.name), viewer)
   if viewer == actor { heard.caught_up(@sight(viewer, crew_name)) } else { heard }
 }
 
 // What should be in the viewer's outbox, now that the actor's order has been carried out.
-spec fn Lobby.due(
+spec fn Lobby.due_after_run(
   self,
   before: Lobby,
   actor: ConnectionId,
@@ -203,7 +204,7 @@ spec fn Lobby.due(
   news: News = match order {
     :look if viewer == actor => return was.plus(screen(before.sight(viewer, crew_name)))
     :leave if viewer == actor => return was.plus(narrator.you_left)
-    :leave | :quit => departure(team, actor)
+    :leave | :quit => leaving(team, actor)
     :start(weather) => :started(weather)
     :retry => retrying(team)
     :stop => stopping(team, actor)
@@ -217,7 +218,7 @@ spec fn Lobby.due(
 }
 
 // The same, now that the actor's connection has ended.
-spec fn Lobby.due_at_hang_up(
+spec fn Lobby.due_after_depart(
   self,
   before: Lobby,
   actor: ConnectionId,
@@ -229,7 +230,7 @@ spec fn Lobby.due_at_hang_up(
   news: News = if team.is_working() {
     :was_cut_off(team.name_of(actor))
   } else {
-    departure(team, actor)
+    leaving(team, actor)
   }
 
   @after_news(before, crew_name, news, viewer)
@@ -243,13 +244,11 @@ spec fn Lobby.outbox_of(self, id: ConnectionId) -> Outbox {
   @connections.get(id)?.outbox else Outbox {}
 }
 
+// The outbox with those lines added. It's opaque, so that proofs compare what was added, and don't
+// work through the text or its limit.
 spec fn Outbox.plus(self, lines: Str) -> Outbox {
   opaque
-  @with_lines(lines)
-}
-
-fn Outbox.with_lines(self, lines: Str) -> Outbox {
-  var longer = copy self
+  var longer = self
   longer.add(lines)
   longer
 }
