@@ -315,6 +315,8 @@ fn end_job(edit job: Game?, edit members: List<Member>, was_called_off: Bool) ->
 pub fn Crew.leave(edit self, id: ConnectionId) -> Departure {
   claim @job is none
   claim result.member.connection == id and result.member.name == (old self).name_of(id)
+  claim result.job_end
+    == if old @job is none { none } else { some((old self).job_end(was_called_off: true)) }
   claim @members == (old self).connected().filter(member => member.connection != id)
   claim (@members.size > 0)
     == any member in old @members { member.connection is not none and member.connection != id }
@@ -330,6 +332,8 @@ pub fn Crew.leave(edit self, id: ConnectionId) -> Departure {
     none
   }
 
+  // Between jobs nobody is cut off, so this holds either way.
+  prove @members == (old self).connected()
   Departure { member: @members.remove(@seat_of(id)), job_end }
 }
 
@@ -399,7 +403,9 @@ pub fn Crew.stop(edit self) -> JobEnd fails Refusal {
   claim if fails {
     identical(self, old self)
   } else {
-    @job is none and @members == (old self).connected()
+    @job is none
+      and @members == (old self).connected()
+      and result == (old self).job_end(was_called_off: true)
   }
 
   if not @is_working() { fail Refusal.no_job }
@@ -465,6 +471,11 @@ pub fn Crew.pump(edit self, id: ConnectionId, pump: Pump) -> RoundEnd? fails Ref
 
   // The job ends exactly when a report says that it was won or lost.
   claim if succeeds { (@job is none) == (result?.report.outcome is not none) }
+
+  claim if succeeds and result is some(ending) {
+    ending.job_end
+      == if @job is none { some((old self).job_end(was_called_off: false)) } else { none }
+  }
 
   seat = @seat_of(id)
   edit job = @job else fail Refusal.no_job
@@ -566,6 +577,12 @@ spec fn Crew.is_as_dealt(self) -> Bool {
 
 spec fn Crew.connected(self) -> [Member] {
   @members.filter(member => member.connection is not none)
+}
+
+// What the crew would learn if its job ended now.
+spec fn Crew.job_end(self, was_called_off: Bool) -> JobEnd {
+  leavers = @members.filter(member => member.connection is none)
+  JobEnd { was_called_off, leavers: leavers.map(member => member.name) }
 }
 
 // Who has that key among those with a seat now, even if they're cut off or have no corner.

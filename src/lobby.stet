@@ -293,6 +293,9 @@ fn Lobby.leave(edit self, edit tx: Tx, id: ConnectionId, crew_name: Name) {
   }
 
   Departure { member, job_end } = @crews.at_to_edit(crew_name).leave(id)
+
+  // Between jobs nobody is cut off, so no leaver goes unannounced.
+  prove job_end is not none or cut_off_in((old @crews).at(crew_name)).size == 0
   @connections.at_to_edit(id).crew = none
   if @crews.at(crew_name).members.is_empty() { return @crews.remove(crew_name) }
   @tell_crew(edit tx, crew_name, narrator.left(member.name))
@@ -449,6 +452,17 @@ fn Lobby.pump(edit self, edit tx: Tx, id: ConnectionId, crew_name: Name, pump: P
 
 // Tells the crew what follows from the end of its job, if it ended, and shows where things stand.
 fn Lobby.show_aftermath(edit self, edit tx: Tx, crew_name: Name, job_end: JobEnd?) {
+  claim identical(@crews, old @crews)
+  claim every id: ConnectionId {
+    was = (old self).outbox_of(id)
+    @outbox_of(id)
+      == if @is_member(id, crew_name) {
+        was.plus_aftermath(job_end, @sight(id, crew_name))
+      } else {
+        was
+      }
+  }
+
   if job_end is some(JobEnd { was_called_off, leavers }) {
     if was_called_off { @tell_crew(edit tx, crew_name, narrator.called_off) }
     @announce_leavers(edit tx, crew_name, leavers)

@@ -62,6 +62,12 @@ spec fn Outbox.caught_up(self, sight: Sight) -> Outbox {
   @plus(narrator.round_report(sight.names, report)).plus(screen(sight))
 }
 
+spec fn Outbox.plus_aftermath(self, job_end: JobEnd?, sight: Sight) -> Outbox {
+  JobEnd { was_called_off, leavers } = job_end else return @plus(screen(sight))
+  heard = if was_called_off { @plus(narrator.called_off) } else { self }
+  heard.plus_leavers(leavers).plus(screen(sight))
+}
+
 spec fn Outbox.restarted(self) -> Outbox { Outbox { ..self, restarts_clock: true } }
 
 spec fn Outbox.plus_leavers(self, names: List<Name>) -> Outbox {
