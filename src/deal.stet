@@ -10,8 +10,10 @@ pub type CornerCount = Int where 3 <= it <= 6
 // ground, and so do about a quarter of the others.
 pub fn leaning_hotel(corners: CornerCount, edit rng: random.Rng) -> Hotel {
   claim result.size() == 2 * corners
-  claim result.reserve(12) == 4 * corners  // No limit is over 12 mm.
   claim result.is_intact() and not result.is_level() and result.props_in_use() == 0
+
+  // No limit is over the one that wear.stet starts from, so each wall has just its two cracks.
+  claim result.reserve(hotel.max_dealt_limit) == 4 * corners
 
   size = 2 * corners
   lowest = rng.below(size)

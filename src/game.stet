@@ -135,7 +135,7 @@ pub fn Game.prop(edit self, seat: Int, name: WallName?) -> Propping fails CantPr
   if @props_left == 0 { fail CantProp.none_left }
 
   @building.prop(wall)
-  proof hotel.prop_adds_four(old @building, @building, wall, max(13 - @round, 0))
+  proof hotel.prop_adds_four(old @building, @building, wall, @round)
   @props_left -= 1
   Propping { wall, props_left: @props_left }
 }
@@ -244,7 +244,7 @@ pub fn Game.pump(edit self, seat: Int, pump: Pump) -> Report? fails OutOfTurn {
 
   if report.outcome is none and @weather is some(weather) {
     @building.weaken(weather.loss)
-    proof hotel.weather_wears(old @building, @building, weather.loss, max(13 - @round, 0))
+    proof hotel.weather_wears(old @building, @building, weather.loss, @round)
   }
 
   @latest_report = report
@@ -303,14 +303,9 @@ spec fn Game.loss(self) -> Int {
   }
 }
 
-// Why a job in weather has to end. Only props can keep a limit above 13 less the round, and from
-// round 13 each round uses up two of the eight that a player brings: two cracks on each of two
-// walls, and a prop's 4 mm.
+// wear.stet shows why this keeps a job on time.
 pub spec fn Game.is_wearing_out(self) -> Bool {
-  @weather is none
-    or @building.reserve(max(13 - @round, 0)) + 4 * @props_left + 2 * max(@round - 13, 0)
-        <= 8 * @signals.size
-      and not @building.has_fallen()
+  @weather is none or @building.is_wearing_out(@round, @props_left, @signals.size)
 }
 
 pub spec fn Game.is_on_time(self) -> Bool { @weather is none or @round <= 40 }

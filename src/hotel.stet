@@ -1,5 +1,6 @@
 // The building. Its supports stand in a ring, and wall i runs from support i to the next one.
 // Heights are in millimeters, and loads in tonnes.
+part wear
 
 pub const stiffness = 4  // The tonnes that a wall moves to its higher end, for each millimeter.
 const max_shift = 45     // The most that one wall moves. Two of them can't take more than a share.
@@ -315,55 +316,4 @@ proof fn inner_shifts_cancel(hotel: Hotel, count: Int) {
       - hotel.shift(hotel.supports.size - 1)
 
   if count > 1 { inner_shifts_cancel(hotel, count - 1) }
-}
-
-// What the walls have left to give: the cracks that they can still survive, and each millimeter of
-// limit above `base`.
-pub spec fn Hotel.reserve(self, base: Int) -> Int { @walls.sum(wall => wall.reserve(base)) }
-
-spec fn Wall.reserve(self, base: Int) -> Int { 2 - @cracks + max(@limit - base, 0) }
-
-// How many of the first walls have one end higher than the other.
-spec fn Hotel.slopes(self, count: Int) -> Int { range_list(0, count).count(wall => @gap(wall) > 0) }
-
-// Weather never adds to the reserve. Once the base is 0, a round that ends off level takes two.
-pub proof fn weather_wears(before: Hotel, after: Hotel, loss: Int, base: Int) {
-  require loss >= 1 and base >= 0 and after.was_judged_once(before, loss)
-  claim after.reserve(max(base - 1, 0)) + (if base == 0 and not after.is_level() { 2 } else { 0 })
-    <= before.reserve(base)
-
-  each_slope_wears(before, after, loss, base, after.walls.size)
-  slopes_come_in_pairs(after, after.walls.size - 1)
-}
-
-// A sloping wall either cracks, or has some limit left for the weather to take.
-proof fn each_slope_wears(before: Hotel, after: Hotel, loss: Int, base: Int, count: Int) {
-  require loss >= 1 and base >= 0 and after.was_judged_once(before, loss)
-  require 0 <= count <= after.walls.size
-  claim after.walls[..count].sum(wall => wall.reserve(max(base - 1, 0)))
-      + (if base == 0 { after.slopes(count) } else { 0 })
-    <= before.walls[..count].sum(wall => wall.reserve(base))
-
-  if count > 0 { each_slope_wears(before, after, loss, base, count - 1) }
-}
-
-// A run of walls with no slope is flat, and one with a single slope can't close the ring.
-proof fn slopes_come_in_pairs(hotel: Hotel, count: Int) {
-  require 0 <= count < hotel.supports.size
-  claim if hotel.slopes(count) == 0 {
-    every at in 0..=count { hotel.supports[at].height == hotel.supports[0].height }
-  }
-
-  claim if hotel.slopes(count) == 1 { hotel.supports[count].height != hotel.supports[0].height }
-
-  if count > 0 { slopes_come_in_pairs(hotel, count - 1) }
-}
-
-pub proof fn prop_adds_four(before: Hotel, after: Hotel, wall: Int, base: Int) {
-  require after.gained_prop(before, wall)
-  claim after.reserve(base) <= before.reserve(base) + 4
-}
-
-pub proof fn standing_hotel_has_reserve(hotel: Hotel, base: Int) {
-  claim hotel.has_fallen() or hotel.reserve(base) >= 0
 }
