@@ -54,6 +54,9 @@ pub fn help() -> Text {
 pub const goodbye = "Goodbye."
 pub const replaced = "Your seat was taken up from another connection. Goodbye."
 pub const fell_behind = "You fell too far behind in reading. Goodbye."
+pub const timed_out = "You have been silent for too long. Goodbye."
+pub const server_is_full = "The server is full. Try again later."
+pub const shutting_down = "The server is shutting down. Goodbye."
 
 const pump_usage = "type pump LEFT RIGHT, each from 0 to {hotel.max_stroke} mm."
 pub const time_to_pump = "The signals are in. Now {pump_usage}"

@@ -114,10 +114,12 @@ fn take_line(edit connection: listener.Connection, id: ConnectionId, edit is_too
 }
 
 pub fn send_goodbye(socket: net.Conn, reason: listener.EndReason) {
-  match reason {
-    :full => _ = Net.write(socket, "The server is full. Try again later.\n")
-    :draining => _ = Net.write(socket, "The server is shutting down. Goodbye.\n")
-    :idle => _ = Net.write(socket, "You have been silent for too long. Goodbye.\n")
-    :too_long | :stopped(_) | :closed | :aborted => {}
+  last_words = match reason {
+    :full => narrator.server_is_full
+    :draining => narrator.shutting_down
+    :idle => narrator.timed_out
+    :too_long | :stopped(_) | :closed | :aborted => return
   }
+
+  _ = Net.write(socket, "{last_words}\n")
 }
